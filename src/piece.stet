@@ -84,3 +84,7 @@ fn pages_of(batch: Batch, from: Size, to: Size, run: blocks.RunId) -> List<u8> {
 
   pages
 }
+
+pub fn ids_in(folder: Path) -> List<PieceId> {
+  io.list_names(folder).filter_map(name => blocks.parse_file_name(name))
+}

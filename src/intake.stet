@@ -1,0 +1,56 @@
+// Reads standard input into the backlog, and never asks for more than there's room for.
+import system { FsError }
+import tasks
+import ./backlog { Backlog }
+
+// A batch of this size is worth a flush at once.
+const full_batch_size = 4 << 20
+
+pub type End = finished | line_too_long | unreadable(FsError)
+
+pub type Intake { pub backlog: Backlog, pub readonly end: End? = none }
+
+pub fn Intake.new(allowance: Size) -> Intake { Intake { backlog: Backlog.new(allowance) } }
+
+// Reads until a batch is due: `linger` after its first line, or sooner if it's large or the input
+// has ended. The batch before it has to have been confirmed.
+pub fn Intake.gather(edit self, linger: Duration) {
+  while @end is none and @backlog.whole_bytes == 0 {
+    if @backlog.room() == 0 { @end = :line_too_long } else { @read_once() }
+  }
+
+  // Half of the allowance is left for what arrives during the flush.
+  enough = min(full_batch_size, @backlog.allowance / 2)
+  tasks.limit_waits(linger, () => {
+    while @end is none and @backlog.waiting.size < enough and not tasks.is_canceled() {
+      @read_once()
+    }
+  })
+}
+
+// Runs `work`, and goes on reading meanwhile, so that slow storage doesn't hold up the instrument.
+pub fn Intake.during<E>(edit self, work: fn() fails E) {
+  tasks.cancel_when_with(edit self, work, (edit intake) => {
+    while tasks.yield_now() { intake.read_once() }
+  })
+}
+
+// Waits for some input. If none can be taken, it waits to be canceled.
+fn Intake.read_once(edit self) {
+  room = @backlog.room()
+  if @end is not none or room == 0 {
+    _ = tasks.sleep(forever)
+    return
+  }
+
+  match Stdin.read(room) {
+    :ok(bytes) => {
+      if bytes.size > room { panic("standard input gave more than was asked for") }
+      @backlog.add(bytes)
+    }
+    :closed => @end = :finished
+    :failed(reason) => @end = :unreadable(reason)
+    :malformed => @end = :unreadable(:other)
+    :timed_out | :canceled => {}
+  }
+}

@@ -1,0 +1,77 @@
+// The write command: gathers a batch, stores it, acknowledges it, and starts again.
+import io
+import ./backlog { Backlog }
+import ./intake { Intake }
+import ./store { Store }
+
+type Writer { intake: Intake, store: Store, has_lost_acks: Bool = false }
+
+// Returns the exit code.
+pub fn run(take store: Store, allowance: Size, linger: Duration) -> u8 {
+  var writer = Writer { intake: Intake.new(allowance), store }
+  writer.record(linger) catch e {
+    hand_back(writer.intake.backlog)
+    return io.report(3, "sweeps: stopped after line {writer.intake.backlog.confirmed_lines}: {e}")
+  }
+
+  hand_back(writer.intake.backlog)
+  if writer.complaint() is some(message) { io.report(1, "sweeps: {message}") } else { 0 }
+}
+
+fn Writer.record(edit self, linger: Duration) {
+  loop {
+    @intake.gather(linger)
+    is_last = @intake.end is not none
+    batch = @intake.backlog.next_batch()
+    @intake.during(() => @store.put(batch, is_last))
+    @intake.backlog.confirm()
+    if not batch.bytes.is_empty() { @acknowledge(@intake.backlog.confirmed_lines) }
+    if is_last { return }
+  }
+}
+
+// Measurements are still worth storing when nobody hears of it, so lost output doesn't end the run.
+fn Writer.acknowledge(edit self, lines: Size) {
+  if @has_lost_acks { return }
+  @intake.during(() => io.write_stdout("ack {lines}\n")) catch e {
+    Log.line("sweeps: can't acknowledge line {lines}: {e}")
+    @has_lost_acks = true
+  }
+}
+
+// Prints whatever is still in memory, so that the caller can keep it some other way.
+fn hand_back(backlog: Backlog) {
+  {
+    print_unconfirmed(backlog.in_flight.value)
+    print_unconfirmed(backlog.waiting)
+  } catch e {
+    Log.line("sweeps: can't hand back the unconfirmed lines: {e}")
+  }
+}
+
+fn print_unconfirmed(bytes: [u8]) {
+  var rest = bytes, output = List<u8>()
+  while not rest.is_empty() {
+    (line, after) = rest.cut('\n')
+    output.extend(if after is none { "partial " } else { "unconfirmed " })
+    output.extend(line)
+    output.push('\n')
+    rest = after else []
+    if output.size >= 1 << 16 or rest.is_empty() {
+      io.write_stdout(output)
+      output.clear()
+    }
+  }
+}
+
+// What went wrong in a run that stored every whole line.
+fn Writer.complaint(self) -> LogLine? {
+  next_line = @intake.backlog.confirmed_lines + 1
+  match @intake.end else panic("the run goes on until its input ends") {
+    :line_too_long => "line {next_line} is longer than the memory allowance"
+    :unreadable(reason) => "can't read line {next_line}: {reason}"
+    :finished if not @intake.backlog.waiting.is_empty() => "the input ends inside line {next_line}"
+    :finished if @has_lost_acks => "every line is stored, but acknowledgments were lost"
+    :finished => none
+  }
+}
