@@ -1,6 +1,7 @@
 import cli
 import io
 import settings
+import ./reader
 import ./store { Store }
 import ./writer
 
@@ -9,6 +10,7 @@ data Sweeps { command: Command }
 
 type Command =
   | write(folders: Folders, Write)  // store the lines of standard input, and acknowledge them
+  | read(folders: Folders)          // print the stored lines, in order
 
 type Folders = List<cli.File> where it.size > 0
 
@@ -37,6 +39,8 @@ Allowance is FromText {
   }
 }
 
+fn paths_of(folders: Folders) -> List<Path> { folders.map(folder => folder.path()) }
+
 fn write(folders: [Path], options: Write) -> u8 {
   opened = Store.open(folders) catch e { return io.report(2, "sweeps: {e}") }
   writer.run(opened, options.memory.bytes, options.linger)
@@ -45,6 +49,7 @@ fn write(folders: [Path], options: Write) -> u8 {
 fn main() -> u8 {
   sweeps = cli.read<Sweeps>("sweeps") catch e { return cli.report(e) }
   match sweeps.command {
-    :write(folders, options) => write(folders.map(folder => folder.path()), options)
+    :write(folders, options) => write(paths_of(folders), options)
+    :read(folders) => reader.read(paths_of(folders))
   }
 }
