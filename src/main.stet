@@ -17,12 +17,21 @@ type Folders = List<cli.File> where it.size > 0
 data Write {
   memory: Allowance = Allowance { bytes: 64 << 20 },  // how much unconfirmed input to hold
   linger: Span = 1s,  // how long a line waits for others to share its flush
+  patience: Span = 5m,  // how long to keep trying while nothing can be stored
+  time_limit: TimeLimit = 1m,  // how long one batch may take before that counts as an error
 }
 
 Sweeps is cli.Cli { command as "COMMAND" }
-Write is cli.Cli { memory as "--memory SIZE", linger as "--linger TIME" }
+
+Write is cli.Cli {
+  memory as "--memory SIZE"
+  linger as "--linger TIME"
+  patience as "--patience TIME"
+  time_limit as "--time-limit TIME"
+}
 
 type Span = Duration where it >= 0s
+type TimeLimit = Duration where it > 0s
 
 data Allowance { bytes: Size }
 
@@ -42,7 +51,8 @@ Allowance is FromText {
 fn paths_of(folders: Folders) -> List<Path> { folders.map(folder => folder.path()) }
 
 fn write(folders: [Path], options: Write) -> u8 {
-  opened = Store.open(folders) catch e { return io.report(2, "sweeps: {e}") }
+  limits = store.Options { patience: options.patience, time_limit: options.time_limit }
+  opened = Store.open(folders, limits) catch e { return io.report(2, "sweeps: {e}") }
   writer.run(opened, options.memory.bytes, options.linger)
 }
 

@@ -1,8 +1,8 @@
 // These tests run the real main on a simulated machine.
 import tasks
 import server/scenarios {
-  CommandResult, main_host, move_clock, power_loss, read_file_bytes, run_command, set_disk_fault,
-  start_command, wait, write_file,
+  CommandResult, count_files_containing, main_host, move_clock, power_loss, read_file_bytes,
+  run_command, set_disk_fault, start_command, wait, write_file,
 }
 
 with scenarios
@@ -160,5 +160,122 @@ test "a piece that was cut short, and a folder that isn't there, are reported" {
     edit_file(pieces_in("a")[0], (edit bytes) => bytes.truncate(9000))
     result = run_command("read a")
     expect result.exit_code == 3 and result.stderr.contains("bytes 0 to 20 are missing")
+  })
+}
+
+test "a failed flush is rewritten into a fresh file, and the old one is left as it was" {
+  with_tool(() => {
+    process = start_command("write a b")
+    process.type_text(sweep_x)
+    wait(2s)
+    main_host().edit_disk((edit disk) => disk.failing_syncs = 1)
+    process.type_text(sweep_y)
+    process.close_input()
+    expect process.wait_for_exit(1m) == 0 and process.stdout() == "ack 4\nack 7\n"
+    expect process.stderr().contains("only the first 12288 bytes")
+    expect pieces_in("a").size == 2 and pieces_in("b").is_empty()
+
+    // The lost bytes still read back, until the power cut.
+    expect count_files_containing("begin y") == 2
+    expect run_command("read a b") == CommandResult { stdout: sweep_x + sweep_y }
+    power_loss()
+    expect run_command("read a b") == CommandResult { stdout: sweep_x + sweep_y }
+  })
+}
+
+test "neither a reader nor the next run trusts a failed flush, though the writer is killed at once" {
+  with_tool(() => {
+    process = start_command("write a --linger 0s")
+    process.type_text(sweep_x)
+    wait(1s)
+    main_host().edit_disk((edit disk) => disk.failing_syncs = 1)
+    process.type_text("doubtful\n")
+    wait(50ms)
+    process.signal(:kill)
+    expect count_files_containing("doubtful") == 1
+    expect run_command("write a", input: sweep_y).exit_code == 0
+    expect run_command("read a").stdout == sweep_x + sweep_y
+  })
+}
+
+test "a folder that can't be written is left for the next" {
+  with_tool(() => {
+    main_host().edit_disk((edit disk) => disk.denied = ["a"])
+    result = run_command("write a b", input: sweep_x)
+    expect result.exit_code == 0 and result.stderr.contains("changing to b")
+    expect run_command("read b") == CommandResult { stdout: sweep_x }
+  })
+}
+
+test "in an outage intake goes on until the allowance is full, pauses, and loses nothing" {
+  with_tool(() => {
+    set_disk_fault(:full)
+    process = start_command("write a b --memory 12 --patience 1m")
+    for line in 10..20 {
+      process.type_text("{line}\n")
+      wait(2s)
+    }
+
+    process.close_input()
+    expect process.stdout() == ""
+    if each(true, false) {
+      set_disk_fault(:ok)
+      expect process.wait_for_exit(1m) == 0 and process.stdout().ends_with("ack 10\n")
+      expect run_command("read a b")
+        == CommandResult { stdout: "10\n11\n12\n13\n14\n15\n16\n17\n18\n19\n" }
+    } else {
+      // What's handed back shows how much was taken in.
+      expect process.wait_for_exit(2m) == 3
+      expect process.stdout() == "unconfirmed 10\nunconfirmed 11\nunconfirmed 12\nunconfirmed 13\n"
+    }
+  })
+}
+
+test "a flush that takes too long counts as an error" {
+  with_tool(() => {
+    set_disk_fault(:slow(10s))
+    result = run_command("write a --time-limit 5s --patience 0s", input: "1\n")
+    expect result.exit_code == 3 and result.stdout == "unconfirmed 1\n"
+  })
+}
+
+// The number of the last line that was acknowledged.
+fn acknowledged(output: Str) -> Int {
+  acks = output.lines().filter_map(line => line.strip_prefix("ack ")?.to_int())
+  acks.last() else 0
+}
+
+test "whatever fails, every acknowledged line reads back once, in order" {
+  with_tool(() => {
+    input = sweep_x + sweep_y
+    result = simulate(() => run_command("write a b --memory 16", input: input))
+    before_power_cut = run_command("read a b").stdout
+    expect run_command("write a b", input: "next run\n").exit_code == 0
+    power_loss()
+
+    after_power_cut = run_command("read a b")
+    expect after_power_cut.exit_code != 3
+    stored = after_power_cut.stdout.strip_suffix("next run\n") else panic("the next run is lost")
+    for lines in [before_power_cut[..], stored] {
+      expect input.starts_with(lines) and lines.count("\n") >= acknowledged(result.stdout)
+    }
+
+    if result.exit_code == 0 { expect stored == input }
+  })
+}
+
+test "with any mix of failed writes and flushes, all the input is stored" (gaps: [u8; 5]) {
+  with_tool(() => {
+    input = (sweep_x + sweep_y).repeat(2)
+    main_host().edit_disk((edit disk) => {
+      disk.failing_changes = gaps.map(gap => Int(gap % 16))
+      disk.garbles_torn_writes = true
+    })
+
+    result = run_command("write a b --memory 16", input: input)
+    expect result.exit_code == 0 and acknowledged(result.stdout) == 14
+    expect run_command("read a b") == CommandResult { stdout: input }
+    power_loss()
+    expect run_command("read a b") == CommandResult { stdout: input }
   })
 }

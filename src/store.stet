@@ -1,13 +1,33 @@
-// Keeps one run's batches in a chain of pieces.
+// Keeps one run's batches in a chain of pieces. After any error it gives up the current piece, and
+// writes the whole unconfirmed batch again into a fresh one.
+import io
+import tasks
 import ./backlog { Batch }
 import ./blocks { PieceId, RunId }
+import ./history { History }
 import ./piece { Piece }
 
-pub type Store { folders: List<Path>, run: RunId, pieces_tried: Size = 0, current: Piece? = none }
+pub data Options {
+  patience: Duration,    // how long an outage may last
+  time_limit: Duration,  // how long one try may take
+}
+
+pub type Store {
+  folders: List<Path>,
+  run: RunId,
+  time_limit: Duration,
+  history: History,
+  pieces_tried: Size = 0,
+  current: Piece? = none,
+}
+
+pub table GaveUp  | message: LogLine {
+  out_of_patience | "every folder has failed"
+}
 
 // Fails if a folder isn't there, so that a mistyped spare is found now and not in an emergency. A
 // folder on a failing disk doesn't keep the writer from starting.
-pub fn Store.open(folders: [Path]) -> Store {
+pub fn Store.open(folders: [Path], options: Options) -> Store {
   // A run sorts after those before it, even if the clock has been set back.
   var started: Size = max(Clock.now().ms(), 0)
   for folder in folders {
@@ -22,16 +42,60 @@ pub fn Store.open(folders: [Path]) -> Store {
     }
   }
 
-  Store { folders: copy folders, run: RunId { started, tag: u32(Random.below(1 << 32)) } }
+  Store {
+    folders: copy folders,
+    run: RunId { started, tag: u32(Random.below(1 << 32)) },
+    time_limit: options.time_limit,
+    history: History.new(folders.size, options.patience),
+  }
 }
 
 // Returns once the batch is durable.
-pub fn Store.put(edit self, batch: Batch, is_last: Bool) {
+pub fn Store.put(edit self, batch: Batch, is_last: Bool) fails GaveUp {
+  claim if succeeds {
+    last Piece.append(_, stored, _) returned _ and identical(stored, batch)
+  }
+
+  loop {
+    tasks.limit_waits(@time_limit, () => @try_to_put(batch, is_last)) catch e {
+      @recover_from(e)
+      continue
+    }
+
+    if @history.outage_start is not none { Log.line("sweeps: storing again, in {@folder()}") }
+    @history.note_success()
+    return
+  }
+}
+
+// If this fails, there's no current piece.
+fn Store.try_to_put(edit self, batch: Batch, is_last: Bool) {
   target = @current.take() else @fresh_piece(batch.start)
-  @current = target.append(batch, is_last)
+  id = target.label.id
+  trusted_length = target.label.length
+  @current = target.append(batch, is_last) catch e {
+    Log.line("sweeps: only the first {trusted_length} bytes of {id.file_name()} are trusted")
+    fail e
+  }
 }
 
 fn Store.fresh_piece(edit self, start: Size) -> Piece {
   @pieces_tried += 1
-  Piece.create(@folders[0], PieceId { run: @run, number: @pieces_tried }, start)
+  Piece.create(@folders[@history.current], PieceId { run: @run, number: @pieces_tried }, start)
 }
+
+fn Store.recover_from(edit self, error: io.Error) fails GaveUp {
+  match @history.note_failure(error.reason, Clock.monotonic()) {
+    :change_folder => Log.line("sweeps: {error}; changing to {@folder()}")
+    :wait(pause) => {
+      Log.line("sweeps: {error}; waiting {pause} to try {@folder()}")
+      _ = tasks.sleep(pause)
+    }
+    :stop => {
+      Log.line("sweeps: {error}")
+      fail GaveUp.out_of_patience
+    }
+  }
+}
+
+fn Store.folder(self) -> Text { @folders[@history.current].display() }

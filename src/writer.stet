@@ -11,7 +11,8 @@ pub fn run(take store: Store, allowance: Size, linger: Duration) -> u8 {
   var writer = Writer { intake: Intake.new(allowance), store }
   writer.record(linger) catch e {
     hand_back(writer.intake.backlog)
-    return io.report(3, "sweeps: stopped after line {writer.intake.backlog.confirmed_lines}: {e}")
+    confirmed = writer.intake.backlog.confirmed_lines
+    return io.report(3, "sweeps: stopped after line {confirmed}: {e.message}")
   }
 
   hand_back(writer.intake.backlog)
