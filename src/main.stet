@@ -1,6 +1,7 @@
 import cli
 import io
 import settings
+import ./faults { Fault }
 import ./reader
 import ./store { Store }
 import ./writer
@@ -19,6 +20,7 @@ data Write {
   linger: Span = 1s,  // how long a line waits for others to share its flush
   patience: Span = 5m,  // how long to keep trying while nothing can be stored
   time_limit: TimeLimit = 1m,  // how long one batch may take before that counts as an error
+  inject: List<Fault>,  // fail a step on purpose, as in flush:3, write:2-5:full or create:1-:denied
 }
 
 Sweeps is cli.Cli { command as "COMMAND" }
@@ -28,6 +30,7 @@ Write is cli.Cli {
   linger as "--linger TIME"
   patience as "--patience TIME"
   time_limit as "--time-limit TIME"
+  inject as "--inject FAULT"
 }
 
 type Span = Duration where it >= 0s
@@ -51,8 +54,13 @@ Allowance is FromText {
 fn paths_of(folders: Folders) -> List<Path> { folders.map(folder => folder.path()) }
 
 fn write(folders: [Path], options: Write) -> u8 {
-  limits = store.Options { patience: options.patience, time_limit: options.time_limit }
-  opened = Store.open(folders, limits) catch e { return io.report(2, "sweeps: {e}") }
+  storing = store.Options {
+    patience: options.patience,
+    time_limit: options.time_limit,
+    injected: options.inject,
+  }
+
+  opened = Store.open(folders, storing) catch e { return io.report(2, "sweeps: {e}") }
   writer.run(opened, options.memory.bytes, options.linger)
 }
 

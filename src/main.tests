@@ -279,3 +279,38 @@ test "with any mix of failed writes and flushes, all the input is stored" (gaps:
     expect run_command("read a b") == CommandResult { stdout: input }
   })
 }
+
+test "an error injected into any step is recovered from" {
+  with_tool(() => {
+    input = sweep_x + sweep_y
+    fault = each("create:1", "write:1", "write:2:full", "flush:1", "flush:2", "flush:3", "flush:4")
+    result = run_command("write a b --memory 16 --inject {fault}", input: input)
+    expect result.exit_code == 0 and result.stderr.contains("injecting")
+    expect run_command("read a b") == CommandResult { stdout: input }
+  })
+}
+
+test "a label whose own flush failed is overruled by the next piece" {
+  with_tool(() => {
+    result = run_command("write a --patience 1s --inject flush:2-", input: "1\n")
+    expect result.exit_code == 3 and result.stdout == "unconfirmed 1\n"
+    expect run_command("read a").stdout == ""
+  })
+}
+
+test "a reader that isn't given every folder says so" {
+  with_tool(() => {
+    // Each line is a batch. The first and the last go to a, and the second to b.
+    faults = "--inject write:2:full --inject write:4:full"
+    expect run_command("write a b --memory 2 {faults}", input: "1\n2\n3\n").exit_code == 0
+    expect run_command("read a b") == CommandResult { stdout: "1\n2\n3\n" }
+
+    only_a = run_command("read a")
+    expect only_a.exit_code == 3 and only_a.stdout == "1\n3\n"
+    expect only_a.stderr.contains("bytes 2 to 4 are missing")
+
+    only_b = run_command("read b")
+    expect only_b.exit_code == 3 and only_b.stdout == "2\n"
+    expect only_b.stderr.contains("bytes 0 to 2 are missing") and only_b.stderr.contains("no end")
+  })
+}

@@ -4,40 +4,44 @@ import io
 import tasks
 import ./backlog { Batch }
 import ./blocks { Label, Page, PieceId, block_size, first_page_at, page_capacity }
+import ./faults { Faults }
 
 // How much of the stream goes into one write. Intake gets a turn between writes.
 const stretch_size = 256 * page_capacity
 
-pub type Piece { file: io.File, pub readonly label: Label }
+pub type Piece { file: io.File, path: Path, pub readonly label: Label }
   claim @label.length >= first_page_at
 
 pub fn path_of(folder: Path, id: PieceId) -> Path { "{folder}/{id.file_name()}" }
 
 // Makes an empty piece that carries on from offset `start` of the stream. Its label fixes the end
 // of the piece before it, without touching that file, whose disk may be dead.
-pub fn Piece.create(folder: Path, id: PieceId, start: Size) -> Piece {
+pub fn Piece.create(folder: Path, id: PieceId, start: Size, edit faults: Faults) -> Piece {
   claim if succeeds { result.label.start == start and result.label.end == start }
   claim if succeeds { io.File.sync returned _ and io.sync_parent returned _ }
 
   path = path_of(folder, id)
   label = Label { id, start, end: start, length: first_page_at, is_last: false }
+  faults.check(:create, path)
   file = io.create_new(path, replacing: none)
   file.write_at(0, label.block() + label.block())
   file.sync()
   io.sync_parent(path)
   io.sync_parent(folder)  // The operator may have only just made it.
-  Piece { file, label }
+  Piece { file, path, label }
 }
 
 // Stores a batch durably. That takes two flushes, because bytes that a flush has lost still read
 // back from the system's cache, with good checksums. Only a label that's written after a successful
 // flush can tell a reader that they're really on the disk.
-pub fn Piece.append(take self, batch: Batch, is_last: Bool) -> Piece {
+pub fn Piece.append(take self, batch: Batch, is_last: Bool, edit faults: Faults) -> Piece {
   require batch.start == @label.end
 
-  // Nothing is flushed after an error, and no error is hidden.
+  // Nothing is flushed after an error, real or injected, and no error is hidden.
   claim before io.File.sync(_) { io.File.sync never failed and io.File.write_at never failed }
+  claim before io.File.sync(_) { Faults.check never failed }
   claim if succeeds { io.File.sync never failed and io.File.write_at never failed }
+  claim if succeeds { Faults.check never failed }
 
   // Pages go beyond the trusted length, before the first flush. The label is written between the
   // flushes, and its copy after them, so one of the two is always intact.
@@ -55,18 +59,21 @@ pub fn Piece.append(take self, batch: Batch, is_last: Bool) -> Piece {
   var length = @label.length
   for from in 0..batch.bytes.size by stretch_size {
     pages = pages_of(batch, from, min(from + stretch_size, batch.bytes.size), @label.id.run)
+    faults.check(:write, @path)
     @file.write_at(length, pages)
     length += pages.size
     _ = tasks.yield_now()  // If this task was canceled, the flush fails.
   }
 
+  faults.check(:flush, @path)
   @file.sync()
 
   label = Label { ..@label, end: batch.start + batch.bytes.size, length, is_last }
   @file.write_at(0, label.block())
+  faults.check(:flush, @path)
   @file.sync()
   @file.write_at(block_size, label.block())
-  Piece { file: take @file, label }
+  Piece { file: take @file, path: take @path, label }
 }
 
 fn pages_of(batch: Batch, from: Size, to: Size, run: blocks.RunId) -> List<u8> {

@@ -4,11 +4,16 @@ with Fs, Disk, FileInfo, FileControl = FakeDisk.new()
 
 const id = PieceId { run: blocks.RunId { started: 1, tag: 2 }, number: 1 }
 
-fn batch_of(start: Size, text: Str) -> Batch { Batch { start, bytes: Frozen.of(copy text.bytes) } }
+fn Piece.add(take self, start: Size, text: Str, is_last: Bool) -> Piece {
+  var faults = Faults.new([])
+  batch = Batch { start, bytes: Frozen.of(copy text.bytes) }
+  @append(batch, is_last, edit faults)
+}
 
 fn piece_with(text: Str) -> Piece {
   io.make_folders("a")
-  Piece.create("a", id, 0).append(batch_of(0, text), false)
+  var faults = Faults.new([])
+  Piece.create("a", id, 0, edit faults).add(0, text, false)
 }
 
 fn block_at(index: Int) -> List<u8> {
@@ -16,7 +21,7 @@ fn block_at(index: Int) -> List<u8> {
 }
 
 test "what was appended outlasts a power cut" {
-  _ = piece_with("one\n").append(batch_of(4, "two\n"), true)
+  _ = piece_with("one\n").add(4, "two\n", true)
   Disk.restart(each(0..5))
   expect blocks.read_label(block_at(0), id)
     == Label { id, start: 0, end: 8, length: 4 * block_size, is_last: true }
@@ -33,7 +38,7 @@ test "a long line goes on in the next page" {
 test "after a failed flush the bytes still read back, but no label covers them" {
   piece = piece_with("one\n")
   Disk.failing_syncs = 1
-  expect piece.append(batch_of(4, "two\n"), false) fails io.Error { .. }
+  expect piece.add(4, "two\n", false) fails io.Error { .. }
   expect blocks.read_page(block_at(3), id.run) is not none
   expect blocks.read_label(block_at(each(0, 1)), id)?.length == 3 * block_size
 }

@@ -4,12 +4,14 @@ import io
 import tasks
 import ./backlog { Batch }
 import ./blocks { PieceId, RunId }
+import ./faults { Fault, Faults }
 import ./history { History }
 import ./piece { Piece }
 
 pub data Options {
   patience: Duration,    // how long an outage may last
   time_limit: Duration,  // how long one try may take
+  injected: List<Fault>,
 }
 
 pub type Store {
@@ -17,6 +19,7 @@ pub type Store {
   run: RunId,
   time_limit: Duration,
   history: History,
+  faults: Faults,
   pieces_tried: Size = 0,
   current: Piece? = none,
 }
@@ -47,13 +50,14 @@ pub fn Store.open(folders: [Path], options: Options) -> Store {
     run: RunId { started, tag: u32(Random.below(1 << 32)) },
     time_limit: options.time_limit,
     history: History.new(folders.size, options.patience),
+    faults: Faults.new(options.injected),
   }
 }
 
 // Returns once the batch is durable.
 pub fn Store.put(edit self, batch: Batch, is_last: Bool) fails GaveUp {
   claim if succeeds {
-    last Piece.append(_, stored, _) returned _ and identical(stored, batch)
+    last Piece.append(_, stored, _, _) returned _ and identical(stored, batch)
   }
 
   loop {
@@ -73,7 +77,7 @@ fn Store.try_to_put(edit self, batch: Batch, is_last: Bool) {
   target = @current.take() else @fresh_piece(batch.start)
   id = target.label.id
   trusted_length = target.label.length
-  @current = target.append(batch, is_last) catch e {
+  @current = target.append(batch, is_last, edit @faults) catch e {
     Log.line("sweeps: only the first {trusted_length} bytes of {id.file_name()} are trusted")
     fail e
   }
@@ -81,7 +85,8 @@ fn Store.try_to_put(edit self, batch: Batch, is_last: Bool) {
 
 fn Store.fresh_piece(edit self, start: Size) -> Piece {
   @pieces_tried += 1
-  Piece.create(@folders[@history.current], PieceId { run: @run, number: @pieces_tried }, start)
+  id = PieceId { run: @run, number: @pieces_tried }
+  Piece.create(@folders[@history.current], id, start, edit @faults)
 }
 
 fn Store.recover_from(edit self, error: io.Error) fails GaveUp {
