@@ -1,4 +1,5 @@
 // Reads standard input into the backlog, and never asks for more than there's room for.
+import sockets { SignalQueue }
 import system { FsError }
 import tasks
 import ./backlog { Backlog }
@@ -6,16 +7,29 @@ import ./backlog { Backlog }
 // A batch of this size is worth a flush at once.
 const full_batch_size = 4 << 20
 
-pub type End = finished | line_too_long | unreadable(FsError)
+// Some programs send a signal twice, so one that comes this soon after the first is the same
+// request.
+const echo_time = 1s
 
-pub type Intake { pub backlog: Backlog, pub readonly end: End? = none }
+pub type End = finished | signaled | line_too_long | unreadable(FsError)
+
+pub type Intake {
+  pub backlog: Backlog,
+  pub readonly end: End? = none,
+  first_signal: MonotonicTime? = none,
+}
 
 pub fn Intake.new(allowance: Size) -> Intake { Intake { backlog: Backlog.new(allowance) } }
 
 // Reads until a batch is due: `linger` after its first line, or sooner if it's large or the input
 // has ended. The batch before it has to have been confirmed.
-pub fn Intake.gather(edit self, linger: Duration) {
-  while @end is none and @backlog.whole_bytes == 0 {
+pub fn Intake.gather(edit self, linger: Duration, signals: SignalQueue) {
+  (_, signal) = tasks.race(() => @read_batch(linger), () => signals.next())
+  if signal is not none { _ = @note_signal() }
+}
+
+fn Intake.read_batch(edit self, linger: Duration) {
+  while @end is none and @backlog.whole_bytes == 0 and not tasks.is_canceled() {
     if @backlog.room() == 0 { @end = :line_too_long } else { @read_once() }
   }
 
@@ -29,10 +43,32 @@ pub fn Intake.gather(edit self, linger: Duration) {
 }
 
 // Runs `work`, and goes on reading meanwhile, so that slow storage doesn't hold up the instrument.
-pub fn Intake.during<E>(edit self, work: fn() fails E) {
+// A second signal cancels the work.
+pub fn Intake.during<E>(edit self, signals: SignalQueue, work: fn() fails E) {
   tasks.cancel_when_with(edit self, work, (edit intake) => {
-    while tasks.yield_now() { intake.read_once() }
+    loop {
+      (_, signal) = tasks.race(() => intake.keep_reading(), () => signals.next())
+      if signal is none or intake.note_signal() is :give_up { return }
+    }
   })
+}
+
+type Request = finish | give_up
+
+fn Intake.note_signal(edit self) -> Request {
+  now = Clock.monotonic()
+  if @first_signal is some(first) {
+    return if now - first < echo_time { :finish } else { :give_up }
+  }
+
+  Log.line("sweeps: stopping once what's held is stored; signal again to give up on it")
+  @first_signal = now
+  if @end is none { @end = :signaled }
+  :finish
+}
+
+fn Intake.keep_reading(edit self) {
+  while tasks.yield_now() { @read_once() }
 }
 
 // Waits for some input. If none can be taken, it waits to be canceled.

@@ -314,3 +314,31 @@ test "a reader that isn't given every folder says so" {
     expect only_b.stderr.contains("bytes 0 to 2 are missing") and only_b.stderr.contains("no end")
   })
 }
+
+test "a signal ends intake, and what's held is stored" {
+  with_tool(() => {
+    process = start_command("write a --linger 1h")
+    process.type_text(sweep_x)
+    wait(1s)
+    process.signal(each(:int, :term, :hup))
+    expect process.wait_for_exit(1s) == 1 and process.stdout() == "ack 4\n"
+    expect run_command("read a") == CommandResult { stdout: sweep_x }
+  })
+}
+
+test "in an outage, it takes a second signal, and not an echo of the first, to give up" {
+  with_tool(() => {
+    process = start_command("write a --inject flush:1-")
+    process.type_text("1\n")
+    wait(5s)
+    process.type_text("2\n")
+    wait(1s)
+    process.signal(:term)
+    wait(10ms)
+    process.signal(:term)
+    expect process.wait_for_exit(1m) is none
+
+    process.signal(:term)
+    expect process.wait_for_exit(1s) == 3 and process.stdout() == "unconfirmed 1\nunconfirmed 2\n"
+  })
+}

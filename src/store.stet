@@ -26,6 +26,7 @@ pub type Store {
 
 pub table GaveUp  | message: LogLine {
   out_of_patience | "every folder has failed"
+  canceled        | "a second signal came"
 }
 
 // Fails if a folder isn't there, so that a mistyped spare is found now and not in an emergency. A
@@ -60,9 +61,9 @@ pub fn Store.put(edit self, batch: Batch, is_last: Bool) fails GaveUp {
     last Piece.append(_, stored, _, _) returned _ and identical(stored, batch)
   }
 
-  loop {
+  while not tasks.is_canceled() {
     tasks.limit_waits(@time_limit, () => @try_to_put(batch, is_last)) catch e {
-      @recover_from(e)
+      if not tasks.is_canceled() { @recover_from(e) }
       continue
     }
 
@@ -70,6 +71,8 @@ pub fn Store.put(edit self, batch: Batch, is_last: Bool) fails GaveUp {
     @history.note_success()
     return
   }
+
+  fail GaveUp.canceled
 }
 
 // If this fails, there's no current piece.

@@ -1,5 +1,6 @@
 // The write command: gathers a batch, stores it, acknowledges it, and starts again.
 import io
+import sockets { SignalQueue }
 import ./backlog { Backlog }
 import ./intake { Intake }
 import ./store { Store }
@@ -9,7 +10,7 @@ type Writer { intake: Intake, store: Store, has_lost_acks: Bool = false }
 // Returns the exit code.
 pub fn run(take store: Store, allowance: Size, linger: Duration) -> u8 {
   var writer = Writer { intake: Intake.new(allowance), store }
-  writer.record(linger) catch e {
+  sockets.receive_signals([:int, :term, :hup], signals => writer.record(linger, signals)) catch e {
     hand_back(writer.intake.backlog)
     confirmed = writer.intake.backlog.confirmed_lines
     return io.report(3, "sweeps: stopped after line {confirmed}: {e.message}")
@@ -19,22 +20,22 @@ pub fn run(take store: Store, allowance: Size, linger: Duration) -> u8 {
   if writer.complaint() is some(message) { io.report(1, "sweeps: {message}") } else { 0 }
 }
 
-fn Writer.record(edit self, linger: Duration) {
+fn Writer.record(edit self, linger: Duration, signals: SignalQueue) {
   loop {
-    @intake.gather(linger)
+    @intake.gather(linger, signals)
     is_last = @intake.end is not none
     batch = @intake.backlog.next_batch()
-    @intake.during(() => @store.put(batch, is_last))
+    @intake.during(signals, () => @store.put(batch, is_last))
     @intake.backlog.confirm()
-    if not batch.bytes.is_empty() { @acknowledge(@intake.backlog.confirmed_lines) }
+    if not batch.bytes.is_empty() { @acknowledge(@intake.backlog.confirmed_lines, signals) }
     if is_last { return }
   }
 }
 
 // Measurements are still worth storing when nobody hears of it, so lost output doesn't end the run.
-fn Writer.acknowledge(edit self, lines: Size) {
+fn Writer.acknowledge(edit self, lines: Size, signals: SignalQueue) {
   if @has_lost_acks { return }
-  @intake.during(() => io.write_stdout("ack {lines}\n")) catch e {
+  @intake.during(signals, () => io.write_stdout("ack {lines}\n")) catch e {
     Log.line("sweeps: can't acknowledge line {lines}: {e}")
     @has_lost_acks = true
   }
@@ -69,6 +70,7 @@ fn print_unconfirmed(bytes: [u8]) {
 fn Writer.complaint(self) -> LogLine? {
   next_line = @intake.backlog.confirmed_lines + 1
   match @intake.end else panic("the run goes on until its input ends") {
+    :signaled => "a signal ended the run before line {next_line}"
     :line_too_long => "line {next_line} is longer than the memory allowance"
     :unreadable(reason) => "can't read line {next_line}: {reason}"
     :finished if not @intake.backlog.waiting.is_empty() => "the input ends inside line {next_line}"
