@@ -11,7 +11,8 @@ data Sweeps { command: Command }
 
 type Command =
   | write(folders: Folders, Write)  // store the lines of standard input, and acknowledge them
-  | read(folders: Folders)          // print the stored lines, in order
+  // print the stored lines, in order, and name the incomplete sweeps
+  | read(folders: Folders, Read)
 
 type Folders = List<cli.File> where it.size > 0
 
@@ -21,6 +22,10 @@ data Write {
   patience: Span = 5m,  // how long to keep trying while nothing can be stored
   time_limit: TimeLimit = 1m,  // how long one batch may take before that counts as an error
   inject: List<Fault>,  // fail a step on purpose, as in flush:3, write:2-5:full or create:1-:denied
+}
+
+data Read {
+  only_complete: Bool,  // leave out the incomplete sweeps
 }
 
 Sweeps is cli.Cli { command as "COMMAND" }
@@ -68,6 +73,11 @@ fn main() -> u8 {
   sweeps = cli.read<Sweeps>("sweeps") catch e { return cli.report(e) }
   match sweeps.command {
     :write(folders, options) => write(paths_of(folders), options)
-    :read(folders) => reader.read(paths_of(folders))
+    :read(folders, options) => {
+      reader.run(
+        paths_of(folders),
+        if options.only_complete { :complete_sweeps } else { :all_lines },
+      )
+    }
   }
 }

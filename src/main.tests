@@ -221,8 +221,11 @@ test "in an outage intake goes on until the allowance is full, pauses, and loses
     if each(true, false) {
       set_disk_fault(:ok)
       expect process.wait_for_exit(1m) == 0 and process.stdout().ends_with("ack 10\n")
-      expect run_command("read a b")
-        == CommandResult { stdout: "10\n11\n12\n13\n14\n15\n16\n17\n18\n19\n" }
+      expect run_command("read a b") == CommandResult {
+        exit_code: 1,
+        stdout: "10\n11\n12\n13\n14\n15\n16\n17\n18\n19\n",
+        stderr: "sweeps: a sweep (lines 1 to 10, 10 measurements) is incomplete, with no beginning or end\n",
+      }
     } else {
       // What's handed back shows how much was taken in.
       expect process.wait_for_exit(2m) == 3
@@ -303,7 +306,11 @@ test "a reader that isn't given every folder says so" {
     // Each line is a batch. The first and the last go to a, and the second to b.
     faults = "--inject write:2:full --inject write:4:full"
     expect run_command("write a b --memory 2 {faults}", input: "1\n2\n3\n").exit_code == 0
-    expect run_command("read a b") == CommandResult { stdout: "1\n2\n3\n" }
+    expect run_command("read a b") == CommandResult {
+      exit_code: 1,
+      stdout: "1\n2\n3\n",
+      stderr: "sweeps: a sweep (lines 1 to 3, 3 measurements) is incomplete, with no beginning or end\n",
+    }
 
     only_a = run_command("read a")
     expect only_a.exit_code == 3 and only_a.stdout == "1\n3\n"
@@ -340,5 +347,33 @@ test "in an outage, it takes a second signal, and not an echo of the first, to g
 
     process.signal(:term)
     expect process.wait_for_exit(1s) == 3 and process.stdout() == "unconfirmed 1\nunconfirmed 2\n"
+  })
+}
+
+test "a sweep that a crash cut short is named, and the next run can't complete it" {
+  with_tool(() => {
+    process = start_command("write a")
+    process.type_text(sweep_x + "begin z\n7\n")
+    wait(2s)
+    power_loss()
+    expect run_command("write a", input: "8\nend\n" + sweep_y).exit_code == 0
+
+    result = run_command("read a")
+    expect result.exit_code == 1 and result.stdout == sweep_x + "begin z\n7\n8\nend\n" + sweep_y
+    expect result.stderr.contains("sweep z (lines 5 to 6, 1 measurement) is incomplete")
+    expect result.stderr.contains("a sweep (lines 7 to 8, 1 measurement) is incomplete")
+    expect run_command("read a --only-complete")
+      == CommandResult { ..result, stdout: sweep_x + sweep_y }
+  })
+}
+
+test "a sweep with a damaged page in the middle is incomplete" {
+  with_tool(() => {
+    long_sweep = "begin z\n" + "1.0\n".repeat(3000) + "end\n"
+    _ = run_command("write a", input: sweep_x + long_sweep + "begin w\n" + sweep_y)
+    edit_file(pieces_in("a")[0], (edit bytes) => bytes[3 * 4096 + 100] ^= 1)
+    result = run_command("read a --only-complete")
+    expect result.exit_code == 3 and result.stdout == sweep_x + sweep_y
+    expect result.stderr.contains("sweep z (") and result.stderr.contains("sweep w (")
   })
 }

@@ -1,7 +1,11 @@
 // The read command.
 import io
+import system
 import ./replay
 import ./survey { Run }
+import ./sweeps { Sweep, Tracker }
+
+pub type View = all_lines | complete_sweeps
 
 // From best to worst.
 table Verdict | exit_code: u8 {
@@ -10,34 +14,87 @@ table Verdict | exit_code: u8 {
   damaged     | 3
 }
 
-// Prints the stored lines, and logs what's wrong with them. Returns the exit code.
-pub fn read(folders: [Path]) -> u8 {
-  found = survey.of(folders)
-  var verdict = Verdict.whole
-  for fault in found.faults { complain(edit verdict, :damaged, fault) }
-  for run in found.runs {
-    read_run(run, edit verdict) catch e { return io.report(3, "sweeps: {e}") }
-  }
-
-  verdict.exit_code
+type Reader {
+  view: View,
+  tracker: Tracker = Tracker.new(),
+  verdict: Verdict = :whole,
+  held: List<u8> = [],    // the open sweep's lines, if only complete sweeps are printed
+  output: List<u8> = [],  // what's ready to be printed
 }
 
-fn read_run(run: Run, edit verdict: Verdict) {
-  name = run.id.name()
-  replay.replay(run, event => match event {
-    :lines(lines) => io.write_stdout(lines)
-    :gap(gap) => {
-      complain(edit verdict, :damaged, "run {name}: bytes {gap.from} to {gap.to} are missing")
+// Prints what's stored, and logs what's wrong with it. Returns the exit code.
+pub fn run(folders: [Path], view: View) -> u8 {
+  found = survey.of(folders)
+  var reader = Reader { view }
+  for fault in found.faults { reader.complain(:damaged, fault) }
+  for each_run in found.runs {
+    reader.read_run(each_run) catch e { return io.report(3, "sweeps: {e}") }
+  }
+
+  reader.verdict.exit_code
+}
+
+fn Reader.read_run(edit self, stored: Run) {
+  name = stored.id.name()
+  replay.replay(stored, event => {
+    match event {
+      :lines(lines) => @add_lines(lines)
+      :gap(gap) => {
+        @cut_sweep()
+        @complain(:damaged, "run {name}: bytes {gap.from} to {gap.to} are missing")
+      }
     }
+
+    @print()
   })
 
-  if run.last_label()?.is_last != true {
+  @cut_sweep()
+  if stored.last_label()?.is_last != true {
     reasons: LogLine = "it's still going, it was cut short, or its last piece is in another folder"
-    complain(edit verdict, :incomplete, "run {name} has no end: {reasons}")
+    @complain(:incomplete, "run {name} has no end: {reasons}")
   }
 }
 
-fn complain(edit verdict: Verdict, problem: Verdict, message: LogLine) {
+fn Reader.add_lines(edit self, lines: [u8]) {
+  if @view is :all_lines { @output.extend(lines) }
+  var rest = lines
+  while rest.find('\n') is some(end) {
+    line = rest[..end + 1]
+    rest = rest[end + 1..]
+    if @tracker.add(sweeps.classify(line)) is some(sweep) {
+      if @view is :complete_sweeps and sweep.is_complete() {
+        @output.extend(@held)
+        @output.extend(line)
+      }
+
+      @close_sweep(sweep)
+    }
+
+    if @view is :complete_sweeps and @tracker.open?.name is not none { @held.extend(line) }
+  }
+}
+
+fn Reader.cut_sweep(edit self) {
+  if @tracker.cut() is some(sweep) { @close_sweep(sweep) }
+}
+
+fn Reader.close_sweep(edit self, sweep: Sweep) {
+  @held.clear()
+  if not sweep.is_complete() { @complain(:incomplete, describe(sweep)) }
+}
+
+fn describe(sweep: Sweep) -> LogLine {
+  subject: LogLine = if sweep.name is some(name) { "sweep {name}" } else { "a sweep" }
+  count = system.unquoted_line(sweep.measurements.with_noun("measurement", "measurements"))
+  "{subject} (lines {sweep.first_line} to {sweep.last_line}, {count}) is {sweep.state()}"
+}
+
+fn Reader.print(edit self) {
+  if not @output.is_empty() { io.write_stdout(@output) }
+  @output.clear()
+}
+
+fn Reader.complain(edit self, problem: Verdict, message: LogLine) {
   Log.line("sweeps: {message}")
-  if Int(problem) > Int(verdict) { verdict = problem }
+  if Int(problem) > Int(@verdict) { @verdict = problem }
 }
