@@ -13,6 +13,7 @@ type Command =
   | write(folders: Folders, Write)  // store the lines of standard input, and acknowledge them
   // print the stored lines, in order, and name the incomplete sweeps
   | read(folders: Folders, Read)
+  | report(folders: Folders)  // list the runs, sweeps and pieces, and how much of each is trusted
 
 type Folders = List<cli.File> where it.size > 0
 
@@ -73,6 +74,7 @@ fn main() -> u8 {
   sweeps = cli.read<Sweeps>("sweeps") catch e { return cli.report(e) }
   match sweeps.command {
     :write(folders, options) => write(paths_of(folders), options)
+    :report(folders) => reader.run(paths_of(folders), :report)
     :read(folders, options) => {
       reader.run(
         paths_of(folders),

@@ -377,3 +377,24 @@ test "a sweep with a damaged page in the middle is incomplete" {
     expect result.stderr.contains("sweep z (") and result.stderr.contains("sweep w (")
   })
 }
+
+test "the report lists each sweep, and each piece's trusted length" {
+  with_tool(() => {
+    // The first batch is sweep x. The second's label is written, but its flush fails.
+    input = sweep_x + "begin y\n3.5\n"
+    _ = run_command("write a b --memory 20 --inject flush:4:full", input: input)
+    first = pieces_in("a")[0]
+    second = pieces_in("b")[0]
+    expect run_command("report a b") == CommandResult {
+      exit_code: 1,
+      stdout: """
+        run {first[2..24]}
+          sweep x (lines 1 to 4, 2 measurements) is complete
+          {first}: 12288 of 16384 bytes trusted
+          {second}: 12288 of 12288 bytes trusted
+        ! sweep y (lines 5 to 6, 1 measurement) is incomplete, with no end
+
+        """,
+    }
+  })
+}

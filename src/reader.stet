@@ -1,11 +1,11 @@
-// The read command.
+// The read and report commands.
 import io
 import system
 import ./replay
 import ./survey { Run }
 import ./sweeps { Sweep, Tracker }
 
-pub type View = all_lines | complete_sweeps
+pub type View = all_lines | complete_sweeps | report
 
 // From best to worst.
 table Verdict | exit_code: u8 {
@@ -27,8 +27,11 @@ pub fn run(folders: [Path], view: View) -> u8 {
   found = survey.of(folders)
   var reader = Reader { view }
   for fault in found.faults { reader.complain(:damaged, fault) }
-  for each_run in found.runs {
-    reader.read_run(each_run) catch e { return io.report(3, "sweeps: {e}") }
+  {
+    reader.print()
+    for stored in found.runs { reader.read_run(stored) }
+  } catch e {
+    return io.report(3, "sweeps: {e}")
   }
 
   reader.verdict.exit_code
@@ -36,12 +39,16 @@ pub fn run(folders: [Path], view: View) -> u8 {
 
 fn Reader.read_run(edit self, stored: Run) {
   name = stored.id.name()
+  @report("run {name}")
   replay.replay(stored, event => {
     match event {
       :lines(lines) => @add_lines(lines)
       :gap(gap) => {
         @cut_sweep()
         @complain(:damaged, "run {name}: bytes {gap.from} to {gap.to} are missing")
+      }
+      :piece(found, trusted_length) => {
+        @report("  {found.path.display()}: {trusted_length} of {found.file_size} bytes trusted")
       }
     }
 
@@ -53,6 +60,8 @@ fn Reader.read_run(edit self, stored: Run) {
     reasons: LogLine = "it's still going, it was cut short, or its last piece is in another folder"
     @complain(:incomplete, "run {name} has no end: {reasons}")
   }
+
+  @print()
 }
 
 fn Reader.add_lines(edit self, lines: [u8]) {
@@ -80,7 +89,11 @@ fn Reader.cut_sweep(edit self) {
 
 fn Reader.close_sweep(edit self, sweep: Sweep) {
   @held.clear()
-  if not sweep.is_complete() { @complain(:incomplete, describe(sweep)) }
+  if sweep.is_complete() {
+    @report("  {describe(sweep)}")
+  } else {
+    @complain(:incomplete, describe(sweep))
+  }
 }
 
 fn describe(sweep: Sweep) -> LogLine {
@@ -94,7 +107,11 @@ fn Reader.print(edit self) {
   @output.clear()
 }
 
+fn Reader.report(edit self, line: LogLine) {
+  if @view is :report { @output.extend("{line}\n") }
+}
+
 fn Reader.complain(edit self, problem: Verdict, message: LogLine) {
-  Log.line("sweeps: {message}")
+  if @view is :report { @report("! {message}") } else { Log.line("sweeps: {message}") }
   if Int(problem) > Int(@verdict) { @verdict = problem }
 }
