@@ -2,9 +2,22 @@ import cli
 import io
 import settings
 import ./faults { Fault }
+import ./piece
 import ./reader
 import ./store { Store }
 import ./writer
+
+// No file is opened again for writing, cut, renamed or removed, and only a piece flushes one.
+claim never uses files except [
+  files.read,
+  io.create_new,
+  io.File.write_at,
+  io.File.sync,
+  io.sync_parent,
+]
+
+claim never uses io.File.sync except [piece.Piece.create, piece.Piece.append]
+claim never uses io.File.write_at except [piece.Piece.create, piece.Piece.append]
 
 // Stores measurement sweeps, and trusts nothing that a failed flush has covered.
 data Sweeps { command: Command }

@@ -9,6 +9,9 @@ type Writer { intake: Intake, store: Store, has_lost_acks: Bool = false }
 
 // Returns the exit code.
 pub fn run(take store: Store, allowance: Size, linger: Duration) -> u8 {
+  claim never uses Backlog.confirm except [Writer.commit]
+  claim never uses Writer.acknowledge except [Writer.commit]
+
   var writer = Writer { intake: Intake.new(allowance), store }
   sockets.receive_signals([:int, :term, :hup], signals => writer.record(linger, signals)) catch e {
     hand_back(writer.intake.backlog)
@@ -24,12 +27,27 @@ fn Writer.record(edit self, linger: Duration, signals: SignalQueue) {
   loop {
     @intake.gather(linger, signals)
     is_last = @intake.end is not none
-    batch = @intake.backlog.next_batch()
-    @intake.during(signals, () => @store.put(batch, is_last))
-    @intake.backlog.confirm()
-    if not batch.bytes.is_empty() { @acknowledge(@intake.backlog.confirmed_lines, signals) }
+    @commit(is_last, signals)
     if is_last { return }
   }
+}
+
+fn Writer.commit(edit self, is_last: Bool, signals: SignalQueue) {
+  // Memory is released, and lines are acknowledged, only once their batch is durable.
+  claim before Backlog.confirm(backlog) {
+    last Store.put(_, stored, _) returned _
+      and stored.start == backlog.confirmed_bytes
+      and stored.bytes.value == backlog.in_flight.value
+  }
+
+  claim before Writer.acknowledge(writer, lines, _) {
+    Backlog.confirm returned _ and lines == writer.intake.backlog.confirmed_lines
+  }
+
+  batch = @intake.backlog.next_batch()
+  @intake.during(signals, () => @store.put(batch, is_last))
+  @intake.backlog.confirm()
+  if not batch.bytes.is_empty() { @acknowledge(@intake.backlog.confirmed_lines, signals) }
 }
 
 // Measurements are still worth storing when nobody hears of it, so lost output doesn't end the run.
