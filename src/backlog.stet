@@ -1,30 +1,57 @@
 // The input that isn't durably stored yet. Bytes leave it only by being confirmed.
 
+// Lines are cut into batches of about this size, so that after an outage a slow or nearly full disk
+// can still take them a batch at a time.
+const full_batch_size = 4 << 20
+
 // Whole lines that are stored together, and where they begin in the run's stream. The bytes are
 // shared with the backlog, so that intake can go on while they're being written.
 pub data Batch { start: Size, bytes: Frozen<List<u8>> }
+
+spec fn end_of(batch: Batch) -> Int { batch.start + batch.bytes.size }
 
 pub type Backlog {
   pub readonly allowance: Size,
   pub readonly confirmed_bytes: Size = 0,
   pub readonly confirmed_lines: Size = 0,
-  pub readonly in_flight: Frozen<List<u8>> = Frozen.of([]),  // the batch that's being stored
-  pub readonly waiting: List<u8> = [],                       // what has arrived since
-  pub readonly whole_bytes: Size = 0,                        // how much of `waiting` is whole lines
+  pub readonly batches: List<Batch> = [],  // oldest first
+  pub readonly waiting: List<u8> = [],     // what has arrived since the last of them
+  waiting_start: Size = 0,                 // where that begins in the stream
+  pub readonly whole_bytes: Size = 0,      // how much of it is whole lines
   pub readonly received: ProofOnly<List<u8>> = proof_only([]),
 }
-  claim @in_flight.size + @waiting.size <= @allowance
+  claim @received.size - @confirmed_bytes <= @allowance
 
   // Whatever was received and isn't confirmed is still here, in order.
-  claim @confirmed_bytes <= @received.size
-  claim @received[@confirmed_bytes..] == @in_flight.value + @waiting
+  claim @confirmed_bytes == (@batches.first()?.start else @waiting_start)
+  claim every i, batch in @batches {
+    end_of(batch) == (@batches.get(i + 1)?.start else @waiting_start)
+  }
+
+  claim @waiting_start <= @received.size and @received[@waiting_start..] == @waiting
+  claim every batch in @batches {
+    end_of(batch) <= @waiting_start and @received[batch.start..end_of(batch)] == batch.bytes.value
+  }
+
   claim @whole_bytes <= @waiting.size
   claim @whole_bytes == 0 or @waiting[@whole_bytes - 1] == '\n'
 
 pub fn Backlog.new(allowance: Size) -> Backlog { Backlog { allowance } }
 
 // How many more bytes may be taken in. Intake pauses while this is 0.
-pub fn Backlog.room(self) -> Int { @allowance - @in_flight.size - @waiting.size }
+pub fn Backlog.room(self) -> Int {
+  claim result == @allowance - (@received.size - @confirmed_bytes)
+
+  @allowance - (@waiting_start + @waiting.size - @confirmed_bytes)
+}
+
+pub fn Backlog.has_lines(self) -> Bool { @whole_bytes > 0 or not @batches.is_empty() }
+
+// Whether a flush shouldn't wait for more. Half of the allowance is left for what arrives during
+// it.
+pub fn Backlog.is_pressing(self) -> Bool {
+  not @batches.is_empty() or @waiting.size >= @allowance / 2
+}
 
 pub fn Backlog.add(edit self, bytes: [u8]) {
   proved require bytes.size <= @room()
@@ -34,31 +61,40 @@ pub fn Backlog.add(edit self, bytes: [u8]) {
   if bytes.find_last('\n') is some(at) { @whole_bytes = @waiting.size + at + 1 }
   @waiting.extend(bytes)
   @received = proof_only(@received + bytes)
+  if @whole_bytes >= full_batch_size { @cut_batch() }
 }
 
-// Returns the oldest unconfirmed lines. Until they're confirmed, it returns the same ones.
+// Returns the oldest unconfirmed lines, if any. Until they're confirmed, it returns the same ones.
 pub fn Backlog.next_batch(edit self) -> Batch {
-  claim result.start == @confirmed_bytes and result.bytes.value == @in_flight.value
-  claim if old @in_flight.size > 0 { @in_flight.value == old @in_flight.value }
-  claim if old @in_flight.size == 0 { @in_flight.size == old @whole_bytes }
+  claim @batches.first() == result and result.start == @confirmed_bytes
+  claim if (old @batches).first() is some(oldest) { result == oldest }
+  claim if (old @batches).is_empty() { result.bytes.size == old @whole_bytes }
   claim @received == old @received and @confirmed_bytes == old @confirmed_bytes
 
-  if @in_flight.is_empty() {
-    unfinished_line = @waiting.split_off(@whole_bytes)
-    @in_flight = Frozen.of(replace(edit @waiting, unfinished_line))
-    @whole_bytes = 0
-  }
-
-  Batch { start: @confirmed_bytes, bytes: @in_flight }
+  if @batches.is_empty() { @cut_batch() }
+  @batches[0]
 }
 
-// Lets go of the batch, which has to be durable by now.
+// Whether there are no whole lines beyond the oldest batch.
+pub fn Backlog.is_on_last_batch(self) -> Bool { @batches.size == 1 and @whole_bytes == 0 }
+
+// Lets go of the oldest batch, which has to be durable by now.
 pub fn Backlog.confirm(edit self) {
-  claim @confirmed_bytes == old @confirmed_bytes + old @in_flight.size
-  claim @confirmed_lines == old @confirmed_lines + (old @in_flight).count(byte => byte == '\n')
+  require not @batches.is_empty()
+  spec oldest = (old @batches)[0].bytes
+  claim @confirmed_bytes == old @confirmed_bytes + oldest.size
+  claim @confirmed_lines == old @confirmed_lines + oldest.count(byte => byte == '\n')
   claim @received == old @received
 
-  @confirmed_bytes += @in_flight.size
-  @confirmed_lines += @in_flight.count(byte => byte == '\n')
-  @in_flight = Frozen.of([])
+  batch = @batches.remove(0)
+  @confirmed_bytes += batch.bytes.size
+  @confirmed_lines += batch.bytes.count(byte => byte == '\n')
+}
+
+fn Backlog.cut_batch(edit self) {
+  unfinished_line = @waiting.split_off(@whole_bytes)
+  lines = replace(edit @waiting, unfinished_line)
+  @batches.push(Batch { start: @waiting_start, bytes: Frozen.of(lines) })
+  @waiting_start += @whole_bytes
+  @whole_bytes = 0
 }

@@ -20,3 +20,16 @@ test "only confirming makes room" {
   backlog.confirm()
   expect backlog.room() == 2
 }
+
+test "a long backlog comes out a batch at a time" {
+  var backlog = Backlog.new(16 << 20)
+  line = "x".repeat((1 << 20) - 1) + "\n"
+  for _ in 0..9 { backlog.add(line) }
+  for (megabytes, is_last) in [(4, false), (4, false), (1, true)] {
+    expect backlog.next_batch().bytes.size == megabytes << 20
+    expect backlog.is_on_last_batch() == is_last
+    backlog.confirm()
+  }
+
+  expect backlog.confirmed_lines == 9 and not backlog.has_lines()
+}

@@ -4,9 +4,6 @@ import system { FsError }
 import tasks
 import ./backlog { Backlog }
 
-// A batch of this size is worth a flush at once.
-const full_batch_size = 4 << 20
-
 // Some programs send a signal twice, so one that comes this soon after the first is the same
 // request.
 const echo_time = 1s
@@ -22,23 +19,19 @@ pub type Intake {
 pub fn Intake.new(allowance: Size) -> Intake { Intake { backlog: Backlog.new(allowance) } }
 
 // Reads until a batch is due: `linger` after its first line, or sooner if it's large or the input
-// has ended. The batch before it has to have been confirmed.
+// has ended.
 pub fn Intake.gather(edit self, linger: Duration, signals: SignalQueue) {
   (_, signal) = tasks.race(() => @read_batch(linger), () => signals.next())
   if signal is not none { _ = @note_signal() }
 }
 
 fn Intake.read_batch(edit self, linger: Duration) {
-  while @end is none and @backlog.whole_bytes == 0 and not tasks.is_canceled() {
+  while @end is none and not @backlog.has_lines() and not tasks.is_canceled() {
     if @backlog.room() == 0 { @end = :line_too_long } else { @read_once() }
   }
 
-  // Half of the allowance is left for what arrives during the flush.
-  enough = min(full_batch_size, @backlog.allowance / 2)
   tasks.limit_waits(linger, () => {
-    while @end is none and @backlog.waiting.size < enough and not tasks.is_canceled() {
-      @read_once()
-    }
+    while @end is none and not @backlog.is_pressing() and not tasks.is_canceled() { @read_once() }
   })
 }
 

@@ -26,18 +26,16 @@ pub fn run(take store: Store, allowance: Size, linger: Duration) -> u8 {
 fn Writer.record(edit self, linger: Duration, signals: SignalQueue) {
   loop {
     @intake.gather(linger, signals)
-    is_last = @intake.end is not none
-    @commit(is_last, signals)
-    if is_last { return }
+    if @commit(signals) is :last { return }
   }
 }
 
-fn Writer.commit(edit self, is_last: Bool, signals: SignalQueue) {
+type Committed = last | more_to_come
+
+fn Writer.commit(edit self, signals: SignalQueue) -> Committed {
   // Memory is released, and lines are acknowledged, only once their batch is durable.
   claim before Backlog.confirm(backlog) {
-    last Store.put(_, stored, _) returned _
-      and stored.start == backlog.confirmed_bytes
-      and stored.bytes.value == backlog.in_flight.value
+    last Store.put(_, stored, _) returned _ and backlog.batches.first() == stored
   }
 
   claim before Writer.acknowledge(writer, lines, _) {
@@ -45,9 +43,11 @@ fn Writer.commit(edit self, is_last: Bool, signals: SignalQueue) {
   }
 
   batch = @intake.backlog.next_batch()
+  is_last = @intake.end is not none and @intake.backlog.is_on_last_batch()
   @intake.during(signals, () => @store.put(batch, is_last))
   @intake.backlog.confirm()
   if not batch.bytes.is_empty() { @acknowledge(@intake.backlog.confirmed_lines, signals) }
+  if is_last { :last } else { :more_to_come }
 }
 
 // Measurements are still worth storing when nobody hears of it, so lost output doesn't end the run.
@@ -62,7 +62,7 @@ fn Writer.acknowledge(edit self, lines: Size, signals: SignalQueue) {
 // Prints whatever is still in memory, so that the caller can keep it some other way.
 fn hand_back(backlog: Backlog) {
   {
-    print_unconfirmed(backlog.in_flight.value)
+    for batch in backlog.batches { print_unconfirmed(batch.bytes.value) }
     print_unconfirmed(backlog.waiting)
   } catch e {
     Log.line("sweeps: can't hand back the unconfirmed lines: {e}")
