@@ -1,4 +1,5 @@
 // These tests run the real main on a simulated machine.
+import io
 import tasks
 import server/scenarios {
   CommandResult, count_files_containing, main_host, move_clock, power_loss, read_file_bytes,
@@ -396,5 +397,14 @@ test "the report lists each sweep, and each piece's trusted length" {
 
         """,
     }
+  })
+}
+
+test "a folder that was only just made outlasts a power cut" {
+  with_tool(() => {
+    main_host().run_function(() => io.make_folders("new", durable: false) catch e { panic("{e}") })
+    expect run_command("write a new --inject write:1:full", input: sweep_x).exit_code == 0
+    power_loss()
+    expect run_command("read a new") == CommandResult { stdout: sweep_x }
   })
 }

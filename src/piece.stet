@@ -27,7 +27,6 @@ pub fn Piece.create(folder: Path, id: PieceId, start: Size, edit faults: Faults)
   file.write_at(0, label.block() + label.block())
   file.sync()
   io.sync_parent(path)
-  io.sync_parent(folder)  // The operator may have only just made it.
   Piece { file, path, label }
 }
 

@@ -14,8 +14,17 @@ pub data Options {
   injected: List<Fault>,
 }
 
+type Folder { path: Path, is_name_durable: Bool = false }
+
+// The operator may have only just made the folder. This is done early and only once, because a
+// spare disk may be mounted in a folder of the disk that fails.
+fn Folder.make_name_durable(edit self) {
+  if not @is_name_durable { io.sync_parent(@path) }
+  @is_name_durable = true
+}
+
 pub type Store {
-  folders: List<Path>,
+  folders: List<Folder>,
   run: RunId,
   time_limit: Duration,
   history: History,
@@ -31,11 +40,12 @@ pub table GaveUp  | message: LogLine {
 
 // Fails if a folder isn't there, so that a mistyped spare is found now and not in an emergency. A
 // folder on a failing disk doesn't keep the writer from starting.
-pub fn Store.open(folders: [Path], options: Options) -> Store {
+pub fn Store.open(paths: [Path], options: Options) -> Store {
   // A run sorts after those before it, even if the clock has been set back.
   var started: Size = max(Clock.now().ms(), 0)
-  for folder in folders {
-    ids = piece.ids_in(folder) catch e {
+  var folders = paths.map(path => Folder { path })
+  for edit folder in folders {
+    ids = piece.ids_in(folder.path) catch e {
       if e.reason is :missing | :not_folder { fail e }
       Log.line("sweeps: {e}")
       continue
@@ -44,13 +54,17 @@ pub fn Store.open(folders: [Path], options: Options) -> Store {
     for id in ids {
       if Size.of(id.run.started + 1) is some(later) { started = max(started, later) }
     }
+
+    tasks.limit_waits(options.time_limit, () => folder.make_name_durable()) catch e {
+      Log.line("sweeps: {e}")
+    }
   }
 
   Store {
-    folders: copy folders,
+    folders,
     run: RunId { started, tag: u32(Random.below(1 << 32)) },
     time_limit: options.time_limit,
-    history: History.new(folders.size, options.patience),
+    history: History.new(paths.size, options.patience),
     faults: Faults.new(options.injected),
   }
 }
@@ -87,9 +101,10 @@ fn Store.try_to_put(edit self, batch: Batch, is_last: Bool) {
 }
 
 fn Store.fresh_piece(edit self, start: Size) -> Piece {
+  @folders[@history.current].make_name_durable()
   @pieces_tried += 1
   id = PieceId { run: @run, number: @pieces_tried }
-  Piece.create(@folders[@history.current], id, start, edit @faults)
+  Piece.create(@folders[@history.current].path, id, start, edit @faults)
 }
 
 fn Store.recover_from(edit self, error: io.Error) fails GaveUp {
@@ -106,4 +121,4 @@ fn Store.recover_from(edit self, error: io.Error) fails GaveUp {
   }
 }
 
-fn Store.folder(self) -> Text { @folders[@history.current].display() }
+fn Store.folder(self) -> Text { @folders[@history.current].path.display() }

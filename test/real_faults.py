@@ -1,0 +1,130 @@
+#!/usr/bin/env python3
+"""Runs the built program against real system call errors, signals and kills."""
+import os
+import resource
+import select
+import shutil
+import signal
+import subprocess
+import tempfile
+import time
+
+PROGRAM = os.environ["PROGRAM"]
+LINES = [b"begin x\n"] + [b"%d %.3f\n" % (i, i * 0.37) for i in range(20_000)] + [b"end\n"]
+INPUT = b"".join(LINES)
+
+
+def new_folders():
+    top = tempfile.mkdtemp(dir=".")
+    folders = [os.path.join(top, name) for name in "ab"]
+    for folder in folders:
+        os.mkdir(folder)
+    return folders
+
+
+def write_command(folders, *options):
+    return [PROGRAM, "write", *folders, *options]
+
+
+def read(folders):
+    return subprocess.run([PROGRAM, "read", *folders], capture_output=True, timeout=60)
+
+
+def check_stores_everything(command, folders, **options):
+    """Runs a writer that has to meet an error, recover from it, and store all of its input."""
+    result = subprocess.run(command, input=INPUT, capture_output=True, timeout=60, **options)
+    assert result.returncode == 0, result.stderr
+    assert b"storing again" in result.stderr, result.stderr
+    assert result.stdout.endswith(b"ack %d\n" % len(LINES))
+    back = read(folders)
+    assert (back.returncode, back.stdout) == (0, INPUT), back.stderr
+
+
+def zero_untrusted_bytes(folders):
+    """Does the worst that a failed flush may do. Returns how many bytes that destroyed."""
+    report = subprocess.run([PROGRAM, "report", *folders], capture_output=True, text=True).stdout
+    destroyed = 0
+    for line in report.splitlines():
+        if line.endswith("bytes trusted"):
+            path, trusted, _, size, *_ = line.split()
+            with open(path.rstrip(":"), "r+b") as file:
+                file.seek(int(trusted))
+                destroyed += file.write(bytes(int(size) - int(trusted)))
+    return destroyed
+
+
+def test_failing_system_calls():
+    strace = ["strace", "-f", "-o", os.devnull]
+    if not shutil.which("strace") or subprocess.run([*strace, "true"]).returncode != 0:
+        with open(os.environ["SKIP_FILE"], "w") as file:
+            file.write("strace can't run here, so no system call was made to fail")
+        return
+
+    # The first two flushes are of the folders' names, and the next two are for making a piece.
+    faults = [f"fsync:error=EIO:when={n}" for n in range(3, 9)]
+    faults += ["fsync:error=ENOSPC:when=7", "pwrite64:error=ENOSPC:when=5"]
+    destroyed = 0
+    for fault in faults:
+        folders = new_folders()
+        command = [*strace, "-e", f"inject={fault}", *write_command(folders, "--memory", "64K")]
+        check_stores_everything(command, folders)
+        destroyed += zero_untrusted_bytes(folders)
+        assert read(folders).stdout == INPUT, fault
+    assert destroyed > 0
+
+
+def test_file_size_limit():
+    def limit_files():
+        resource.setrlimit(resource.RLIMIT_FSIZE, (100_000, 100_000))
+
+    folders = new_folders()
+    command = write_command(folders, "--memory", "32K")
+    check_stores_everything(command, folders, preexec_fn=limit_files)
+
+
+def test_kills():
+    with open("input", "wb") as file:
+        file.write(INPUT)
+    for delay in range(10):
+        folders = new_folders()
+        command = write_command(folders, "--memory", "256", "--inject", "flush:2:full")
+        with open("input", "rb") as source:
+            writer = subprocess.Popen(
+                command, stdin=source, stdout=subprocess.PIPE, stderr=subprocess.DEVNULL
+            )
+        output = writer.stdout.readline()
+        time.sleep(delay * 0.003)
+        writer.kill()
+        output += writer.stdout.read()
+        writer.wait()
+        stored = read(folders).stdout
+        assert INPUT.startswith(stored) and stored.endswith(b"\n")
+        assert stored.count(b"\n") >= int(output.split()[-1])
+
+
+def test_intake_stops_at_the_allowance():
+    command = write_command(new_folders(), "--memory", "64K", "--inject", "create:1-")
+    pipe = subprocess.PIPE
+    writer = subprocess.Popen(command, stdin=pipe, stdout=pipe, stderr=pipe)
+    try:
+        os.write(writer.stdin.fileno(), INPUT[:100_000])  # This is more than a pipe holds.
+        writer.stderr.readline()  # It has met its first error.
+        time.sleep(0.5)
+        while writer.poll() is None and not is_readable(writer.stdout, 1.2):
+            writer.send_signal(signal.SIGTERM)
+        output = writer.stdout.read()
+        assert writer.wait(60) == 3
+    finally:
+        writer.kill()
+    handed_back = b"".join(line.split(b" ", 1)[1] for line in output.splitlines(keepends=True))
+    assert handed_back == INPUT[: 64 * 1024] + b"\n"
+
+
+def is_readable(stream, seconds):
+    return bool(select.select([stream], [], [], seconds)[0])
+
+
+test_failing_system_calls()
+test_file_size_limit()
+test_kills()
+test_intake_stops_at_the_allowance()
