@@ -19,3 +19,27 @@
 4. When the memory allowance fills, intake pauses. No unconfirmed measurement is discarded.
 5. The writer doesn't give up while there's a folder that it hasn't tried.
 6. An incomplete sweep is never passed off as complete, nor part of a line as a measurement.
+
+## Other rules
+- Every line is stored as it came, even outside a sweep. The reader calls such lines an incomplete
+  sweep. It ignores spaces around `begin` and `end`, and doesn't count blank lines as measurements.
+- A line needs its newline. A last line without one, or a line that's longer than the allowance, is
+  handed back as `partial`, and ends the run.
+- A line that wasn't acknowledged, even one that was handed back, may still have been stored.
+- A sweep can't span two runs. Runs read back in the order that they started, and several writers
+  can share a folder.
+- The writer doesn't make folders. It starts even if one is there but can't be read.
+- After changing folders, the writer stays in the new one until that fails.
+- Doubtful bytes and abandoned pieces are left on the disk, so each failed try may use up a batch's
+  worth of space.
+- SIGINT, SIGTERM or SIGHUP ends intake, and the writer stores what it holds. A second signal, a
+  second or more later, makes it give up and hand that back.
+- If standard output is closed, the writer goes on storing. If it's a pipe that nobody empties, the
+  writer waits, and intake pauses when the allowance fills.
+- `--time-limit` covers flushes. A disk that hangs while a file is opened or written holds up the
+  writer until that call returns.
+- The reader goes on past damage. It drops the lines that the damage touched, and treats what
+  follows as another sweep.
+- The reader can't notice a run that lies wholly in a folder that it wasn't given. It ignores files
+  that aren't named as pieces are.
+- The line numbers that the reader gives for a sweep are those of a plain `read`'s output.
