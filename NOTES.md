@@ -33,7 +33,8 @@
 - Doubtful bytes and abandoned pieces are left on the disk, so each failed try may use up a batch's
   worth of space.
 - SIGINT, SIGTERM or SIGHUP ends intake, and the writer stores what it holds. A second signal, a
-  second or more later, makes it give up and hand that back.
+  second or more later, makes it give up and hand that back. Once the hand-back has begun they're
+  ignored, so only SIGKILL or closing standard output can cut it short.
 - If standard output is closed, the writer goes on storing. If it's a pipe that nobody empties, the
   writer waits, and intake pauses when the allowance fills.
 - `--time-limit` covers flushes. A disk that hangs while a file is opened or written holds up the

@@ -13,14 +13,19 @@ pub fn run(take store: Store, allowance: Size, linger: Duration) -> u8 {
   claim never uses Writer.acknowledge except [Writer.commit]
 
   var writer = Writer { intake: Intake.new(allowance), store }
-  sockets.receive_signals([:int, :term, :hup], signals => writer.record(linger, signals)) catch e {
-    hand_back(writer.intake.backlog)
-    confirmed = writer.intake.backlog.confirmed_lines
+  sockets.receive_signals([:int, :term, :hup], signals => writer.work(linger, signals))
+}
+
+// Signals are still caught during the hand-back, so that one can't discard what's left of it.
+fn Writer.work(edit self, linger: Duration, signals: SignalQueue) -> u8 {
+  @record(linger, signals) catch e {
+    hand_back(@intake.backlog)
+    confirmed = @intake.backlog.confirmed_lines
     return io.report(3, "sweeps: stopped after line {confirmed}: {e.message}")
   }
 
-  hand_back(writer.intake.backlog)
-  if writer.complaint() is some(message) { io.report(1, "sweeps: {message}") } else { 0 }
+  hand_back(@intake.backlog)
+  if @complaint() is some(message) { io.report(1, "sweeps: {message}") } else { 0 }
 }
 
 fn Writer.record(edit self, linger: Duration, signals: SignalQueue) {

@@ -116,8 +116,34 @@ def test_intake_stops_at_the_allowance():
         assert writer.wait(60) == 3
     finally:
         writer.kill()
-    handed_back = b"".join(line.split(b" ", 1)[1] for line in output.splitlines(keepends=True))
-    assert handed_back == INPUT[: 64 * 1024] + b"\n"
+    assert handed_back(output) == INPUT[: 64 * 1024] + b"\n"
+
+
+def test_signal_during_the_hand_back():
+    # The first read takes all that there's room for, and handing that back overfills the pipe.
+    options = ["--memory", "64K", "--patience", "0s", "--inject", "create:1-"]
+    with open("input", "wb") as file:
+        file.write(INPUT)
+    with open("input", "rb") as source:
+        writer = subprocess.Popen(
+            write_command(new_folders(), *options),
+            stdin=source,
+            stdout=subprocess.PIPE,
+            stderr=subprocess.DEVNULL,
+        )
+    try:
+        assert is_readable(writer.stdout, 60)
+        writer.send_signal(signal.SIGTERM)
+        time.sleep(0.2)
+        output = writer.stdout.read()
+        assert writer.wait(60) == 3
+    finally:
+        writer.kill()
+    assert handed_back(output) == INPUT[: 64 * 1024] + b"\n"
+
+
+def handed_back(output):
+    return b"".join(line.split(b" ", 1)[1] for line in output.splitlines(keepends=True))
 
 
 def is_readable(stream, seconds):
@@ -128,3 +154,4 @@ test_failing_system_calls()
 test_file_size_limit()
 test_kills()
 test_intake_stops_at_the_allowance()
+test_signal_during_the_hand_back()
