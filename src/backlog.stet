@@ -8,7 +8,9 @@ const full_batch_size = 4 << 20
 // shared with the backlog, so that intake can go on while they're being written.
 pub data Batch { start: Size, bytes: Frozen<List<u8>> }
 
-spec fn end_of(batch: Batch) -> Int { batch.start + batch.bytes.size }
+pub spec fn end_of(batch: Batch) -> Int { batch.start + batch.bytes.size }
+
+pub spec fn is_line_start(stream: [u8], at: Int) -> Bool { at == 0 or stream.get(at - 1) == '\n' }
 
 pub type Backlog {
   pub readonly allowance: Size,
@@ -33,8 +35,18 @@ pub type Backlog {
     end_of(batch) <= @waiting_start and @received[batch.start..end_of(batch)] == batch.bytes.value
   }
 
-  claim @whole_bytes <= @waiting.size
-  claim @whole_bytes == 0 or @waiting[@whole_bytes - 1] == '\n'
+  // Batches are cut only between lines, and no whole line is overlooked.
+  claim is_line_start(@received, @waiting_start)
+  claim every batch in @batches { is_line_start(@received, batch.start) }
+  claim @whole_bytes <= @waiting.size and is_line_start(@waiting, @whole_bytes)
+  claim every at in @whole_bytes..@waiting.size { @waiting[at] != '\n' }
+
+  claim @confirmed_lines == @received[..@confirmed_bytes].count(byte => byte == '\n')
+
+// Whether no newline has been received from this offset on.
+pub spec fn Backlog.has_no_line_after(self, offset: Int) -> Bool {
+  every at in max(offset, 0)..@received.size { @received[at] != '\n' }
+}
 
 pub fn Backlog.new(allowance: Size) -> Backlog { Backlog { allowance } }
 
@@ -76,7 +88,13 @@ pub fn Backlog.next_batch(edit self) -> Batch {
 }
 
 // Whether there are no whole lines beyond the oldest batch.
-pub fn Backlog.is_on_last_batch(self) -> Bool { @batches.size == 1 and @whole_bytes == 0 }
+pub fn Backlog.is_on_last_batch(self) -> Bool {
+  claim if result {
+    @batches.first() is some(oldest) and @has_no_line_after(end_of(oldest))
+  }
+
+  @batches.size == 1 and @whole_bytes == 0
+}
 
 // Lets go of the oldest batch, which has to be durable by now.
 pub fn Backlog.confirm(edit self) {

@@ -21,6 +21,14 @@ test "only confirming makes room" {
   expect backlog.room() == 2
 }
 
+test "a batch isn't the last while another is queued behind it" {
+  var backlog = Backlog.new(16 << 20)
+  for _ in 0..2 { backlog.add("x".repeat(full_batch_size) + "\n") }
+  expect backlog.waiting.is_empty() and not backlog.is_on_last_batch()
+  backlog.confirm()
+  expect backlog.is_on_last_batch()
+}
+
 test "a long backlog comes out a batch at a time" {
   var backlog = Backlog.new(16 << 20)
   line = "x".repeat((1 << 20) - 1) + "\n"

@@ -16,11 +16,22 @@ pub type Intake {
   first_signal: MonotonicTime? = none,
 }
 
+// Taking input in never lets go of any, and none is taken in after the end.
+pub spec fn Intake.follows(self, earlier: Intake) -> Bool {
+  earlier.backlog.received.is_prefix_of(@backlog.received)
+    and @backlog.confirmed_bytes == earlier.backlog.confirmed_bytes
+    and @backlog.confirmed_lines == earlier.backlog.confirmed_lines
+    and earlier.backlog.batches.is_prefix_of(@backlog.batches)
+    and (earlier.end is none or (@end == earlier.end and identical(@backlog, earlier.backlog)))
+}
+
 pub fn Intake.new(allowance: Size) -> Intake { Intake { backlog: Backlog.new(allowance) } }
 
 // Reads until a batch is due: `linger` after its first line, or sooner if it's large or the input
 // has ended.
 pub fn Intake.gather(edit self, linger: Duration, signals: SignalQueue) {
+  claim @follows(old self)
+
   (_, signal) = tasks.race(() => @read_batch(linger), () => signals.next())
   if signal is not none { _ = @note_signal() }
 }
@@ -38,12 +49,20 @@ fn Intake.read_batch(edit self, linger: Duration) {
 // Runs `work`, and goes on reading meanwhile, so that slow storage doesn't hold up the instrument.
 // A second signal cancels the work.
 pub fn Intake.during<E>(edit self, signals: SignalQueue, work: fn() fails E) {
-  tasks.cancel_when_with(edit self, work, (edit intake) => {
-    loop {
-      (_, signal) = tasks.race(() => intake.keep_reading(), () => signals.next())
-      if signal is none or intake.note_signal() is :give_up { return }
-    }
-  })
+  claim @follows(old self)
+
+  tasks.cancel_when_with(edit self, work, (edit intake) => intake.read_until_stopped(signals))
+}
+
+fn Intake.read_until_stopped(edit self, signals: SignalQueue) {
+  claim @follows(old self)
+
+  loop {
+    invariant @follows(old self)
+
+    (_, signal) = tasks.race(() => @keep_reading(), () => signals.next())
+    if signal is none or @note_signal() is :give_up { return }
+  }
 }
 
 type Request = finish | give_up
@@ -66,6 +85,15 @@ fn Intake.keep_reading(edit self) {
 
 // Waits for some input. If none can be taken, it waits to be canceled.
 fn Intake.read_once(edit self) {
+  // Whatever is read goes into the backlog, and only the real end of the input counts as finished.
+  claim Stdin.read.calls.size <= 1
+  claim every Stdin.read(_) returned answer {
+    if answer is :ok(bytes) { @backlog.received == old @backlog.received + bytes }
+  }
+
+  claim Stdin.read returned :ok(_) or @backlog.received == old @backlog.received
+  claim if @end is :finished { (old @end) is :finished or Stdin.read returned :closed }
+
   room = @backlog.room()
   if @end is not none or room == 0 {
     _ = tasks.sleep(forever)

@@ -235,6 +235,24 @@ test "in an outage intake goes on until the allowance is full, pauses, and loses
   })
 }
 
+// A line that fills a batch by itself.
+fn huge_line(letter: Str) -> Text { letter.repeat(4 << 20) + "\n" }
+
+test "batches that queue up in an outage are all stored, though the input has ended" {
+  with_tool(() => {
+    lines: List<Text> = ["1\n", huge_line("x"), huge_line("y")]
+    process = start_command("write a --inject create:1-8")
+    for line in lines {
+      process.type_text(line)
+      wait(2s)
+    }
+
+    process.close_input()
+    expect process.wait_for_exit(1m) == 0 and process.stdout() == "ack 1\nack 2\nack 3\n"
+    expect run_command("read a").stdout == lines.join("")
+  })
+}
+
 test "a flush that takes too long counts as an error" {
   with_tool(() => {
     set_disk_fault(:slow(10s))

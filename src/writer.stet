@@ -5,12 +5,30 @@ import ./backlog { Backlog }
 import ./intake { Intake }
 import ./store { Store }
 
-type Writer { intake: Intake, store: Store, has_lost_acks: Bool = false }
+type Writer {
+  intake: Intake,
+  store: Store,
+  has_lost_acks: Bool = false,
+  last_ack: ProofOnly<Size> = proof_only(0),  // the number in the latest `ack`
+}
+
+// Whether the caller has been told of every confirmed line, unless that has become impossible.
+spec fn Writer.is_up_to_date(self) -> Bool {
+  @has_lost_acks or @last_ack == @intake.backlog.confirmed_lines
+}
+
+// Whether intake has ended, and every whole line that it took in is stored.
+spec fn Writer.is_done(self) -> Bool {
+  @intake.end is not none and @intake.backlog.has_no_line_after(@intake.backlog.confirmed_bytes)
+}
 
 // Returns the exit code.
 pub fn run(take store: Store, allowance: Size, linger: Duration) -> u8 {
   claim never uses Backlog.confirm except [Writer.commit]
   claim never uses Writer.acknowledge except [Writer.commit]
+  claim never uses Backlog.add except [Intake.read_once]
+  claim never uses Stdin except [Intake.read_once]
+  claim Writer.work returned result
 
   var writer = Writer { intake: Intake.new(allowance), store }
   sockets.receive_signals([:int, :term, :hup], signals => writer.work(linger, signals))
@@ -18,6 +36,19 @@ pub fn run(take store: Store, allowance: Size, linger: Duration) -> u8 {
 
 // Signals are still caught during the hand-back, so that one can't discard what's left of it.
 fn Writer.work(edit self, linger: Duration, signals: SignalQueue) -> u8 {
+  proved require @is_up_to_date()
+
+  // Exit code 0 means that the input was read to its end, and all of it is stored and acknowledged.
+  claim if result == 0 {
+    @intake.end is :finished
+      and not @has_lost_acks
+      and @intake.backlog.confirmed_bytes == @intake.backlog.received.size
+      and @last_ack == @intake.backlog.received.count(byte => byte == '\n')
+  }
+
+  // Short of giving up, it stores every whole line.
+  claim result == 3 or @is_done()
+
   @record(linger, signals) catch e {
     hand_back(@intake.backlog)
     confirmed = @intake.backlog.confirmed_lines
@@ -29,7 +60,12 @@ fn Writer.work(edit self, linger: Duration, signals: SignalQueue) -> u8 {
 }
 
 fn Writer.record(edit self, linger: Duration, signals: SignalQueue) {
+  proved require @is_up_to_date()
+  claim if succeeds { @is_up_to_date() and @is_done() }
+
   loop {
+    invariant @is_up_to_date()
+
     @intake.gather(linger, signals)
     if @commit(signals) is :last { return }
   }
@@ -38,6 +74,10 @@ fn Writer.record(edit self, linger: Duration, signals: SignalQueue) {
 type Committed = last | more_to_come
 
 fn Writer.commit(edit self, signals: SignalQueue) -> Committed {
+  proved require @is_up_to_date()
+  claim @is_up_to_date()
+  claim if succeeds and result is :last { @is_done() }
+
   // Memory is released, and lines are acknowledged, only once their batch is durable.
   claim before Backlog.confirm(backlog) {
     last Store.put(_, stored, _) returned _ and backlog.batches.first() == stored
@@ -57,7 +97,10 @@ fn Writer.commit(edit self, signals: SignalQueue) -> Committed {
 
 // Measurements are still worth storing when nobody hears of it, so lost output doesn't end the run.
 fn Writer.acknowledge(edit self, lines: Size, signals: SignalQueue) {
+  claim @has_lost_acks or io.write_stdout("ack {@last_ack}\n".bytes) returned _
+
   if @has_lost_acks { return }
+  @last_ack = proof_only(lines)
   @intake.during(signals, () => io.write_stdout("ack {lines}\n")) catch e {
     Log.line("sweeps: can't acknowledge line {lines}: {e}")
     @has_lost_acks = true
