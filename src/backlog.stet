@@ -22,7 +22,7 @@ pub type Backlog {
   pub readonly whole_bytes: Size = 0,      // how much of it is whole lines
   pub readonly received: ProofOnly<List<u8>> = proof_only([]),
 }
-  claim @received.size - @confirmed_bytes <= @allowance
+  claim 0 <= @received.size - @confirmed_bytes <= @allowance
 
   // Whatever was received and isn't confirmed is still here, in order.
   claim @confirmed_bytes == (@batches.first()?.start else @waiting_start)
@@ -47,6 +47,8 @@ pub type Backlog {
 pub spec fn Backlog.has_no_line_after(self, offset: Int) -> Bool {
   every at in max(offset, 0)..@received.size { @received[at] != '\n' }
 }
+
+pub spec fn Backlog.unconfirmed(self) -> [u8] { @received[@confirmed_bytes..] }
 
 pub fn Backlog.new(allowance: Size) -> Backlog { Backlog { allowance } }
 

@@ -253,6 +253,20 @@ test "batches that queue up in an outage are all stored, though the input has en
   })
 }
 
+test "every batch that's queued is handed back, and then what's waiting" {
+  with_tool(() => {
+    process = start_command("write a --inject create:1-")
+    for text in ["1\n", huge_line("x"), "2\n3"] {
+      process.type_text(text)
+      wait(2s)
+    }
+
+    expect process.wait_for_exit(10m) == 3
+    expect process.stdout()
+      == "unconfirmed 1\nunconfirmed {huge_line("x")}unconfirmed 2\npartial 3\n"
+  })
+}
+
 test "a flush that takes too long counts as an error" {
   with_tool(() => {
     set_disk_fault(:slow(10s))

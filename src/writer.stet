@@ -1,7 +1,7 @@
 // The write command: gathers a batch, stores it, acknowledges it, and starts again.
 import io
 import sockets { SignalQueue }
-import ./backlog { Backlog }
+import ./backlog { Backlog, is_line_start }
 import ./intake { Intake }
 import ./store { Store }
 
@@ -48,6 +48,9 @@ fn Writer.work(edit self, linger: Duration, signals: SignalQueue) -> u8 {
 
   // Short of giving up, it stores every whole line.
   claim result == 3 or @is_done()
+
+  // However it ends, what it still holds is handed back.
+  claim any hand_back(backlog) returned _ { identical(backlog, @intake.backlog) }
 
   @record(linger, signals) catch e {
     hand_back(@intake.backlog)
@@ -107,10 +110,42 @@ fn Writer.acknowledge(edit self, lines: Size, signals: SignalQueue) {
   }
 }
 
+// How these bytes look when they're handed back.
+spec fn marked(bytes: [u8]) -> [u8] {
+  decreases bytes.size
+
+  if bytes.is_empty() { return [] }
+  end = bytes.find('\n') else return "partial ".bytes + bytes + ['\n']
+  "unconfirmed ".bytes + bytes[..end + 1] + marked(bytes[end + 1..])
+}
+
+proof fn marked_in_parts(bytes: [u8], at: Int) {
+  require 0 <= at <= bytes.size, is_line_start(bytes, at)
+  decreases at
+  claim marked(bytes) == marked(bytes[..at]) + marked(bytes[at..])
+
+  if at > 0 and bytes.find('\n') is some(end) {
+    prove bytes[..at].find('\n') == end
+    marked_in_parts(bytes[end + 1..], at - end - 1)
+  }
+}
+
 // Prints whatever is still in memory, so that the caller can keep it some other way.
 fn hand_back(backlog: Backlog) {
+  claim io.write_stdout failed _ or io.printed() == marked(backlog.unconfirmed())
+
   {
-    for batch in backlog.batches { print_unconfirmed(batch.bytes.value) }
+    for index, batch in backlog.batches {
+      spec start =
+        backlog.batches.get(index)?.start else backlog.received.size - backlog.waiting.size
+
+      invariant io.printed() is some(out)
+        and out + marked(backlog.received[start..]) == marked(backlog.unconfirmed())
+
+      proof marked_in_parts(backlog.received[batch.start..], batch.bytes.size)
+      print_unconfirmed(batch.bytes.value)
+    }
+
     print_unconfirmed(backlog.waiting)
   } catch e {
     Log.line("sweeps: can't hand back the unconfirmed lines: {e}")
@@ -118,8 +153,14 @@ fn hand_back(backlog: Backlog) {
 }
 
 fn print_unconfirmed(bytes: [u8]) {
+  claim if succeeds { io.printed() == marked(bytes) }
+  claim if fails { io.write_stdout failed _ }
+
   var rest = bytes, output = List<u8>()
   while not rest.is_empty() {
+    invariant io.printed() is some(out) and out + output + marked(rest) == marked(bytes)
+    invariant output.is_empty() or not rest.is_empty()
+
     (line, after) = rest.cut('\n')
     output.extend(if after is none { "partial " } else { "unconfirmed " })
     output.extend(line)
