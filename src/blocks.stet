@@ -37,6 +37,7 @@ pub data Page { offset: Size, starts_line: Bool, bytes: [u8] }
 
 pub fn Label.block(self) -> List<u8> {
   claim result.size == block_size
+  claim read_label(result, @id) == self
 
   var block = empty_block(label_kind)
   block.store_le64(8, u64(@id.run.started))
@@ -67,6 +68,7 @@ pub fn read_label(block: [u8], id: PieceId) -> Label? {
 pub fn Page.block(self, run: RunId) -> List<u8> {
   require @bytes.size <= page_capacity
   claim result.size == block_size
+  claim read_page(result, run) == self
 
   var block = empty_block(page_kind)
   block.store_le64(8, u64(@offset))
