@@ -1,4 +1,5 @@
 // The input that isn't durably stored yet. Bytes leave it only by being confirmed.
+import ./carrying { is_line_start }
 
 // Lines are cut into batches of about this size, so that after an outage a slow or nearly full disk
 // can still take them a batch at a time.
@@ -10,7 +11,12 @@ pub data Batch { start: Size, bytes: Frozen<List<u8>> }
 
 pub spec fn end_of(batch: Batch) -> Int { batch.start + batch.bytes.size }
 
-pub spec fn is_line_start(stream: [u8], at: Int) -> Bool { at == 0 or stream.get(at - 1) == '\n' }
+// Whether the batch has the stream's bytes at its offset, and begins at the start of a line.
+pub spec fn is_batch_of(batch: Batch, stream: [u8]) -> Bool {
+  end_of(batch) <= stream.size
+    and batch.bytes.value == stream[batch.start..end_of(batch)]
+    and is_line_start(stream, batch.start)
+}
 
 pub type Backlog {
   pub readonly allowance: Size,
@@ -81,6 +87,7 @@ pub fn Backlog.add(edit self, bytes: [u8]) {
 // Returns the oldest unconfirmed lines, if any. Until they're confirmed, it returns the same ones.
 pub fn Backlog.next_batch(edit self) -> Batch {
   claim @batches.first() == result and result.start == @confirmed_bytes
+  claim is_batch_of(result, @received)
   claim if (old @batches).first() is some(oldest) { result == oldest }
   claim if (old @batches).is_empty() { result.bytes.size == old @whole_bytes }
   claim @received == old @received and @confirmed_bytes == old @confirmed_bytes

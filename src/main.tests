@@ -149,6 +149,17 @@ test "a damaged page loses only the lines that it had a part of" {
   })
 }
 
+test "damage just before the edge of a stretch doesn't pass off the rest of a line" {
+  with_tool(() => {
+    // The 1,044th line runs from the 256th page, which is the last of a stretch, into the next.
+    line = "1".repeat(999) + "\n"
+    _ = run_command("write a", input: line.repeat(1050))
+    edit_file(pieces_in("a")[0], (edit bytes) => bytes[(2 + 255) * 4096 + 100] ^= 1)
+    result = run_command("read a")
+    expect result.exit_code == 3 and result.stdout == line.repeat(1045)
+  })
+}
+
 test "a piece that was cut short, and a folder that isn't there, are reported" {
   with_tool(() => {
     _ = run_command("write a", input: sweep_x)

@@ -2,7 +2,8 @@
 // only on success. No piece is ever opened for writing again, so no flush can follow a failed one.
 import io
 import tasks
-import ./backlog { Batch }
+import ./backlog { Batch, is_batch_of }
+import ./carrying { carries }
 import ./blocks { Label, Page, PieceId, block_size, first_page_at, page_capacity }
 import ./faults { Faults }
 
@@ -76,16 +77,45 @@ pub fn Piece.append(take self, batch: Batch, is_last: Bool, edit faults: Faults)
 }
 
 fn pages_of(batch: Batch, from: Size, to: Size, run: blocks.RunId) -> List<u8> {
+  require from <= to <= batch.bytes.size
+  claim every stream: List<u8> {
+    if is_batch_of(batch, stream) {
+      carries(result, run, stream, batch.start + from, batch.start + to)
+    }
+  }
+
   var pages = List<u8>()
   pages.reserve((to - from).ceil_div(page_capacity) * block_size)
   for at in from..to by page_capacity {
+    invariant every stream: List<u8> {
+      if is_batch_of(batch, stream) {
+        carries(pages, run, stream, batch.start + from, batch.start + min(at, to))
+      }
+    }
+
     page = Page {
       offset: batch.start + at,
       starts_line: at == 0 or batch.bytes[at - 1] == '\n',
       bytes: batch.bytes[at..min(at + page_capacity, to)],
     }
 
-    pages.append(page.block(run))
+    block = page.block(run)
+    spec next = page.offset + page.bytes.size
+    prove block[..block_size] == block
+    prove every stream: List<u8> {
+      if is_batch_of(batch, stream) {
+        carries(pages + block, run, stream, batch.start + from, next)
+      }
+    } by {
+      prove carrying.is_page_of(page, stream)
+      prove carries(block, run, stream, page.offset, next) by {
+        unfold carries(block, run, stream, page.offset, next) 2
+      }
+
+      carrying.carries_on(pages, block, run, stream, batch.start + from, page.offset, next)
+    }
+
+    pages.append(block)
   }
 
   pages

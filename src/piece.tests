@@ -35,6 +35,13 @@ test "a long line goes on in the next page" {
     == Page { offset: page_capacity, starts_line: false, bytes: "y\n" }
 }
 
+test "a page at the edge of a stretch says whether it starts a line" {
+  edge = each("x", "\n")
+  _ = piece_with("x".repeat(stretch_size - 1) + edge + "y\n")
+  expect blocks.read_page(block_at(2 + stretch_size / page_capacity), id.run)
+    == Page { offset: stretch_size, starts_line: edge == "\n", bytes: "y\n" }
+}
+
 test "after a failed flush the bytes still read back, but no label covers them" {
   piece = piece_with("one\n")
   Disk.failing_syncs = 1

@@ -1,7 +1,8 @@
 // The write command: gathers a batch, stores it, acknowledges it, and starts again.
 import io
 import sockets { SignalQueue }
-import ./backlog { Backlog, is_line_start }
+import ./backlog { Backlog }
+import ./carrying { is_line_start }
 import ./intake { Intake }
 import ./store { Store }
 

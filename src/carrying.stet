@@ -1,0 +1,45 @@
+// What it means for blocks to carry part of a run's stream. The writer's claims say that it writes
+// such blocks, and the reader's say what it makes of them. None of this is built into the program.
+import ./blocks { Label, Page, RunId, block_size, first_page_at }
+
+pub spec fn is_line_start(stream: [u8], at: Int) -> Bool { at == 0 or stream.get(at - 1) == '\n' }
+
+// Whether the page has the stream's bytes at its offset, and is right about starting a line.
+pub spec fn is_page_of(page: Page, stream: [u8]) -> Bool {
+  page.offset + page.bytes.size <= stream.size
+    and page.bytes == stream[page.offset..page.offset + page.bytes.size]
+    and page.starts_line == is_line_start(stream, page.offset)
+}
+
+// Whether these blocks are intact pages that carry the stream from `from` up to `to`, in order.
+pub spec fn carries(pages: [u8], run: RunId, stream: [u8], from: Int, to: Int) -> Bool {
+  decreases pages.size
+  claim if result { from <= to and pages.size % block_size == 0 }
+
+  if pages.size < block_size { return pages.is_empty() and from == to }
+  page = blocks.read_page(pages[..block_size], run) else return false
+  page.offset == from
+    and not page.bytes.is_empty()
+    and is_page_of(page, stream)
+    and carries(pages[block_size..], run, stream, from + page.bytes.size, to)
+}
+
+pub proof fn carries_on(
+  first: [u8],
+  second: [u8],
+  run: RunId,
+  stream: [u8],
+  from: Int,
+  middle: Int,
+  to: Int,
+) {
+  require carries(first, run, stream, from, middle), carries(second, run, stream, middle, to)
+  decreases first.size
+  claim carries(first + second, run, stream, from, to)
+
+  if first.size >= block_size and blocks.read_page(first[..block_size], run) is some(page) {
+    prove (first + second)[..block_size] == first[..block_size]
+    prove (first + second)[block_size..] == first[block_size..] + second
+    carries_on(first[block_size..], second, run, stream, from + page.bytes.size, middle, to)
+  }
+}
