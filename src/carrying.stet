@@ -43,3 +43,10 @@ pub proof fn carries_on(
     carries_on(first[block_size..], second, run, stream, from + page.bytes.size, middle, to)
   }
 }
+
+// Whether a file's pages, up to the label's trusted length, carry the part of the stream that the
+// label names.
+pub spec fn describes(label: Label, file: [u8], stream: [u8]) -> Bool {
+  first_page_at <= label.length <= file.size
+    and carries(file[first_page_at..label.length], label.id.run, stream, label.start, label.end)
+}

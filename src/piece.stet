@@ -2,8 +2,8 @@
 // only on success. No piece is ever opened for writing again, so no flush can follow a failed one.
 import io
 import tasks
-import ./backlog { Batch, is_batch_of }
-import ./carrying { carries }
+import ./backlog { Batch, end_of, is_batch_of }
+import ./carrying { carries, describes }
 import ./blocks { Label, Page, PieceId, block_size, first_page_at, page_capacity }
 import ./faults { Faults }
 
@@ -18,7 +18,10 @@ pub fn path_of(folder: Path, id: PieceId) -> Path { "{folder}/{id.file_name()}" 
 // Makes an empty piece that carries on from offset `start` of the stream. Its label fixes the end
 // of the piece before it, without touching that file, whose disk may be dead.
 pub fn Piece.create(folder: Path, id: PieceId, start: Size, edit faults: Faults) -> Piece {
-  claim if succeeds { result.label.start == start and result.label.end == start }
+  spec empty = Label { id, start, end: start, length: first_page_at, is_last: false }
+  claim if succeeds { result.label == empty }
+  claim before io.File.write_at(_, at, data) { at == 0 and data == empty.block() + empty.block() }
+  claim before io.File.sync(_) { io.File.write_at returned _ }
   claim if succeeds { io.File.sync returned _ and io.sync_parent returned _ }
 
   path = path_of(folder, id)
@@ -29,6 +32,26 @@ pub fn Piece.create(folder: Path, id: PieceId, start: Size, edit faults: Faults)
   file.sync()
   io.sync_parent(path)
   Piece { file, path, label }
+}
+
+// Whether the file has every page that's been written so far, where it was written.
+spec fn has_written_pages(file: [u8]) -> Bool {
+  every io.File.write_at(_, at, data) returned _ {
+    at < first_page_at or (at + data.size <= file.size and file[at..at + data.size] == data)
+  }
+}
+
+// Whether those pages, in any file that `label` was true of, carry the batch's stream on to `end`
+// by the file offset `length`.
+spec fn has_extended(label: Label, batch: Batch, length: Int, end: Int) -> Bool {
+  every file: List<u8> {
+    every stream: List<u8> {
+      if has_written_pages(file) and is_batch_of(batch, stream) and describes(label, file, stream) {
+        first_page_at <= length <= file.size
+          and carries(file[first_page_at..length], label.id.run, stream, label.start, end)
+      }
+    }
+  }
 }
 
 // Stores a batch durably. That takes two flushes, because bytes that a flush has lost still read
@@ -54,13 +77,71 @@ pub fn Piece.append(take self, batch: Batch, is_last: Bool, edit faults: Faults)
   }
 
   claim if succeeds { io.File.sync.calls.size == 2 }
-  claim if succeeds { result.label.end == batch.start + batch.bytes.size }
+  claim if succeeds {
+    result.label == Label { ..old @label, end: end_of(batch), length: result.label.length, is_last }
+  }
+
+  // No page is written over another.
+  claim before io.File.write_at(_, at, _) {
+    every io.File.write_at(_, earlier, data) returned _ {
+      at < first_page_at or earlier + data.size <= at
+    }
+  }
+
+  // A label covers just one more batch than the last, and only pages that were written for it.
+  claim before io.File.write_at(_, at, data) {
+    if at < first_page_at {
+      blocks.read_label(data, old @label.id) is some(label)
+        and label == Label { ..old @label, end: end_of(batch), length: label.length, is_last }
+        and has_extended(old @label, batch, label.length, label.end)
+    }
+  }
+
+  claim if succeeds {
+    any io.File.write_at(_, at, data) returned _ {
+      at == 0 and blocks.read_label(data, old @label.id) == result.label
+    }
+  }
 
   var length = @label.length
   for from in 0..batch.bytes.size by stretch_size {
+    invariant length >= @label.length
+    invariant every io.File.write_at(_, earlier, data) returned _ {
+      first_page_at <= earlier and earlier + data.size <= length
+    }
+
+    invariant has_extended(@label, batch, length, batch.start + min(from, batch.bytes.size))
+
     pages = pages_of(batch, from, min(from + stretch_size, batch.bytes.size), @label.id.run)
     faults.check(:write, @path)
     @file.write_at(length, pages)
+    spec next = batch.start + min(from + stretch_size, batch.bytes.size)
+    prove every file: List<u8> {
+      every stream: List<u8> {
+        if has_written_pages(file)
+            and is_batch_of(batch, stream)
+            and describes(@label, file, stream) {
+          carries(file[first_page_at..length] + pages, @label.id.run, stream, @label.start, next)
+        }
+      }
+    } by {
+      carrying.carries_on(
+        file[first_page_at..length],
+        pages,
+        @label.id.run,
+        stream,
+        @label.start,
+        batch.start + from,
+        next,
+      )
+    }
+
+    prove every file: List<u8> {
+      if has_written_pages(file) {
+        file[first_page_at..length + pages.size] == file[first_page_at..length] + pages
+      }
+    }
+
     length += pages.size
     _ = tasks.yield_now()  // If this task was canceled, the flush fails.
   }
