@@ -32,6 +32,10 @@ pub type Store {
   pieces_tried: Size = 0,
   current: Piece? = none,
 }
+  claim @history.folders.size == @folders.size
+  claim if @current is some(open) {
+    open.label.id == PieceId { run: @run, number: @pieces_tried }
+  }
 
 pub table GaveUp  | message: LogLine {
   out_of_patience | "every folder has failed"
@@ -75,6 +79,23 @@ pub fn Store.put(edit self, batch: Batch, is_last: Bool) fails GaveUp {
     last Piece.append(_, stored, _, _) returned _ and identical(stored, batch)
   }
 
+  claim before Piece.append(_, _, marks_end, _) { marks_end == is_last }
+
+  // A fresh piece takes over just where the confirmed input ends.
+  claim before Piece.create(_, _, start, _) { start == batch.start }
+
+  // Unless it's canceled, it gives up only when every folder has failed since the last success.
+  claim if fails :out_of_patience { @history.folders.all(folder => folder.has_failed_in_outage) }
+  claim if succeeds {
+    not @history.folders.any(folder => folder.has_failed_in_outage)
+  }
+
+  // A folder counts as failed only after a try of its own.
+  claim before History.note_failure(_, _, _) {
+    History.note_failure.calls.size < Store.try_to_put.calls.size
+      and not last Store.try_to_put returned _
+  }
+
   while not tasks.is_canceled() {
     tasks.limit_waits(@time_limit, () => @try_to_put(batch, is_last)) catch e {
       if not tasks.is_canceled() { @recover_from(e) }
@@ -101,6 +122,15 @@ fn Store.try_to_put(edit self, batch: Batch, is_last: Bool) {
 }
 
 fn Store.fresh_piece(edit self, start: Size) -> Piece {
+  require @current is none
+
+  // It's made in the folder that the history chose, and sorts after the run's other pieces.
+  claim before Piece.create(folder, id, _, _) {
+    folder == (old @folders)[old @history.current].path
+      and id.run == old @run
+      and id.number > old @pieces_tried
+  }
+
   @folders[@history.current].make_name_durable()
   @pieces_tried += 1
   id = PieceId { run: @run, number: @pieces_tried }

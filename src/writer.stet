@@ -1,7 +1,7 @@
 // The write command: gathers a batch, stores it, acknowledges it, and starts again.
 import io
 import sockets { SignalQueue }
-import ./backlog { Backlog }
+import ./backlog { Backlog, end_of, is_batch_of }
 import ./carrying { is_line_start }
 import ./intake { Intake }
 import ./store { Store }
@@ -85,6 +85,15 @@ fn Writer.commit(edit self, signals: SignalQueue) -> Committed {
   // Memory is released, and lines are acknowledged, only once their batch is durable.
   claim before Backlog.confirm(backlog) {
     last Store.put(_, stored, _) returned _ and backlog.batches.first() == stored
+  }
+
+  // Each batch is the input's next bytes, and the run is marked as ended only with its last.
+  claim before Store.put(_, batch, is_last) {
+    batch.start == old @intake.backlog.confirmed_bytes
+      and is_batch_of(batch, old @intake.backlog.received)
+      and (not is_last
+        or ((old @intake.end) is not none
+          and (old @intake.backlog).has_no_line_after(end_of(batch))))
   }
 
   claim before Writer.acknowledge(writer, lines, _) {
