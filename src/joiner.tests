@@ -39,3 +39,11 @@ test "a page past the trusted end is left out" {
   expect joiner.add(Page { offset: 4, starts_line: true, bytes: "2\n" }, 4, edit lines) is none
   expect lines == "1\n".bytes
 }
+
+test "skipping into the middle of a line drops both of its parts" {
+  var joiner = Joiner.new(), lines = List<u8>()
+  _ = joiner.add(Page { offset: 0, starts_line: true, bytes: "1\n2" }, 9, edit lines)
+  expect joiner.skip_to(3) is none and joiner.skip_to(5) == Gap { from: 3, to: 5 }
+  expect joiner.add(Page { offset: 5, starts_line: false, bytes: "2\n3\n" }, 9, edit lines) is none
+  expect lines == "1\n3\n".bytes
+}
