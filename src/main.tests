@@ -345,6 +345,16 @@ test "a label whose own flush failed is overruled by the next piece" {
   })
 }
 
+test "a piece with no label doesn't hide where the one after it starts" {
+  with_tool(() => {
+    // The first piece's label covers the line, but its flush fails. No other try gets that far.
+    _ = run_command("write a --patience 1s --inject flush:2-", input: "1\n")
+    write_file(pieces_in("a")[1], "")
+    result = run_command("read a")
+    expect result.exit_code == 1 and result.stdout == ""
+  })
+}
+
 test "a reader that isn't given every folder says so" {
   with_tool(() => {
     // Each line is a batch. The first and the last go to a, and the second to b.

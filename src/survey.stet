@@ -87,6 +87,10 @@ fn Found.inspect(edit self) {
 // How far into the stream a piece is trusted. A label whose own flush failed may claim more than
 // the writer did, so the start of the next piece overrules it.
 pub fn Run.limit_of(self, index: Size, label: Label) -> Size {
+  require index < @pieces.size
+  spec successor = @pieces[index + 1..].first_where(found => found.label is not none)?.label
+  claim result == min(label.end, successor?.start else label.end)
+
   for later in @pieces[index + 1..] {
     if later.label is some(next) { return min(label.end, next.start) }
   }
