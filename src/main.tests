@@ -113,6 +113,22 @@ test "a reader beside a live writer sees what's been acknowledged" {
   })
 }
 
+test "a reader finds no damage, wherever it's paused while the writer changes folders" {
+  with_tool(() => {
+    // Each line is a batch. The first and the last go to a, and the second to b.
+    command = "write a b --memory 2 --inject write:2:full --inject write:4:full"
+    results = simulate(only: [], () => {
+      tasks.map_index(
+        2,
+        i => run_command(if i == 0 { command } else { "read b a" }, input: "1\n2\n3\n"),
+      )
+    })
+
+    expect results[0].exit_code == 0
+    expect results[1].exit_code != 3 and "1\n2\n3\n".starts_with(results[1].stdout)
+  })
+}
+
 test "two writers can share a folder" {
   with_tool(() => {
     results = simulate(only: [], () => {

@@ -65,6 +65,10 @@ fn list(folders: [Path], edit faults: List<LogLine>) -> List<Found> {
 // Takes the newer of the intact labels. Either was written only after its pages were flushed.
 fn Found.inspect(edit self) {
   file = io.open(@path)
+
+  // A live writer adds labels, then pages, then a label for those. So whether there should be a
+  // label goes by the size before they're read, and whether its pages are there by the size after.
+  @file_size = file.size()
   var failure: io.Error? = none
   for at in [0, block_size] {
     block = file.read_exact(at, block_size) catch e {
@@ -81,7 +85,7 @@ fn Found.inspect(edit self) {
   }
 
   if @label is none and failure is some(e) { fail e }
-  @file_size = file.size()
+  if @label is not none { @file_size = file.size() }
 }
 
 // How far into the stream a piece is trusted. A label whose own flush failed may claim more than

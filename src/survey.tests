@@ -1,0 +1,64 @@
+import system { Disk, FakeDisk, Fs, OpenFile }
+
+with Fs, Disk, FileInfo, FileControl = FakeDisk.new()
+
+fn id_of(number: Size) -> PieceId { PieceId { run: RunId { started: 1, tag: 2 }, number } }
+
+// Writes a piece that has room for one page, and whose labels have these ends.
+fn add_piece(folder: Str, number: Size, ends: [Size; 2] = [2, 2]) {
+  id = id_of(number)
+  var bytes = List<u8>()
+  for end in ends {
+    bytes.append(Label { id, start: 0, end, length: 3 * block_size, is_last: false }.block())
+  }
+
+  bytes.grow_by(block_size, 0)
+  Fs.files["{folder}/{id.file_name()}"] = bytes
+}
+
+test "a piece that's made between two folders' listings isn't missed" {
+  add_piece("a", 1)
+  add_piece("b", 2)
+
+  // Both are made during the second round, after a is listed and before b is.
+  for _ in 0..3 { Fs.list.answer_next(:ok([])) }
+  expect of(["a", "b"]).runs[0].pieces.map(found => found.id) == [id_of(1), id_of(2)]
+}
+
+test "a piece that's written while it's being inspected isn't called damaged" {
+  add_piece("a", 1)
+
+  // It's still empty until both of its labels have been looked for.
+  Disk.size.answer_next(:ok(0))
+  for _ in 0..2 { Disk.read_at.answer_next(:ok(0)) }
+  expect of(["a"]).faults.is_empty()
+  expect before Disk.size(_) { Disk.read_at never called }
+}
+
+test "a piece that grows while it's being inspected is read as far as its label says" {
+  add_piece("a", 1)
+  Disk.size.answer_next(:ok(first_page_at))
+  expect of(["a"]).runs[0].pieces[0].file_size == 3 * block_size
+}
+
+test "the newer label counts, whichever copy it is" {
+  add_piece("a", 1, each([2, 4], [4, 2]))
+  expect of(["a"]).runs[0].last_label()?.end == 4
+}
+
+test "one label that can't be read loses nothing, and two are reported" {
+  add_piece("a", 1)
+  Disk.read_at.answer_next(:failed(:other))
+  expect of(["a"]).runs[0].last_label()?.end == 2
+
+  for _ in 0..2 { Disk.read_at.answer_next(:failed(:other)) }
+  expect of(["a"]).faults.size == 1
+}
+
+test "of two copies of a piece, only the longer is read" {
+  add_piece("a", 1, [4, 4])
+  add_piece("b", 1, [2, 2])
+  run = of(if each(true, false) { ["a", "b"] } else { ["b", "a"] }).runs[0]
+  limits = List.filled_by(2, i => run.limit_of(i, run.pieces[i].label else panic("it has one")))
+  expect limits == [0, 4]
+}
