@@ -12,16 +12,19 @@ pub data Run { id: RunId, pieces: List<Found> }
 pub data Survey { runs: List<Run> = [], faults: List<LogLine> = [] }
 
 pub fn of(folders: [Path]) -> Survey {
-  // A live writer may go from one folder to another between their listings, which would look like
-  // a missing piece. Two listings that agree haven't missed one.
-  var faults = List<LogLine>(), pieces = list(folders, edit faults)
-  loop {
-    earlier = pieces.map(found => found.id)
-    faults.clear()
-    pieces = list(folders, edit faults)
-    if pieces.map(found => found.id) == earlier { break }
+  claim never uses list except [settled_list]
+
+  // Each run has only its own pieces, in the order that they were tried.
+  claim every run in result.runs {
+    every i, found in run.pieces {
+      found.id.run == run.id and (i == 0 or run.pieces[i - 1].id.number <= found.id.number)
+    }
   }
 
+  // Runs come in the order that they started, and none comes twice.
+  claim every i in 1..result.runs.size { is_earlier(result.runs[i - 1].id, result.runs[i].id) }
+
+  var faults = List<LogLine>(), pieces = settled_list(folders, edit faults)
   for edit found in pieces {
     found.inspect() catch e {
       faults.push("{e}")
@@ -40,12 +43,46 @@ pub fn of(folders: [Path]) -> Survey {
   })
 
   var runs = List<Run>()
-  for found in take pieces {
+  spec sorted = pieces
+  for at, found in take pieces {
+    invariant runs.is_empty() == (at == 0)
+    invariant if runs.last() is some(run) { run.pieces.last()?.id == sorted[at - 1].id }
+    invariant every run in runs {
+      every i, each in run.pieces {
+        each.id.run == run.id and (i == 0 or run.pieces[i - 1].id.number <= each.id.number)
+      }
+    }
+
+    invariant every i in 1..runs.size { is_earlier(runs[i - 1].id, runs[i].id) }
+
     if runs.last()?.id != found.id.run { runs.push(Run { id: found.id.run, pieces: [] }) }
     runs[runs.size - 1].pieces.push(found)
   }
 
   Survey { runs, faults }
+}
+
+spec fn is_earlier(a: RunId, b: RunId) -> Bool {
+  a.started < b.started or (a.started == b.started and a.tag < b.tag)
+}
+
+// A live writer may go from one folder to another between their listings, which would look like a
+// missing piece. Two listings that agree haven't missed one.
+fn settled_list(folders: [Path], edit faults: List<LogLine>) -> List<Found> {
+  claim list.calls.size >= 2
+  claim every call in list.calls[list.calls.size - 2..] {
+    call.result is some(listed) and listed.map(found => found.id) == result.map(found => found.id)
+  }
+
+  var pieces = list(folders, edit faults)
+  loop {
+    invariant list.calls.last()?.result is some(listed) and identical(listed, pieces)
+
+    earlier = pieces.map(found => found.id)
+    faults.clear()
+    pieces = list(folders, edit faults)
+    if pieces.map(found => found.id) == earlier { return pieces }
+  }
 }
 
 fn list(folders: [Path], edit faults: List<LogLine>) -> List<Found> {
