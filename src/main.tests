@@ -176,6 +176,14 @@ test "damage just before the edge of a stretch doesn't pass off the rest of a li
   })
 }
 
+test "more lines than are passed on at once all read back" {
+  with_tool(() => {
+    input = "begin z\n" + List.filled_by(20_000, i => "{i}\n").join("") + "end\n"
+    expect run_command("write a", input: input).exit_code == 0
+    expect run_command(each("read a", "read a --only-complete")) == CommandResult { stdout: input }
+  })
+}
+
 test "a piece that was cut short, and a folder that isn't there, are reported" {
   with_tool(() => {
     _ = run_command("write a", input: sweep_x)

@@ -40,7 +40,7 @@ pub fn run(folders: [Path], view: View) -> u8 {
 fn Reader.read_run(edit self, stored: Run) {
   name = stored.id.name()
   @report("run {name}")
-  replay.replay(stored, event => {
+  _ = replay.replay(stored, event => {
     match event {
       :lines(lines) => @add_lines(lines)
       :gap(gap) => {
