@@ -1,7 +1,7 @@
 // Reads the trusted pages of one run, and passes on what they hold.
 import io
 import ./blocks { Label, block_size, first_page_at }
-import ./carrying { is_page_of }
+import ./carrying { carries, describes, is_page_of }
 import ./joiner { Gap, Joiner }
 import ./survey { Found, Run }
 
@@ -28,7 +28,63 @@ spec fn is_caught_up(lines: [u8], joiner: Joiner, stream: [u8]) -> Bool {
   not joiner.is_skipping and joiner.agrees_with(stream) and lines == stream[..joiner.line_start()]
 }
 
+spec fn has_read_cleanly() -> Bool { io.open never failed and io.File.read_exact never failed }
+
+// What one piece's file holds, and the label that the writer last confirmed there. In a run's last
+// piece it may be a later one, whose own flush didn't succeed.
+data Stored { file: List<u8>, confirmed: Label }
+
+// Whether the piece that was found has the pages that the writer confirmed.
+spec fn has_pages(found: Found, label: Label, stored: Stored, stream: [u8]) -> Bool {
+  io.holds(found.path.display(), stored.file)
+    and describes(stored.confirmed, stored.file, stream)
+    and stored.confirmed.id == found.id
+    and stored.confirmed.length <= min(label.length, found.file_size)
+}
+
+// Whether the run is as the writer left it. Each piece takes over where the last was confirmed to
+// end. Its label may go further, if its own flush failed, or be missing, if it confirmed nothing.
+spec fn is_chain(run: Run, stored: [Stored]) -> Bool {
+  stored.size == run.pieces.size
+    and (run.last_label()?.end else 0) == (stored.last()?.confirmed.end else 0)
+    and every i, found in run.pieces {
+      confirmed = stored[i].confirmed
+      confirmed.start == (if i == 0 { 0 } else { stored[i - 1].confirmed.end })
+        and confirmed.start <= confirmed.end
+        and match found.label {
+          some(label) => label.start == confirmed.start and label.end >= confirmed.end
+          none => confirmed.end == confirmed.start
+        }
+    }
+}
+
+spec fn is_intact(run: Run, stored: [Stored], stream: [u8]) -> Bool {
+  is_chain(run, stored) and every i, found in run.pieces {
+    if found.label is some(label) { has_pages(found, label, stored[i], stream) }
+  }
+}
+
+// The reader trusts each piece just as far as the writer did.
+proof fn limits_are_right(run: Run, stored: [Stored], index: Size, label: Label) {
+  require is_chain(run, stored), index < run.pieces.size, run.pieces[index].label == label
+  claim run.limit_of(index, label) == stored[index].confirmed.end
+
+  spec later = run.pieces[index + 1..]
+  spec next = index + 1 + (later.find_where(found => found.label is not none) else later.size)
+  prove every i in index + 1..next { run.pieces[i].label is none }
+  prove every i in index..next { stored[i].confirmed.end == stored[index].confirmed.end }
+}
+
 pub fn replay<E>(run: Run, handle: fn(Event) fails E) -> ProofOnly<Told> {
+  claim never uses files except [files.read]
+
+  // It reports no gap in a run that's as the writer left it.
+  claim every stream: List<u8> {
+    every stored: List<Stored> {
+      if succeeds and has_read_cleanly() and is_intact(run, stored, stream) { not result.has_gap }
+    }
+  }
+
   // Unless it reports a gap, it gives the stream from its start: once, in order, and with every
   // line that the last label covers.
   claim every stream: List<u8> {
@@ -45,6 +101,23 @@ pub fn replay<E>(run: Run, handle: fn(Event) fails E) -> ProofOnly<Told> {
   for index, found in run.pieces {
     invariant every stream: List<u8> {
       if has_read_only(stream) and not told.has_gap { is_caught_up(told.lines, joiner, stream) }
+    }
+
+    invariant every stream: List<u8> {
+      every stored: List<Stored> {
+        if has_read_cleanly() and is_intact(run, stored, stream) {
+          not told.has_gap
+            and joiner.position == (if index == 0 { 0 } else { stored[index - 1].confirmed.end })
+        }
+      }
+    }
+
+    prove every stored: List<Stored> {
+      if found.label is some(label) and is_chain(run, stored) {
+        run.limit_of(index, label) == stored[index].confirmed.end
+      }
+    } by {
+      if found.label is some(label) { limits_are_right(run, stored, index, label) }
     }
 
     trusted_length = if found.label is some(label) {
@@ -86,6 +159,18 @@ fn replay_piece<E>(
   edit told: ProofOnly<Told>,
   handle: fn(Event) fails E,
 ) -> Size {
+  claim every stream: List<u8> {
+    every stored: Stored {
+      if succeeds
+          and has_read_cleanly()
+          and has_pages(found, label, stored, stream)
+          and stored.confirmed.start == old joiner.position
+          and stored.confirmed.end == limit {
+        told.has_gap == (old told).has_gap and joiner.position == limit
+      }
+    }
+  }
+
   claim if (old told).has_gap { told.has_gap }
   claim every stream: List<u8> {
     if succeeds
@@ -103,6 +188,24 @@ fn replay_piece<E>(
 
   var lines = List<u8>(), trusted_length = min(label.length, found.file_size)
   for at in first_page_at..trusted_length by block_size {
+    invariant every stream: List<u8> {
+      every stored: Stored {
+        if has_read_cleanly()
+            and has_pages(found, label, stored, stream)
+            and stored.confirmed.start == old joiner.position
+            and stored.confirmed.end == limit {
+          told.has_gap == (old told).has_gap
+            and carries(
+              stored.file[min(at, stored.confirmed.length)..stored.confirmed.length],
+              found.id.run,
+              stream,
+              joiner.position,
+              limit,
+            )
+        }
+      }
+    }
+
     invariant if (old told).has_gap { told.has_gap }
     invariant every stream: List<u8> {
       if has_read_only(stream)
