@@ -456,6 +456,63 @@ test "a sweep with a damaged page in the middle is incomplete" {
   })
 }
 
+type LineKind = begin | measurement | end | blank
+type LineKinds = List<LineKind> where it.size <= 24
+
+// The page that this byte of a run's only batch is in.
+fn page_of(offset: Int) -> Int { offset / 4077 }
+
+test "--only-complete prints just the sweeps that no damage touched" (
+  kinds: LineKinds,
+  damaged: [u8; 2],
+) {
+  with_tool(() => {
+    // Three of these lines fill a page, so some end at its edge. Blank lines shift the rest.
+    var input = "", expected = "", sweep_start: Int? = none
+    lost_pages = damaged.map(page => Int(page % 8))
+    for index, kind in kinds {
+      if kind is :begin { sweep_start = input.size }
+      input.add(match kind {
+        :begin => "begin {index}".pad_end(1358) + "\n"
+        :measurement => "{index}".pad_end(1358, '0') + "\n"
+        :end => "end".pad_end(1358) + "\n"
+        :blank => "\n"
+      })
+
+      if kind is :end and sweep_start.take() is some(start) {
+        is_touched = lost_pages.any(page => page_of(start) <= page <= page_of(input.size - 1))
+        if not is_touched { expected.add(input[start..]) }
+      }
+    }
+
+    expect run_command("write a", input: input).exit_code == 0
+    in_file = lost_pages.filter(page => page * 4077 < input.size)
+    for page in in_file {
+      edit_file(pieces_in("a")[0], (edit bytes) => bytes[(2 + page) * 4096 + 4] = 0)
+    }
+
+    result = run_command("read a --only-complete")
+    expect result.stdout == expected and (result.exit_code == 3) == not in_file.is_empty()
+  })
+}
+
+test "a run whose only piece has no label yet has no end, and isn't damaged" {
+  with_tool(() => {
+    write_file("a/1800000000000-0000beef-000001.piece", List.filled(each(0, 8192), u8(0)))
+    result = run_command("read a")
+    expect result.exit_code == 1 and result.stderr.contains("has no end")
+  })
+}
+
+test "a reader whose output is lost says so" {
+  with_tool(() => {
+    _ = run_command("write a", input: sweep_x)
+    process = start_command("read a")
+    process.close_output()
+    expect process.wait_for_exit(1m) == 3
+  })
+}
+
 test "the report lists each sweep, and each piece's trusted length" {
   with_tool(() => {
     // The first batch is sweep x. The second's label is written, but its flush fails.

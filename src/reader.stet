@@ -1,7 +1,7 @@
 // The read and report commands.
 import io
 import system
-import ./replay
+import ./replay { Event }
 import ./survey { Run }
 import ./sweeps { Sweep, Tracker }
 
@@ -21,6 +21,8 @@ type Reader {
   held: List<u8> = [],    // the open sweep's lines, if only complete sweeps are printed
   output: List<u8> = [],  // what's ready to be printed
 }
+  // Nothing that's found later makes up for a problem.
+  claim every method { Int(@verdict) >= Int(old @verdict) and @view == old @view }
 
 // Prints what's stored, and logs what's wrong with it. Returns the exit code.
 pub fn run(folders: [Path], view: View) -> u8 {
@@ -38,23 +40,12 @@ pub fn run(folders: [Path], view: View) -> u8 {
 }
 
 fn Reader.read_run(edit self, stored: Run) {
+  // The next run can't complete a sweep of this one's.
+  claim if succeeds { @tracker.open is none }
+
   name = stored.id.name()
   @report("run {name}")
-  _ = replay.replay(stored, event => {
-    match event {
-      :lines(lines) => @add_lines(lines)
-      :gap(gap) => {
-        @cut_sweep()
-        @complain(:damaged, "run {name}: bytes {gap.from} to {gap.to} are missing")
-      }
-      :piece(found, trusted_length) => {
-        @report("  {found.path.display()}: {trusted_length} of {found.file_size} bytes trusted")
-      }
-    }
-
-    @print()
-  })
-
+  _ = replay.replay(stored, event => @show(event, name))
   @cut_sweep()
   if stored.last_label()?.is_last != true {
     reasons: LogLine = "it's still going, it was cut short, or its last piece is in another folder"
@@ -64,10 +55,38 @@ fn Reader.read_run(edit self, stored: Run) {
   @print()
 }
 
+fn Reader.show(edit self, event: Event, run_name: Str) {
+  // A plain `read` prints the lines that it's given, and nothing else.
+  claim if succeeds and @view is :all_lines {
+    @output.is_empty()
+      and io.printed() == old @output + if event is :lines(lines) { lines } else { [] }
+  }
+
+  // No sweep spans a gap, and a gap always shows in the exit code.
+  claim if event is :gap(_) { @tracker.open is none and @verdict is :damaged }
+
+  match event {
+    :lines(lines) => @add_lines(lines)
+    :gap(gap) => {
+      @cut_sweep()
+      @complain(:damaged, "run {run_name}: bytes {gap.from} to {gap.to} are missing")
+    }
+    :piece(found, trusted_length) => {
+      @report("  {found.path.display()}: {trusted_length} of {found.file_size} bytes trusted")
+    }
+  }
+
+  @print()
+}
+
 fn Reader.add_lines(edit self, lines: [u8]) {
+  claim if @view is :all_lines { @output == old @output + lines }
+
   if @view is :all_lines { @output.extend(lines) }
   var rest = lines
   while rest.find('\n') is some(end) {
+    invariant if @view is :all_lines { @output == old @output + lines }
+
     line = rest[..end + 1]
     rest = rest[end + 1..]
     if @tracker.add(sweeps.classify(line)) is some(sweep) {
@@ -88,6 +107,12 @@ fn Reader.cut_sweep(edit self) {
 }
 
 fn Reader.close_sweep(edit self, sweep: Sweep) {
+  claim @view is :report or @output == old @output
+  claim identical(@tracker, old @tracker)
+
+  // An incomplete sweep always shows in the exit code.
+  claim if sweep.name is none or not sweep.has_end { @verdict is not :whole }
+
   @held.clear()
   if sweep.is_complete() {
     @report("  {describe(sweep)}")

@@ -25,3 +25,4 @@ expect sweeps_in("begin a\n1\n~\n2\nend")
   == ["a 1-2 1 incomplete, with no end", "? 3-4 1 incomplete, with no beginning"]
 
 expect classify("end\r") is :end
+expect classify("the end") is :measurement and classify("we begin x") is :measurement
