@@ -43,6 +43,7 @@ test "zeros, a short block, and another piece's or run's blocks are refused" {
   expect read_page(sample_page()[..block_size - 1], run) is none
   expect read_page(label.block(), run) is none and read_label(sample_page(), piece) is none
   expect read_label(label.block(), PieceId { run, number: 3 }) is none
+  expect read_label(label.block(), PieceId { ..piece, run: RunId { ..run, started: 1 } }) is none
   expect read_page(sample_page(), RunId { ..run, tag: 1 }) is none
 }
 

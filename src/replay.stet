@@ -159,6 +159,10 @@ fn replay_piece<E>(
   edit told: ProofOnly<Told>,
   handle: fn(Event) fails E,
 ) -> Size {
+  // Bytes that a flush has lost may still read back, so it never looks past the label's length.
+  claim before io.File.read_exact(_, at, _) { first_page_at <= at < label.length }
+  claim joiner.position <= max(old joiner.position, limit)
+
   claim every stream: List<u8> {
     every stored: Stored {
       if succeeds

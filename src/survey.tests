@@ -52,7 +52,15 @@ test "one label that can't be read loses nothing, and two are reported" {
   expect of(["a"]).runs[0].last_label()?.end == 2
 
   for _ in 0..2 { Disk.read_at.answer_next(:failed(:other)) }
-  expect of(["a"]).faults.size == 1
+  expect of(["a"]).faults.map(fault => "{fault}".contains("reported an error")) == [true]
+}
+
+test "a label that only ends the run is newer than its stale copy" {
+  label = Label { id: id_of(1), start: 0, end: 0, length: first_page_at, is_last: false }
+  closing = Label { ..label, is_last: true }
+  (first, second) = each((label, closing), (closing, label))
+  Fs.files["a/{id_of(1).file_name()}"] = first.block() + second.block()
+  expect of(["a"]).runs[0].last_label() == closing
 }
 
 test "of two copies of a piece, only the longer is read" {

@@ -1,0 +1,48 @@
+import system { Disk, FakeDisk }
+import ./blocks { Page, PieceId, RunId }
+import ./survey
+
+with Fs, Disk, FileInfo, FileControl = FakeDisk.new()
+
+const id = PieceId { run: RunId { started: 1, tag: 2 }, number: 1 }
+
+// A run of one piece, which has three pages of one line each. Its label covers the first two.
+fn stored_run() -> Run {
+  label = Label { id, start: 0, end: 4, length: 4 * block_size, is_last: false }
+  var bytes = label.block() + label.block()
+  for index, line in ["1\n", "2\n", "3\n"] {
+    bytes.append(Page { offset: 2 * index, starts_line: true, bytes: line }.block(id.run))
+  }
+
+  Fs.files["a/{id.file_name()}"] = bytes
+  survey.of(["a"]).runs[0]
+}
+
+fn transcript(run: Run) -> Text {
+  var text = ""
+  _ = replay(run, event => {
+    text.add(match event {
+      :lines(lines) => lines.utf8_lossy()
+      :gap(gap) => "gap {gap.from}-{gap.to}\n"
+      :piece(_, trusted_length) => "trusted {trusted_length}\n"
+    })
+  })
+
+  text
+}
+
+test "an intact page past the trusted length isn't used" {
+  expect transcript(stored_run()) == "1\n2\ntrusted 16384\n"
+}
+
+test "a page that can't be read is a gap, and the next is still read" {
+  run = stored_run()
+  Disk.read_at.answer_next(:failed(:other))
+  expect transcript(run) == "gap 0-2\n2\ntrusted 16384\n"
+}
+
+test "a piece that can't be opened any more is a gap" {
+  run = stored_run()
+  Disk.open.answer_next(:failed(:denied))
+  expect transcript(run) == "trusted 0\ngap 0-4\n"
+}
