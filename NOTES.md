@@ -9,6 +9,10 @@
 - **Does "exactly once" cover an instrument that sends a line again after a crash?** No. A line may
   be stored just before a crash, and never acknowledged. Each run of the writer stands alone, so if
   that line is sent to the next run, it's a new measurement.
+- **Does rule 1 cover a folder's own name?** Here it covers only what's in the files. If flushing a
+  folder's name fails, the writer flushes it again before it uses that folder, and believes the
+  second answer, since it has no way to write the name again. That only matters for a folder that
+  was made just before the run.
 - **When to wait, change folders or stop** is left open, and so are the memory allowance and the
   time between flushes. The numbers are my choices.
 

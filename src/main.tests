@@ -542,3 +542,13 @@ test "a folder that was only just made outlasts a power cut" {
     expect run_command("read a new") == CommandResult { stdout: sweep_x }
   })
 }
+
+test "a new folder's name is flushed before it's used, though that failed at the start" {
+  with_tool(() => {
+    main_host().run_function(() => io.make_folders("new", durable: false) catch e { panic("{e}") })
+    main_host().edit_disk((edit disk) => disk.failing_syncs = 1)
+    expect run_command("write new", input: sweep_x).exit_code == 0
+    power_loss()
+    expect run_command("read new") == CommandResult { stdout: sweep_x }
+  })
+}

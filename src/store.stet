@@ -19,6 +19,9 @@ type Folder { path: Path, is_name_durable: Bool = false }
 // The operator may have only just made the folder. This is done early and only once, because a
 // spare disk may be mounted in a folder of the disk that fails.
 fn Folder.make_name_durable(edit self) {
+  claim @is_name_durable == succeeds and @path == old @path
+  claim if succeeds { old @is_name_durable or io.sync_parent(@path) returned _ }
+
   if not @is_name_durable { io.sync_parent(@path) }
   @is_name_durable = true
 }
@@ -129,6 +132,11 @@ fn Store.fresh_piece(edit self, start: Size) -> Piece {
     folder == (old @folders)[old @history.current].path
       and id.run == old @run
       and id.number > old @pieces_tried
+  }
+
+  // A power cut can't take the folder away with the piece in it.
+  claim before Piece.create(folder, _, _, _) {
+    any Folder.make_name_durable(durable) returned _ { durable.path == folder }
   }
 
   @folders[@history.current].make_name_durable()
