@@ -30,6 +30,20 @@ test "lines that arrive together share a flush and an acknowledgment" {
   })
 }
 
+test "lines don't linger once they fill half of the allowance" {
+  with_tool(() => {
+    process = start_command("write a --memory 8 --linger 1h")
+    process.type_text("1\n")
+    wait(1s)
+    expect process.stdout() == ""
+    process.type_text("2\n")
+    wait(1s)
+    expect process.stdout() == "ack 2\n"
+    process.close_input()
+    expect process.wait_for_exit(1m) == 0
+  })
+}
+
 test "what can't be stored is handed back, and isn't acknowledged" {
   with_tool(() => {
     set_disk_fault(:error)
@@ -288,6 +302,17 @@ test "batches that queue up in an outage are all stored, though the input has en
   })
 }
 
+test "a queued batch is stored without waiting for more input" {
+  with_tool(() => {
+    process = start_command("write a --linger 1h")
+    process.type_text(huge_line("x"))
+    wait(1s)
+    expect process.stdout() == "ack 1\n"
+    process.close_input()
+    expect process.wait_for_exit(1m) == 0
+  })
+}
+
 test "every batch that's queued is handed back, and then what's waiting" {
   with_tool(() => {
     process = start_command("write a --inject create:1-")
@@ -332,6 +357,27 @@ test "whatever fails, every acknowledged line reads back once, in order" {
     }
 
     if result.exit_code == 0 { expect stored == input }
+  })
+}
+
+test "whenever the disk dies, each line is either acknowledged and stored, or handed back" {
+  with_tool(() => {
+    // Each line is a batch, and fills the allowance.
+    lines: List<Text> = ["1\n", "2\n", "3\n"]
+    good_syncs = each(0..10)
+    main_host().edit_disk((edit disk) => disk.syncs_before_failure = good_syncs)
+    result = run_command("write a b --memory 2 --patience 1s", input: lines.join(""))
+
+    // Two flushes are of the folders' names, two make the piece, and each batch has two.
+    acks = max(good_syncs - 4, 0) / 2
+    expect result.exit_code == 3
+    expect result.stdout
+      == List.filled_by(acks, i => "ack {i + 1}\n").join("") + "unconfirmed {lines[acks]}"
+
+    main_host().edit_disk((edit disk) => disk.syncs_before_failure = none)
+    power_loss()
+    stored = run_command("read a b")
+    expect stored.exit_code != 3 and stored.stdout == lines[..acks].join("")
   })
 }
 
@@ -425,6 +471,22 @@ test "in an outage, it takes a second signal, and not an echo of the first, to g
 
     process.signal(:term)
     expect process.wait_for_exit(1s) == 3 and process.stdout() == "unconfirmed 1\nunconfirmed 2\n"
+  })
+}
+
+test "a flush that a second signal cuts short isn't blamed on the folder" {
+  with_tool(() => {
+    process = start_command("write a --patience 0s")
+    wait(1s)
+    set_disk_fault(:slow(20s))
+    process.type_text("1\n")
+    for _ in 0..2 {
+      wait(2s)
+      process.signal(:term)
+    }
+
+    expect process.wait_for_exit(1m) == 3 and process.stdout() == "unconfirmed 1\n"
+    expect process.stderr().ends_with("a second signal came\n")
   })
 }
 
