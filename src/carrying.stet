@@ -38,8 +38,6 @@ pub proof fn carries_on(
   claim carries(first + second, run, stream, from, to)
 
   if first.size >= block_size and blocks.read_page(first[..block_size], run) is some(page) {
-    prove (first + second)[..block_size] == first[..block_size]
-    prove (first + second)[block_size..] == first[block_size..] + second
     carries_on(first[block_size..], second, run, stream, from + page.bytes.size, middle, to)
   }
 }

@@ -105,11 +105,6 @@ pub fn Piece.append(take self, batch: Batch, is_last: Bool, edit faults: Faults)
 
   var length = @label.length
   for from in 0..batch.bytes.size by stretch_size {
-    invariant length >= @label.length
-    invariant every io.File.write_at(_, earlier, data) returned _ {
-      first_page_at <= earlier and earlier + data.size <= length
-    }
-
     invariant has_extended(@label, batch, length, batch.start + min(from, batch.bytes.size))
 
     pages = pages_of(batch, from, min(from + stretch_size, batch.bytes.size), @label.id.run)
@@ -134,12 +129,6 @@ pub fn Piece.append(take self, batch: Batch, is_last: Bool, edit faults: Faults)
         batch.start + from,
         next,
       )
-    }
-
-    prove every file: List<u8> {
-      if has_written_pages(file) {
-        file[first_page_at..length + pages.size] == file[first_page_at..length] + pages
-      }
     }
 
     length += pages.size
@@ -168,6 +157,7 @@ fn pages_of(batch: Batch, from: Size, to: Size, run: blocks.RunId) -> List<u8> {
   var pages = List<u8>()
   pages.reserve((to - from).ceil_div(page_capacity) * block_size)
   for at in from..to by page_capacity {
+    // The pages so far carry the stretch as far as `at`.
     invariant every stream: List<u8> {
       if is_batch_of(batch, stream) {
         carries(pages, run, stream, batch.start + from, batch.start + min(at, to))
@@ -182,17 +172,11 @@ fn pages_of(batch: Batch, from: Size, to: Size, run: blocks.RunId) -> List<u8> {
 
     block = page.block(run)
     spec next = page.offset + page.bytes.size
-    prove block[..block_size] == block
     prove every stream: List<u8> {
       if is_batch_of(batch, stream) {
         carries(pages + block, run, stream, batch.start + from, next)
       }
     } by {
-      prove carrying.is_page_of(page, stream)
-      prove carries(block, run, stream, page.offset, next) by {
-        unfold carries(block, run, stream, page.offset, next) 2
-      }
-
       carrying.carries_on(pages, block, run, stream, batch.start + from, page.offset, next)
     }
 

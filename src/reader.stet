@@ -85,8 +85,6 @@ fn Reader.add_lines(edit self, lines: [u8]) {
   if @view is :all_lines { @output.extend(lines) }
   var rest = lines
   while rest.find('\n') is some(end) {
-    invariant if @view is :all_lines { @output == old @output + lines }
-
     line = rest[..end + 1]
     rest = rest[end + 1..]
     if @tracker.add(sweeps.classify(line)) is some(sweep) {
@@ -103,6 +101,9 @@ fn Reader.add_lines(edit self, lines: [u8]) {
 }
 
 fn Reader.cut_sweep(edit self) {
+  claim @tracker.open is none and (@view is :report or @output == old @output)
+  claim if (old @tracker).open is not none { @verdict is not :whole }
+
   if @tracker.cut() is some(sweep) { @close_sweep(sweep) }
 }
 

@@ -71,7 +71,6 @@ proof fn limits_are_right(run: Run, stored: [Stored], index: Size, label: Label)
 
   spec later = run.pieces[index + 1..]
   spec next = index + 1 + (later.find_where(found => found.label is not none) else later.size)
-  prove every i in index + 1..next { run.pieces[i].label is none }
   prove every i in index..next { stored[i].confirmed.end == stored[index].confirmed.end }
 }
 

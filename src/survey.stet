@@ -45,15 +45,7 @@ pub fn of(folders: [Path]) -> Survey {
   var runs = List<Run>()
   spec sorted = pieces
   for at, found in take pieces {
-    invariant runs.is_empty() == (at == 0)
     invariant if runs.last() is some(run) { run.pieces.last()?.id == sorted[at - 1].id }
-    invariant every run in runs {
-      every i, each in run.pieces {
-        each.id.run == run.id and (i == 0 or run.pieces[i - 1].id.number <= each.id.number)
-      }
-    }
-
-    invariant every i in 1..runs.size { is_earlier(runs[i - 1].id, runs[i].id) }
 
     if runs.last()?.id != found.id.run { runs.push(Run { id: found.id.run, pieces: [] }) }
     runs[runs.size - 1].pieces.push(found)

@@ -68,8 +68,6 @@ fn Writer.record(edit self, linger: Duration, signals: SignalQueue) {
   claim if succeeds { @is_up_to_date() and @is_done() }
 
   loop {
-    invariant @is_up_to_date()
-
     @intake.gather(linger, signals)
     if @commit(signals) is :last { return }
   }
@@ -134,10 +132,7 @@ proof fn marked_in_parts(bytes: [u8], at: Int) {
   decreases at
   claim marked(bytes) == marked(bytes[..at]) + marked(bytes[at..])
 
-  if at > 0 and bytes.find('\n') is some(end) {
-    prove bytes[..at].find('\n') == end
-    marked_in_parts(bytes[end + 1..], at - end - 1)
-  }
+  if at > 0 and bytes.find('\n') is some(end) { marked_in_parts(bytes[end + 1..], at - end - 1) }
 }
 
 // Prints whatever is still in memory, so that the caller can keep it some other way.
