@@ -24,6 +24,7 @@ pub spec fn carries(pages: [u8], run: RunId, stream: [u8], from: Int, to: Int) -
     and carries(pages[block_size..], run, stream, from + page.bytes.size, to)
 }
 
+// Pages that take over where others end carry on from them.
 pub proof fn carries_on(
   first: [u8],
   second: [u8],

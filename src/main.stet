@@ -73,6 +73,8 @@ Allowance is FromText {
 fn paths_of(folders: Folders) -> List<Path> { folders.map(folder => folder.path()) }
 
 fn write(folders: [Path], options: Write) -> u8 {
+  claim result != 0 or writer.run returned 0
+
   storing = store.Options {
     patience: options.patience,
     time_limit: options.time_limit,
@@ -84,6 +86,8 @@ fn write(folders: [Path], options: Write) -> u8 {
 }
 
 fn main() -> u8 {
+  claim not write called or write returned result
+
   sweeps = cli.read<Sweeps>("sweeps") catch e { return cli.report(e) }
   match sweeps.command {
     :write(folders, options) => write(paths_of(folders), options)

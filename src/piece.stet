@@ -3,8 +3,8 @@
 import io
 import tasks
 import ./backlog { Batch, end_of, is_batch_of }
-import ./carrying { carries, describes }
 import ./blocks { Label, Page, PieceId, block_size, first_page_at, page_capacity }
+import ./carrying { carries, describes }
 import ./faults { Faults }
 
 // How much of the stream goes into one write. Intake gets a turn between writes.

@@ -74,8 +74,14 @@ proof fn limits_are_right(run: Run, stored: [Stored], index: Size, label: Label)
   prove every i in index..next { stored[i].confirmed.end == stored[index].confirmed.end }
 }
 
+// The result is only for proofs.
 pub fn replay<E>(run: Run, handle: fn(Event) fails E) -> ProofOnly<Told> {
   claim never uses files except [files.read]
+  claim before replay_piece(found, label, limit, _, _, _) {
+    any i, each in run.pieces {
+      identical(each, found) and each.label == label and limit == run.limit_of(i, label)
+    }
+  }
 
   // It reports no gap in a run that's as the writer left it.
   claim every stream: List<u8> {
@@ -162,6 +168,7 @@ fn replay_piece<E>(
   claim before io.File.read_exact(_, at, _) { first_page_at <= at < label.length }
   claim joiner.position <= max(old joiner.position, limit)
 
+  // An intact piece takes the joiner from its start to its limit, with no gap.
   claim every stream: List<u8> {
     every stored: Stored {
       if succeeds
@@ -174,6 +181,7 @@ fn replay_piece<E>(
     }
   }
 
+  // Until there's a gap, every line that the joiner completes is passed on.
   claim if (old told).has_gap { told.has_gap }
   claim every stream: List<u8> {
     if succeeds

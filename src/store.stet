@@ -88,6 +88,7 @@ pub fn Store.put(edit self, batch: Batch, is_last: Bool) fails GaveUp {
   claim before Piece.create(_, _, start, _) { start == batch.start }
 
   // Unless it's canceled, it gives up only when every folder has failed since the last success.
+  claim if fails :out_of_patience { last History.note_failure returned :stop }
   claim if fails :out_of_patience { @history.folders.all(folder => folder.has_failed_in_outage) }
   claim if succeeds {
     not @history.folders.any(folder => folder.has_failed_in_outage)
