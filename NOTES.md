@@ -45,6 +45,8 @@
   writer until that call returns.
 - The reader goes on past damage. It drops the lines that the damage touched, and treats what
   follows as another sweep.
+- A label's second copy is flushed only with the next batch. So if the power fails, and the first
+  copy is later damaged too, the last batch isn't read, and the run is only said to have no end.
 - The reader can't notice a run that lies wholly in a folder that it wasn't given. It ignores files
   that aren't named as pieces are.
 - The line numbers that the reader gives for a sweep are those of a plain `read`'s output.
