@@ -335,6 +335,20 @@ test "a flush that takes too long counts as an error" {
   })
 }
 
+test "a disk that hangs in a write is left for the spare" {
+  with_tool(() => {
+    process = start_command("write a b --time-limit 5s")
+    process.type_text(sweep_x)
+    wait(2s)
+    set_disk_fault(:stalled("a"))
+    process.type_text(sweep_y)
+    process.close_input()
+    expect process.wait_for_exit(1m) == 0 and process.stdout() == "ack 4\nack 7\n"
+    set_disk_fault(:ok)
+    expect run_command("read a b") == CommandResult { stdout: sweep_x + sweep_y }
+  })
+}
+
 // The number of the last line that was acknowledged.
 fn acknowledged(output: Str) -> Int {
   acks = output.lines().filter_map(line => line.strip_prefix("ack ")?.to_int())

@@ -12,6 +12,7 @@ import time
 PROGRAM = os.environ["PROGRAM"]
 LINES = [b"begin x\n"] + [b"%d %.3f\n" % (i, i * 0.37) for i in range(20_000)] + [b"end\n"]
 INPUT = b"".join(LINES)
+STRACE = ["strace", "-f", "-o", os.devnull]
 
 
 def new_folders():
@@ -53,24 +54,49 @@ def zero_untrusted_bytes(folders):
     return destroyed
 
 
-def test_failing_system_calls():
-    strace = ["strace", "-f", "-o", os.devnull]
-    if not shutil.which("strace") or subprocess.run([*strace, "true"]).returncode != 0:
-        with open(os.environ["SKIP_FILE"], "w") as file:
-            file.write("strace can't run here, so no system call was made to fail")
-        return
+def can_trace():
+    if shutil.which("strace") and subprocess.run([*STRACE, "true"]).returncode == 0:
+        return True
+    with open(os.environ["SKIP_FILE"], "w") as file:
+        file.write("strace can't run here, so no system call was made to fail or hang")
+    return False
 
+
+def test_failing_system_calls():
     # The first two flushes are of the folders' names, and the next two are for making a piece.
     faults = [f"fsync:error=EIO:when={n}" for n in range(3, 9)]
     faults += ["fsync:error=ENOSPC:when=7", "pwrite64:error=ENOSPC:when=5"]
     destroyed = 0
     for fault in faults:
         folders = new_folders()
-        command = [*strace, "-e", f"inject={fault}", *write_command(folders, "--memory", "64K")]
+        command = [*STRACE, "-e", f"inject={fault}", *write_command(folders, "--memory", "64K")]
         check_stores_everything(command, folders)
         destroyed += zero_untrusted_bytes(folders)
         assert read(folders).stdout == INPUT, fault
     assert destroyed > 0
+
+
+def check_outlasts_a_hang(folders, *hang):
+    """Has strace hang some calls for far longer than the writer takes to give up on them."""
+    command = [*STRACE, *hang, *write_command(folders, "--time-limit", "1s")]
+    pipe = subprocess.PIPE
+    writer = subprocess.Popen(command, stdin=pipe, stdout=pipe, stderr=pipe, start_new_session=True)
+    try:
+        writer.stdin.write(b"begin x\nend\n")
+        writer.stdin.close()
+        assert is_readable(writer.stdout, 30), hang
+        assert writer.stdout.readline() == b"ack 2\n", hang
+    finally:
+        os.killpg(writer.pid, signal.SIGKILL)
+        writer.wait()
+    back = read(folders)
+    assert (back.returncode, back.stdout) == (0, b"begin x\nend\n"), hang
+
+
+def test_hung_flush_of_a_folder():
+    folders = new_folders()
+    first = os.path.realpath(folders[0])
+    check_outlasts_a_hang(folders, "-P", first, "-e", "inject=fsync:delay_enter=300s")
 
 
 def test_file_size_limit():
@@ -150,7 +176,9 @@ def is_readable(stream, seconds):
     return bool(select.select([stream], [], [], seconds)[0])
 
 
-test_failing_system_calls()
+if can_trace():
+    test_failing_system_calls()
+    test_hung_flush_of_a_folder()
 test_file_size_limit()
 test_kills()
 test_intake_stops_at_the_allowance()
