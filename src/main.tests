@@ -2,8 +2,8 @@
 import io
 import tasks
 import server/scenarios {
-  CommandResult, count_files_containing, main_host, move_clock, power_loss, read_file_bytes,
-  run_command, set_disk_fault, start_command, wait, write_file,
+  CommandResult, HostProcess, count_files_containing, main_host, move_clock, power_loss,
+  read_file_bytes, run_command, set_disk_fault, start_command, wait, write_file,
 }
 
 with scenarios
@@ -346,6 +346,46 @@ test "a disk that hangs in a write is left for the spare" {
     expect process.wait_for_exit(1m) == 0 and process.stdout() == "ack 4\nack 7\n"
     set_disk_fault(:ok)
     expect run_command("read a b") == CommandResult { stdout: sweep_x + sweep_y }
+  })
+}
+
+// Starts a writer with the folders a and b, and hangs `path` after it has stored this many lines,
+// or with none, before it starts. It's given three lines in all.
+fn write_through_hang(path: Str, lines_before: Int?) -> HostProcess {
+  if lines_before is none { set_disk_fault(:stalled(path)) }
+  process = start_command("write a b --time-limit 5s --patience 1m")
+  for index, line in ["1\n", "2\n", "3\n"] {
+    wait(2s)
+    if lines_before == index { set_disk_fault(:stalled(path), optional: true) }
+    process.type_text(line)
+  }
+
+  process.close_input()
+  process
+}
+
+test "whenever one folder hangs, all the input is stored" {
+  with_tool(() => {
+    process = write_through_hang(each("a", "b"), each(none, 0, 1, 2))
+    expect process.wait_for_exit(1m) == 0 and acknowledged(process.stdout()) == 3
+    set_disk_fault(:ok)
+    expect run_command("read a b").stdout == "1\n2\n3\n"
+  })
+}
+
+test "whenever every folder hangs, each line is acknowledged or handed back" {
+  with_tool(() => {
+    lines_before: Int? = each(none, 0, 1, 2)
+    process = write_through_hang(".", lines_before)
+    expect process.wait_for_exit(2m) == 3
+    expect process.stdout()
+      == List
+        .filled_by(3, i => if i < (lines_before else 0) {
+          "ack {i + 1}\n"
+        } else {
+          "unconfirmed {i + 1}\n"
+        })
+        .join("")
   })
 }
 
