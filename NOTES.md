@@ -41,8 +41,9 @@
   ignored, so only SIGKILL or closing standard output can cut it short.
 - If standard output is closed, the writer goes on storing. If it's a pipe that nobody empties, the
   writer waits, and intake pauses when the allowance fills.
-- `--time-limit` covers flushes. A disk that hangs while a file is opened or written holds up the
-  writer until that call returns.
+- `--time-limit` covers listing, opening, writing and flushing. A mount that's already so dead that
+  its name can't be looked up keeps the writer from starting, before it has taken any input. One
+  that hangs just as a file is closed holds it up too.
 - The reader goes on past damage. It drops the lines that the damage touched, and treats what
   follows as another sweep.
 - A label's second copy is flushed only with the next batch. So if the power fails, and the first

@@ -1,6 +1,7 @@
 import cli
 import io
 import settings
+import ./disk
 import ./faults { Fault }
 import ./piece
 import ./reader
@@ -74,6 +75,15 @@ fn paths_of(folders: Folders) -> List<Path> { folders.map(folder => folder.path(
 
 fn write(folders: [Path], options: Write) -> u8 {
   claim result != 0 or writer.run returned 0
+
+  // It makes no call on a file that it can't give up on.
+  claim never uses files except [
+    disk.list_names,
+    disk.create_new,
+    disk.sync_parent,
+    disk.write_at,
+    disk.sync,
+  ]
 
   storing = store.Options {
     patience: options.patience,

@@ -1,10 +1,10 @@
 // Writes one piece. The first error ends a piece for good: `append` takes it, and gives it back
 // only on success. No piece is ever opened for writing again, so no flush can follow a failed one.
 import io
-import tasks
 import ./backlog { Batch, end_of, is_batch_of }
 import ./blocks { Label, Page, PieceId, block_size, first_page_at, page_capacity }
 import ./carrying { carries, describes }
+import ./disk
 import ./faults { Faults }
 
 // How much of the stream goes into one write. Intake gets a turn between writes.
@@ -27,10 +27,10 @@ pub fn Piece.create(folder: Path, id: PieceId, start: Size, edit faults: Faults)
   path = path_of(folder, id)
   label = Label { id, start, end: start, length: first_page_at, is_last: false }
   faults.check(:create, path)
-  file = io.create_new(path, replacing: none)
-  file.write_at(0, label.block() + label.block())
-  file.sync()
-  io.sync_parent(path)
+  file = disk.create_new(path)
+  disk.write_at(file, 0, label.block() + label.block())
+  disk.sync(file)
+  disk.sync_parent(path)
   Piece { file, path, label }
 }
 
@@ -109,7 +109,7 @@ pub fn Piece.append(take self, batch: Batch, is_last: Bool, edit faults: Faults)
 
     pages = pages_of(batch, from, min(from + stretch_size, batch.bytes.size), @label.id.run)
     faults.check(:write, @path)
-    @file.write_at(length, pages)
+    disk.write_at(@file, length, pages)
     spec next = batch.start + min(from + stretch_size, batch.bytes.size)
     prove every file: List<u8> {
       every stream: List<u8> {
@@ -132,17 +132,16 @@ pub fn Piece.append(take self, batch: Batch, is_last: Bool, edit faults: Faults)
     }
 
     length += pages.size
-    _ = tasks.yield_now()  // If this task was canceled, the flush fails.
   }
 
   faults.check(:flush, @path)
-  @file.sync()
+  disk.sync(@file)
 
   label = Label { ..@label, end: batch.start + batch.bytes.size, length, is_last }
-  @file.write_at(0, label.block())
+  disk.write_at(@file, 0, label.block())
   faults.check(:flush, @path)
-  @file.sync()
-  @file.write_at(block_size, label.block())
+  disk.sync(@file)
+  disk.write_at(@file, block_size, label.block())
   Piece { file: take @file, path: take @path, label }
 }
 
@@ -187,5 +186,5 @@ fn pages_of(batch: Batch, from: Size, to: Size, run: blocks.RunId) -> List<u8> {
 }
 
 pub fn ids_in(folder: Path) -> List<PieceId> {
-  io.list_names(folder).filter_map(name => blocks.parse_file_name(name))
+  disk.list_names(folder).filter_map(name => blocks.parse_file_name(name))
 }

@@ -4,6 +4,7 @@ import io
 import tasks
 import ./backlog { Batch }
 import ./blocks { PieceId, RunId }
+import ./disk
 import ./faults { Fault, Faults }
 import ./history { History }
 import ./piece { Piece }
@@ -22,7 +23,7 @@ fn Folder.make_name_durable(edit self) {
   claim @is_name_durable == succeeds and @path == old @path
   claim if succeeds { old @is_name_durable or io.sync_parent(@path) returned _ }
 
-  if not @is_name_durable { io.sync_parent(@path) }
+  if not @is_name_durable { disk.sync_parent(@path) }
   @is_name_durable = true
 }
 
@@ -52,7 +53,7 @@ pub fn Store.open(paths: [Path], options: Options) -> Store {
   var started: Size = max(Clock.now().ms(), 0)
   var folders = paths.map(path => Folder { path })
   for edit folder in folders {
-    ids = piece.ids_in(folder.path) catch e {
+    ids = tasks.limit_waits(options.time_limit, () => piece.ids_in(folder.path)) catch e {
       if e.reason is :missing | :not_folder { fail e }
       Log.line("sweeps: {e}")
       continue
