@@ -257,6 +257,31 @@ test "a folder that can't be written is left for the next" {
   })
 }
 
+fn rename(from: Path, to: Path) {
+  main_host().run_function(() => io.rename(from, to) catch e { panic("{e}") })
+}
+
+// Puts a copy in the place of a's only piece, as an editor or `rsync --backup` does.
+fn replace_with_copy() {
+  name = pieces_in("a")[0].trim_prefix("a/")
+  bytes = read_file_bytes("a/{name}") else panic("it was just listed")
+  rename("a/{name}", "a/{name}~")
+  write_file("a/{name}", bytes)
+}
+
+test "lines aren't acknowledged into a piece that a copy has replaced" {
+  with_tool(() => {
+    process = start_command("write a b")
+    process.type_text(sweep_x)
+    wait(2s)
+    replace_with_copy()
+    process.type_text(sweep_y)
+    process.close_input()
+    expect process.wait_for_exit(1m) == 0 and process.stdout() == "ack 4\nack 7\n"
+    expect run_command("read a b") == CommandResult { stdout: sweep_x + sweep_y }
+  })
+}
+
 test "in an outage intake goes on until the allowance is full, pauses, and loses nothing" {
   with_tool(() => {
     set_disk_fault(:full)
