@@ -3,7 +3,7 @@ import io
 import tasks
 import server/scenarios {
   CommandResult, HostProcess, count_files_containing, main_host, move_clock, power_loss,
-  read_file_bytes, run_command, set_disk_fault, start_command, wait, write_file,
+  read_file_bytes, remove_file, run_command, set_disk_fault, start_command, wait, write_file,
 }
 
 with scenarios
@@ -279,6 +279,39 @@ test "lines aren't acknowledged into a piece that a copy has replaced" {
     process.close_input()
     expect process.wait_for_exit(1m) == 0 and process.stdout() == "ack 4\nack 7\n"
     expect run_command("read a b") == CommandResult { stdout: sweep_x + sweep_y }
+  })
+}
+
+type Meddling = remove | empty | move_piece | move_folder | renew_folder | replace
+
+test "whatever is done to a piece in use, what's acknowledged afterward reads back" {
+  with_tool(() => {
+    process = start_command("write a b")
+    process.type_text(sweep_x)
+    wait(2s)
+    name = pieces_in("a")[0].trim_prefix("a/")
+    meddling = each(Meddling.all)
+    match meddling {
+      :remove => remove_file("a/{name}")
+      :empty => write_file("a/{name}", "")
+      :move_piece => rename("a/{name}", "./{name}")
+      :move_folder | :renew_folder => rename("a", "trash")
+      :replace => replace_with_copy()
+    }
+
+    if meddling is :renew_folder { write_file("a/notes", "") }
+    process.type_text(sweep_y)
+    process.close_input()
+    expect process.wait_for_exit(1m) == 0 and process.stdout() == "ack 4\nack 7\n"
+
+    // The reader says so if the earlier lines have gone.
+    result = run_command("read a b")
+    if meddling is :replace {
+      expect result == CommandResult { stdout: sweep_x + sweep_y }
+    } else {
+      expect result.exit_code == 3 and result.stdout == sweep_y
+      expect result.stderr.contains("bytes 0 to 20 are missing")
+    }
   })
 }
 
