@@ -33,6 +33,8 @@
 - A sweep can't span two runs. Runs read back in the order that they started, and several writers
   can share a folder.
 - The writer doesn't make folders. It starts even if one is there but can't be read.
+- If the piece in use, or its folder, is moved or replaced, the folder counts as gone, and the next
+  batch goes into a fresh piece. To read the earlier lines, name the place that they went to as well.
 - After changing folders, the writer stays in the new one until that fails.
 - Doubtful bytes and abandoned pieces are left on the disk, so each failed try may use up a batch's
   worth of space.

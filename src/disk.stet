@@ -18,6 +18,11 @@ pub fn write_at(file: io.File, at: Size, data: [u8]) {
 
 pub fn sync(file: io.File) { on_file(file, () => file.sync()) }
 
+// Whether `path` still leads to this file.
+pub fn is_at(file: io.File, path: Path) -> Bool {
+  on_path(path, () => io.stat(path) is some(named) and named.is_same_file(file.stat()))
+}
+
 fn on_path<R: Owned>(path: Path, call: concurrent fn() -> R fails io.Error) -> R {
   cores.without_blocking(call) catch cores.Interrupted(_) { fail io.error(path, :busy) }
 }

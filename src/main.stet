@@ -83,6 +83,7 @@ fn write(folders: [Path], options: Write) -> u8 {
     disk.sync_parent,
     disk.write_at,
     disk.sync,
+    disk.is_at,
   ]
 
   storing = store.Options {

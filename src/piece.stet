@@ -142,6 +142,9 @@ pub fn Piece.append(take self, batch: Batch, is_last: Bool, edit faults: Faults)
   faults.check(:flush, @path)
   disk.sync(@file)
   disk.write_at(@file, block_size, label.block())
+
+  // A file that has been moved or replaced still takes writes, but no reader would find them.
+  if not disk.is_at(@file, @path) { fail io.error(@path, :missing) }
   Piece { file: take @file, path: take @path, label }
 }
 
