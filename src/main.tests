@@ -213,6 +213,29 @@ test "a piece that was cut short, and a folder that isn't there, are reported" {
   })
 }
 
+// Copies a's only piece to b, as a backup does.
+fn back_up() {
+  path = pieces_in("a")[0]
+  write_file("b/{path.trim_prefix("a/")}", read_file_bytes(path) else panic("it was just listed"))
+}
+
+test "a backup that was cut short doesn't hide the piece that it's a copy of" {
+  with_tool(() => {
+    _ = run_command("write a", input: sweep_x)
+    back_up()
+    edit_file(pieces_in("b")[0], (edit bytes) => bytes.truncate(9000))
+    expect run_command(each("read b a", "read a b")) == CommandResult { stdout: sweep_x }
+  })
+}
+
+test "a folder that's named twice isn't reported as untrusted" {
+  with_tool(() => {
+    _ = run_command("write a", input: sweep_x)
+    files = run_command("report a a").stdout.lines().filter(line => line.ends_with("trusted"))
+    expect not files.is_empty() and files.all(line => line.contains("12288 of 12288"))
+  })
+}
+
 test "a failed flush is rewritten into a fresh file, and the old one is left as it was" {
   with_tool(() => {
     process = start_command("write a b")
