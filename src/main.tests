@@ -228,6 +228,53 @@ test "a backup that was cut short doesn't hide the piece that it's a copy of" {
   })
 }
 
+// What may have happened to one copy of a piece that has four pages.
+data Harm { is_page_damaged: [Bool; 4], pages_kept: u8 }
+
+fn Harm.kept(self) -> Int { min(@pages_kept % 8, 4) }
+
+fn Harm.spares(self, page: Int) -> Bool { page < @kept() and not @is_page_damaged[page] }
+
+test "a line reads back if any copy of its page is intact" (harms: [Harm; 2], backup_time: u8) {
+  with_tool(() => {
+    // Each line is a batch. The backup is made after one of them, or after the run has ended.
+    lines = List.filled_by(4, i => "{i}\n")
+    backed_up = 1 + Int(backup_time % 5)
+    process = start_command("write a")
+    for index, line in lines {
+      process.type_text(line)
+      wait(2s)
+      if index + 1 == backed_up { back_up() }
+    }
+
+    process.close_input()
+    expect process.wait_for_exit(1m) == 0
+    if backed_up == 5 { back_up() }
+    for index, folder in ["a", "b"] {
+      edit_file(pieces_in(folder)[0], (edit bytes) => {
+        for page in 0..(bytes.size / 4096 - 2) {
+          if harms[index].is_page_damaged[page] { bytes[(2 + page) * 4096 + 100] ^= 1 }
+        }
+
+        bytes.truncate((2 + harms[index].kept()) * 4096)
+      })
+    }
+
+    var expected = ""
+    for page, line in lines {
+      if harms[0].spares(page) or (page < backed_up and harms[1].spares(page)) {
+        expected.add(line)
+      }
+    }
+
+    for command in ["read a b", "read b a"] {
+      result = run_command(command)
+      expect result.stdout == expected and not result.stderr.contains("has no end")
+      expect (result.exit_code == 3) == (expected != lines.join(""))
+    }
+  })
+}
+
 test "a folder that's named twice isn't reported as untrusted" {
   with_tool(() => {
     _ = run_command("write a", input: sweep_x)
