@@ -48,6 +48,8 @@
   that hangs just as a file is closed holds it up too.
 - The reader goes on past damage. It drops the lines that the damage touched, and treats what
   follows as another sweep.
+- If the reader is given several copies of a piece, it goes by the newest label that they have, and
+  takes each page from any copy in which it's intact.
 - A label's second copy is flushed only with the next batch. So if the power fails, and the first
   copy is later damaged too, the last batch isn't read, and the run is only said to have no end.
 - The reader can't notice a run that lies wholly in a folder that it wasn't given. It ignores files

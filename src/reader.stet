@@ -72,7 +72,12 @@ fn Reader.show(edit self, event: Event, run_name: Str) {
       @complain(:damaged, "run {run_name}: bytes {gap.from} to {gap.to} are missing")
     }
     :piece(found, trusted_length) => {
-      @report("  {found.path.display()}: {trusted_length} of {found.file_size} bytes trusted")
+      for file in found.files {
+        invariant @view is :report or @output == old @output
+
+        trusted = min(trusted_length, file.size)
+        @report("  {file.path.display()}: {trusted} of {file.size} bytes trusted")
+      }
     }
   }
 

@@ -1,6 +1,6 @@
 // Reads the trusted pages of one run, and passes on what they hold.
 import io
-import ./blocks { Label, block_size, first_page_at }
+import ./blocks { Label, RunId, block_size, first_page_at }
 import ./carrying { carries, describes, is_page_of }
 import ./joiner { Gap, Joiner }
 import ./survey { Found, Run }
@@ -34,12 +34,13 @@ spec fn has_read_cleanly() -> Bool { io.open never failed and io.File.read_exact
 // piece it may be a later one, whose own flush didn't succeed.
 data Stored { file: List<u8>, confirmed: Label }
 
-// Whether the piece that was found has the pages that the writer confirmed.
+// Whether the piece's first file has the pages that the writer confirmed.
 spec fn has_pages(found: Found, label: Label, stored: Stored, stream: [u8]) -> Bool {
-  io.holds(found.path.display(), stored.file)
+  found.files.first() is some(first)
+    and io.holds(first.path.display(), stored.file)
     and describes(stored.confirmed, stored.file, stream)
     and stored.confirmed.id == found.id
-    and stored.confirmed.length <= min(label.length, found.file_size)
+    and stored.confirmed.length <= min(label.length, first.size)
 }
 
 // Whether the run is as the writer left it. Each piece takes over where the last was confirmed to
@@ -192,13 +193,11 @@ fn replay_piece<E>(
     }
   }
 
-  file = io.open(found.path) catch e {
-    Log.line("sweeps: {e}")
-    return 0
-  }
-
-  var lines = List<u8>(), trusted_length = min(label.length, found.file_size)
+  files = open_files(found)
+  if files.is_empty() { return 0 }
+  var lines = List<u8>(), trusted_length = min(label.length, found.longest_size())
   for at in first_page_at..trusted_length by block_size {
+    invariant if has_read_cleanly() { files[0].name == found.files[0].path.display() }
     invariant every stream: List<u8> {
       every stored: Stored {
         if has_read_cleanly()
@@ -226,12 +225,32 @@ fn replay_piece<E>(
       }
     }
 
-    block = file.read_exact(at, block_size) catch e {
-      Log.line("sweeps: {e}, at byte {at}")
-      continue
+    intact = intact_block(files, at, found.id.run)
+    prove every stored: Stored {
+      if has_read_cleanly()
+          and io.holds(files[0].name, stored.file)
+          and at + block_size <= stored.file.size
+          and blocks.read_page(stored.file[at..at + block_size], found.id.run) is not none {
+        intact == stored.file[at..at + block_size]
+      }
     }
 
-    page = blocks.read_page(block else break, found.id.run) else continue
+    prove every stream: List<u8> {
+      every stored: Stored {
+        if has_read_cleanly()
+            and has_pages(found, label, stored, stream)
+            and stored.confirmed.start == old joiner.position
+            and stored.confirmed.end == limit
+            and at < stored.confirmed.length {
+          at + block_size <= stored.confirmed.length
+            and blocks.read_page(stored.file[at..at + block_size], found.id.run) is not none
+            and intact == stored.file[at..at + block_size]
+        }
+      }
+    }
+
+    block = intact else continue
+    page = blocks.read_page(block, found.id.run) else panic("it's intact")
     if page.offset >= limit {
       trusted_length = at
       break
@@ -252,4 +271,52 @@ fn replay_piece<E>(
 
   tell(:lines(lines), edit told, handle)
   trusted_length
+}
+
+// Leaves out those that can't be opened.
+fn open_files(found: Found) -> List<io.File> {
+  claim if io.open never failed and found.files.first() is some(first) {
+    result.first()?.name == first.path.display()
+  }
+
+  var files = List<io.File>()
+  for index, file in found.files {
+    invariant if io.open never failed and index > 0 {
+      files.first()?.name == found.files[0].path.display()
+    }
+
+    opened = io.open(file.path) catch e {
+      Log.line("sweeps: {e}")
+      continue
+    }
+
+    files.push(opened)
+  }
+
+  files
+}
+
+// The block at this offset, from the first of the files in which it's an intact page.
+fn intact_block(files: [io.File], at: Size, run: RunId) -> List<u8>? {
+  claim before io.File.read_exact(_, offset, _) { offset == at }
+  claim every contents: List<u8> {
+    if io.File.read_exact never failed
+        and files.first() is some(first)
+        and io.holds(first.name, contents)
+        and at + block_size <= contents.size
+        and blocks.read_page(contents[at..at + block_size], run) is not none {
+      result == contents[at..at + block_size]
+    }
+  }
+
+  for file in files {
+    block = file.read_exact(at, block_size) catch e {
+      Log.line("sweeps: {e}, at byte {at}")
+      continue
+    }
+
+    if block is some(bytes) and blocks.read_page(bytes, run) is not none { return block }
+  }
+
+  none
 }

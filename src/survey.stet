@@ -3,7 +3,11 @@ import io
 import ./blocks { Label, PieceId, RunId, block_size, first_page_at }
 import ./piece
 
-pub data Found { id: PieceId, path: Path, file_size: Size = 0, label: Label? = none }
+pub data PieceFile { id: PieceId, path: Path, size: Size = 0, label: Label? = none }
+
+// A piece may be in several files, if it has been backed up or rescued from a failing disk. A page
+// never changes, so any of them can supply one. The label is the newest that they have.
+pub data Found { id: PieceId, label: Label?, files: List<PieceFile> }
 
 // A run's pieces, in the order that they were written.
 pub data Run { id: RunId, pieces: List<Found> }
@@ -14,44 +18,56 @@ pub data Survey { runs: List<Run> = [], faults: List<LogLine> = [] }
 pub fn of(folders: [Path]) -> Survey {
   claim never uses list except [settled_list]
 
-  // Each run has only its own pieces, in the order that they were tried.
+  // Each run has only its own pieces, once each, in the order that they were tried.
   claim every run in result.runs {
     every i, found in run.pieces {
-      found.id.run == run.id and (i == 0 or run.pieces[i - 1].id.number <= found.id.number)
+      found.id.run == run.id and (i == 0 or run.pieces[i - 1].id.number < found.id.number)
     }
   }
 
   // Runs come in the order that they started, and none comes twice.
   claim every i in 1..result.runs.size { is_earlier(result.runs[i - 1].id, result.runs[i].id) }
 
-  var faults = List<LogLine>(), pieces = settled_list(folders, edit faults)
-  for edit found in pieces {
-    found.inspect() catch e {
+  var faults = List<LogLine>(), files = settled_list(folders, edit faults)
+  for edit file in files {
+    file.inspect() catch e {
       faults.push("{e}")
       continue
     }
 
     // A piece that failed as it was being made has no pages, and may rightly have no label.
-    if found.label is none and found.file_size > first_page_at {
-      faults.push("{found.path.display()}: both of its labels are damaged")
+    if file.label is none and file.size > first_page_at {
+      faults.push("{file.path.display()}: both of its labels are damaged")
     }
   }
 
-  // Of two copies of one piece, the later in this order is read.
-  pieces.sort_by(found => {
-    (found.id.run.started, found.id.run.tag, found.id.number, found.label?.end else -1)
-  })
-
+  files.sort_by(file => (file.id.run.started, file.id.run.tag, file.id.number))
   var runs = List<Run>()
-  spec sorted = pieces
-  for at, found in take pieces {
+  spec sorted = files
+  for at, file in take files {
     invariant if runs.last() is some(run) { run.pieces.last()?.id == sorted[at - 1].id }
 
-    if runs.last()?.id != found.id.run { runs.push(Run { id: found.id.run, pieces: [] }) }
-    runs[runs.size - 1].pieces.push(found)
+    if runs.last()?.id != file.id.run { runs.push(Run { id: file.id.run, pieces: [] }) }
+    edit pieces = runs[runs.size - 1].pieces
+    if pieces.last()?.id != file.id { pieces.push(Found { id: file.id, label: none, files: [] }) }
+    edit found = pieces[pieces.size - 1]
+    found.label = newer(found.label, file.label)
+    found.files.push(file)
   }
 
   Survey { runs, faults }
+}
+
+pub fn Found.longest_size(self) -> Size {
+  claim every file in @files { file.size <= result }
+
+  @files.max_by(file => file.size)?.size else 0
+}
+
+// Of two labels of one piece. Either was written only after its pages were flushed.
+fn newer(first: Label?, second: Label?) -> Label? {
+  (some(a), some(b)) = (first, second) else return first else second
+  if (a.end, a.is_last) >= (b.end, b.is_last) { a } else { b }
 }
 
 spec fn is_earlier(a: RunId, b: RunId) -> Bool {
@@ -60,44 +76,46 @@ spec fn is_earlier(a: RunId, b: RunId) -> Bool {
 
 // A live writer may go from one folder to another between their listings, which would look like a
 // missing piece. Two listings that agree haven't missed one.
-fn settled_list(folders: [Path], edit faults: List<LogLine>) -> List<Found> {
+fn settled_list(folders: [Path], edit faults: List<LogLine>) -> List<PieceFile> {
   claim list.calls.size >= 2
   claim every call in list.calls[list.calls.size - 2..] {
-    call.result is some(listed) and listed.map(found => found.id) == result.map(found => found.id)
+    call.result is some(listed) and listed.map(file => file.id) == result.map(file => file.id)
   }
 
-  var pieces = list(folders, edit faults)
+  var files = list(folders, edit faults)
   loop {
-    invariant list.calls.last()?.result is some(listed) and identical(listed, pieces)
+    invariant list.calls.last()?.result is some(listed) and identical(listed, files)
 
-    earlier = pieces.map(found => found.id)
+    earlier = files.map(file => file.id)
     faults.clear()
-    pieces = list(folders, edit faults)
-    if pieces.map(found => found.id) == earlier { return pieces }
+    files = list(folders, edit faults)
+    if files.map(file => file.id) == earlier { return files }
   }
 }
 
-fn list(folders: [Path], edit faults: List<LogLine>) -> List<Found> {
-  var pieces = List<Found>()
+fn list(folders: [Path], edit faults: List<LogLine>) -> List<PieceFile> {
+  var files = List<PieceFile>()
   for folder in folders {
     ids = piece.ids_in(folder) catch e {
       faults.push("{e}")
       continue
     }
 
-    for id in ids { pieces.push(Found { id, path: piece.path_of(folder, id) }) }
+    for id in ids {
+      files.push(PieceFile { id, path: piece.path_of(folder, id) })
+    }
   }
 
-  pieces
+  files
 }
 
-// Takes the newer of the intact labels. Either was written only after its pages were flushed.
-fn Found.inspect(edit self) {
+// Takes the newer of the intact labels.
+fn PieceFile.inspect(edit self) {
   file = io.open(@path)
 
   // A live writer adds labels, then pages, then a label for those. So whether there should be a
   // label goes by the size before they're read, and whether its pages are there by the size after.
-  @file_size = file.size()
+  @size = file.size()
   var failure: io.Error? = none
   for at in [0, block_size] {
     block = file.read_exact(at, block_size) catch e {
@@ -105,16 +123,11 @@ fn Found.inspect(edit self) {
       continue
     }
 
-    label = blocks.read_label(block else continue, @id) else continue
-    if @label is some(other) and (other.end, other.is_last) >= (label.end, label.is_last) {
-      continue
-    }
-
-    @label = label
+    @label = newer(@label, blocks.read_label(block else continue, @id))
   }
 
   if @label is none and failure is some(e) { fail e }
-  if @label is not none { @file_size = file.size() }
+  if @label is not none { @size = file.size() }
 }
 
 // How far into the stream a piece is trusted. A label whose own flush failed may claim more than

@@ -38,7 +38,7 @@ test "a piece that's written while it's being inspected isn't called damaged" {
 test "a piece that grows while it's being inspected is read as far as its label says" {
   add_piece("a", 1)
   Disk.size.answer_next(:ok(first_page_at))
-  expect of(["a"]).runs[0].pieces[0].file_size == 3 * block_size
+  expect of(["a"]).runs[0].pieces[0].files[0].size == 3 * block_size
 }
 
 test "the newer label counts, whichever copy it is" {
@@ -63,10 +63,10 @@ test "a label that only ends the run is newer than its stale copy" {
   expect of(["a"]).runs[0].last_label() == closing
 }
 
-test "of two copies of a piece, only the longer is read" {
+test "two copies of a piece are one piece, which goes as far as the longer" {
   add_piece("a", 1, [4, 4])
   add_piece("b", 1, [2, 2])
   run = of(if each(true, false) { ["a", "b"] } else { ["b", "a"] }).runs[0]
-  limits = List.filled_by(2, i => run.limit_of(i, run.pieces[i].label else panic("it has one")))
-  expect limits == [0, 4]
+  expect run.pieces.map(found => found.files.size) == [2]
+  expect run.limit_of(0, run.pieces[0].label else panic("it has one")) == 4
 }
