@@ -168,6 +168,32 @@ def test_signal_during_the_hand_back():
     assert handed_back(output) == INPUT[: 64 * 1024] + b"\n"
 
 
+def check_memory(line_size, *options, exit_code):
+    """Fills the default allowance of 64 MiB. README.md says that the rest takes about 20 MB."""
+    with open("input", "wb") as file:
+        for start in range(0, 70 << 20, 1 << 20):
+            # A child's peak includes its parent's, so this never holds much of the input.
+            block = bytearray(b"1" * (1 << 20))
+            for end in range(line_size - 1 - start % line_size, len(block), line_size):
+                block[end] = ord("\n")
+            file.write(block)
+        file.write(b"\n")
+    folders = new_folders()
+    with open("input", "rb") as source:
+        null = subprocess.DEVNULL
+        command = write_command(folders, *options)
+        writer = subprocess.Popen(command, stdin=source, stdout=null, stderr=null)
+    _, status, usage = os.wait4(writer.pid, 0)
+    writer.returncode = os.waitstatus_to_exitcode(status)
+    assert writer.returncode == exit_code, (line_size, options)
+    assert usage.ru_maxrss << 10 < (64 + 24) << 20, (line_size, options, usage.ru_maxrss)
+    shutil.rmtree(os.path.dirname(folders[0]))
+
+
+def test_memory():
+    check_memory(60 << 20, "--inject", "create:1-", "--patience", "1s", exit_code=3)
+
+
 def handed_back(output):
     return b"".join(line.split(b" ", 1)[1] for line in output.splitlines(keepends=True))
 
@@ -181,5 +207,6 @@ if can_trace():
     test_hung_flush_of_a_folder()
 test_file_size_limit()
 test_kills()
+test_memory()
 test_intake_stops_at_the_allowance()
 test_signal_during_the_hand_back()
