@@ -191,7 +191,11 @@ def check_memory(line_size, *options, exit_code):
 
 
 def test_memory():
-    check_memory(60 << 20, "--inject", "create:1-", "--patience", "1s", exit_code=3)
+    # The last of these lines is longer than the allowance, and is handed back as partial.
+    for line_size in [1000, 5 << 20, 33 << 20, 60 << 20, 70 << 20]:
+        check_memory(line_size, "--inject", "flush:2-3", exit_code=int(line_size > 64 << 20))
+        if line_size <= 64 << 20:
+            check_memory(line_size, "--inject", "create:1-", "--patience", "0.5s", exit_code=3)
 
 
 def handed_back(output):
