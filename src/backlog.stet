@@ -119,8 +119,16 @@ pub fn Backlog.confirm(edit self) {
 }
 
 fn Backlog.cut_batch(edit self) {
-  unfinished_line = @waiting.split_off(@whole_bytes)
-  lines = replace(edit @waiting, unfinished_line)
+  // Either part may be nearly as large as the allowance, so it's the smaller one that's copied.
+  lines = if @whole_bytes < @waiting.size / 2 {
+    front = copy @waiting[..@whole_bytes]
+    @waiting.remove_range(0, @whole_bytes)
+    front
+  } else {
+    unfinished_line = @waiting.split_off(@whole_bytes)
+    replace(edit @waiting, unfinished_line)
+  }
+
   @batches.push(Batch { start: @waiting_start, bytes: Frozen.of(lines) })
   @waiting_start += @whole_bytes
   @whole_bytes = 0

@@ -6,6 +6,9 @@ import ./carrying { is_line_start }
 import ./intake { Intake }
 import ./store { Store }
 
+// How many bytes of short lines to gather before handing them back.
+const print_size = 1 << 16
+
 type Writer {
   intake: Intake,
   store: Store,
@@ -168,10 +171,18 @@ fn print_unconfirmed(bytes: [u8]) {
 
     (line, after) = rest.cut('\n')
     output.extend(if after is none { "partial " } else { "unconfirmed " })
-    output.extend(line)
+    if line.size < print_size {
+      output.extend(line)
+    } else {
+      // A copy of a long line could take as much memory as the whole allowance.
+      io.write_stdout(output)
+      io.write_stdout(line)
+      output.clear()
+    }
+
     output.push('\n')
     rest = after else []
-    if output.size >= 1 << 16 or rest.is_empty() {
+    if output.size >= print_size or rest.is_empty() {
       io.write_stdout(output)
       output.clear()
     }
