@@ -13,6 +13,18 @@
   folder's name fails, the writer flushes it again before it uses that folder, and believes the
   second answer, since it has no way to write the name again. That only matters for a folder that
   was made just before the run.
+- **Who makes the way to a folder durable?** The writer flushes only the last name in the path that
+  it's given. If the folders above it, or the target of a link, were made just before the run, a
+  power cut may take them away with acknowledged lines inside. Flushing them needs wider limits in
+  package.stet, so here it's the operator's job. And where the system can't flush a folder at all,
+  as when the user may not read it, the writer goes on without.
+- **Is a third flush for each batch worth its time?** Here it isn't: a label's second copy is flushed
+  only with the next batch. So if the power fails before the system has saved it, and the first copy
+  is later damaged too, the last acknowledged batch isn't read. The reader only says that the run
+  has no end.
+- **Should the writer stop if it can't hand anything back?** Here it does, once patience runs out.
+  If standard output is closed or on the full disk, what it held is then lost, and it says so. It
+  could keep trying instead, until a second signal.
 - **When to wait, change folders or stop** is left open, and so are the memory allowance and the
   time between flushes. The numbers are my choices.
 
@@ -30,8 +42,9 @@
 - A line needs its newline. A last line without one, or a line that's longer than the allowance, is
   handed back as `partial`, and ends the run.
 - A line that wasn't acknowledged, even one that was handed back, may still have been stored.
-- A sweep can't span two runs. Runs read back in the order that they started, and several writers
-  can share a folder.
+- A sweep can't span two runs. Several writers can share a folder.
+- Runs read back in the order that they started. If the clock was set back between two, that holds
+  only if the later writer could list a folder with a piece of the earlier run.
 - The writer doesn't make folders. It starts even if one is there but can't be read.
 - If the piece in use, or its folder, is moved or replaced, the folder counts as gone, and the next
   batch goes into a fresh piece. To read the earlier lines, name the place that they went to as well.
@@ -42,7 +55,8 @@
   second or more later, makes it give up and hand that back. Once the hand-back has begun they're
   ignored, so only SIGKILL or closing standard output can cut it short.
 - If standard output is closed, the writer goes on storing. If it's a pipe that nobody empties, the
-  writer waits, and intake pauses when the allowance fills.
+  writer waits, and intake pauses when the allowance fills. If standard error is such a pipe, the
+  whole writer waits at its next message.
 - `--time-limit` covers listing, opening, writing and flushing. A mount that's already so dead that
   its name can't be looked up keeps the writer from starting, before it has taken any input. One
   that hangs just as a file is closed holds it up too.
@@ -50,8 +64,6 @@
   follows as another sweep.
 - If the reader is given several copies of a piece, it goes by the newest label that they have, and
   takes each page from any copy in which it's intact.
-- A label's second copy is flushed only with the next batch. So if the power fails, and the first
-  copy is later damaged too, the last batch isn't read, and the run is only said to have no end.
 - The reader can't notice a run that lies wholly in a folder that it wasn't given. It ignores files
   that aren't named as pieces are.
 - The line numbers that the reader gives for a sweep are those of a plain `read`'s output.

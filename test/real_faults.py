@@ -64,6 +64,7 @@ def can_trace():
 
 def test_failing_system_calls():
     # The first two flushes are of the folders' names, and the next two are for making a piece.
+    # strace counts each thread's calls, so a fault may come later than that, or more than once.
     faults = [f"fsync:error=EIO:when={n}" for n in range(3, 9)]
     faults += ["fsync:error=ENOSPC:when=7", "pwrite64:error=ENOSPC:when=5"]
     destroyed = 0
