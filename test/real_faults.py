@@ -1,13 +1,18 @@
 #!/usr/bin/env python3
 """Runs the built program against real system call errors, signals and kills."""
+import errno
 import os
 import resource
 import select
 import shutil
 import signal
 import subprocess
+import sys
 import tempfile
 import time
+
+sys.dont_write_bytecode = True
+import failing_calls
 
 PROGRAM = os.environ["PROGRAM"]
 LINES = [b"begin x\n"] + [b"%d %.3f\n" % (i, i * 0.37) for i in range(20_000)] + [b"end\n"]
@@ -54,24 +59,23 @@ def zero_untrusted_bytes(folders):
     return destroyed
 
 
-def can_trace():
-    if shutil.which("strace") and subprocess.run([*STRACE, "true"]).returncode == 0:
-        return True
-    with open(os.environ["SKIP_FILE"], "w") as file:
-        file.write("strace can't run here, so no system call was made to fail or hang")
-    return False
+def skip(reason):
+    with open(os.environ["SKIP_FILE"], "a") as file:
+        print(reason, file=file)
 
 
 def test_failing_system_calls():
+    if not failing_calls.is_supported():
+        return skip("seccomp can't be used here, so no system call was made to fail")
+
     # The first two flushes are of the folders' names, and the next two are for making a piece.
-    # strace counts each thread's calls, so a fault may come later than that, or more than once.
-    faults = [f"fsync:error=EIO:when={n}" for n in range(3, 9)]
-    faults += ["fsync:error=ENOSPC:when=7", "pwrite64:error=ENOSPC:when=5"]
+    faults = [("fsync", n, errno.EIO) for n in range(3, 9)]
+    faults += [("fsync", 7, errno.ENOSPC), ("pwrite64", 5, errno.ENOSPC)]
     destroyed = 0
     for fault in faults:
         folders = new_folders()
-        command = [*STRACE, "-e", f"inject={fault}", *write_command(folders, "--memory", "64K")]
-        check_stores_everything(command, folders)
+        command = write_command(folders, "--memory", "64K")
+        failing_calls.run(*fault, lambda: check_stores_everything(command, folders))
         destroyed += zero_untrusted_bytes(folders)
         assert read(folders).stdout == INPUT, fault
     assert destroyed > 0
@@ -95,6 +99,9 @@ def check_outlasts_a_hang(folders, *hang):
 
 
 def test_hung_flush_of_a_folder():
+    if not shutil.which("strace") or subprocess.run([*STRACE, "true"]).returncode != 0:
+        return skip("strace can't run here, so no system call was made to hang")
+
     folders = new_folders()
     first = os.path.realpath(folders[0])
     check_outlasts_a_hang(folders, "-P", first, "-e", "inject=fsync:delay_enter=300s")
@@ -207,9 +214,8 @@ def is_readable(stream, seconds):
     return bool(select.select([stream], [], [], seconds)[0])
 
 
-if can_trace():
-    test_failing_system_calls()
-    test_hung_flush_of_a_folder()
+test_failing_system_calls()
+test_hung_flush_of_a_folder()
 test_file_size_limit()
 test_kills()
 test_memory()
