@@ -628,6 +628,18 @@ test "a reader that isn't given every folder says so" {
   })
 }
 
+test "lines that can't be handed back are kept until they can be stored" {
+  with_tool(() => {
+    input = "begin iv-1\n0.1 2.3\nend\n"
+    process = start_command("write a --patience 0s --inject create:1-2:full")
+    process.close_output()
+    process.type_text(input)
+    process.close_input()
+    expect process.wait_for_exit(1m) == 1 and process.stderr().count("can't hand back") == 1
+    expect run_command("read a") == CommandResult { stdout: input }
+  })
+}
+
 test "a signal ends intake, and what's held is stored" {
   with_tool(() => {
     process = start_command("write a --linger 1h")
