@@ -26,6 +26,11 @@ spec fn Writer.is_done(self) -> Bool {
   @intake.end is not none and @intake.backlog.has_no_line_after(@intake.backlog.confirmed_bytes)
 }
 
+// Whether all that it holds now has been printed.
+spec fn Writer.has_handed_back(self) -> Bool {
+  any hand_back(backlog) returned _ { identical(backlog, @intake.backlog) }
+}
+
 // Returns the exit code.
 pub fn run(take store: Store, allowance: Size, linger: Duration) -> u8 {
   claim never uses Backlog.confirm except [Writer.commit]
@@ -53,16 +58,21 @@ fn Writer.work(edit self, linger: Duration, signals: SignalQueue) -> u8 {
   // Short of giving up, it stores every whole line.
   claim result == 3 or @is_done()
 
-  // However it ends, what it still holds is handed back.
-  claim any hand_back(backlog) returned _ { identical(backlog, @intake.backlog) }
+  // However it ends, what it still holds is handed back, unless standard output fails.
+  claim @has_handed_back() or hand_back failed _
+
+  // Short of a second signal, it never ends with the only copy of a whole line.
+  claim Store.put failed :canceled
+    or @has_handed_back()
+    or @intake.backlog.has_no_line_after(@intake.backlog.confirmed_bytes)
 
   @record(linger, signals) catch e {
-    hand_back(@intake.backlog)
+    @try_to_hand_back()
     confirmed = @intake.backlog.confirmed_lines
     return io.report(3, "sweeps: stopped after line {confirmed}: {e.message}")
   }
 
-  hand_back(@intake.backlog)
+  @try_to_hand_back()
   if @complaint() is some(message) { io.report(1, "sweeps: {message}") } else { 0 }
 }
 
@@ -138,26 +148,28 @@ proof fn marked_in_parts(bytes: [u8], at: Int) {
   if at > 0 and bytes.find('\n') is some(end) { marked_in_parts(bytes[end + 1..], at - end - 1) }
 }
 
-// Prints whatever is still in memory, so that the caller can keep it some other way.
-fn hand_back(backlog: Backlog) {
-  claim io.write_stdout failed _ or io.printed() == marked(backlog.unconfirmed())
-
-  {
-    for index, batch in backlog.batches {
-      spec start =
-        backlog.batches.get(index)?.start else backlog.received.size - backlog.waiting.size
-
-      invariant io.printed() is some(out)
-        and out + marked(backlog.received[start..]) == marked(backlog.unconfirmed())
-
-      proof marked_in_parts(backlog.received[batch.start..], batch.bytes.size)
-      print_unconfirmed(batch.bytes.value)
-    }
-
-    print_unconfirmed(backlog.waiting)
-  } catch e {
+fn Writer.try_to_hand_back(self) {
+  hand_back(@intake.backlog) catch e {
     Log.line("sweeps: can't hand back the unconfirmed lines: {e}")
   }
+}
+
+// Prints whatever is still in memory, so that the caller can keep it some other way.
+fn hand_back(backlog: Backlog) {
+  claim if succeeds { io.printed() == marked(backlog.unconfirmed()) }
+  claim if fails { io.write_stdout failed _ }
+
+  for index, batch in backlog.batches {
+    spec start = backlog.batches.get(index)?.start else backlog.received.size - backlog.waiting.size
+
+    invariant io.printed() is some(out)
+      and out + marked(backlog.received[start..]) == marked(backlog.unconfirmed())
+
+    proof marked_in_parts(backlog.received[batch.start..], batch.bytes.size)
+    print_unconfirmed(batch.bytes.value)
+  }
+
+  print_unconfirmed(backlog.waiting)
 }
 
 fn print_unconfirmed(bytes: [u8]) {

@@ -1,0 +1,83 @@
+// These tests run the writer with a standard output that fails partway, which main's can't.
+import sockets { FakeSignals, Signals }
+import system { FakeDisk, FakeLog, FakeStdin }
+import ./faults { Fault }
+import ./replay
+import ./survey
+
+// Takes `room` bytes and fails. It then works again, as a log does once its disk has been cleared.
+shared type FlakyOutput { room: Int = 0, taken: List<u8> = [], has_failed: Bool = false }
+
+FlakyOutput is Stdout {
+  fn write(edit self, data: [u8]) { @taken.extend(data) }
+  fn flush(self) -> Stdout.flush { :done }
+
+  fn write_unbuffered(edit self, data: [u8], _more_ms: Int) -> Stdout.write_unbuffered {
+    if @has_failed or @taken.size + data.size <= @room {
+      @taken.extend(data)
+      return :done
+    }
+
+    @taken.extend(data[..@room - @taken.size])
+    @has_failed = true
+    :failed(:full)
+  }
+}
+
+with Fs, Disk, FileInfo, FileControl = FakeDisk.new()
+with Stdin = FakeStdin.new([]), Stdout = FlakyOutput {}, Signals = FakeSignals.new()
+with Log = FakeLog.new()
+
+// Runs a writer that has no patience. Returns its exit code.
+fn write_through(outage: Fault, allowance: Size = 100) -> u8 {
+  io.make_folders("a")
+  opened = Store.open(["a"], store.Options { patience: 0s, time_limit: 1m, injected: [outage] })
+  run(opened, allowance, 1s)
+}
+
+fn taken_in() -> Text {
+  var text = ""
+  for call in Stdin.read.calls {
+    if call.result is some(:ok(bytes)) { text.add(bytes.utf8_lossy()) }
+  }
+
+  text
+}
+
+fn stored_lines() -> Text {
+  var text = ""
+  for stored in survey.of(["a"]).runs {
+    _ = replay.replay(stored, event => if event is :lines(lines) { text.add(lines.utf8_lossy()) })
+  }
+
+  text
+}
+
+test "whenever storage and output fail, each line that's taken in is stored or handed back" (
+  gaps: [u8; 4],
+  has_partial: Bool,
+  room: u8,
+  good_flushes: u8,
+  bad_flushes: u8,
+) {
+  var lines = List<Text>(), time = 0s
+  for index, gap in gaps {
+    lines.push("{index}\n")
+    time += 600ms * Int(gap % 3)
+    Stdin.after(time, lines[index])
+  }
+
+  if has_partial { Stdin.after(time, "9") }
+  Stdout.room = Int(room % 64)
+  first = 1 + Int(good_flushes % 8)
+  code = write_through(Fault { step: :flush, first, last: first + Int(bad_flushes % 8), kind: :io })
+
+  stored = stored_lines()
+  output = Stdout.taken.utf8_lossy()
+  expect lines.join("").starts_with(stored)
+  for line in lines.filter(line => taken_in().contains(line)) {
+    expect stored.contains(line) or (code == 3 and output.contains("unconfirmed {line}"))
+  }
+
+  if code != 3 { expect stored == lines.join("") }
+}
