@@ -22,9 +22,6 @@
   only with the next batch. So if the power fails before the system has saved it, and the first copy
   is later damaged too, the last acknowledged batch isn't read. The reader only says that the run
   has no end.
-- **Should the writer stop if it can't hand anything back?** Here it does, once patience runs out.
-  If standard output is closed or on the full disk, what it held is then lost, and it says so. It
-  could keep trying instead, until a second signal.
 - **When to wait, change folders or stop** is left open, and so are the memory allowance and the
   time between flushes. The numbers are my choices.
 
@@ -35,6 +32,8 @@
 4. When the memory allowance fills, intake pauses. No unconfirmed measurement is discarded.
 5. The writer doesn't give up while there's a folder that it hasn't tried.
 6. An incomplete sweep is never passed off as complete, nor part of a line as a measurement.
+7. Short of a kill or a second signal, the writer never exits holding a whole line that it has
+   neither stored nor handed back.
 
 ## Other rules
 - Every line is stored as it came, even outside a sweep. The reader calls such lines an incomplete
@@ -52,8 +51,12 @@
 - Doubtful bytes and abandoned pieces are left on the disk, so each failed try may use up a batch's
   worth of space.
 - SIGINT, SIGTERM or SIGHUP ends intake, and the writer stores what it holds. A second signal, a
-  second or more later, makes it give up and hand that back. Once the hand-back has begun they're
-  ignored, so only SIGKILL or closing standard output can cut it short.
+  second or more later, makes it give up and hand that back. They can't cut a hand-back short: only
+  SIGKILL or a failure of standard output can. If it then fails, those that came during it end
+  intake, but don't count as a second signal.
+- A failed hand-back keeps the run going only if a whole line is held. An unfinished line is then
+  neither stored nor printed, and isn't counted among the lines that may be lost. The run goes on
+  until its end is marked on the disk too.
 - If standard output is closed, the writer goes on storing. If it's a pipe that nobody empties, the
   writer waits, and intake pauses when the allowance fills. If standard error is such a pipe, the
   whole writer waits at its next message.

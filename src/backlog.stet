@@ -67,6 +67,23 @@ pub fn Backlog.room(self) -> Int {
 
 pub fn Backlog.has_lines(self) -> Bool { @whole_bytes > 0 or not @batches.is_empty() }
 
+// How many whole lines are unconfirmed.
+pub fn Backlog.held_lines(self) -> Int {
+  claim result == @unconfirmed().count(byte => byte == '\n')
+  claim if result == 0 { @has_no_line_after(@confirmed_bytes) }
+
+  var lines = 0
+  for index, batch in @batches {
+    spec start = @batches.get(index)?.start else @waiting_start
+
+    invariant lines == @received[@confirmed_bytes..start].count(byte => byte == '\n')
+
+    lines += batch.bytes.count(byte => byte == '\n')
+  }
+
+  lines + @waiting.count(byte => byte == '\n')
+}
+
 // Whether a flush shouldn't wait for more. Half of the allowance is left for what arrives during
 // it.
 pub fn Backlog.is_pressing(self) -> Bool {

@@ -16,7 +16,7 @@ pub type Choice =
 pub data Record { last_failure: MonotonicTime? = none, has_failed_in_outage: Bool = false }
 
 pub type History {
-  pub readonly patience: Duration,
+  pub readonly patience: Duration?,  // none if it never runs out
   pub readonly folders: List<Record>,
   pub readonly current: Size = 0,
   pub readonly outage_start: MonotonicTime? = none,
@@ -42,7 +42,7 @@ pub fn History.note_success(edit self) {
 
 // Notes an error in the current folder, and makes the folder to try next the current one.
 pub fn History.note_failure(edit self, reason: FsError, now: MonotonicTime) -> Choice {
-  spec is_overdue = now - ((old @outage_start) else now) >= old @patience
+  spec is_overdue = (old @patience) is some(limit) and now - ((old @outage_start) else now) >= limit
 
   // Only the folder that failed is marked, and the outage keeps its start.
   claim @folders.size == old @folders.size and @folders[old @current].has_failed_in_outage
@@ -65,7 +65,7 @@ pub fn History.note_failure(edit self, reason: FsError, now: MonotonicTime) -> C
   @folders[@current] = Record { last_failure: now, has_failed_in_outage: true }
   since = @outage_start else now
   @outage_start = since
-  is_patient = now - since < @patience
+  is_patient = if @patience is some(limit) { now - since < limit } else { true }
 
   if is_repeat or needs_operator(reason) or not is_patient {
     @current = best_folder(@folders)
@@ -73,9 +73,21 @@ pub fn History.note_failure(edit self, reason: FsError, now: MonotonicTime) -> C
     if not is_patient { return :stop }
   }
 
+  :wait(@next_pause())
+}
+
+// Takes back a choice to stop, and never makes another. Returns the pause before the next try.
+pub fn History.keep_trying(edit self) -> Duration {
+  claim @patience is none and 100ms <= result <= 10s
+
+  @patience = none
+  @next_pause()
+}
+
+fn History.next_pause(edit self) -> Duration {
   pause = @pause
   @pause = min(pause * 2, longest_pause)
-  :wait(pause)
+  pause
 }
 
 // Whether a fresh file in the same folder would just fail again.

@@ -42,6 +42,18 @@ test "when every folder fails they take turns, with longer and longer pauses, un
   expect now >= 1m
 }
 
+test "once a stop is taken back, the pauses and the choice of folders are the usual ones" {
+  var history = History.new(2, 0s)
+  expect history.note_failure(:full, at(0s)) == :change_folder
+  expect history.note_failure(:full, at(1s)) == :stop
+  expect history.keep_trying() == 100ms and history.current == 0
+  expect history.note_failure(:full, at(1000h)) == :wait(200ms) and history.current == 1
+
+  // In the next outage, a first error is still waited out in the same folder.
+  history.note_success()
+  expect history.note_failure(:other, at(2000h)) == :wait(100ms) and history.current == 1
+}
+
 test "with no patience, each folder still gets a try" {
   var history = History.new(2, 0s)
   expect history.note_failure(:other, at(0s)) == :change_folder

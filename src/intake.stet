@@ -65,6 +65,14 @@ fn Intake.read_until_stopped(edit self, signals: SignalQueue) {
   }
 }
 
+// Notes the signals that came while nothing was listening. They end intake, but none counts as a
+// second signal, since it may have been an echo when it came.
+pub fn Intake.catch_up(edit self, signals: SignalQueue) {
+  claim @follows(old self)
+
+  while signals.next(wait: 0s) is not none { _ = @note_signal() }
+}
+
 type Request = finish | give_up
 
 fn Intake.note_signal(edit self) -> Request {

@@ -640,6 +640,76 @@ test "lines that can't be handed back are kept until they can be stored" {
   })
 }
 
+// Starts a writer that has no patience, stores two lines, and then can't store or hand back a
+// third.
+fn start_with_only_copy(options: Str = "") -> HostProcess {
+  process = start_command("write a b --patience 0s {options}")
+  process.type_text("begin x\n1\n")
+  wait(2s)
+  process.close_output()
+  set_disk_fault(:full)
+  process.type_text("2\n")
+  wait(2s)
+  process
+}
+
+test "after a failed hand-back the run goes on, through any number of outages" {
+  with_tool(() => {
+    process = start_with_only_copy()
+    for line in ["3\n", "4\n"] {
+      set_disk_fault(:full)
+      process.type_text(line)
+      expect process.wait_for_exit(2m) is none
+      set_disk_fault(:ok)
+      expect process.wait_for_exit(1m) is none
+    }
+
+    process.type_text("end\n")
+    process.close_input()
+    expect process.wait_for_exit(1m) == 1 and process.stderr().count("can't hand back") == 1
+    expect process.stderr().ends_with("every line is stored, but acknowledgments were lost\n")
+    expect run_command("read a b") == CommandResult { stdout: "begin x\n1\n2\n3\n4\nend\n" }
+  })
+}
+
+test "after a failed hand-back, a second signal gives up and names the lines that may be lost" {
+  with_tool(() => {
+    // The allowance ends inside line 6.
+    process = start_with_only_copy("--memory 10")
+    process.type_text("3\n44\n5555\n6\n")
+    wait(2s)
+    process.signal(:term)
+    expect process.wait_for_exit(1m) is none
+    process.signal(:term)
+    expect process.wait_for_exit(1s) == 3 and process.stderr().count("can't hand back") == 1
+    expect process.stderr().contains("sweeps: lines 3 to 5 may be lost\n")
+  })
+}
+
+test "a second signal gives up though the hand-back then fails, and names the lines" {
+  with_tool(() => {
+    process = start_command("write a --inject create:1-")
+    process.close_output()
+    process.type_text("1\n2\n3")
+    for _ in 0..2 {
+      wait(2s)
+      process.signal(:term)
+    }
+
+    expect process.wait_for_exit(1s) == 3 and process.stderr().contains("lines 1 to 2 may be lost")
+  })
+}
+
+test "with no whole line to lose, a failed hand-back doesn't keep the writer going" {
+  with_tool(() => {
+    process = start_command("write a --patience 0s --inject create:1-")
+    process.close_output()
+    process.type_text("1.2")
+    process.close_input()
+    expect process.wait_for_exit(1m) == 3 and not process.stderr().contains("may be lost")
+  })
+}
+
 test "a signal ends intake, and what's held is stored" {
   with_tool(() => {
     process = start_command("write a --linger 1h")

@@ -41,6 +41,9 @@ pub type Store {
     open.label.id == PieceId { run: @run, number: @pieces_tried }
   }
 
+// Whether its patience can no longer run out.
+pub spec fn Store.is_persistent(self) -> Bool { @history.patience is none }
+
 pub table GaveUp  | message: LogLine {
   out_of_patience | "every folder has failed"
   canceled        | "a second signal came"
@@ -95,6 +98,9 @@ pub fn Store.put(edit self, batch: Batch, is_last: Bool) fails GaveUp {
     not @history.folders.any(folder => folder.has_failed_in_outage)
   }
 
+  // Once it has been told to keep trying, only a cancel makes it give up.
+  claim if old @is_persistent() { @is_persistent() and not fails :out_of_patience }
+
   // A folder counts as failed only after a try of its own.
   claim before History.note_failure(_, _, _) {
     History.note_failure.calls.size < Store.try_to_put.calls.size
@@ -113,6 +119,16 @@ pub fn Store.put(edit self, batch: Batch, is_last: Bool) fails GaveUp {
   }
 
   fail GaveUp.canceled
+}
+
+// Goes on after patience has run out, which it then never does again. Returns when the next try is
+// due.
+pub fn Store.keep_trying(edit self) fails GaveUp {
+  claim @is_persistent() and not fails :out_of_patience
+
+  pause = @history.keep_trying()
+  Log.line("sweeps: keeping what's held until it's stored; waiting {pause} to try {@folder()}")
+  if tasks.sleep(pause) is not :woke { fail GaveUp.canceled }
 }
 
 // If this fails, there's no current piece.

@@ -4,7 +4,7 @@ import sockets { SignalQueue }
 import ./backlog { Backlog, end_of, is_batch_of }
 import ./carrying { is_line_start }
 import ./intake { Intake }
-import ./store { Store }
+import ./store { GaveUp, Store }
 
 // How many bytes of short lines to gather before handing them back.
 const print_size = 1 << 16
@@ -13,6 +13,7 @@ type Writer {
   intake: Intake,
   store: Store,
   has_lost_acks: Bool = false,
+  has_failed_to_hand_back: Bool = false,
   last_ack: ProofOnly<Size> = proof_only(0),  // the number in the latest `ack`
 }
 
@@ -45,7 +46,7 @@ pub fn run(take store: Store, allowance: Size, linger: Duration) -> u8 {
 
 // Signals are still caught during the hand-back, so that one can't discard what's left of it.
 fn Writer.work(edit self, linger: Duration, signals: SignalQueue) -> u8 {
-  proved require @is_up_to_date()
+  proved require @is_up_to_date() and not @has_failed_to_hand_back
 
   // Exit code 0 means that the input was read to its end, and all of it is stored and acknowledged.
   claim if result == 0 {
@@ -63,22 +64,51 @@ fn Writer.work(edit self, linger: Duration, signals: SignalQueue) -> u8 {
 
   // Short of a second signal, it never ends with the only copy of a whole line.
   claim Store.put failed :canceled
+    or Store.keep_trying failed :canceled
     or @has_handed_back()
     or @intake.backlog.has_no_line_after(@intake.backlog.confirmed_bytes)
 
+  // What followed a hand-back that broke off could be taken for more of it.
+  claim before io.write_stdout(_) { hand_back never failed }
+
   @record(linger, signals) catch e {
     @try_to_hand_back()
-    confirmed = @intake.backlog.confirmed_lines
-    return io.report(3, "sweeps: stopped after line {confirmed}: {e.message}")
+    if e is :canceled or not @has_only_copy() { return @give_up(e) }
+    @keep_trying(linger, signals) catch later { return @give_up(later) }
   }
 
   @try_to_hand_back()
   if @complaint() is some(message) { io.report(1, "sweeps: {message}") } else { 0 }
 }
 
+// Whether it holds a whole line that it couldn't hand back.
+fn Writer.has_only_copy(self) -> Bool {
+  @has_failed_to_hand_back and @intake.backlog.held_lines() > 0
+}
+
+// Goes on with the run, in silence and with no end to its patience.
+fn Writer.keep_trying(edit self, linger: Duration, signals: SignalQueue) {
+  @has_lost_acks = true
+  @intake.catch_up(signals)
+  @intake.during(signals, () => @store.keep_trying())
+  @record(linger, signals)
+}
+
+fn Writer.give_up(self, reason: GaveUp) -> u8 {
+  confirmed = @intake.backlog.confirmed_lines
+  if @has_only_copy() {
+    last = confirmed + @intake.backlog.held_lines()
+    Log.line("sweeps: lines {confirmed + 1} to {last} may be lost")
+  }
+
+  io.report(3, "sweeps: stopped after line {confirmed}: {reason.message}")
+}
+
 fn Writer.record(edit self, linger: Duration, signals: SignalQueue) {
   proved require @is_up_to_date()
   claim if succeeds { @is_up_to_date() and @is_done() }
+  claim if fails :canceled { Store.put failed :canceled }
+  claim if old @store.is_persistent() { never fails :out_of_patience }
 
   loop {
     @intake.gather(linger, signals)
@@ -148,9 +178,11 @@ proof fn marked_in_parts(bytes: [u8], at: Int) {
   if at > 0 and bytes.find('\n') is some(end) { marked_in_parts(bytes[end + 1..], at - end - 1) }
 }
 
-fn Writer.try_to_hand_back(self) {
+fn Writer.try_to_hand_back(edit self) {
+  if @has_failed_to_hand_back { return }
   hand_back(@intake.backlog) catch e {
     Log.line("sweeps: can't hand back the unconfirmed lines: {e}")
+    @has_failed_to_hand_back = true
   }
 }
 

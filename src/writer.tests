@@ -1,4 +1,5 @@
 // These tests run the writer with a standard output that fails partway, which main's can't.
+import sim
 import sockets { FakeSignals, Signals }
 import system { FakeDisk, FakeLog, FakeStdin }
 import ./faults { Fault }
@@ -6,7 +7,13 @@ import ./replay
 import ./survey
 
 // Takes `room` bytes and fails. It then works again, as a log does once its disk has been cleared.
-shared type FlakyOutput { room: Int = 0, taken: List<u8> = [], has_failed: Bool = false }
+// The write that fails takes `delay`.
+shared type FlakyOutput {
+  room: Int = 0,
+  delay: Duration = 0s,
+  taken: List<u8> = [],
+  has_failed: Bool = false,
+}
 
 FlakyOutput is Stdout {
   fn write(edit self, data: [u8]) { @taken.extend(data) }
@@ -20,6 +27,7 @@ FlakyOutput is Stdout {
 
     @taken.extend(data[..@room - @taken.size])
     @has_failed = true
+    Sim.delay(@delay.ms())
     :failed(:full)
   }
 }
@@ -29,10 +37,10 @@ with Stdin = FakeStdin.new([]), Stdout = FlakyOutput {}, Signals = FakeSignals.n
 with Log = FakeLog.new()
 
 // Runs a writer that has no patience. Returns its exit code.
-fn write_through(outage: Fault, allowance: Size = 100) -> u8 {
+fn write_through(outage: Fault) -> u8 {
   io.make_folders("a")
   opened = Store.open(["a"], store.Options { patience: 0s, time_limit: 1m, injected: [outage] })
-  run(opened, allowance, 1s)
+  run(opened, 100, 1s)
 }
 
 fn taken_in() -> Text {
@@ -80,4 +88,32 @@ test "whenever storage and output fail, each line that's taken in is stored or h
   }
 
   if code != 3 { expect stored == lines.join("") }
+}
+
+test "wherever the hand-back breaks off, nothing more is printed, and every line is stored" {
+  Stdin.after(0s, "1\n")
+  Stdin.after(2s, "2\n3")
+  Stdout.room = each(0.."unconfirmed 1\n".size)
+  expect write_through(Fault { step: :create, first: 1, last: 2, kind: :full }) == 1
+  expect Stdout.taken == "unconfirmed 1\n"[..Stdout.room].bytes and stored_lines() == "1\n2\n"
+}
+
+test "signals during a hand-back that then fails end intake, but don't make it give up" {
+  Stdin.after(0s, "1\n")
+  Stdin.stays_open = true
+  Stdout.delay = 10s
+  Signals.after(each(500ms, 3s), :term)
+  Signals.after(6s, :int)
+  expect write_through(Fault { step: :create, first: 1, last: 2, kind: :full }) == 1
+  expect stored_lines() == "1\n"
+}
+
+test "a second signal gives up even in the first pause after a failed hand-back" {
+  Stdin.after(0s, "1\n")
+  Stdin.stays_open = true
+  Stdout.delay = 10s
+  Signals.after(500ms, :term)
+  Signals.after(10_550ms, :term)
+  expect write_through(Fault { step: :create, first: 1, last: 1, kind: :full }) == 3
+  expect Log.lines.has("sweeps: lines 1 to 1 may be lost") and stored_lines() == ""
 }

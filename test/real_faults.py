@@ -176,6 +176,39 @@ def test_signal_during_the_hand_back():
     assert handed_back(output) == INPUT[: 64 * 1024] + b"\n"
 
 
+def check_keeps_what_it_cant_hand_back(start):
+    """`start` runs a writer whose output fails. It holds more than a pipe takes."""
+    with open("input", "wb") as file:
+        file.write(INPUT)
+    folders = new_folders()
+    options = ["--memory", "128K", "--patience", "0s", "--inject", "create:1-4:full"]
+    with open("input", "rb") as source:
+        writer = start(write_command(folders, *options), source)
+    try:
+        assert writer.wait(60) == 1
+    finally:
+        writer.kill()
+    back = read(folders)
+    assert (back.returncode, back.stdout) == (0, INPUT), back.stderr
+
+
+def test_failed_hand_back():
+    def redirected(to):
+        shell = ["sh", "-c", f'exec "$@" {to}', "sh"]
+        return lambda command, source: subprocess.Popen(shell + command, stdin=source)
+
+    def closed_partway(command, source):
+        writer = subprocess.Popen(
+            command, stdin=source, stdout=subprocess.PIPE, stderr=subprocess.STDOUT
+        )
+        assert any(line.startswith(b"unconfirmed") for line in writer.stdout)
+        writer.stdout.close()
+        return writer
+
+    for start in [redirected(">/dev/full 2>&1"), redirected(">&- 2>&-"), closed_partway]:
+        check_keeps_what_it_cant_hand_back(start)
+
+
 def check_memory(line_size, *options, exit_code):
     """Fills the default allowance of 64 MiB. README.md says that the rest takes about 20 MB."""
     with open("input", "wb") as file:
@@ -221,3 +254,4 @@ test_kills()
 test_memory()
 test_intake_stops_at_the_allowance()
 test_signal_during_the_hand_back()
+test_failed_hand_back()
