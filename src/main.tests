@@ -168,6 +168,21 @@ test "one damaged label loses nothing, and two are reported" {
   })
 }
 
+test "an acknowledged sweep outlasts a power cut and then damage to the first label" {
+  with_tool(() => {
+    process = start_command("write a")
+    for sweep in [sweep_x, sweep_y] {
+      process.type_text(sweep)
+      wait(2s)
+    }
+
+    expect process.stdout() == "ack 4\nack 7\n"
+    power_loss()
+    edit_file(pieces_in("a")[0], (edit bytes) => bytes[30] ^= 1)
+    expect run_command("read a").stdout == sweep_x + sweep_y
+  })
+}
+
 test "a damaged page loses only the lines that it had a part of" {
   with_tool(() => {
     lines = List.filled_by(10, i => "{i}".repeat(999) + "\n")
