@@ -1,6 +1,7 @@
 // These tests run the real main on a simulated machine.
 import io
 import tasks
+import ./blocks
 import server/scenarios {
   CommandResult, HostProcess, count_files_containing, main_host, move_clock, power_loss,
   read_file_bytes, remove_file, run_command, set_disk_fault, start_command, wait, write_file,
@@ -180,6 +181,36 @@ test "an acknowledged sweep outlasts a power cut and then damage to the first la
     power_loss()
     edit_file(pieces_in("a")[0], (edit bytes) => bytes[30] ^= 1)
     expect run_command("read a").stdout == sweep_x + sweep_y
+  })
+}
+
+fn has_both_labels(path: Str) -> Bool {
+  id = blocks.parse_file_name(path[2..]) else panic("it's a piece")
+  bytes = read_file_bytes(path) else panic("it was just listed")
+  bytes.size >= 8192
+    and [0, 4096].all(at => blocks.read_label(bytes[at..at + 4096], id) is not none)
+}
+
+test "whenever the power is cut, damage to either label loses no acknowledged line" (
+  changes: u8,
+  seed: u8,
+  bad_flush: u8,
+  damaged_at: u16,
+) {
+  with_tool(() => {
+    // Each line is a batch.
+    input = "1\n2\n3\n"
+    main_host().edit_disk((edit disk) => disk.power_loss_after = Int(changes % 40))
+    command = "write a b --memory 2 --patience 0s --inject flush:{1 + bad_flush % 16}"
+    output = run_command(command, input: input).stdout
+    main_host().edit_disk((edit disk) => disk.restart(Int(seed)))
+    for path in (pieces_in("a") + pieces_in("b")).filter(path => has_both_labels(path)) {
+      edit_file(path, (edit bytes) => bytes[damaged_at % 8192] ^= 1)
+    }
+
+    stored = run_command("read a b")
+    expect stored.exit_code != 3 and input.starts_with(stored.stdout)
+    expect stored.stdout.count("\n") >= acknowledged(output)
   })
 }
 

@@ -54,6 +54,12 @@ spec fn has_extended(label: Label, batch: Batch, length: Int, end: Int) -> Bool 
   }
 }
 
+spec fn has_written_label(offset: Int, label: Label) -> Bool {
+  any io.File.write_at(_, at, data) returned _ {
+    at == offset and blocks.read_label(data, label.id) == label
+  }
+}
+
 // Stores a batch durably. That takes two flushes, because bytes that a flush has lost still read
 // back from the system's cache, with good checksums. Only a label that's written after a successful
 // flush can tell a reader that they're really on the disk.
@@ -81,6 +87,14 @@ pub fn Piece.append(take self, batch: Batch, is_last: Bool, edit faults: Faults)
     result.label == Label { ..old @label, end: end_of(batch), length: result.label.length, is_last }
   }
 
+  // Either copy of the label may be all that's left, so both are written, and like the pages they
+  // don't wait for a later batch's flush.
+  claim if succeeds { has_written_label(0, result.label) }
+  claim if succeeds { has_written_label(block_size, result.label) }
+  claim if succeeds {
+    after io.File.write_at(_, _, _) returned _ { io.File.sync returned _ }
+  }
+
   // No page is written over another.
   claim before io.File.write_at(_, at, _) {
     every io.File.write_at(_, earlier, data) returned _ {
@@ -94,12 +108,6 @@ pub fn Piece.append(take self, batch: Batch, is_last: Bool, edit faults: Faults)
       blocks.read_label(data, old @label.id) is some(label)
         and label == Label { ..old @label, end: end_of(batch), length: label.length, is_last }
         and has_extended(old @label, batch, label.length, label.end)
-    }
-  }
-
-  claim if succeeds {
-    any io.File.write_at(_, at, data) returned _ {
-      at == 0 and blocks.read_label(data, old @label.id) == result.label
     }
   }
 
