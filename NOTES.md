@@ -18,10 +18,6 @@
   power cut may take them away with acknowledged lines inside. Flushing them needs wider limits in
   package.stet, so here it's the operator's job. And where the system can't flush a folder at all,
   as when the user may not read it, the writer goes on without.
-- **Is a third flush for each batch worth its time?** Here it isn't: a label's second copy is flushed
-  only with the next batch. So if the power fails before the system has saved it, and the first copy
-  is later damaged too, the last acknowledged batch isn't read. The reader only says that the run
-  has no end.
 - **When to wait, change folders or stop** is left open, and so are the memory allowance and the
   time between flushes. The numbers are my choices.
 
@@ -34,6 +30,8 @@
 6. An incomplete sweep is never passed off as complete, nor part of a line as a measurement.
 7. Short of a kill or a second signal, the writer never exits holding a whole line that it has
    neither stored nor handed back.
+8. If a power cut leaves both of a piece's labels intact, damage to either one loses no acknowledged
+   line.
 
 ## Other rules
 - Every line is stored as it came, even outside a sweep. The reader calls such lines an incomplete

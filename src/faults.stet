@@ -2,7 +2,7 @@
 import io
 import system { FsError }
 
-// Making a piece, writing up to 1 MiB of pages, and either of a batch's two flushes.
+// Making a piece, writing up to 1 MiB of pages, and each of a batch's three flushes.
 pub type Step = create | write | flush
 
 pub table Kind | reason: FsError {

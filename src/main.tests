@@ -592,20 +592,23 @@ test "whenever the disk dies, each line is either acknowledged and stored, or ha
   with_tool(() => {
     // Each line is a batch, and fills the allowance.
     lines: List<Text> = ["1\n", "2\n", "3\n"]
-    good_syncs = each(0..10)
+    good_syncs = each(0..13)
     main_host().edit_disk((edit disk) => disk.syncs_before_failure = good_syncs)
     result = run_command("write a b --memory 2 --patience 1s", input: lines.join(""))
 
-    // Two flushes are of the folders' names, two make the piece, and each batch has two.
-    acks = max(good_syncs - 4, 0) / 2
+    // Two flushes are of the folders' names, two make the piece, and each batch has three.
+    acks = max(good_syncs - 4, 0) / 3
     expect result.exit_code == 3
     expect result.stdout
       == List.filled_by(acks, i => "ack {i + 1}\n").join("") + "unconfirmed {lines[acks]}"
 
     main_host().edit_disk((edit disk) => disk.syncs_before_failure = none)
     power_loss()
+
+    // If only its third flush failed, the line that was handed back has a durable label too.
+    labeled = max(good_syncs - 3, 0) / 3
     stored = run_command("read a b")
-    expect stored.exit_code != 3 and stored.stdout == lines[..acks].join("")
+    expect stored.exit_code != 3 and stored.stdout == lines[..labeled].join("")
   })
 }
 
@@ -628,16 +631,33 @@ test "with any mix of failed writes and flushes, all the input is stored" (gaps:
 test "an error injected into any step is recovered from" {
   with_tool(() => {
     input = sweep_x + sweep_y
-    fault = each("create:1", "write:1", "write:2:full", "flush:1", "flush:2", "flush:3", "flush:4")
+    fault = each(["create:1", "write:1", "write:2:full"] + List.filled_by(6, i => "flush:{i + 1}"))
     result = run_command("write a b --memory 16 --inject {fault}", input: input)
     expect result.exit_code == 0 and result.stderr.contains("injecting")
     expect run_command("read a b") == CommandResult { stdout: input }
   })
 }
 
+test "an error in the third flush sends the batch to a fresh piece, or back, and there's no fourth" {
+  with_tool(() => {
+    input = "begin iv-1\n0.1 2.3\nend\n"
+    moved = run_command("write a b --inject flush:3:full", input: input)
+    expect moved.exit_code == 0 and moved.stdout == "ack 3\n"
+    expect moved.stderr.contains("changing to b")
+    expect run_command(each("read b a", "read b")) == CommandResult { stdout: input }
+
+    stopped = run_command("write a --patience 0s --inject flush:3", input: input)
+    expect stopped.exit_code == 3
+    expect stopped.stdout == "unconfirmed begin iv-1\nunconfirmed 0.1 2.3\nunconfirmed end\n"
+
+    expect run_command("write a --patience 0s --inject flush:4-", input: input)
+      == CommandResult { stdout: "ack 3\n" }
+  })
+}
+
 test "a label whose own flush failed is overruled by the next piece" {
   with_tool(() => {
-    result = run_command("write a --patience 1s --inject flush:2-", input: "1\n")
+    result = run_command("write a --patience 1s --inject flush:{each(2, 3)}-", input: "1\n")
     expect result.exit_code == 3 and result.stdout == "unconfirmed 1\n"
     expect run_command("read a").stdout == ""
   })
@@ -887,9 +907,9 @@ test "a reader whose output is lost says so" {
 
 test "the report lists each sweep, and each piece's trusted length" {
   with_tool(() => {
-    // The first batch is sweep x. The second's label is written, but its flush fails.
+    // The first batch is sweep x. The second's label is written, but the flush of a copy fails.
     input = sweep_x + "begin y\n3.5\n"
-    _ = run_command("write a b --memory 20 --inject flush:4:full", input: input)
+    _ = run_command("write a b --memory 20 --inject flush:{each(5, 6)}:full", input: input)
     first = pieces_in("a")[0]
     second = pieces_in("b")[0]
     expect run_command("report a b") == CommandResult {

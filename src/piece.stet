@@ -60,9 +60,9 @@ spec fn has_written_label(offset: Int, label: Label) -> Bool {
   }
 }
 
-// Stores a batch durably. That takes two flushes, because bytes that a flush has lost still read
-// back from the system's cache, with good checksums. Only a label that's written after a successful
-// flush can tell a reader that they're really on the disk.
+// Stores a batch durably, with a flush for its pages and one for each copy of the label. Bytes that
+// a flush has lost still read back from the system's cache, with good checksums. Only a label
+// that's written after a successful flush can tell a reader that they're really on the disk.
 pub fn Piece.append(take self, batch: Batch, is_last: Bool, edit faults: Faults) -> Piece {
   require batch.start == @label.end
 
@@ -72,17 +72,18 @@ pub fn Piece.append(take self, batch: Batch, is_last: Bool, edit faults: Faults)
   claim if succeeds { io.File.sync never failed and io.File.write_at never failed }
   claim if succeeds { Faults.check never failed }
 
-  // Pages go beyond the trusted length, before the first flush. The label is written between the
-  // flushes, and its copy after them, so one of the two is always intact.
+  // Pages go beyond the trusted length, before the first flush. The label is written after that
+  // one, and its copy after the second, so one of the two is always intact.
   claim before io.File.write_at(_, at, data) {
     match io.File.sync.calls.size {
       0 => at >= old @label.length
       1 => at == 0 and data.size == block_size and io.File.sync returned _
-      else => at == block_size and data.size == block_size and io.File.sync never failed
+      2 => at == block_size and data.size == block_size and io.File.sync never failed
+      else => false
     }
   }
 
-  claim if succeeds { io.File.sync.calls.size == 2 }
+  claim if succeeds { io.File.sync.calls.size == 3 }
   claim if succeeds {
     result.label == Label { ..old @label, end: end_of(batch), length: result.label.length, is_last }
   }
@@ -150,6 +151,8 @@ pub fn Piece.append(take self, batch: Batch, is_last: Bool, edit faults: Faults)
   faults.check(:flush, @path)
   disk.sync(@file)
   disk.write_at(@file, block_size, label.block())
+  faults.check(:flush, @path)
+  disk.sync(@file)
 
   // A file that has been moved or replaced still takes writes, but no reader would find them.
   if not disk.is_at(@file, @path) { fail io.error(@path, :missing) }

@@ -69,8 +69,8 @@ def test_failing_system_calls():
         return skip("seccomp can't be used here, so no system call was made to fail")
 
     # The first two flushes are of the folders' names, and the next two are for making a piece.
-    faults = [("fsync", n, errno.EIO) for n in range(3, 9)]
-    faults += [("fsync", 7, errno.ENOSPC), ("pwrite64", 5, errno.ENOSPC)]
+    faults = [("fsync", n, errno.EIO) for n in range(3, 11)]
+    faults += [("fsync", 8, errno.ENOSPC), ("pwrite64", 5, errno.ENOSPC)]
     destroyed = 0
     for fault in faults:
         folders = new_folders()

@@ -12,7 +12,7 @@ cmp in out
 # Three times the default allowance, which fills up while both folders fail.
 rm a/*
 { echo 'begin long'; seq 1 24000000; echo end; } > in
-"$PROGRAM" write a b --inject flush:3 --inject create:2-5:full < in > acks 2> log
+"$PROGRAM" write a b --inject flush:4 --inject create:2-5:full < in > acks 2> log
 test "$(tail -n 1 acks)" = "ack 24000002"
 grep -q 'storing again' log
 "$PROGRAM" read a b > out
