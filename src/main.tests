@@ -274,6 +274,40 @@ test "a backup that was cut short doesn't hide the piece that it's a copy of" {
   })
 }
 
+test "whichever call fails, a sweep that has a backup is printed" {
+  with_tool(() => {
+    _ = run_command("write a", input: sweep_x)
+    back_up()
+
+    // The last of these runs makes too few calls to meet its failure.
+    results = List.filled_by(60, good_calls => {
+      main_host().edit_disk((edit disk) => disk.failing_calls = [good_calls])
+      run_command("read a b")
+    })
+
+    expect main_host().edit_disk((edit disk) => not disk.failing_calls.is_empty())
+    expect results.all(result => result.stdout == sweep_x)
+
+    // One of the calls reads a's page.
+    expect results.has(CommandResult {
+      stdout: sweep_x,
+      stderr: "sweeps: \"{pieces_in("a")[0]}\": the system reported an error, at byte 8192\n",
+    })
+  })
+}
+
+test "a piece that can't be opened is named, and its backup is printed" {
+  with_tool(() => {
+    _ = run_command("write a", input: sweep_x)
+    back_up()
+    path = pieces_in("a")[0]
+    main_host().edit_disk((edit disk) => disk.denied = [path])
+    result = run_command(each("read a b", "read b a"))
+    expect result.exit_code == 3 and result.stdout == sweep_x
+    expect result.stderr.contains("\"{path}\": access is denied")
+  })
+}
+
 // What may have happened to one copy of a piece that has four pages.
 data Harm { is_page_damaged: [Bool; 4], pages_kept: u8 }
 
