@@ -1,28 +1,13 @@
 # Notes
 
 ## Open questions about the spec
-- **What is a sweep?** The spec gives no format. Here the input is lines: `begin NAME`, a line for
-  each measurement, and `end`. A sweep is incomplete if its `begin`, its `end` or anything between
-  them isn't stored.
-- **What happens to unconfirmed measurements when the writer stops?** They're only in memory, and no
-  folder will take them. So the writer hands them back on its standard output before it exits.
-- **Does "exactly once" cover an instrument that sends a line again after a crash?** No. A line may
-  be stored just before a crash, and never acknowledged. Each run of the writer stands alone, so if
-  that line is sent to the next run, it's a new measurement.
-- **Does rule 1 cover a folder's own name?** Here it covers only what's in the files. If flushing a
-  folder's name fails, the writer flushes it again before it uses that folder, and believes the
-  second answer, since it has no way to write the name again. That only matters for a folder that
-  was made just before the run.
-- **Who makes the way to a folder durable?** The writer flushes only the last name in the path that
-  it's given. If the folders above it, or the target of a link, were made just before the run, a
-  power cut may take them away with acknowledged lines inside. Flushing them needs wider limits in
-  package.stet, so here it's the operator's job. And where the system can't flush a folder at all,
-  as when the user may not read it, the writer goes on without.
-- **When to wait, change folders or stop** is left open, and so are the memory allowance and the
-  time between flushes. The numbers are my choices.
+- **Should a hand-back start a new line after an `ack` that was cut short?** Here it doesn't. If
+  standard output fails partway through an `ack`, and works again by the time of a hand-back, the
+  first `unconfirmed` follows that fragment on the same line.
 
 ## Rules that must always hold
-1. A later successful flush never vouches for bytes that a failed one covered.
+1. A later successful flush never vouches for bytes that a failed one covered. This is about what's
+   in the files, and not the names of folders.
 2. A measurement is acknowledged only once it's durably stored.
 3. Every acknowledged measurement reads back exactly once, in order.
 4. When the memory allowance fills, intake pauses. No unconfirmed measurement is discarded.
@@ -34,6 +19,17 @@
    line.
 
 ## Other rules
+- The input is lines: `begin NAME`, a line for each measurement, and `end`. A sweep is incomplete if
+  its `begin`, its `end` or anything between them isn't stored.
+- The thresholds for waiting, changing folders and stopping, the memory allowance and the time
+  between flushes are those in README.md.
+- Before the writer exits, it hands back what's unconfirmed on its standard output.
+- Each run stands alone. A line that's sent again to a new run is a new measurement, even if the
+  last run stored it without acknowledging it.
+- Making a folder and the path to it durable is the operator's job, and the limits in package.stet
+  aren't to be widened for it. The writer flushes only the last name in the path that it's given. If
+  that fails, it flushes it again before it uses the folder, and believes the second answer. Where
+  the system can't flush a folder at all, as when the user may not read it, it goes on without.
 - Every line is stored as it came, even outside a sweep. The reader calls such lines an incomplete
   sweep. It ignores spaces around `begin` and `end`, and doesn't count blank lines as measurements.
 - A line needs its newline. A last line without one, or a line that's longer than the allowance, is
