@@ -1,9 +1,12 @@
 # Notes
 
 ## Open questions about the spec
-- **Should a hand-back start a new line after an `ack` that was cut short?** Here it doesn't. If
-  standard output fails partway through an `ack`, and works again by the time of a hand-back, the
-  first `unconfirmed` follows that fragment on the same line.
+- **What should a writer that gives up before it has made a piece tell the operator to type?** A run
+  with no piece can't be resumed. Here it prints `--resume RUN --after 0` all the same, and adds
+  that the lines go to a new run if that's refused.
+- **What if the stored lines stop being readable while resent ones are compared with them?** Here
+  the writer tries again for `--patience`. It then goes on as for a line that differs, but with exit
+  code 3 and the options to resume with.
 
 ## Rules that must always hold
 1. A later successful flush never vouches for bytes that a failed one covered. This is about what's
@@ -17,15 +20,36 @@
    neither stored nor handed back.
 8. If a power cut leaves both of a piece's labels intact, damage to either one loses no acknowledged
    line.
+9. Resuming never removes, changes or repeats a line that the run held durably, however the new
+   writer ends. It changes no existing piece.
+10. Once a resumed writer prints `ack N`, the run's first N lines survive a power cut and damage to
+    one label. That includes lines that read back only through a label whose flush failed or never
+    came.
+11. A run never has two writers at once.
 
 ## Other rules
 - The input is lines: `begin NAME`, a line for each measurement, and `end`. A sweep is incomplete if
   its `begin`, its `end` or anything between them isn't stored.
 - The thresholds for waiting, changing folders and stopping, the memory allowance and the time
   between flushes are those in README.md.
-- Before the writer exits, it hands back what's unconfirmed on its standard output.
-- Each run stands alone. A line that's sent again to a new run is a new measurement, even if the
-  last run stored it without acknowledging it.
+- Before the writer exits, it hands back what's unconfirmed on its standard output. After an `ack`
+  that failed, a hand-back begins with a newline.
+- Without `--resume`, a line that's sent again is a new measurement, even if the last run stored it
+  without acknowledging it.
+- Any run whose writer is gone can be resumed. Resent lines are compared with the stored ones, byte
+  for byte, and later ones extend the run. Line numbers count from the run's first line.
+- A resume is refused before it reads or stores anything. A folder that isn't there gives exit code
+  2, as in a new run. A piece of the run that can't be opened gives 3 even if it has a backup, since
+  it may be newer. So does a last piece with no intact label that's longer than its backups.
+- Resent lines are compared when their batch is due. One that differs ends intake, and the writer
+  marks the run's end after what the run already held. If the hand-back then fails, the held lines
+  become a new run.
+- A resumed run keeps any end that it had until its new writer first tries to store a batch.
+- A writer that gives up prints the `--resume RUN --after N` that fits what it holds.
+- `lines stored`, in a report, counts the run's lines that read back.
+- A writer keeps each folder that it has used open until it exits, to hold a lock on its run there.
+  Where it may not read the folder, or the system has no locks, a new run goes on without, and a
+  resume is refused.
 - Making a folder and the path to it durable is the operator's job, and the limits in package.stet
   aren't to be widened for it. The writer flushes only the last name in the path that it's given. If
   that fails, it flushes it again before it uses the folder, and believes the second answer. Where
