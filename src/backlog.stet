@@ -65,6 +65,8 @@ pub fn Backlog.room(self) -> Int {
   @allowance - (@waiting_start + @waiting.size - @confirmed_bytes)
 }
 
+pub fn Backlog.is_empty(self) -> Bool { @room() == @allowance }
+
 pub fn Backlog.has_lines(self) -> Bool { @whole_bytes > 0 or not @batches.is_empty() }
 
 // How many whole lines are unconfirmed.

@@ -29,7 +29,7 @@ spec fn Writer.is_done(self) -> Bool {
 
 // Whether all that it holds now has been printed.
 spec fn Writer.has_handed_back(self) -> Bool {
-  any hand_back(backlog) returned _ { identical(backlog, @intake.backlog) }
+  any hand_back(backlog, _) returned _ { identical(backlog, @intake.backlog) }
 }
 
 // Returns the exit code.
@@ -180,22 +180,25 @@ proof fn marked_in_parts(bytes: [u8], at: Int) {
 
 fn Writer.try_to_hand_back(edit self) {
   if @has_failed_to_hand_back { return }
-  hand_back(@intake.backlog) catch e {
+  hand_back(@intake.backlog, @has_lost_acks) catch e {
     Log.line("sweeps: can't hand back the unconfirmed lines: {e}")
     @has_failed_to_hand_back = true
   }
 }
 
-// Prints whatever is still in memory, so that the caller can keep it some other way.
-fn hand_back(backlog: Backlog) {
-  claim if succeeds { io.printed() == marked(backlog.unconfirmed()) }
+// Prints whatever is still in memory, so that the caller can keep it some other way. An `ack`
+// that failed may have left part of a line, which mustn't hide the first of these.
+fn hand_back(backlog: Backlog, follows_failed_ack: Bool) {
+  spec lead = (if follows_failed_ack and not backlog.is_empty() { "\n" } else { "" }).bytes
+  claim if succeeds { io.printed() == lead + marked(backlog.unconfirmed()) }
   claim if fails { io.write_stdout failed _ }
 
+  if follows_failed_ack and not backlog.is_empty() { io.write_stdout("\n") }
   for index, batch in backlog.batches {
     spec start = backlog.batches.get(index)?.start else backlog.received.size - backlog.waiting.size
 
     invariant io.printed() is some(out)
-      and out + marked(backlog.received[start..]) == marked(backlog.unconfirmed())
+      and out + marked(backlog.received[start..]) == lead + marked(backlog.unconfirmed())
 
     proof marked_in_parts(backlog.received[batch.start..], batch.bytes.size)
     print_unconfirmed(batch.bytes.value)

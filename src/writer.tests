@@ -117,3 +117,18 @@ test "a second signal gives up even in the first pause after a failed hand-back"
   expect write_through(Fault { step: :create, first: 1, last: 1, kind: :full }) == 3
   expect Log.lines.has("sweeps: lines 1 to 1 may be lost") and stored_lines() == ""
 }
+
+test "wherever an ack breaks off, the hand-back begins on a new line" {
+  Stdin.after(0s, "1\n")
+  Stdin.after(2s, "2\n3")
+  Stdout.room = each(0.."ack 1\n".size)
+  expect write_through(Fault { step: :flush, first: 4, last: 4, kind: :io }) == 3
+  expect Stdout.taken.utf8_lossy() == "ack 1"[..Stdout.room] + "\nunconfirmed 2\npartial 3\n"
+}
+
+test "with nothing to hand back, no newline follows an ack that broke off" {
+  Stdin.after(0s, "1\n")
+  Stdout.room = 3
+  expect write_through(Fault { step: :flush, first: 9, last: 9, kind: :io }) == 1
+  expect Stdout.taken.utf8_lossy() == "ack"
+}
