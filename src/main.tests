@@ -954,9 +954,21 @@ test "the report lists each sweep, and each piece's trusted length" {
           {first}: 12288 of 16384 bytes trusted
           {second}: 12288 of 12288 bytes trusted
         ! sweep y (lines 5 to 6, 1 measurement) is incomplete, with no end
+          lines stored: 6
 
         """,
     }
+  })
+}
+
+test "each run's report ends with how many of its lines read back" {
+  with_tool(() => {
+    _ = run_command("write a", input: sweep_x + "\n")
+    _ = run_command("write a")
+    _ = run_command("write a --memory 2 --patience 0s --inject flush:4", input: "1\n2\n")
+    runs = run_command("report a").stdout.split_text("\nrun ").list()
+    expect runs.map(run => run.lines().last() else "")
+      == ["  lines stored: 5", "  lines stored: 0", "  lines stored: 1"]
   })
 }
 

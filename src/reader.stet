@@ -44,6 +44,7 @@ fn Reader.read_run(edit self, stored: Run) {
   claim if succeeds { @tracker.open is none }
 
   name = stored.id.name()
+  lines_before = @tracker.line_number
   @report("run {name}")
   _ = replay.replay(stored, event => @show(event, name))
   @cut_sweep()
@@ -52,6 +53,7 @@ fn Reader.read_run(edit self, stored: Run) {
     @complain(:incomplete, "run {name} has no end: {reasons}")
   }
 
+  @report("  lines stored: {@tracker.line_number - lines_before}")
   @print()
 }
 

@@ -33,7 +33,7 @@ pub fn classify(line: [u8]) -> Line {
   :measurement
 }
 
-pub type Tracker { line_number: Int = 0, pub readonly open: Sweep? = none }
+pub type Tracker { pub readonly line_number: Int = 0, pub readonly open: Sweep? = none }
   claim if @open is some(sweep) { not sweep.has_end }
 
 pub fn Tracker.new() -> Tracker { Tracker {} }
