@@ -15,6 +15,7 @@ claim never uses files except [
   io.File.write_at,
   io.File.sync,
   io.sync_parent,
+  disk.lock_byte,
 ]
 
 claim never uses io.File.sync except [piece.Piece.create, piece.Piece.append]
@@ -84,6 +85,8 @@ fn write(folders: [Path], options: Write) -> u8 {
     disk.write_at,
     disk.sync,
     disk.is_at,
+    disk.open_folder,
+    disk.lock_byte,
   ]
 
   storing = store.Options {

@@ -8,6 +8,7 @@ import ./disk
 import ./faults { Fault, Faults }
 import ./history { History }
 import ./piece { Piece }
+import ./run_lock { RunLock }
 
 pub data Options {
   patience: Duration,    // how long an outage may last
@@ -29,7 +30,7 @@ fn Folder.make_name_durable(edit self) {
 
 pub type Store {
   folders: List<Folder>,
-  run: RunId,
+  lock: RunLock,
   time_limit: Duration,
   history: History,
   faults: Faults,
@@ -38,7 +39,7 @@ pub type Store {
 }
   claim @history.folders.size == @folders.size
   claim if @current is some(open) {
-    open.label.id == PieceId { run: @run, number: @pieces_tried }
+    open.label.id == PieceId { run: @lock.run, number: @pieces_tried }
   }
 
 // Whether its patience can no longer run out.
@@ -73,7 +74,7 @@ pub fn Store.open(paths: [Path], options: Options) -> Store {
 
   Store {
     folders,
-    run: RunId { started, tag: u32(Random.below(1 << 32)) },
+    lock: RunLock.new(RunId { started, tag: u32(Random.below(1 << 32)) }),
     time_limit: options.time_limit,
     history: History.new(paths.size, options.patience),
     faults: Faults.new(options.injected),
@@ -148,7 +149,7 @@ fn Store.fresh_piece(edit self, start: Size) -> Piece {
   // It's made in the folder that the history chose, and sorts after the run's other pieces.
   claim before Piece.create(folder, id, _, _) {
     folder == (old @folders)[old @history.current].path
-      and id.run == old @run
+      and id.run == old @lock.run
       and id.number > old @pieces_tried
   }
 
@@ -157,10 +158,20 @@ fn Store.fresh_piece(edit self, start: Size) -> Piece {
     any Folder.make_name_durable(durable) returned _ { durable.path == folder }
   }
 
+  // Whoever finds the piece can tell that its writer is alive.
+  claim before Piece.create(folder, _, _, _) {
+    RunLock.extend_to(_, folder) returned _
+      or any RunLock.extend_to(_, _) failed e { e.reason is :denied | :unsupported }
+  }
+
   @folders[@history.current].make_name_durable()
+  folder = @folders[@history.current].path
+
+  // Where there can be no lock, a resume is refused, so it's safe to go on without.
+  @lock.extend_to(folder) catch io.Error { reason: :denied | :unsupported, .. } {}
   @pieces_tried += 1
-  id = PieceId { run: @run, number: @pieces_tried }
-  Piece.create(@folders[@history.current].path, id, start, edit @faults)
+  id = PieceId { run: @lock.run, number: @pieces_tried }
+  Piece.create(folder, id, start, edit @faults)
 }
 
 fn Store.recover_from(edit self, error: io.Error) fails GaveUp {

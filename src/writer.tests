@@ -1,7 +1,7 @@
 // These tests run the writer with a standard output that fails partway, which main's can't.
 import sim
 import sockets { FakeSignals, Signals }
-import system { FakeDisk, FakeLog, FakeStdin }
+import system { Disk, FakeDisk, FakeLog, FakeStdin }
 import ./faults { Fault }
 import ./replay
 import ./survey
@@ -131,4 +131,12 @@ test "with nothing to hand back, no newline follows an ack that broke off" {
   Stdout.room = 3
   expect write_through(Fault { step: :flush, first: 9, last: 9, kind: :io }) == 1
   expect Stdout.taken.utf8_lossy() == "ack"
+}
+
+test "a new run goes on where the system has no locks" {
+  Stdin.after(0s, "1\n")
+  Stdout.room = 100
+  Disk.lock.answer_next(:failed(each(:unsupported, :denied)))
+  expect write_through(Fault { step: :flush, first: 9, last: 9, kind: :io }) == 0
+  expect stored_lines() == "1\n"
 }
