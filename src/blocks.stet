@@ -23,6 +23,10 @@ pub data RunId { started: Size, tag: u32 }
 // A run's pieces are numbered in the order that they were tried.
 pub data PieceId { run: RunId, number: Size }
 
+// A file that has only a piece's two labels. A writer that resumed the run made it just before it
+// tried its own piece number `made_before`.
+pub data LabelCopyId { piece: PieceId, made_before: Size }
+
 // Says how much of a piece can be trusted. All the input of a run is its *stream*.
 pub data Label {
   id: PieceId,
@@ -123,5 +127,18 @@ pub fn parse_file_name(name: Str) -> PieceId? {
   }
 
   id = PieceId { run, number: try Size.of(try number.parse_digits(10)) }
+  if id.file_name() == name { id } else { none }
+}
+
+pub fn LabelCopyId.file_name(self) -> Text {
+  "{@piece.run.name()}-{@made_before.zero_pad(6)}.labels-of-{@piece.number.zero_pad(6)}"
+}
+
+// Returns none unless the name is one that `file_name` gives.
+pub fn parse_label_copy_name(name: Str) -> LabelCopyId? {
+  (stem, some(number)) = name.cut_text(".labels-of-") else return none
+  next = try parse_file_name("{stem}.piece")
+  piece = PieceId { ..next, number: try Size.of(try number.parse_digits(10)) }
+  id = LabelCopyId { piece, made_before: next.number }
   if id.file_name() == name { id } else { none }
 }

@@ -52,3 +52,12 @@ test "a file name reads back" (id: PieceId) { expect parse_file_name(id.file_nam
 expect piece.file_name() == "1800000000000-0000beef-000002.piece"
 expect parse_file_name("1800000000000-0000beef-2.piece") is none
 expect parse_file_name("notes.txt") is none
+
+test "a label copy's name reads back, and isn't a piece's" (id: LabelCopyId) {
+  expect parse_label_copy_name(id.file_name()) == id and parse_file_name(id.file_name()) is none
+}
+
+expect LabelCopyId { piece, made_before: 5 }.file_name()
+  == "1800000000000-0000beef-000005.labels-of-000002"
+
+expect parse_label_copy_name("1800000000000-0000beef-000005.labels-of-2") is none

@@ -2,7 +2,7 @@
 // only on success. No piece is ever opened for writing again, so no flush can follow a failed one.
 import io
 import ./backlog { Batch, end_of, is_batch_of }
-import ./blocks { Label, Page, PieceId, block_size, first_page_at, page_capacity }
+import ./blocks { Label, LabelCopyId, Page, PieceId, block_size, first_page_at, page_capacity }
 import ./carrying { carries, describes }
 import ./disk
 import ./faults { Faults }
@@ -13,7 +13,7 @@ const stretch_size = 256 * page_capacity
 pub type Piece { file: io.File, path: Path, pub readonly label: Label }
   claim @label.length >= first_page_at
 
-pub fn path_of(folder: Path, id: PieceId) -> Path { "{folder}/{id.file_name()}" }
+fn path_of(folder: Path, id: PieceId) -> Path { "{folder}/{id.file_name()}" }
 
 // Makes an empty piece that carries on from offset `start` of the stream. Its label fixes the end
 // of the piece before it, without touching that file, whose disk may be dead.
@@ -27,11 +27,27 @@ pub fn Piece.create(folder: Path, id: PieceId, start: Size, edit faults: Faults)
   path = path_of(folder, id)
   label = Label { id, start, end: start, length: first_page_at, is_last: false }
   faults.check(:create, path)
+  Piece { file: create_with_labels(path, label), path, label }
+}
+
+// Makes another writer's label durable. Its flush may have failed or never come, and flushing that
+// file again would prove nothing, so the label goes into a fresh one. Its pages need no such help,
+// since it was written only after their flush had succeeded.
+pub fn copy_labels(folder: Path, label: Label, made_before: Size) {
+  claim before io.File.write_at(_, at, data) { at == 0 and data == label.block() + label.block() }
+  claim before io.File.sync(_) { io.File.write_at returned _ }
+  claim if succeeds { io.File.sync returned _ and io.sync_parent returned _ }
+
+  name = LabelCopyId { piece: label.id, made_before }.file_name()
+  _ = create_with_labels("{folder}/{name}", label)
+}
+
+fn create_with_labels(path: Path, label: Label) -> io.File {
   file = disk.create_new(path)
   disk.write_at(file, 0, label.block() + label.block())
   disk.sync(file)
   disk.sync_parent(path)
-  Piece { file, path, label }
+  file
 }
 
 // Whether the file has every page that's been written so far, where it was written.

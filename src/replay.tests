@@ -1,5 +1,6 @@
 import system { Disk, FakeDisk }
 import ./blocks { Page, PieceId, RunId }
+import ./piece
 import ./survey
 
 with Fs, Disk, FileInfo, FileControl = FakeDisk.new()
@@ -45,4 +46,22 @@ test "a piece that can't be opened any more is a gap" {
   run = stored_run()
   Disk.open.answer_next(:failed(:denied))
   expect transcript(run) == "trusted 0\ngap 0-4\n"
+}
+
+test "a copy of the labels outlasts a power cut, and stands in for the piece's own" {
+  label = stored_run().last_label() else panic("it has one")
+  piece.copy_labels("a", Label { ..label, end: 6, length: 5 * block_size }, 2)
+  Disk.restart(each(0..5))
+  if each(true, false) {
+    edit bytes = Fs.files.get("a/{id.file_name()}") else panic("it was just made")
+    bytes[..first_page_at].fill(0)
+  }
+
+  expect transcript(survey.of(["a"]).runs[0]) == "1\n2\n3\ntrusted 20480\n"
+}
+
+test "a copy of the labels shows that its piece is missing" {
+  io.make_folders("b")
+  piece.copy_labels("b", stored_run().last_label() else panic("it has one"), 2)
+  expect transcript(survey.of(["b"]).runs[0]) == "trusted 8192\ngap 0-4\n"
 }

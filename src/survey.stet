@@ -1,12 +1,19 @@
 // Finds the pieces in some folders, and works out how far each is trusted.
 import io
 import ./blocks { Label, PieceId, RunId, block_size, first_page_at }
-import ./piece
+import ./disk
 
-pub data PieceFile { id: PieceId, path: Path, size: Size = 0, label: Label? = none }
+pub data PieceFile {
+  id: PieceId,
+  path: Path,
+  made_before: Size? = none,  // as in a LabelCopyId, if it has only the piece's labels
+  size: Size = 0,
+  label: Label? = none,
+}
 
-// A piece may be in several files, if it has been backed up or rescued from a failing disk. A page
-// never changes, so any of them can supply one. The label is the newest that they have.
+// A piece may be in several files, if it has been backed up or rescued from a failing disk, or its
+// run has been resumed. A page never changes, so any of them can supply one. The label is the
+// newest that they have.
 pub data Found { id: PieceId, label: Label?, files: List<PieceFile> }
 
 // A run's pieces, in the order that they were written.
@@ -41,7 +48,10 @@ pub fn of(folders: [Path]) -> Survey {
     }
   }
 
-  files.sort_by(file => (file.id.run.started, file.id.run.tag, file.id.number))
+  files.sort_by(file => {
+    (file.id.run.started, file.id.run.tag, file.id.number, file.made_before else 0)
+  })
+
   var runs = List<Run>()
   spec sorted = files
   for at, file in take files {
@@ -96,17 +106,22 @@ fn settled_list(folders: [Path], edit faults: List<LogLine>) -> List<PieceFile> 
 fn list(folders: [Path], edit faults: List<LogLine>) -> List<PieceFile> {
   var files = List<PieceFile>()
   for folder in folders {
-    ids = piece.ids_in(folder) catch e {
+    files.append(files_in(folder) catch e {
       faults.push("{e}")
       continue
-    }
-
-    for id in ids {
-      files.push(PieceFile { id, path: piece.path_of(folder, id) })
-    }
+    })
   }
 
   files
+}
+
+fn files_in(folder: Path) -> List<PieceFile> {
+  disk.list_names(folder).filter_map(name => {
+    path: Path = "{folder}/{name}"
+    if blocks.parse_file_name(name) is some(id) { return PieceFile { id, path } }
+    copied = try blocks.parse_label_copy_name(name)
+    PieceFile { id: copied.piece, path, made_before: copied.made_before }
+  })
 }
 
 // Takes the newer of the intact labels.
