@@ -79,8 +79,10 @@ spec fn has_written_label(offset: Int, label: Label) -> Bool {
 // Stores a batch durably, with a flush for its pages and one for each copy of the label. Bytes that
 // a flush has lost still read back from the system's cache, with good checksums. Only a label
 // that's written after a successful flush can tell a reader that they're really on the disk.
+// A resent batch may begin before the piece ends, and only what's beyond that is written.
 pub fn Piece.append(take self, batch: Batch, is_last: Bool, edit faults: Faults) -> Piece {
-  require batch.start == @label.end
+  require batch.start <= @label.end
+  spec new_end = max(old @label.end, end_of(batch))
 
   // Nothing is flushed after an error, real or injected, and no error is hidden.
   claim before io.File.sync(_) { io.File.sync never failed and io.File.write_at never failed }
@@ -101,7 +103,7 @@ pub fn Piece.append(take self, batch: Batch, is_last: Bool, edit faults: Faults)
 
   claim if succeeds { io.File.sync.calls.size == 3 }
   claim if succeeds {
-    result.label == Label { ..old @label, end: end_of(batch), length: result.label.length, is_last }
+    result.label == Label { ..old @label, end: new_end, length: result.label.length, is_last }
   }
 
   // Either copy of the label may be all that's left, so both are written, and like the pages they
@@ -123,14 +125,15 @@ pub fn Piece.append(take self, batch: Batch, is_last: Bool, edit faults: Faults)
   claim before io.File.write_at(_, at, data) {
     if at < first_page_at {
       blocks.read_label(data, old @label.id) is some(label)
-        and label == Label { ..old @label, end: end_of(batch), length: label.length, is_last }
+        and label == Label { ..old @label, end: new_end, length: label.length, is_last }
         and has_extended(old @label, batch, label.length, label.end)
     }
   }
 
   var length = @label.length
-  for from in 0..batch.bytes.size by stretch_size {
-    invariant has_extended(@label, batch, length, batch.start + min(from, batch.bytes.size))
+  end = max(@label.end, batch.start + batch.bytes.size)
+  for from in @label.end - batch.start..batch.bytes.size by stretch_size {
+    invariant has_extended(@label, batch, length, min(batch.start + from, end))
 
     pages = pages_of(batch, from, min(from + stretch_size, batch.bytes.size), @label.id.run)
     faults.check(:write, @path)
@@ -162,7 +165,7 @@ pub fn Piece.append(take self, batch: Batch, is_last: Bool, edit faults: Faults)
   faults.check(:flush, @path)
   disk.sync(@file)
 
-  label = Label { ..@label, end: batch.start + batch.bytes.size, length, is_last }
+  label = Label { ..@label, end, length, is_last }
   disk.write_at(@file, 0, label.block())
   faults.check(:flush, @path)
   disk.sync(@file)

@@ -49,3 +49,12 @@ test "after a failed flush the bytes still read back, but no label covers them" 
   expect blocks.read_page(block_at(3), id.run) is not none
   expect blocks.read_label(block_at(each(0, 1)), id)?.length == 3 * block_size
 }
+
+test "only the part of a batch that's beyond the piece's end is written" {
+  piece = piece_with("one\ntwo\n").add(0, "one\n", false)
+  expect piece.label == Label { id, start: 0, end: 8, length: 3 * block_size, is_last: false }
+
+  expect piece.add(4, "two\nthree\n", false).label.end == 14
+  expect blocks.read_page(block_at(3), id.run)
+    == Page { offset: 8, starts_line: true, bytes: "three\n" }
+}
