@@ -48,7 +48,7 @@ pub fn is_byte_locked(file: io.File, at: Int) -> Bool {
   })
 }
 
-fn on_path<R: Owned>(path: Path, call: concurrent fn() -> R fails io.Error) -> R {
+pub fn on_path<R: Owned>(path: Path, call: concurrent fn() -> R fails io.Error) -> R {
   cores.without_blocking(call) catch cores.Interrupted(_) { fail io.error(path, :busy) }
 }
 

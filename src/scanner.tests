@@ -1,0 +1,75 @@
+import io
+import system { Disk, FakeDisk }
+import ./backlog { Batch }
+import ./blocks { PieceId, RunId }
+import ./faults { Faults }
+import ./piece { Piece }
+
+with Fs, Disk, FileInfo, FileControl = FakeDisk.new()
+
+fn id_of(number: Size) -> PieceId { PieceId { run: RunId { started: 1, tag: 2 }, number } }
+
+fn add_piece(number: Size, start: Size, text: Str) {
+  io.make_folders("a")
+  var faults = Faults.new([])
+  batch = Batch { start, bytes: Frozen.of(copy text.bytes) }
+  _ = Piece.create("a", id_of(number), start, edit faults).append(batch, false, edit faults)
+}
+
+fn scan() -> Scanner { Scanner.new(survey.of(["a"]).runs[0], 1m) }
+
+// The first piece is overruled, and the second is empty.
+fn add_five_lines() {
+  add_piece(1, 0, "lost\n")
+  add_piece(2, 0, "")
+  add_piece(3, 0, "1\n2\n3\n")
+  add_piece(5, 6, "4\n5\n")
+}
+
+test "it skips as many lines as it's asked to, or as there are" {
+  add_five_lines()
+  var scanner = scan()
+  count = each(0..7)
+  expect scanner.skip_lines(count) == min(count, 5) and scanner.position == 2 * min(count, 5)
+}
+
+test "it stops at the first byte that differs, however the input is cut" {
+  add_five_lines()
+  var scanner = scan(), input = copy "1\n2\n3\n4\n5\n6\n".bytes
+  (cut, changed) = (each(0..=12), each(0..12))
+  input[changed] ^= 1
+  is_same = scanner.matches(0, input[..cut]) and scanner.matches(cut, input[cut..])
+  expect is_same == (changed >= 10) and scanner.position == min(changed, 10)
+}
+
+test "a line can be longer than a stretch" {
+  line = "x".repeat(2 * stretch_size + 10_000) + "\n"
+  add_piece(1, 0, line + line)
+  var scanner = scan()
+  expect scanner.skip_lines(1) == 1 and scanner.position == line.size
+  expect scanner.ahead.size < stretch_size + block_size
+  expect not scanner.matches(line.size, "x" + line) and scanner.position == 2 * line.size - 1
+}
+
+test "a missing piece or a damaged page is never passed over" {
+  add_five_lines()
+  harm = each(0..3)
+  edit bytes = Fs.files.get("a/{id_of(3).file_name()}") else panic("it was just made")
+  match harm {
+    0 => bytes.truncate(0)
+    1 => bytes.truncate(first_page_at)
+    else => bytes[first_page_at + 20] ^= 1
+  }
+
+  var scanner = scan() catch Unreadable { .. } { return }
+  expect scanner.skip_lines(5) fails Unreadable { .. }
+}
+
+test "a read that failed can be tried again" {
+  add_five_lines()
+  var scanner = scan()
+  expect scanner.matches(0, "1\n")
+  Disk.read_at.answer_next(:failed(:other))
+  expect scanner.matches(2, "2\n3\n4\n") fails Unreadable { .. }
+  expect scanner.matches(2, "2\n3\n4\n") and scanner.position == 8
+}
