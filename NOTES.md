@@ -39,8 +39,8 @@
 - Any run whose writer is gone can be resumed. Resent lines are compared with the stored ones, byte
   for byte, and later ones extend the run. Line numbers count from the run's first line.
 - A resume is refused before it reads or stores anything. A folder that isn't there gives exit code
-  2, as in a new run. A piece of the run that can't be opened gives 3 even if it has a backup, since
-  it may be newer. So does a last piece with no intact label that's longer than its backups.
+  2, as in a new run. If the labels of the run's last piece can't be read, and it may be newer than
+  its backups, that gives 3.
 - Resent lines are compared when their batch is due. One that differs ends intake, and the writer
   marks the run's end after what the run already held. If the hand-back then fails, the held lines
   become a new run.

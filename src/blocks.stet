@@ -116,17 +116,23 @@ fn size_at(block: [u8], at: Int) -> Size? { Size.of(try Int.of(try block.le64(at
 
 pub fn RunId.name(self) -> Text { "{@started.zero_pad(13)}-{Int(@tag).hex(8)}" }
 
-pub fn PieceId.file_name(self) -> Text { "{@run.name()}-{@number.zero_pad(6)}.piece" }
-
-// Returns none unless the name is one that `file_name` gives.
-pub fn parse_file_name(name: Str) -> PieceId? {
-  [started, tag, number] = (try name.strip_suffix(".piece")).split('-').list() else return none
+// Returns none unless the name is one that `name` gives.
+pub fn parse_run_name(name: Str) -> RunId? {
+  (started, some(tag)) = name.cut('-') else return none
   run = RunId {
     started: try Size.of(try started.parse_digits(10)),
     tag: try u32.of(try tag.parse_digits(16)),
   }
 
-  id = PieceId { run, number: try Size.of(try number.parse_digits(10)) }
+  if run.name() == name { run } else { none }
+}
+
+pub fn PieceId.file_name(self) -> Text { "{@run.name()}-{@number.zero_pad(6)}.piece" }
+
+// Returns none unless the name is one that `file_name` gives.
+pub fn parse_file_name(name: Str) -> PieceId? {
+  (run, some(number)) = (try name.strip_suffix(".piece")).cut_last('-') else return none
+  id = PieceId { run: try parse_run_name(run), number: try Size.of(try number.parse_digits(10)) }
   if id.file_name() == name { id } else { none }
 }
 

@@ -1,5 +1,6 @@
 // Finds the pieces in some folders, and works out how far each is trusted.
 import io
+import tasks
 import ./blocks { Label, PieceId, RunId, block_size, first_page_at }
 import ./disk
 
@@ -9,6 +10,8 @@ pub data PieceFile {
   made_before: Size? = none,  // as in a LabelCopyId, if it has only the piece's labels
   size: Size = 0,
   label: Label? = none,
+  intact_labels: Int = 0,
+  fault: LogLine? = none,  // why it has no label, if it should have one
 }
 
 // A piece may be in several files, if it has been backed up or rescued from a failing disk, or its
@@ -37,17 +40,39 @@ pub fn of(folders: [Path]) -> Survey {
 
   var faults = List<LogLine>(), files = settled_list(folders, edit faults)
   for edit file in files {
-    file.inspect() catch e {
-      faults.push("{e}")
-      continue
-    }
-
-    // A piece that failed as it was being made has no pages, and may rightly have no label.
-    if file.label is none and file.size > first_page_at {
-      faults.push("{file.path.display()}: both of its labels are damaged")
-    }
+    file.inspect()
+    if file.fault is some(fault) { faults.push(fault) }
   }
 
+  Survey { runs: into_runs(files), faults }
+}
+
+// For a writer, which holds the run's lock and has to be able to give up on a disk that hangs. It
+// fails if a folder can't be listed.
+pub fn of_run(folders: [Path], id: RunId, time_limit: Duration) -> Run? {
+  var files = List<PieceFile>()
+  for listed in list_all(folders, time_limit) {
+    if listed.id.run != id { continue }
+    files.push(tasks.limit_waits(time_limit, () => disk.on_path(listed.path, () => {
+      var file = copy listed
+      file.inspect()
+      file
+    })))
+  }
+
+  into_runs(files).first()
+}
+
+pub fn list_all(folders: [Path], time_limit: Duration) -> List<PieceFile> {
+  var files = List<PieceFile>()
+  for folder in folders {
+    files.append(tasks.limit_waits(time_limit, () => files_in(folder)))
+  }
+
+  files
+}
+
+fn into_runs(take files: List<PieceFile>) -> List<Run> {
   files.sort_by(file => {
     (file.id.run.started, file.id.run.tag, file.id.number, file.made_before else 0)
   })
@@ -65,7 +90,7 @@ pub fn of(folders: [Path]) -> Survey {
     found.files.push(file)
   }
 
-  Survey { runs, faults }
+  runs
 }
 
 pub fn Found.longest_size(self) -> Size {
@@ -124,8 +149,20 @@ fn files_in(folder: Path) -> List<PieceFile> {
   })
 }
 
-// Takes the newer of the intact labels.
 fn PieceFile.inspect(edit self) {
+  @read_labels() catch e {
+    @fault = "{e}"
+    return
+  }
+
+  // A piece that failed as it was being made has no pages, and may rightly have no label.
+  if @label is none and @size > first_page_at {
+    @fault = "{@path.display()}: both of its labels are damaged"
+  }
+}
+
+// Takes the newer of the intact labels.
+fn PieceFile.read_labels(edit self) {
   file = io.open(@path)
 
   // A live writer adds labels, then pages, then a label for those. So whether there should be a
@@ -138,7 +175,9 @@ fn PieceFile.inspect(edit self) {
       continue
     }
 
-    @label = newer(@label, blocks.read_label(block else continue, @id))
+    label = blocks.read_label(block else continue, @id) else continue
+    @label = newer(@label, label)
+    @intact_labels += 1
   }
 
   if @label is none and failure is some(e) { fail e }

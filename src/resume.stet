@@ -1,0 +1,119 @@
+// Takes over a run whose writer is gone, or says why it can't be.
+import io
+import ./blocks { Label, RunId }
+import ./run_lock { RunLock }
+import ./scanner { Scanner, Span, Unreadable }
+import ./survey { Found, PieceFile, Run }
+
+pub type Wanted = last | named(RunId)
+
+pub Wanted is Shown {
+  fn text(self) -> Text {
+    if self is :named(run) { run.name() } else { "last" }
+  }
+}
+
+pub Wanted is FromText {
+  misfit = "must be a run's name, as `report` prints it, or last"
+
+  fn read(text: Str) -> Wanted? {
+    if text == "last" { :last } else { :named(try blocks.parse_run_name(text)) }
+  }
+}
+
+pub data Refusal { exit_code: u8, message: LogLine }
+
+// What a writer needs to carry a run on.
+pub data Resumed {
+  lock: RunLock,
+  scanner: Scanner,  // it stands where the input begins
+  pieces_tried: Size,
+  doubtful_labels: List<Label>,  // lines depend on these, and they aren't known to be durable
+}
+
+// The input is to begin with the run's line `after` + 1.
+pub fn take_over(folders: [Path], wanted: Wanted, after: Size, time_limit: Duration) -> Resumed
+    fails Refusal {
+  {
+    id = find(wanted, survey.list_all(folders, time_limit))
+    lock = RunLock.take_over(id, folders, time_limit)
+      else fail Refusal { exit_code: 2, message: "run {id.name()} still has a writer" }
+
+    // Only now has the run stopped changing.
+    run = survey.of_run(folders, id, time_limit) else fail no_piece()
+    scanner = scanner_after(run, after, time_limit)
+    doubtful = scanner.spans.filter(span => not has_durable_copy(run, span)).map(span => span.label)
+    Resumed { lock, scanner, pieces_tried: highest_number(run), doubtful_labels: doubtful }
+  } catch e {
+    fail match e {
+      Refusal(refusal) => refusal
+      Unreadable(problem) => Refusal { exit_code: 3, message: problem.message }
+      io.Error(error) => Refusal {
+        exit_code: if error.reason is :missing | :not_folder { 2 } else { 3 },
+        message: "{error}",
+      }
+    }
+  }
+}
+
+fn find(wanted: Wanted, files: [PieceFile]) -> RunId {
+  ids = files.map(file => file.id.run).filter(id => wanted is :last or wanted == :named(id))
+  ids.max_by(id => (id.started, id.tag)) else fail no_piece()
+}
+
+fn no_piece() -> Refusal {
+  Refusal { exit_code: 2, message: "there's no piece of that run in these folders" }
+}
+
+// Reads the whole run, to be sure that none of it is missing.
+fn scanner_after(run: Run, after: Size, time_limit: Duration) -> Scanner {
+  for found in run.pieces {
+    for file in found.files {
+      if file.fault is some(message) and may_hide_lines(run, found, file) {
+        fail Unreadable { message }
+      }
+    }
+  }
+
+  var scanner = Scanner.new(run, time_limit)
+  skipped = scanner.skip_lines(after)
+  var rest = copy scanner
+  _ = rest.skip_lines(Int.max_value())
+  if skipped < after {
+    fail Refusal {
+      exit_code: 2,
+      message: "--after is {after}, but run {run.id.name()} holds only {skipped}",
+    }
+  }
+
+  scanner
+}
+
+// Whether a file whose labels can't be read may have more of the run than the piece's other files
+// do, as when they're old backups. A fresh piece would overrule those lines.
+fn may_hide_lines(run: Run, found: Found, file: PieceFile) -> Bool {
+  label = found.label else return true
+  if label.is_last or run.last_label()?.id != found.id { return false }
+
+  // A file that couldn't even be opened has no size.
+  if file.size == 0 { return true }
+  file.size > label.length
+    and found.files.all(other => other.label is none or other.size < file.size)
+}
+
+// A copy that reads back may itself have been lost by its flush. But the piece that it was made
+// before is only begun once that flush has succeeded.
+fn has_durable_copy(run: Run, span: Span) -> Bool {
+  span.found.files.any(file => {
+    file.made_before is some(number)
+      and file.label == span.label
+      and file.intact_labels == 2
+      and run.pieces.any(found => found.id.number == number and found.label is not none)
+  })
+}
+
+// No number is used twice, even one that only a copy of labels has in its name.
+fn highest_number(run: Run) -> Size {
+  run.pieces.flat_map(found => found.files.map(file => file.made_before else file.id.number)).max()
+    else panic("a run has a file")
+}

@@ -1,0 +1,107 @@
+import system { Disk, FakeDisk }
+import ./backlog { Batch }
+import ./blocks { LabelCopyId, PieceId, first_page_at }
+import ./faults { Faults }
+import ./piece { Piece }
+
+with Fs, Disk, FileInfo, FileControl = FakeDisk.new()
+
+const run_id = RunId { started: 1, tag: 2 }
+
+fn path_of(folder: Str, number: Size) -> Text {
+  "{folder}/{PieceId { run: run_id, number }.file_name()}"
+}
+
+// Makes a piece in a, with a batch for each line. Returns its label.
+fn add_piece(number: Size, start: Size, lines: [Text], run: RunId = run_id) -> Label {
+  for folder in ["a", "b"] { io.make_folders("./{folder}") }
+  var faults = Faults.new([])
+  var made = Piece.create("a", PieceId { run, number }, start, edit faults)
+  for line in lines {
+    batch = Batch { start: made.label.end, bytes: Frozen.of(copy line.bytes) }
+    made = made.append(batch, false, edit faults)
+  }
+
+  made.label
+}
+
+fn change(path: Str, harm: fn(edit List<u8>)) {
+  var bytes = copy Fs.files.get(path) else panic("there's no such file")
+  harm(edit bytes)
+  Fs.files[path] = bytes
+}
+
+fn back_up(number: Size) {
+  Fs.files[path_of("b", number)] = copy Fs.files.get(path_of("a", number)) else panic("it was made")
+}
+
+fn resume(after: Size = 0, wanted: Wanted = :named(run_id)) -> Resumed {
+  take_over(["a", "b"], wanted, after, 1m)
+}
+
+test "the input may begin after any line that the run holds, and no later" {
+  _ = add_piece(1, 0, ["1\n", "22\n"])
+  expect [0, 1, 2].map(after => resume(Size(after)).scanner.position) == [0, 2, 5]
+  expect resume(3) fails Refusal { exit_code: 2, .. }
+}
+
+test "the last run is the one that a report lists last, and another's damage doesn't matter" {
+  later = RunId { started: 1, tag: 3 }
+  _ = add_piece(1, 0, ["1\n"], later)
+  _ = add_piece(1, 0, ["1\n"])
+  change(path_of("a", 1), (edit bytes) => bytes[..first_page_at].fill(0))
+  expect resume(wanted: :last).lock.run == later
+  expect resume() fails Refusal { exit_code: 3, .. }
+  expect resume(wanted: :named(RunId { started: 1, tag: 4 })) fails Refusal { exit_code: 2, .. }
+}
+
+test "damage is refused wherever it is, unless a backup makes up for it" {
+  _ = add_piece(1, 0, ["1\n", "2\n"])
+  _ = add_piece(2, 4, ["3\n", "4\n"])
+  (number, from, to) = (each(1, 2), each(0, 8192, 12_288), each(8200, 12_300))
+  if from > to { return }
+  has_backup = each(true, false)
+  if has_backup { back_up(number) }
+  change(path_of("a", number), (edit bytes) => bytes[from..to].fill(0))
+  if has_backup {
+    expect resume(4).scanner.position == 8
+  } else {
+    expect resume(each(0, 4, 5)) fails Refusal { exit_code: 3, .. }
+  }
+}
+
+test "an old backup doesn't stand in for a last piece whose labels can't be read" {
+  _ = add_piece(1, 0, ["1\n"])
+  back_up(1)
+  io.remove("a/{PieceId { run: run_id, number: 1 }.file_name()}")
+  _ = add_piece(1, 0, ["1\n", "2\n"])
+  if each(true, false) {
+    change(path_of("a", 1), (edit bytes) => bytes[..first_page_at].fill(0))
+  } else {
+    Fs.denied = [path_of("a", 1)]
+  }
+
+  expect resume() fails Refusal { exit_code: 3, .. }
+
+  // The next piece says how much the unreadable one matters.
+  _ = add_piece(2, 2, [])
+  expect resume(1).scanner.end() == 2
+}
+
+test "a label is doubtful until a whole copy of it is followed by its writer's piece" {
+  label = add_piece(1, 0, ["1\n"])
+  piece.copy_labels("b", label, 2)
+  expect resume().doubtful_labels == [label]
+  expect resume().pieces_tried == 2
+
+  _ = add_piece(3, 2, [])
+  expect resume().doubtful_labels == [label]
+
+  piece.copy_labels("b", label, 4)
+  _ = add_piece(4, 2, [])
+  expect resume().doubtful_labels.is_empty()
+
+  name = LabelCopyId { piece: label.id, made_before: 4 }.file_name()
+  change("b/{name}", (edit bytes) => bytes[30] ^= 1)
+  expect resume().doubtful_labels == [label]
+}
