@@ -137,18 +137,35 @@ pub fn Backlog.confirm(edit self) {
   @confirmed_lines += batch.bytes.count(byte => byte == '\n')
 }
 
-fn Backlog.cut_batch(edit self) {
-  // Either part may be nearly as large as the allowance, so it's the smaller one that's copied.
-  lines = if @whole_bytes < @waiting.size / 2 {
-    front = copy @waiting[..@whole_bytes]
-    @waiting.remove_range(0, @whole_bytes)
-    front
-  } else {
-    unfinished_line = @waiting.split_off(@whole_bytes)
-    replace(edit @waiting, unfinished_line)
-  }
+// Makes two batches of the oldest, so that its first `size` bytes can be confirmed alone.
+pub fn Backlog.split_oldest(edit self, size: Size) {
+  require @batches.first() is some(oldest) and size <= oldest.bytes.size
+  require size == 0 or @batches[0].bytes[size - 1] == '\n'
+  claim @batches.first() is some(oldest) and oldest.bytes.size == size
+  claim @received == old @received and @confirmed_bytes == old @confirmed_bytes
 
+  Batch { start, bytes } = take @batches.remove(0)
+  var rest = bytes.into_owned()
+  front = take_front(edit rest, size)
+  @batches.insert(0, Batch { start: start + size, bytes: Frozen.of(rest) })
+  @batches.insert(0, Batch { start, bytes: Frozen.of(front) })
+}
+
+fn Backlog.cut_batch(edit self) {
+  lines = take_front(edit @waiting, @whole_bytes)
   @batches.push(Batch { start: @waiting_start, bytes: Frozen.of(lines) })
   @waiting_start += @whole_bytes
   @whole_bytes = 0
+}
+
+// Either part may be nearly as large as the allowance, so it's the smaller one that's copied.
+fn take_front(edit bytes: List<u8>, size: Size) -> List<u8> {
+  if size < bytes.size / 2 {
+    front = copy bytes[..size]
+    bytes.remove_range(0, size)
+    front
+  } else {
+    rest = bytes.split_off(size)
+    replace(edit bytes, rest)
+  }
 }

@@ -41,3 +41,15 @@ test "a long backlog comes out a batch at a time" {
 
   expect backlog.confirmed_lines == 9 and not backlog.has_lines()
 }
+
+test "the first lines of a batch can be confirmed alone" {
+  var backlog = Backlog.new(16)
+  backlog.add("a\nb\nc\nd")
+  _ = backlog.next_batch()
+  lines = each(0..=3)
+  backlog.split_oldest(2 * lines)
+  expect backlog.next_batch().bytes.value == "a\nb\nc\n"[..2 * lines].bytes
+  backlog.confirm()
+  expect backlog.confirmed_lines == lines and backlog.held_lines() == 3 - lines
+  expect backlog.next_batch().bytes.value == "a\nb\nc\n"[2 * lines..].bytes
+}
