@@ -11,7 +11,7 @@ pub table Kind | reason: FsError {
   denied       | :denied
 }
 
-// Fails the `first` to the `last` time that a step is taken, counting from 1 in each run.
+// Fails the `first` to the `last` time that a step is taken, counting from 1 in each writer.
 pub data Fault { step: Step, first: Int, last: Int, kind: Kind }
 
 pub Fault is Shown {

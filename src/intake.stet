@@ -8,7 +8,7 @@ import ./backlog { Backlog }
 // request.
 const echo_time = 1s
 
-pub type End = finished | signaled | line_too_long | unreadable(FsError)
+pub type End = finished | signaled | mismatched | line_too_long | unreadable(FsError)
 
 pub type Intake {
   pub backlog: Backlog,
@@ -72,6 +72,9 @@ pub fn Intake.catch_up(edit self, signals: SignalQueue) {
 
   while signals.next(wait: 0s) is not none { _ = @note_signal() }
 }
+
+// Takes no more in, since a resent line can't join its run.
+pub fn Intake.end_for_mismatch(edit self) { @end = :mismatched }
 
 type Request = finish | give_up
 

@@ -5,6 +5,9 @@ import ./disk
 import ./faults { Fault }
 import ./piece
 import ./reader
+import ./resume { Resumed, Wanted }
+import ./scanner
+import ./survey
 import ./store { Store }
 import ./writer
 
@@ -18,8 +21,8 @@ claim never uses files except [
   disk.lock_byte,
 ]
 
-claim never uses io.File.sync except [piece.Piece.create, piece.Piece.append]
-claim never uses io.File.write_at except [piece.Piece.create, piece.Piece.append]
+claim never uses io.File.sync except [piece.Piece.create, piece.Piece.append, piece.copy_labels]
+claim never uses io.File.write_at except [piece.Piece.create, piece.Piece.append, piece.copy_labels]
 
 // Stores measurement sweeps, and trusts nothing that a failed flush has covered.
 data Sweeps { command: Command }
@@ -38,7 +41,9 @@ data Write {
   patience: Span = 5m,  // how long to keep trying while nothing can be stored
   time_limit: TimeLimit = 1m,  // how long one batch may take before that counts as an error
   inject: List<Fault>,  // fail a step on purpose, as in flush:3, write:2-5:full or create:1-:denied
-}
+  resume: Wanted?,  // carry on this run, or the last one
+  after: Size?,  // the input begins with the resumed run's line N+1
+} where (resume is none) == (after is none), "--resume and --after go together"
 
 data Read {
   only_complete: Bool,  // leave out the incomplete sweeps
@@ -52,6 +57,8 @@ Write is cli.Cli {
   patience as "--patience TIME"
   time_limit as "--time-limit TIME"
   inject as "--inject FAULT"
+  resume as "--resume RUN"
+  after as "--after N"
 }
 
 type Span = Duration where it >= 0s
@@ -87,7 +94,17 @@ fn write(folders: [Path], options: Write) -> u8 {
     disk.is_at,
     disk.open_folder,
     disk.lock_byte,
+    disk.is_byte_locked,
+    survey.inspected,
+    scanner.read_within,
   ]
+
+  var resumed: Resumed? = none
+  if (options.resume, options.after) is (some(wanted), some(after)) {
+    resumed = resume.take_over(folders, wanted, after, options.time_limit) catch refusal {
+      return io.report(refusal.exit_code, "sweeps: can't resume: {refusal.message}")
+    }
+  }
 
   storing = store.Options {
     patience: options.patience,
@@ -95,7 +112,8 @@ fn write(folders: [Path], options: Write) -> u8 {
     injected: options.inject,
   }
 
-  opened = Store.open(folders, storing) catch e { return io.report(2, "sweeps: {e}") }
+  var opened = Store.open(folders, storing) catch e { return io.report(2, "sweeps: {e}") }
+  if take resumed is some(run) { opened.carry_on(run) }
   writer.run(opened, options.memory.bytes, options.linger)
 }
 

@@ -990,3 +990,44 @@ test "a new folder's name is flushed before it's used, though that failed at the
     expect run_command("read new") == CommandResult { stdout: sweep_x }
   })
 }
+
+test "a run that gave up is carried on, through a refusal, a line that differs and an error" {
+  with_tool(() => {
+    start = "begin iv-1\n0.1 2.3\n0.2 4.7\n"
+    whole = start + "0.3 7.1\nend\n"
+    expect run_command("write a --resume last --after 0", input: start).exit_code == 2
+    expect run_command("write a --patience 0s --inject flush:3", input: start).exit_code == 3
+
+    too_far = run_command("write b a --resume last --after 4", input: "end\n")
+    expect too_far.exit_code == 2 and too_far.stdout == "" and too_far.stderr.contains("only 3")
+
+    expect run_command("write b a --resume last --after 1", input: "0.1 2.3\n0.2 9.9\nend\n")
+      == CommandResult {
+        exit_code: 2,
+        stdout: "ack 2\nunconfirmed 0.2 9.9\nunconfirmed end\n",
+        stderr: "sweeps: line 3 differs from the one that the run holds\n",
+      }
+
+    command = "write b a --resume last --after 2 --inject flush:1:full"
+    extended = run_command(command, input: "0.2 4.7\n0.3 7.1\nend\n")
+    expect extended.exit_code == 0 and extended.stdout == "ack 5\n"
+    expect run_command("read a b --only-complete") == CommandResult { stdout: whole }
+
+    expect run_command("write a b --resume last --after 0", input: "begin iv-1\n0.1 2.3\n")
+      == CommandResult { stdout: "ack 2\n" }
+    expect run_command("read b a") == CommandResult { stdout: whole }
+  })
+}
+
+test "whichever flush a writer gave up on, resending from any stored line completes the run" {
+  with_tool(() => {
+    // Each line is a batch.
+    lines = List.filled_by(4, i => "{i}\n")
+    command = "write a --memory 2 --patience 0s --inject flush:{each(7, 8, 9)}"
+    expect acknowledged(run_command(command, input: lines.join("")).stdout) == 2
+    after = each(0..=2)
+    expect run_command("write a --resume last --after {after}", input: lines[after..].join(""))
+      == CommandResult { stdout: "ack 4\n" }
+    expect run_command("read a").stdout == lines.join("")
+  })
+}

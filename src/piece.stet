@@ -13,11 +13,11 @@ const stretch_size = 256 * page_capacity
 pub type Piece { file: io.File, path: Path, pub readonly label: Label }
   claim @label.length >= first_page_at
 
-fn path_of(folder: Path, id: PieceId) -> Path { "{folder}/{id.file_name()}" }
+pub fn path_of(folder: Path, id: PieceId) -> Path { "{folder}/{id.file_name()}" }
 
 // Makes an empty piece that carries on from offset `start` of the stream. Its label fixes the end
 // of the piece before it, without touching that file, whose disk may be dead.
-pub fn Piece.create(folder: Path, id: PieceId, start: Size, edit faults: Faults) -> Piece {
+pub fn Piece.create(folder: Path, id: PieceId, start: Size) -> Piece {
   spec empty = Label { id, start, end: start, length: first_page_at, is_last: false }
   claim if succeeds { result.label == empty }
   claim before io.File.write_at(_, at, data) { at == 0 and data == empty.block() + empty.block() }
@@ -26,7 +26,6 @@ pub fn Piece.create(folder: Path, id: PieceId, start: Size, edit faults: Faults)
 
   path = path_of(folder, id)
   label = Label { id, start, end: start, length: first_page_at, is_last: false }
-  faults.check(:create, path)
   Piece { file: create_with_labels(path, label), path, label }
 }
 

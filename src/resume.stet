@@ -27,6 +27,7 @@ pub data Refusal { exit_code: u8, message: LogLine }
 pub data Resumed {
   lock: RunLock,
   scanner: Scanner,  // it stands where the input begins
+  lines_before: Size,
   pieces_tried: Size,
   doubtful_labels: List<Label>,  // lines depend on these, and they aren't known to be durable
 }
@@ -43,7 +44,13 @@ pub fn take_over(folders: [Path], wanted: Wanted, after: Size, time_limit: Durat
     run = survey.of_run(folders, id, time_limit) else fail no_piece()
     scanner = scanner_after(run, after, time_limit)
     doubtful = scanner.spans.filter(span => not has_durable_copy(run, span)).map(span => span.label)
-    Resumed { lock, scanner, pieces_tried: highest_number(run), doubtful_labels: doubtful }
+    Resumed {
+      lock,
+      scanner,
+      lines_before: after,
+      pieces_tried: highest_number(run),
+      doubtful_labels: doubtful,
+    }
   } catch e {
     fail match e {
       Refusal(refusal) => refusal

@@ -16,7 +16,7 @@ fn path_of(folder: Str, number: Size) -> Text {
 fn add_piece(number: Size, start: Size, lines: [Text], run: RunId = run_id) -> Label {
   for folder in ["a", "b"] { io.make_folders("./{folder}") }
   var faults = Faults.new([])
-  var made = Piece.create("a", PieceId { run, number }, start, edit faults)
+  var made = Piece.create("a", PieceId { run, number }, start)
   for line in lines {
     batch = Batch { start: made.label.end, bytes: Frozen.of(copy line.bytes) }
     made = made.append(batch, false, edit faults)

@@ -89,20 +89,22 @@ fn Scanner.read_ahead(edit self) {
   }
 
   span = @spans[@index]
-  (from, at) = (@position, @next_page_at)
-  stretch = tasks.limit_waits(@time_limit, () => {
-    disk.on_path(span.found.files[0].path, () => read_stretch(span, from, at))
-  }) catch e {
-    fail Unreadable { message: "{e}" }
-  }
-
-  if stretch.bytes.is_empty() { fail damaged(span.found, from) }
+  stretch = read_within(@time_limit, span, @position, @next_page_at)
+  if stretch.bytes.is_empty() { fail damaged(span.found, @position) }
   Stretch { bytes, next_page_at } = take stretch
   @ahead = bytes
   @next_page_at = next_page_at
 }
 
 data Stretch { bytes: List<u8>, next_page_at: Size }
+
+fn read_within(time_limit: Duration, span: Span, from: Size, at: Size) -> Stretch {
+  tasks.limit_waits(time_limit, () => {
+    disk.on_path(span.found.files[0].path, () => read_stretch(span, from, at))
+  }) catch e {
+    fail Unreadable { message: "{e}" }
+  }
+}
 
 // Reads on from offset `from` of the stream, whose page is at `at`. It stops short at damage.
 fn read_stretch(span: Span, from: Size, at: Size) -> Stretch {

@@ -13,7 +13,7 @@ fn add_piece(number: Size, start: Size, text: Str) {
   io.make_folders("a")
   var faults = Faults.new([])
   batch = Batch { start, bytes: Frozen.of(copy text.bytes) }
-  _ = Piece.create("a", id_of(number), start, edit faults).append(batch, false, edit faults)
+  _ = Piece.create("a", id_of(number), start).append(batch, false, edit faults)
 }
 
 fn scan() -> Scanner { Scanner.new(survey.of(["a"]).runs[0], 1m) }

@@ -2,13 +2,15 @@
 // writes the whole unconfirmed batch again into a fresh one.
 import io
 import tasks
-import ./backlog { Batch }
-import ./blocks { PieceId, RunId }
+import ./backlog { Batch, end_of }
+import ./blocks { Label, PieceId, RunId }
 import ./disk
 import ./faults { Fault, Faults }
 import ./history { History }
 import ./piece { Piece }
+import ./resume { Resumed }
 import ./run_lock { RunLock }
+import ./scanner { Scanner }
 
 pub data Options {
   patience: Duration,    // how long an outage may last
@@ -28,9 +30,16 @@ fn Folder.make_name_durable(edit self) {
   @is_name_durable = true
 }
 
+// How much of the run comes before the writer's input.
+pub data Origin { bytes: Int = 0, lines: Int = 0 }
+
 pub type Store {
   folders: List<Folder>,
   lock: RunLock,
+  pub readonly origin: Origin = Origin {},
+  scanner: Scanner? = none,  // what a resumed run already held
+  doubtful_labels: List<Label> = [],
+  patience: Duration,
   time_limit: Duration,
   history: History,
   faults: Faults,
@@ -48,6 +57,7 @@ pub spec fn Store.is_persistent(self) -> Bool { @history.patience is none }
 pub table GaveUp  | message: LogLine {
   out_of_patience | "every folder has failed"
   canceled        | "a second signal came"
+  unreadable      | "the stored lines can't be read, to compare the resent ones with"
 }
 
 // Fails if a folder isn't there, so that a mistyped spare is found now and not in an emergency. A
@@ -75,22 +85,80 @@ pub fn Store.open(paths: [Path], options: Options) -> Store {
   Store {
     folders,
     lock: RunLock.new(RunId { started, tag: u32(Random.below(1 << 32)) }),
+    patience: options.patience,
     time_limit: options.time_limit,
     history: History.new(paths.size, options.patience),
     faults: Faults.new(options.injected),
   }
 }
 
-// Returns once the batch is durable.
+// Has it add to that run, in place of a new one.
+pub fn Store.carry_on(edit self, take resumed: Resumed) {
+  require @current is none
+
+  Resumed { lock, scanner, lines_before, pieces_tried, doubtful_labels } = take resumed
+  @lock = lock
+  @origin = Origin { bytes: scanner.position, lines: lines_before }
+  @scanner = scanner
+  @pieces_tried = pieces_tried
+  @doubtful_labels = doubtful_labels
+}
+
+// Whether the run holds lines that the input hasn't reached yet.
+pub fn Store.is_comparing(self) -> Bool {
+  @scanner is some(stored) and stored.position < stored.end()
+}
+
+// Why a resent line can't be taken for the stored one.
+pub type Cause = differs | unreadable
+
+// `at` is where that line begins in its batch.
+pub data Mismatch { at: Size, cause: Cause }
+
+// Finds the batch's first line that isn't the one that the run holds, if there is one. No other
+// folder can help with a read that fails, so that's only waited out.
+pub fn Store.compare(edit self, batch: Batch) -> Mismatch? fails GaveUp {
+  edit scanner = @scanner else return none
+  start = Size(@origin.bytes + batch.start)
+  var errors = History.new(1, @patience)
+  loop {
+    is_same = scanner.matches(start, batch.bytes.value) catch e {
+      if tasks.is_canceled() { fail GaveUp.canceled }
+      :wait(pause) = errors.note_failure(:other, Clock.monotonic()) else {
+        Log.line("sweeps: {e.message}")
+        return Mismatch { at: line_start(batch, scanner.position - start), cause: :unreadable }
+      }
+
+      Log.line("sweeps: {e.message}; waiting {pause} to read it again")
+      if tasks.sleep(pause) is not :woke { fail GaveUp.canceled }
+      continue
+    }
+
+    if is_same { return none }
+    return Mismatch { at: line_start(batch, scanner.position - start), cause: :differs }
+  }
+}
+
+fn line_start(batch: Batch, at: Int) -> Size {
+  if batch.bytes[..at].find_last('\n') is some(end) { end + 1 } else { 0 }
+}
+
+// Returns once the batch is durable. What the run already holds of it must have been compared.
 pub fn Store.put(edit self, batch: Batch, is_last: Bool) fails GaveUp {
+  require @scanner is not some(stored)
+    or stored.position >= min(@origin.bytes + batch.start + batch.bytes.size, stored.end())
+  spec start = old @origin.bytes + batch.start
   claim if succeeds {
-    last Piece.append(_, stored, _, _) returned _ and identical(stored, batch)
+    last Piece.append(_, stored, _, _) returned _
+      and stored.start == start
+      and identical(stored.bytes, batch.bytes)
   }
 
   claim before Piece.append(_, _, marks_end, _) { marks_end == is_last }
 
-  // A fresh piece takes over just where the confirmed input ends.
-  claim before Piece.create(_, _, start, _) { start == batch.start }
+  // A fresh piece takes over just where the confirmed input ends, and never cuts off any of what a
+  // resumed run held.
+  claim before Piece.create(_, _, from) { from == max(start, (old @scanner)?.end() else 0) }
 
   // Unless it's canceled, it gives up only when every folder has failed since the last success.
   claim if fails :out_of_patience { last History.note_failure returned :stop }
@@ -108,8 +176,9 @@ pub fn Store.put(edit self, batch: Batch, is_last: Bool) fails GaveUp {
       and not last Store.try_to_put returned _
   }
 
+  placed = Batch { ..batch, start: Size(@origin.bytes + batch.start) }
   while not tasks.is_canceled() {
-    tasks.limit_waits(@time_limit, () => @try_to_put(batch, is_last)) catch e {
+    tasks.limit_waits(@time_limit, () => @try_to_put(placed, is_last)) catch e {
       if not tasks.is_canceled() { @recover_from(e) }
       continue
     }
@@ -134,7 +203,7 @@ pub fn Store.keep_trying(edit self) fails GaveUp {
 
 // If this fails, there's no current piece.
 fn Store.try_to_put(edit self, batch: Batch, is_last: Bool) {
-  target = @current.take() else @fresh_piece(batch.start)
+  target = @current.take() else @fresh_piece(max(batch.start, @scanner?.end() else 0))
   id = target.label.id
   trusted_length = target.label.length
   @current = target.append(batch, is_last, edit @faults) catch e {
@@ -147,19 +216,19 @@ fn Store.fresh_piece(edit self, start: Size) -> Piece {
   require @current is none
 
   // It's made in the folder that the history chose, and sorts after the run's other pieces.
-  claim before Piece.create(folder, id, _, _) {
+  claim before Piece.create(folder, id, _) {
     folder == (old @folders)[old @history.current].path
       and id.run == old @lock.run
       and id.number > old @pieces_tried
   }
 
   // A power cut can't take the folder away with the piece in it.
-  claim before Piece.create(folder, _, _, _) {
+  claim before Piece.create(folder, _, _) {
     any Folder.make_name_durable(durable) returned _ { durable.path == folder }
   }
 
   // Whoever finds the piece can tell that its writer is alive.
-  claim before Piece.create(folder, _, _, _) {
+  claim before Piece.create(folder, _, _) {
     RunLock.extend_to(_, folder) returned _
       or any RunLock.extend_to(_, _) failed e { e.reason is :denied | :unsupported }
   }
@@ -171,7 +240,15 @@ fn Store.fresh_piece(edit self, start: Size) -> Piece {
   @lock.extend_to(folder) catch io.Error { reason: :denied | :unsupported, .. } {}
   @pieces_tried += 1
   id = PieceId { run: @lock.run, number: @pieces_tried }
-  Piece.create(folder, id, start, edit @faults)
+  @faults.check(:create, piece.path_of(folder, id))
+
+  // These come first, or a power cut could leave a gap between the earlier pieces and this one.
+  while @doubtful_labels.last() is some(label) {
+    piece.copy_labels(folder, label, id.number)
+    _ = @doubtful_labels.pop()
+  }
+
+  Piece.create(folder, id, start)
 }
 
 fn Store.recover_from(edit self, error: io.Error) fails GaveUp {

@@ -52,15 +52,20 @@ pub fn of(folders: [Path]) -> Survey {
 pub fn of_run(folders: [Path], id: RunId, time_limit: Duration) -> Run? {
   var files = List<PieceFile>()
   for listed in list_all(folders, time_limit) {
-    if listed.id.run != id { continue }
-    files.push(tasks.limit_waits(time_limit, () => disk.on_path(listed.path, () => {
-      var file = copy listed
-      file.inspect()
-      file
-    })))
+    if listed.id.run == id {
+      files.push(tasks.limit_waits(time_limit, () => inspected(listed)))
+    }
   }
 
   into_runs(files).first()
+}
+
+fn inspected(listed: PieceFile) -> PieceFile {
+  disk.on_path(listed.path, () => {
+    var file = copy listed
+    file.inspect()
+    file
+  })
 }
 
 pub fn list_all(folders: [Path], time_limit: Duration) -> List<PieceFile> {

@@ -4,7 +4,7 @@ import sockets { SignalQueue }
 import ./backlog { Backlog, end_of, is_batch_of }
 import ./carrying { is_line_start }
 import ./intake { Intake }
-import ./store { GaveUp, Store }
+import ./store { Cause, GaveUp, Mismatch, Store }
 
 // How many bytes of short lines to gather before handing them back.
 const print_size = 1 << 16
@@ -12,19 +12,26 @@ const print_size = 1 << 16
 type Writer {
   intake: Intake,
   store: Store,
+  lines_before: Int,        // how many of the run's lines come before the input
+  mismatch: Cause? = none,  // why the line after the oldest batch can't join the run
   has_lost_acks: Bool = false,
   has_failed_to_hand_back: Bool = false,
-  last_ack: ProofOnly<Size> = proof_only(0),  // the number in the latest `ack`
+  last_ack: ProofOnly<Size> = proof_only(0),  // how many lines of input the latest `ack` covers
 }
+
+// The number of the last line that's confirmed, counting from the run's first.
+fn Writer.confirmed_line(self) -> Int { @lines_before + @intake.backlog.confirmed_lines }
 
 // Whether the caller has been told of every confirmed line, unless that has become impossible.
 spec fn Writer.is_up_to_date(self) -> Bool {
   @has_lost_acks or @last_ack == @intake.backlog.confirmed_lines
 }
 
-// Whether intake has ended, and every whole line that it took in is stored.
+// Whether intake has ended, and every whole line that it took in is stored, up to any mismatch.
 spec fn Writer.is_done(self) -> Bool {
-  @intake.end is not none and @intake.backlog.has_no_line_after(@intake.backlog.confirmed_bytes)
+  @intake.end is not none
+    and (@mismatch is not none
+      or @intake.backlog.has_no_line_after(@intake.backlog.confirmed_bytes))
 }
 
 // Whether all that it holds now has been printed.
@@ -40,7 +47,7 @@ pub fn run(take store: Store, allowance: Size, linger: Duration) -> u8 {
   claim never uses Stdin except [Intake.read_once]
   claim Writer.work returned result
 
-  var writer = Writer { intake: Intake.new(allowance), store }
+  var writer = Writer { intake: Intake.new(allowance), lines_before: store.origin.lines, store }
   sockets.receive_signals([:int, :term, :hup], signals => writer.work(linger, signals))
 }
 
@@ -56,14 +63,15 @@ fn Writer.work(edit self, linger: Duration, signals: SignalQueue) -> u8 {
       and @last_ack == @intake.backlog.received.count(byte => byte == '\n')
   }
 
-  // Short of giving up, it stores every whole line.
-  claim result == 3 or @is_done()
+  // Short of giving up or a line that differs, it stores every whole line.
+  claim result == 3 or (@is_done() and (@mismatch is none) == (result != 2))
 
   // However it ends, what it still holds is handed back, unless standard output fails.
   claim @has_handed_back() or hand_back failed _
 
   // Short of a second signal, it never ends with the only copy of a whole line.
   claim Store.put failed :canceled
+    or Store.compare failed :canceled
     or Store.keep_trying failed :canceled
     or @has_handed_back()
     or @intake.backlog.has_no_line_after(@intake.backlog.confirmed_bytes)
@@ -78,6 +86,8 @@ fn Writer.work(edit self, linger: Duration, signals: SignalQueue) -> u8 {
   }
 
   @try_to_hand_back()
+  if @mismatch is :unreadable { return @give_up(:unreadable) }
+  if @mismatch is :differs { return 2 }
   if @complaint() is some(message) { io.report(1, "sweeps: {message}") } else { 0 }
 }
 
@@ -95,7 +105,7 @@ fn Writer.keep_trying(edit self, linger: Duration, signals: SignalQueue) {
 }
 
 fn Writer.give_up(self, reason: GaveUp) -> u8 {
-  confirmed = @intake.backlog.confirmed_lines
+  confirmed = @confirmed_line()
   if @has_only_copy() {
     last = confirmed + @intake.backlog.held_lines()
     Log.line("sweeps: lines {confirmed + 1} to {last} may be lost")
@@ -107,13 +117,34 @@ fn Writer.give_up(self, reason: GaveUp) -> u8 {
 fn Writer.record(edit self, linger: Duration, signals: SignalQueue) {
   proved require @is_up_to_date()
   claim if succeeds { @is_up_to_date() and @is_done() }
-  claim if fails :canceled { Store.put failed :canceled }
+  claim if fails :canceled { Store.put failed :canceled or Store.compare failed :canceled }
   claim if old @store.is_persistent() { never fails :out_of_patience }
 
   loop {
     @intake.gather(linger, signals)
+    if @mismatch is none and @store.is_comparing() { @compare(signals) }
     if @commit(signals) is :last { return }
   }
+}
+
+// If a line of the next batch doesn't match the run, the batch ends before it, and so does intake.
+fn Writer.compare(edit self, signals: SignalQueue) {
+  mismatch = @find_mismatch(signals) else return
+  @intake.end_for_mismatch()
+  @intake.backlog.split_oldest(mismatch.at)
+  @mismatch = mismatch.cause
+  if mismatch.cause is :differs {
+    line = @confirmed_line() + @intake.backlog.batches[0].bytes.count(byte => byte == '\n') + 1
+    Log.line("sweeps: line {line} differs from the one that the run holds")
+  }
+}
+
+// Its share of the batch ends with it, so that the batch can then be split without a copy.
+fn Writer.find_mismatch(edit self, signals: SignalQueue) -> Mismatch? {
+  batch = @intake.backlog.next_batch()
+  var mismatch: Mismatch? = none
+  @intake.during(signals, () => { mismatch = @store.compare(batch) })
+  mismatch
 }
 
 type Committed = last | more_to_come
@@ -134,7 +165,8 @@ fn Writer.commit(edit self, signals: SignalQueue) -> Committed {
       and is_batch_of(batch, old @intake.backlog.received)
       and (not is_last
         or ((old @intake.end) is not none
-          and (old @intake.backlog).has_no_line_after(end_of(batch))))
+          and ((old @mismatch) is not none
+            or (old @intake.backlog).has_no_line_after(end_of(batch)))))
   }
 
   claim before Writer.acknowledge(writer, lines, _) {
@@ -142,7 +174,8 @@ fn Writer.commit(edit self, signals: SignalQueue) -> Committed {
   }
 
   batch = @intake.backlog.next_batch()
-  is_last = @intake.end is not none and @intake.backlog.is_on_last_batch()
+  is_last =
+    @intake.end is not none and (@mismatch is not none or @intake.backlog.is_on_last_batch())
   @intake.during(signals, () => @store.put(batch, is_last))
   @intake.backlog.confirm()
   if not batch.bytes.is_empty() { @acknowledge(@intake.backlog.confirmed_lines, signals) }
@@ -151,12 +184,13 @@ fn Writer.commit(edit self, signals: SignalQueue) -> Committed {
 
 // Measurements are still worth storing when nobody hears of it, so lost output doesn't end the run.
 fn Writer.acknowledge(edit self, lines: Size, signals: SignalQueue) {
-  claim @has_lost_acks or io.write_stdout("ack {@last_ack}\n".bytes) returned _
+  claim @has_lost_acks or io.write_stdout("ack {@lines_before + @last_ack}\n".bytes) returned _
 
   if @has_lost_acks { return }
   @last_ack = proof_only(lines)
-  @intake.during(signals, () => io.write_stdout("ack {lines}\n")) catch e {
-    Log.line("sweeps: can't acknowledge line {lines}: {e}")
+  line = @lines_before + lines
+  @intake.during(signals, () => io.write_stdout("ack {line}\n")) catch e {
+    Log.line("sweeps: can't acknowledge line {line}: {e}")
     @has_lost_acks = true
   }
 }
@@ -238,9 +272,10 @@ fn print_unconfirmed(bytes: [u8]) {
 
 // What went wrong in a run that stored every whole line.
 fn Writer.complaint(self) -> LogLine? {
-  next_line = @intake.backlog.confirmed_lines + 1
+  next_line = @confirmed_line() + 1
   match @intake.end else panic("the run goes on until its input ends") {
     :signaled => "a signal ended the run before line {next_line}"
+    :mismatched => "a resent line doesn't match the run"
     :line_too_long => "line {next_line} is longer than the memory allowance"
     :unreadable(reason) => "can't read line {next_line}: {reason}"
     :finished if not @intake.backlog.waiting.is_empty() => "the input ends inside line {next_line}"
