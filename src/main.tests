@@ -1031,3 +1031,38 @@ test "whichever flush a writer gave up on, resending from any stored line comple
     expect run_command("read a").stdout == lines.join("")
   })
 }
+
+// Resumes a run of sweep x with a writer whose output is lost, and changes the third line.
+fn resend_with_no_output(options: Str) -> HostProcess {
+  _ = run_command("write a", input: sweep_x)
+  process = start_command("write a b --resume last --after 1 --patience 0s {options}")
+  process.close_output()
+  process.type_text("1.5\n9.9\nend\n7")
+  process
+}
+
+test "lines that differ and can't be handed back become a new run, through any outage" {
+  with_tool(() => {
+    // The second of these fails the hand-back before the lines that match are stored.
+    process = resend_with_no_output(each("", "--inject create:1-5", "--inject flush:4-9"))
+    expect process.wait_for_exit(1m) == 1 and process.stderr().contains("line 3 differs")
+    expect run_command("read a b").stdout == sweep_x + "9.9\nend\n"
+    report = run_command("report a b").stdout
+    expect report.lines().filter(line => line.contains("lines stored"))
+      == ["  lines stored: 4", "  lines stored: 2"]
+    expect not report.contains("has no end")
+  })
+}
+
+test "a second signal gives up on that new run, and counts from the resumed run's first line" {
+  with_tool(() => {
+    process = resend_with_no_output("--inject flush:4-")
+    for _ in 0..2 {
+      wait(5s)
+      process.signal(:term)
+    }
+
+    expect process.wait_for_exit(1s) == 3 and process.stderr().contains("lines 3 to 4 may be lost")
+    expect run_command("read a b").stdout == sweep_x
+  })
+}

@@ -30,11 +30,13 @@ fn Folder.make_name_durable(edit self) {
   @is_name_durable = true
 }
 
-// How much of the run comes before the writer's input.
+// How much of the run comes before the writer's input. It's negative if the run begins partway
+// through that.
 pub data Origin { bytes: Int = 0, lines: Int = 0 }
 
 pub type Store {
   folders: List<Folder>,
+  own_run: RunId,  // the run that it makes, unless it carries on another
   lock: RunLock,
   pub readonly origin: Origin = Origin {},
   scanner: Scanner? = none,  // what a resumed run already held
@@ -82,9 +84,11 @@ pub fn Store.open(paths: [Path], options: Options) -> Store {
     }
   }
 
+  own_run = RunId { started, tag: u32(Random.below(1 << 32)) }
   Store {
     folders,
-    lock: RunLock.new(RunId { started, tag: u32(Random.below(1 << 32)) }),
+    own_run,
+    lock: RunLock.new(own_run),
     patience: options.patience,
     time_limit: options.time_limit,
     history: History.new(paths.size, options.patience),
@@ -102,6 +106,18 @@ pub fn Store.carry_on(edit self, take resumed: Resumed) {
   @scanner = scanner
   @pieces_tried = pieces_tried
   @doubtful_labels = doubtful_labels
+}
+
+// Leaves the run that it carried on. A new one begins after this much of the input.
+pub fn Store.start_new_run(edit self, bytes: Size, lines: Size) {
+  require @lock.run != @own_run
+
+  @current = none
+  @lock = RunLock.new(@own_run)
+  @origin = Origin { bytes: -bytes, lines: -lines }
+  @scanner = none
+  @pieces_tried = 0
+  Log.line("sweeps: storing what's held as a new run, {@own_run.name()}")
 }
 
 // Whether the run holds lines that the input hasn't reached yet.

@@ -86,6 +86,10 @@ fn Writer.work(edit self, linger: Duration, signals: SignalQueue) -> u8 {
   }
 
   @try_to_hand_back()
+  if @has_only_copy() {
+    @store_as_new_run(linger, signals) catch e { return @give_up(e) }
+  }
+
   if @mismatch is :unreadable { return @give_up(:unreadable) }
   if @mismatch is :differs { return 2 }
   if @complaint() is some(message) { io.report(1, "sweeps: {message}") } else { 0 }
@@ -102,6 +106,13 @@ fn Writer.keep_trying(edit self, linger: Duration, signals: SignalQueue) {
   @intake.catch_up(signals)
   @intake.during(signals, () => @store.keep_trying())
   @record(linger, signals)
+}
+
+// For lines that can neither join the resumed run nor be handed back.
+fn Writer.store_as_new_run(edit self, linger: Duration, signals: SignalQueue) {
+  @mismatch = none
+  @store.start_new_run(@intake.backlog.confirmed_bytes, @intake.backlog.confirmed_lines)
+  @keep_trying(linger, signals)
 }
 
 fn Writer.give_up(self, reason: GaveUp) -> u8 {
@@ -275,7 +286,7 @@ fn Writer.complaint(self) -> LogLine? {
   next_line = @confirmed_line() + 1
   match @intake.end else panic("the run goes on until its input ends") {
     :signaled => "a signal ended the run before line {next_line}"
-    :mismatched => "a resent line doesn't match the run"
+    :mismatched => "the lines that couldn't be handed back are stored as a new run"
     :line_too_long => "line {next_line} is longer than the memory allowance"
     :unreadable(reason) => "can't read line {next_line}: {reason}"
     :finished if not @intake.backlog.waiting.is_empty() => "the input ends inside line {next_line}"
