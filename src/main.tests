@@ -1066,3 +1066,45 @@ test "a second signal gives up on that new run, and counts from the resumed run'
     expect run_command("read a b").stdout == sweep_x
   })
 }
+
+// The options that a writer which gave up says to carry on with.
+fn advice_in(log: Str) -> Text {
+  (_, some(rest)) = log.cut_text("--resume ") else panic("it gave no advice")
+  "--resume {rest.cut('\n').0}"
+}
+
+fn handed_back(output: Str) -> Text {
+  output.lines()
+    .filter_map(line => line.strip_prefix("unconfirmed "))
+    .map(line => "{line}\n")
+    .join("")
+}
+
+test "what a writer that gives up says to type fits the lines that it hands back, each time" {
+  with_tool(() => {
+    // Each line is a batch. A later run keeps this one from being the last.
+    lines = List.filled_by(5, i => "{i}\n")
+    options = "--memory 2 --patience 0s --inject flush:{each(1..=6)}-"
+    var result = run_command("write a {options}", input: lines.join(""))
+    _ = run_command("write a", input: sweep_y)
+    var taken = 0
+    for more in [options[..], ""] {
+      expect result.exit_code == 3 and not result.stderr.contains("no piece")
+      taken = max(taken, acknowledged(result.stdout) + 1)
+      rest = handed_back(result.stdout) + lines[taken..].join("")
+      result = run_command("write a {advice_in(result.stderr)} {more}", input: rest)
+    }
+
+    expect result == CommandResult { stdout: "ack 5\n" }
+    expect run_command("read a").stdout == lines.join("") + sweep_y
+  })
+}
+
+test "a writer that gives up with no piece says what to do about that" {
+  with_tool(() => {
+    result = run_command("write a --patience 0s --inject create:1", input: "1\n")
+    expect result.stderr.contains("leave those options out")
+    refused = run_command("write a {advice_in(result.stderr)}", input: "1\n")
+    expect refused.exit_code == 2 and refused.stderr.contains("no piece")
+  })
+}

@@ -46,6 +46,7 @@ pub type Store {
   history: History,
   faults: Faults,
   pieces_tried: Size = 0,
+  has_piece: Bool = false,  // the run is known to have one
   current: Piece? = none,
 }
   claim @history.folders.size == @folders.size
@@ -105,6 +106,7 @@ pub fn Store.carry_on(edit self, take resumed: Resumed) {
   @origin = Origin { bytes: scanner.position, lines: lines_before }
   @scanner = scanner
   @pieces_tried = pieces_tried
+  @has_piece = true
   @doubtful_labels = doubtful_labels
 }
 
@@ -117,6 +119,7 @@ pub fn Store.start_new_run(edit self, bytes: Size, lines: Size) {
   @origin = Origin { bytes: -bytes, lines: -lines }
   @scanner = none
   @pieces_tried = 0
+  @has_piece = false
   Log.line("sweeps: storing what's held as a new run, {@own_run.name()}")
 }
 
@@ -217,9 +220,20 @@ pub fn Store.keep_trying(edit self) fails GaveUp {
   if tasks.sleep(pause) is not :woke { fail GaveUp.canceled }
 }
 
+// Tells the operator how to carry on after this many lines of the input.
+pub fn Store.say_how_to_resume(self, lines: Size) {
+  Log.line(
+    "sweeps: to carry on, send the rest with --resume {@lock.run.name()} --after {@origin.lines + lines}"
+  )
+  if not @has_piece {
+    Log.line("sweeps: if that's refused because the run has no piece, leave those options out")
+  }
+}
+
 // If this fails, there's no current piece.
 fn Store.try_to_put(edit self, batch: Batch, is_last: Bool) {
   target = @current.take() else @fresh_piece(max(batch.start, @scanner?.end() else 0))
+  @has_piece = true
   id = target.label.id
   trusted_length = target.label.length
   @current = target.append(batch, is_last, edit @faults) catch e {

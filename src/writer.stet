@@ -122,6 +122,7 @@ fn Writer.give_up(self, reason: GaveUp) -> u8 {
     Log.line("sweeps: lines {confirmed + 1} to {last} may be lost")
   }
 
+  @store.say_how_to_resume(@intake.backlog.confirmed_lines)
   io.report(3, "sweeps: stopped after line {confirmed}: {reason.message}")
 }
 
