@@ -96,7 +96,7 @@ fn write(folders: [Path], options: Write) -> u8 {
     disk.lock_byte,
     disk.is_byte_locked,
     survey.inspected,
-    scanner.read_within,
+    scanner.read_file,
   ]
 
   var resumed: Resumed? = none

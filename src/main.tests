@@ -1108,3 +1108,169 @@ test "a writer that gives up with no piece says what to do about that" {
     expect refused.exit_code == 2 and refused.stderr.contains("no piece")
   })
 }
+
+fn all_files() -> Map<Text, List<u8>> { main_host().edit_disk((edit disk) => copy disk.files) }
+
+// The resume's input stays open and empty, so it can't be waiting for any.
+fn expect_refusal(arguments: Str, exit_code: Int, reason: Str) {
+  before = all_files()
+  process = start_command("write {arguments} --time-limit 5s")
+  expect process.wait_for_exit(1m) == exit_code
+  expect process.stdout() == "" and process.stderr().contains(reason) and all_files() == before
+}
+
+test "a resume is refused before it reads or stores anything" {
+  with_tool(() => {
+    // The first line goes to a, and the second to b.
+    _ = run_command("write a b --memory 2 --inject write:2:full", input: "1\n2\n")
+    expect_refusal("a b --resume last", 2, "go together")
+    expect_refusal("a b --after 0", 2, "go together")
+    expect_refusal("a b --resume first --after 0", 2, "a run's name")
+    expect_refusal("a b --resume 1800000000000-0000beef --after 0", 2, "no piece")
+    expect_refusal("a b --resume last --after 3", 2, "holds only 2")
+    expect_refusal("a b c --resume last --after 0", 2, "no such file or folder")
+    expect_refusal("b --resume last --after 0", 3, "missing or damaged from byte 0")
+
+    set_disk_fault(:stalled("a"))
+    expect_refusal("a b --resume last --after 0", 3, "\"a\": it's busy")
+    set_disk_fault(:ok)
+
+    edit_file(pieces_in("b")[0], (edit bytes) => bytes[8192 + 30] ^= 1)
+    expect_refusal("a b --resume last --after 0", 3, "missing or damaged from byte 2")
+
+    main_host().edit_disk((edit disk) => disk.denied = ["b"])
+    expect_refusal("a b --resume last --after 0", 3, "denied")
+  })
+}
+
+type Plight = idle | in_outage | in_spare | piece_replaced | resumed
+
+test "a run can't be resumed while its writer is alive, and can once that's killed" {
+  with_tool(() => {
+    plight = each(Plight.all)
+    if plight is :resumed { _ = run_command("write a") }
+    process = start_command(
+      "write a b " + match plight {
+        :idle | :piece_replaced => ""
+        :in_outage => "--inject flush:1 --inject create:2-"
+        :in_spare => "--inject write:1:full"
+        :resumed => "--resume last --after 0 --linger 1h"
+      }
+    )
+
+    process.type_text("1\n")
+    wait(30s)
+    if plight is :piece_replaced { replace_with_copy() }
+    expect_refusal(
+      "{if plight is :in_spare { "b" } else { "b a" }} --resume last --after 0",
+      2,
+      "still has a writer",
+    )
+
+    process.signal(:kill)
+    expect run_command("write b a --resume last --after 0", input: "1\n2\n")
+      == CommandResult { stdout: "ack 2\n" }
+    expect run_command("read a b").stdout == "1\n2\n"
+  })
+}
+
+test "of two resumes at once, just one goes on" {
+  with_tool(() => {
+    _ = run_command("write a", input: "begin x\n")
+    results = simulate(only: [], () => {
+      tasks.map_index(2, i => {
+        process =
+          start_command("write {if i == 0 { "a b" } else { "b a" }} --resume last --after 1")
+        process.type_text("{i}\nend\n")
+        wait(1m)
+        process.close_input()
+        process.wait_for_exit(1m)
+      })
+    })
+
+    expect results == [0, 2] or results == [2, 0]
+    winner = if results[0] == 0 { 0 } else { 1 }
+    expect run_command("read a b") == CommandResult { stdout: "begin x\n{winner}\nend\n" }
+  })
+}
+
+test "a resumed run has an end just when its latest writer has marked one" {
+  with_tool(() => {
+    _ = run_command("write a", input: sweep_x)
+    process = start_command("write a --resume last --after 0")
+    process.type_text("begin x\n")
+    wait(2s)
+    expect process.stdout() == "ack 1\n"
+    power_loss()
+    result = run_command("read a")
+    expect result.stdout == sweep_x and result.stderr.contains("has no end")
+
+    expect run_command("write a --resume last --after {each(0, 4)}") == CommandResult {}
+    expect run_command("read a") == CommandResult { stdout: sweep_x }
+  })
+}
+
+test "a resumed writer's messages count from the run's first line" {
+  with_tool(() => {
+    _ = run_command("write a", input: sweep_x)
+    expect run_command("write a --resume last --after 3", input: "end\n5\n6") == CommandResult {
+      exit_code: 1,
+      stdout: "ack 5\npartial 6\n",
+      stderr: "sweeps: the input ends inside line 6\n",
+    }
+
+    stopped =
+      run_command("write a --resume last --after 4 --patience 0s --inject create:1", input: "5\n")
+    expect stopped.stdout == "unconfirmed 5\n" and advice_in(stopped.stderr).ends_with("--after 4")
+    expect stopped.stderr.contains("stopped after line 4")
+  })
+}
+
+test "a line that differs in any way ends intake, and the run keeps its own" {
+  with_tool(() => {
+    lines: List<Text> = ["11\n", "22\n", "33\n"]
+    _ = run_command("write a", input: lines.join(""))
+    index = each(0..3)
+    changed = each("\n", "{index + 1}\n", "{11 * (index + 1)}\r\n", "{index + 1}9\n")
+    process = start_command("write a --resume last --after 0")
+    process.type_text(lines[..index].join("") + changed + "4\n5")
+    expect process.wait_for_exit(1m) == 2 and process.stderr().contains("line {index + 1} differs")
+    ack = if index == 0 { "" } else { "ack {index}\n" }
+    expect process.stdout() == "{ack}unconfirmed {changed}unconfirmed 4\npartial 5\n"
+    result = run_command("read a")
+    expect result.stdout == lines.join("") and not result.stderr.contains("has no end")
+  })
+}
+
+type Sequel = recovery | no_recovery | signals
+
+test "stored lines that can't be read are waited for, and never taken to match" {
+  with_tool(() => {
+    _ = run_command("write a", input: "1\n")
+    _ = run_command("write b a --resume last --after 1", input: "2\n")
+    process = start_command("write a b --resume last --after 0 --time-limit 5s --patience 1m")
+    wait(1s)
+    set_disk_fault(:stalled("b"))
+    process.type_text("1\n2\n3\n")
+    process.close_input()
+    expect process.wait_for_exit(30s) is none
+    match each(Sequel.all) {
+      :recovery => {
+        set_disk_fault(:ok)
+        expect process.wait_for_exit(1m) == 0 and process.stdout() == "ack 3\n"
+      }
+      :no_recovery => {
+        expect process.wait_for_exit(1m) == 3 and advice_in(process.stderr()).ends_with("--after 1")
+        expect process.stdout() == "ack 1\nunconfirmed 2\nunconfirmed 3\n"
+      }
+      :signals => {
+        for _ in 0..2 {
+          wait(2s)
+          process.signal(:term)
+        }
+
+        expect process.wait_for_exit(1s) == 3 and handed_back(process.stdout()) == "1\n2\n3\n"
+      }
+    }
+  })
+}

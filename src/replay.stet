@@ -274,7 +274,7 @@ fn replay_piece<E>(
 }
 
 // Leaves out those that can't be opened.
-pub fn open_files(found: Found) -> List<io.File> {
+fn open_files(found: Found) -> List<io.File> {
   claim if io.open never failed and found.files.first() is some(first) {
     result.first()?.name == first.path.display()
   }
@@ -297,7 +297,7 @@ pub fn open_files(found: Found) -> List<io.File> {
 }
 
 // The block at this offset, from the first of the files in which it's an intact page.
-pub fn intact_block(files: [io.File], at: Size, run: RunId) -> List<u8>? {
+fn intact_block(files: [io.File], at: Size, run: RunId) -> List<u8>? {
   claim before io.File.read_exact(_, offset, _) { offset == at }
   claim every contents: List<u8> {
     if io.File.read_exact never failed

@@ -1,9 +1,9 @@
 // Goes through a run's stored bytes for a writer that resumes it. Unlike a replay, it goes at its
 // caller's pace, never holds a whole line, and stops at the first damage.
+import io
 import tasks
 import ./blocks { Label, block_size, first_page_at }
 import ./disk
-import ./replay
 import ./survey { Found, Run }
 
 // How much is read at once, within one time limit.
@@ -88,34 +88,48 @@ fn Scanner.read_ahead(edit self) {
     @next_page_at = first_page_at
   }
 
-  span = @spans[@index]
-  stretch = read_within(@time_limit, span, @position, @next_page_at)
-  if stretch.bytes.is_empty() { fail damaged(span.found, @position) }
-  Stretch { bytes, next_page_at } = take stretch
-  @ahead = bytes
-  @next_page_at = next_page_at
+  // Each file has its own time limit, so that one on a disk that hangs doesn't hide the others.
+  span = copy @spans[@index]
+  var problem = damaged(span.found, @position)
+  for tried, file in span.found.files {
+    if file.made_before is not none { continue }
+    stretch = tasks.limit_waits(
+      @time_limit,
+      () => read_file(file.path, span, @position, @next_page_at),
+    ) catch e {
+      problem = Unreadable { message: "{e}" }
+      continue
+    }
+
+    if stretch.bytes.is_empty() { continue }
+    @spans[@index].found.files.swap(0, tried)  // It's tried first from now on.
+    @next_page_at = stretch.next_page_at
+    @ahead = take stretch.bytes
+    return
+  }
+
+  fail problem
 }
 
 data Stretch { bytes: List<u8>, next_page_at: Size }
 
-fn read_within(time_limit: Duration, span: Span, from: Size, at: Size) -> Stretch {
-  tasks.limit_waits(time_limit, () => {
-    disk.on_path(span.found.files[0].path, () => read_stretch(span, from, at))
-  }) catch e {
-    fail Unreadable { message: "{e}" }
-  }
+fn read_file(path: Path, span: Span, from: Size, at: Size) -> Stretch {
+  disk.on_path(path, () => read_stretch(io.open(path), span, from, at))
 }
 
 // Reads on from offset `from` of the stream, whose page is at `at`. It stops short at damage.
-fn read_stretch(span: Span, from: Size, at: Size) -> Stretch {
-  files = replay.open_files(span.found)
-  run = span.found.id.run
+fn read_stretch(file: io.File, span: Span, from: Size, at: Size) -> Stretch {
   var bytes = List<u8>(), next_page_at = at
   while bytes.size < stretch_size
       and from + bytes.size < span.limit
       and next_page_at < span.label.length {
-    block = replay.intact_block(files, next_page_at, run) else break
-    page = blocks.read_page(block, run) else panic("it's intact")
+    found = file.read_exact(next_page_at, block_size) catch e {
+      if bytes.is_empty() { fail e }
+      break
+    }
+
+    block = found else break
+    page = blocks.read_page(block, span.found.id.run) else break
     if page.offset != from + bytes.size or page.offset + page.bytes.size > span.limit { break }
     bytes.extend(page.bytes)
     next_page_at += block_size

@@ -73,3 +73,18 @@ test "a read that failed can be tried again" {
   expect scanner.matches(2, "2\n3\n4\n") fails Unreadable { .. }
   expect scanner.matches(2, "2\n3\n4\n") and scanner.position == 8
 }
+
+test "each page comes from any copy that has it" {
+  line = "x".repeat(blocks.page_capacity - 1) + "\n"
+  add_piece(1, 0, line.repeat(3))
+  name = id_of(1).file_name()
+  original = copy Fs.files.get("a/{name}") else panic("it was just made")
+  for (folder, pages) in [("a", [0, 2]), ("b", [1, 1])] {
+    var bytes = copy original
+    for page in pages { bytes[first_page_at + page * block_size + 20] = 0 }
+    Fs.files["{folder}/{name}"] = bytes
+  }
+
+  var scanner = Scanner.new(survey.of(["a", "b"]).runs[0], 1m)
+  expect scanner.matches(0, line.repeat(3)) and scanner.position == 3 * line.size
+}
