@@ -1274,3 +1274,134 @@ test "stored lines that can't be read are waited for, and never taken to match" 
     }
   })
 }
+
+// Damages each label of each file in turn, and expects these lines to read back all the same.
+fn expect_to_outlast_any_label(lines: Str) {
+  expect run_command("read a b").stdout.starts_with(lines)
+  for path, bytes in all_files() {
+    for at in [30, 4096 + 30].filter(at => at < bytes.size) {
+      edit_file(path, (edit damaged) => damaged[at] ^= 1)
+      expect run_command("read a b").stdout.starts_with(lines)
+      write_file(path, bytes)
+    }
+  }
+}
+
+// Runs a writer on a disk whose flushes all fail after this many.
+fn run_until_flushes_fail(good_flushes: Int, arguments: Str, input: Str) -> CommandResult {
+  main_host().edit_disk((edit disk) => disk.syncs_before_failure = good_flushes)
+  result = run_command("write a --patience 0s {arguments}", input: input)
+  main_host().edit_disk((edit disk) => disk.syncs_before_failure = none)
+  result
+}
+
+test "a line whose label's flush was lost is durable once a resumed writer acknowledges it" {
+  with_tool(() => {
+    // The flush of the second line's first or second label fails, but that label reads back.
+    _ = run_until_flushes_fail(each(7, 8), "--memory 2", "1\n2\n")
+    expect run_command("read a").stdout == "1\n2\n"
+
+    // So may any flush of a first resume.
+    _ = run_until_flushes_fail(each(0..7), "--resume last --after 2", "3\n")
+    expect run_command("write b a --resume last --after 1", input: "2\n").stdout == "ack 2\n"
+    power_loss()
+    expect_to_outlast_any_label("1\n2\n")
+  })
+}
+
+test "a resume makes up for a label that's already damaged, in any piece" {
+  with_tool(() => {
+    _ = run_command("write a --memory 2 --inject write:2", input: "1\n2\n")
+    for path in pieces_in("a") { edit_file(path, (edit bytes) => bytes[30] ^= 2) }
+    expect run_command("write a --resume last --after 2", input: "3\n").stdout == "ack 3\n"
+    power_loss()
+    expect_to_outlast_any_label("1\n2\n3\n")
+  })
+}
+
+test "each piece's labels are copied once, however often the run is resumed" {
+  with_tool(() => {
+    _ = run_command("write a", input: "0\n")
+    for i in 1..=4 {
+      _ = run_command("write a --resume last --after {i}", input: "{i}\n")
+    }
+
+    expect all_files().count((path, _) => path.contains("labels-of")) == 4
+  })
+}
+
+test "whatever fails in a resume, the run keeps what it held, and can be resumed again" {
+  with_tool(() => {
+    input = sweep_x + sweep_y
+    _ = run_command("write a --patience 0s --inject flush:3", input: sweep_x)
+    result =
+      simulate(() => run_command("write b a --memory 16 --resume last --after 0", input: input))
+    power_loss()
+    stored = run_command("read a b")
+    expect stored.exit_code != 3
+      and stored.stdout.starts_with(sweep_x)
+      and input.starts_with(stored.stdout)
+    expect stored.stdout.count("\n") >= acknowledged(result.stdout)
+
+    expect run_command("write a b --resume last --after 0", input: input).exit_code == 0
+    expect run_command("read a b") == CommandResult { stdout: input }
+  })
+}
+
+type Mishap = nothing | injected_error | failed_change | power_cut
+
+// One writer's turn at a run.
+data Turn { after: u8, lines: u8, memory: u8, is_b_first: Bool, mishap: Mishap, when: u8, seed: u8 }
+
+// Returns what it printed.
+fn Turn.play(self, options: Str, input: Str) -> Text {
+  when = Int(@when)
+  main_host().edit_disk((edit disk) => {
+    if @mishap is :failed_change { disk.failing_changes = [when % 32, Int(@seed % 8)] }
+    if @mishap is :power_cut { disk.power_loss_after = when % 32 }
+  })
+
+  fault = if @mishap is :injected_error { "--inject flush:{1 + when % 8}-" } else { "" }
+  folders = if @is_b_first { "b a" } else { "a b" }
+  command = "write {folders} --memory {4 + @memory % 12} --patience 0s {fault} {options}"
+  output = run_command(command, input: input).stdout
+  main_host().edit_disk((edit disk) => {
+    disk.failing_changes = []
+    if @mishap is :power_cut { disk.restart(Int(@seed)) }
+    disk.power_loss_after = -1
+  })
+
+  output
+}
+
+test "however each of its writers ends, a run keeps its lines, once each" (turns: [Turn; 4]) {
+  with_tool(() => {
+    // Each writer has its own lines for where the run doesn't reach yet.
+    var acked = ""
+    for writer, turn in turns {
+      before = all_files()
+      held = run_command("read a b").stdout.lines().map(line => "{line}\n")
+      lines = held + List.filled_by(6, i => "{writer}.{i}\n")
+      after = Int(turn.after) % (held.size + 1)
+      input = lines[after..].first_items(Int(turn.lines % 7)).join("")
+      is_new = pieces_in("a").is_empty() and pieces_in("b").is_empty()
+      output = turn.play(if is_new { "" } else { "--resume last --after {after}" }, input)
+
+      stored = run_command("read a b")
+      expect stored.exit_code != 3 and lines.join("").starts_with(stored.stdout)
+      if acknowledged(output) > acked.count("\n") { acked = lines[..acknowledged(output)].join("") }
+      expect stored.stdout.starts_with(acked)
+      if turn.mishap is :nothing {
+        expect stored.stdout.starts_with(lines[..after].join("") + input)
+      }
+
+      if turn.mishap is not :power_cut {
+        expect stored.stdout.starts_with(held.join(""))
+        expect before.all((path, bytes) => read_file_bytes(path) == bytes)
+      }
+    }
+
+    power_loss()
+    expect run_command("read a b").stdout.starts_with(acked)
+  })
+}
