@@ -1,5 +1,6 @@
 #!/usr/bin/env python3
 """Runs the built program against real system call errors, signals and kills."""
+import contextlib
 import errno
 import os
 import resource
@@ -209,8 +210,7 @@ def test_failed_hand_back():
         check_keeps_what_it_cant_hand_back(start)
 
 
-def check_memory(line_size, *options, exit_code):
-    """Fills the default allowance of 64 MiB. README.md says that the rest takes about 20 MB."""
+def make_large_input(line_size):
     with open("input", "wb") as file:
         for start in range(0, 70 << 20, 1 << 20):
             # A child's peak includes its parent's, so this never holds much of the input.
@@ -219,15 +219,25 @@ def check_memory(line_size, *options, exit_code):
                 block[end] = ord("\n")
             file.write(block)
         file.write(b"\n")
-    folders = new_folders()
+
+
+def check_peak(folders, *options, exit_code, megabytes=64):
+    """README.md says that a writer takes about 20 MB more than its allowance."""
     with open("input", "rb") as source:
         null = subprocess.DEVNULL
-        command = write_command(folders, *options)
+        command = write_command(folders, "--memory", f"{megabytes}M", *options)
         writer = subprocess.Popen(command, stdin=source, stdout=null, stderr=null)
     _, status, usage = os.wait4(writer.pid, 0)
     writer.returncode = os.waitstatus_to_exitcode(status)
-    assert writer.returncode == exit_code, (line_size, options)
-    assert usage.ru_maxrss << 10 < (64 + 24) << 20, (line_size, options, usage.ru_maxrss)
+    assert writer.returncode == exit_code, options
+    assert usage.ru_maxrss << 10 < (megabytes + 24) << 20, (options, usage.ru_maxrss)
+
+
+def check_memory(line_size, *options, exit_code):
+    """Fills an allowance of 64 MiB, which is the default."""
+    make_large_input(line_size)
+    folders = new_folders()
+    check_peak(folders, *options, exit_code=exit_code)
     shutil.rmtree(os.path.dirname(folders[0]))
 
 
@@ -237,6 +247,55 @@ def test_memory():
         check_memory(line_size, "--inject", "flush:2-3", exit_code=int(line_size > 64 << 20))
         if line_size <= 64 << 20:
             check_memory(line_size, "--inject", "create:1-", "--patience", "0.5s", exit_code=3)
+
+
+def test_memory_of_a_resume():
+    resume = ["--resume", "last", "--after", "0"]
+    for line_size in [1000, 60 << 20]:
+        make_large_input(line_size)
+        folders = new_folders()
+        check_peak(folders, exit_code=0)
+        check_peak(folders, *resume, exit_code=0)
+        check_peak(folders, *resume, exit_code=int(line_size > 1 << 20), megabytes=1)
+        with open("input", "r+b") as file:
+            file.seek(50 << 20)
+            file.write(b"2")
+        check_peak(folders, *resume, exit_code=2)
+        shutil.rmtree(os.path.dirname(folders[0]))
+
+
+def test_one_writer_at_a_time():
+    folders = new_folders()
+    pipe = subprocess.PIPE
+    stored = b""
+    for round in range(10):
+        # After the first round, four writers ask for the run at once.
+        options = ["--resume", "last", "--after", str(round)] if round else []
+        writers = [
+            subprocess.Popen(
+                write_command(folders[:: 1 if i % 2 else -1], "--linger", "0s", *options),
+                stdin=pipe,
+                stdout=pipe,
+                stderr=subprocess.DEVNULL,
+                bufsize=0,
+            )
+            for i in range(4 if round else 1)
+        ]
+        try:
+            for i, writer in enumerate(writers):
+                with contextlib.suppress(BrokenPipeError):  # It has been refused already.
+                    writer.stdin.write(b"%d\n" % i)
+            answers = [writer.stdout.readline() for writer in writers]
+            assert sorted(answers) == [b""] * (len(writers) - 1) + [b"ack %d\n" % (round + 1)]
+            assert all(w.wait(60) == 2 for w, answer in zip(writers, answers) if not answer)
+            stored += b"%d\n" % answers.index(max(answers))
+            late = write_command(folders, "--resume", "last", "--after", "0")
+            assert subprocess.run(late, input=b"", capture_output=True, timeout=60).returncode == 2
+        finally:
+            for writer in writers:
+                writer.kill()
+                writer.wait()
+    assert read(folders).stdout == stored
 
 
 def handed_back(output):
@@ -252,6 +311,8 @@ test_hung_flush_of_a_folder()
 test_file_size_limit()
 test_kills()
 test_memory()
+test_memory_of_a_resume()
+test_one_writer_at_a_time()
 test_intake_stops_at_the_allowance()
 test_signal_during_the_hand_back()
 test_failed_hand_back()

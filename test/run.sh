@@ -17,3 +17,12 @@ test "$(tail -n 1 acks)" = "ack 24000002"
 grep -q 'storing again' log
 "$PROGRAM" read a b > out
 cmp in out
+
+# All of that is resent, with a sweep more, and then only the last of it.
+printf 'begin more\nend\n' >> in
+"$PROGRAM" write b a --resume last --after 0 < in > acks
+test "$(tail -n 1 acks)" = "ack 24000004"
+test "$(echo end | "$PROGRAM" write a b --resume last --after 24000003)" = "ack 24000004"
+"$PROGRAM" read a b > out
+cmp in out
+test "$("$PROGRAM" report a b | tail -n 1)" = "  lines stored: 24000004"
