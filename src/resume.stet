@@ -1,6 +1,7 @@
 // Takes over a run whose writer is gone, or says why it can't be.
 import io
 import ./blocks { Label, RunId }
+import ./disk
 import ./run_lock { RunLock }
 import ./scanner { Scanner, Span, Unreadable }
 import ./survey { Found, PieceFile, Run }
@@ -35,6 +36,15 @@ pub data Resumed {
 // The input is to begin with the run's line `after` + 1.
 pub fn take_over(folders: [Path], wanted: Wanted, after: Size, time_limit: Duration) -> Resumed
     fails Refusal {
+  // It takes no input and stores nothing, so a refusal costs nothing.
+  claim never uses Stdin
+  claim never uses files except [files.read, disk.lock_byte]
+
+  // It looks at the run only once it's the run's only writer.
+  claim before survey.of_run(_, id, _) {
+    any RunLock.take_over(_, _, _) returned lock { lock?.run == id }
+  }
+
   {
     id = find(wanted, survey.list_all(folders, time_limit))
     lock = RunLock.take_over(id, folders, time_limit)

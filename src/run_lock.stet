@@ -22,6 +22,10 @@ pub fn RunLock.new(run: RunId) -> RunLock { RunLock { run } }
 
 // For a run that has had a writer. Returns none if it still has one.
 pub fn RunLock.take_over(run: RunId, folders: [Path], time_limit: Duration) -> RunLock? {
+  claim if succeeds and result is some(lock) {
+    lock.run == run and last RunLock.has_rival returned false
+  }
+
   for attempt in 0..tries {
     if attempt > 0 { _ = tasks.sleep(1ms * (1 + Random.below(longest_pause_ms))) }
     var lock = RunLock.new(run)

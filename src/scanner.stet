@@ -3,6 +3,7 @@
 import io
 import tasks
 import ./blocks { Label, block_size, first_page_at }
+import ./carrying { is_page_of }
 import ./disk
 import ./survey { Found, Run }
 
@@ -23,10 +24,30 @@ pub type Scanner {
   next_page_at: Size = first_page_at,
 }
 
+// Whether every page that has passed its checksum so far is a page of this stream.
+spec fn has_read_only(stream: [u8]) -> Bool {
+  every blocks.read_page(_, _) returned found {
+    if found is some(page) { is_page_of(page, stream) }
+  }
+}
+
+spec fn is_part_of(bytes: [u8], stream: [u8], at: Int) -> Bool {
+  every i, byte in bytes { stream.get(at + i) == byte }
+}
+
 // Fails unless the run's pieces follow on from each other.
 pub fn Scanner.new(run: Run, time_limit: Duration) -> Scanner {
+  // It goes just as far as a reader does.
+  claim if succeeds { result.end() == (run.last_label()?.end else 0) }
+
   var spans = List<Span>()
   for index, found in run.pieces {
+    invariant match run.pieces[..index].find_last_where(each => each.label is not none) {
+      some(at) => run.pieces[at].label is some(last)
+        and (spans.last()?.limit else 0) == run.limit_of(at, last)
+      none => spans.is_empty()
+    }
+
     label = found.label else continue
     end = spans.last()?.limit else 0
     limit = run.limit_of(index, label)
@@ -61,8 +82,29 @@ pub fn Scanner.skip_lines(edit self, count: Int) -> Int {
 // ones that are, and stops at one that isn't. After a failure it can be asked again.
 pub fn Scanner.matches(edit self, start: Size, bytes: [u8]) -> Bool {
   require start <= @position or @position == @end()
+  claim @end() == (old self).end()
+  claim if succeeds and result { @position >= min(start + bytes.size, @end()) }
+
+  // It passes only bytes that are the stream's, and objects only to one that isn't.
+  claim every stream: List<u8> {
+    if has_read_only(stream) and is_part_of(old @ahead, stream, old @position) {
+      is_part_of(@ahead, stream, @position)
+        and (every at in old @position..@position { stream.get(at) == bytes[at - start] })
+        and (fails or result or stream.get(@position) != bytes[@position - start])
+    }
+  }
 
   while @position < min(start + bytes.size, @end()) {
+    invariant @end() == (old self).end() and @position >= old @position
+    invariant @position == old @position
+      or start <= old @position <= @position <= start + bytes.size
+    invariant every stream: List<u8> {
+      if has_read_only(stream) and is_part_of(old @ahead, stream, old @position) {
+        is_part_of(@ahead, stream, @position)
+          and every at in old @position..@position { stream.get(at) == bytes[at - start] }
+      }
+    }
+
     @read_ahead()
     resent = bytes[@position - start..]
     same = @ahead.common_prefix(resent).size
@@ -81,6 +123,12 @@ fn Scanner.advance(edit self, size: Size) {
 
 fn Scanner.read_ahead(edit self) {
   require @position < @end()
+  claim @position == old @position and @end() == (old self).end()
+  claim every stream: List<u8> {
+    if has_read_only(stream) and is_part_of(old @ahead, stream, @position) {
+      is_part_of(@ahead, stream, @position)
+    }
+  }
 
   if not @ahead.is_empty() { return }
   if @position == @spans[@index].limit {
@@ -114,15 +162,27 @@ fn Scanner.read_ahead(edit self) {
 data Stretch { bytes: List<u8>, next_page_at: Size }
 
 fn read_file(path: Path, span: Span, from: Size, at: Size) -> Stretch {
+  claim every stream: List<u8> {
+    if succeeds and has_read_only(stream) { is_part_of(result.bytes, stream, from) }
+  }
+
   disk.on_path(path, () => read_stretch(io.open(path), span, from, at))
 }
 
 // Reads on from offset `from` of the stream, whose page is at `at`. It stops short at damage.
 fn read_stretch(file: io.File, span: Span, from: Size, at: Size) -> Stretch {
+  claim every stream: List<u8> {
+    if succeeds and has_read_only(stream) { is_part_of(result.bytes, stream, from) }
+  }
+
   var bytes = List<u8>(), next_page_at = at
   while bytes.size < stretch_size
       and from + bytes.size < span.limit
       and next_page_at < span.label.length {
+    invariant every stream: List<u8> {
+      if has_read_only(stream) { is_part_of(bytes, stream, from) }
+    }
+
     found = file.read_exact(next_page_at, block_size) catch e {
       if bytes.is_empty() { fail e }
       break

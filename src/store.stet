@@ -54,13 +54,17 @@ pub type Store {
     open.label.id == PieceId { run: @lock.run, number: @pieces_tried }
   }
 
+  // Nothing is stored in a resumed run until the labels that it depends on are durable.
+  claim @current is none or @doubtful_labels.is_empty()
+
 // Whether its patience can no longer run out.
 pub spec fn Store.is_persistent(self) -> Bool { @history.patience is none }
+
+pub spec fn Store.is_resumed(self) -> Bool { @scanner is not none }
 
 pub table GaveUp  | message: LogLine {
   out_of_patience | "every folder has failed"
   canceled        | "a second signal came"
-  unreadable      | "the stored lines can't be read, to compare the resent ones with"
 }
 
 // Fails if a folder isn't there, so that a mistyped spare is found now and not in an emergency. A
@@ -214,6 +218,7 @@ pub fn Store.put(edit self, batch: Batch, is_last: Bool) fails GaveUp {
 // due.
 pub fn Store.keep_trying(edit self) fails GaveUp {
   claim @is_persistent() and not fails :out_of_patience
+  claim @is_resumed() == old @is_resumed()
 
   pause = @history.keep_trying()
   Log.line("sweeps: keeping what's held until it's stored; waiting {pause} to try {@folder()}")
@@ -263,6 +268,16 @@ fn Store.fresh_piece(edit self, start: Size) -> Piece {
       or any RunLock.extend_to(_, _) failed e { e.reason is :denied | :unsupported }
   }
 
+  // A doubtful label stays on the list until a copy of it has been flushed, and no piece is begun
+  // before then.
+  claim every label in old @doubtful_labels {
+    @doubtful_labels.has(label) or piece.copy_labels(_, label, _) returned _
+  }
+
+  claim before Piece.create(_, _, _) {
+    every label in old @doubtful_labels { piece.copy_labels(_, label, _) returned _ }
+  }
+
   @folders[@history.current].make_name_durable()
   folder = @folders[@history.current].path
 
@@ -274,6 +289,10 @@ fn Store.fresh_piece(edit self, start: Size) -> Piece {
 
   // These come first, or a power cut could leave a gap between the earlier pieces and this one.
   while @doubtful_labels.last() is some(label) {
+    invariant every each in old @doubtful_labels {
+      @doubtful_labels.has(each) or piece.copy_labels(_, each, _) returned _
+    }
+
     piece.copy_labels(folder, label, id.number)
     _ = @doubtful_labels.pop()
   }

@@ -4,7 +4,7 @@ import sockets { SignalQueue }
 import ./backlog { Backlog, end_of, is_batch_of }
 import ./carrying { is_line_start }
 import ./intake { Intake }
-import ./store { Cause, GaveUp, Mismatch, Store }
+import ./store { Cause, Mismatch, Store }
 
 // How many bytes of short lines to gather before handing them back.
 const print_size = 1 << 16
@@ -81,16 +81,16 @@ fn Writer.work(edit self, linger: Duration, signals: SignalQueue) -> u8 {
 
   @record(linger, signals) catch e {
     @try_to_hand_back()
-    if e is :canceled or not @has_only_copy() { return @give_up(e) }
-    @keep_trying(linger, signals) catch later { return @give_up(later) }
+    if e is :canceled or not @has_only_copy() { return @give_up(e.message) }
+    @keep_trying(linger, signals) catch later { return @give_up(later.message) }
   }
 
   @try_to_hand_back()
   if @has_only_copy() {
-    @store_as_new_run(linger, signals) catch e { return @give_up(e) }
+    @store_as_new_run(linger, signals) catch e { return @give_up(e.message) }
   }
 
-  if @mismatch is :unreadable { return @give_up(:unreadable) }
+  if @mismatch is :unreadable { return @give_up("the stored lines can't be read") }
   if @mismatch is :differs { return 2 }
   if @complaint() is some(message) { io.report(1, "sweeps: {message}") } else { 0 }
 }
@@ -110,12 +110,15 @@ fn Writer.keep_trying(edit self, linger: Duration, signals: SignalQueue) {
 
 // For lines that can neither join the resumed run nor be handed back.
 fn Writer.store_as_new_run(edit self, linger: Duration, signals: SignalQueue) {
+  proved require @is_up_to_date()
+  claim if succeeds { @is_up_to_date() and @is_done() and @mismatch is none }
+
   @mismatch = none
   @store.start_new_run(@intake.backlog.confirmed_bytes, @intake.backlog.confirmed_lines)
   @keep_trying(linger, signals)
 }
 
-fn Writer.give_up(self, reason: GaveUp) -> u8 {
+fn Writer.give_up(self, reason: LogLine) -> u8 {
   confirmed = @confirmed_line()
   if @has_only_copy() {
     last = confirmed + @intake.backlog.held_lines()
@@ -123,16 +126,21 @@ fn Writer.give_up(self, reason: GaveUp) -> u8 {
   }
 
   @store.say_how_to_resume(@intake.backlog.confirmed_lines)
-  io.report(3, "sweeps: stopped after line {confirmed}: {reason.message}")
+  io.report(3, "sweeps: stopped after line {confirmed}: {reason}")
 }
 
 fn Writer.record(edit self, linger: Duration, signals: SignalQueue) {
   proved require @is_up_to_date()
   claim if succeeds { @is_up_to_date() and @is_done() }
   claim if fails :canceled { Store.put failed :canceled or Store.compare failed :canceled }
+  claim if (old @mismatch) is none and not old @store.is_resumed() { @mismatch is none }
   claim if old @store.is_persistent() { never fails :out_of_patience }
 
   loop {
+    invariant if (old @mismatch) is none and not old @store.is_resumed() {
+      @mismatch is none and not @store.is_resumed()
+    }
+
     @intake.gather(linger, signals)
     if @mismatch is none and @store.is_comparing() { @compare(signals) }
     if @commit(signals) is :last { return }
@@ -163,7 +171,7 @@ type Committed = last | more_to_come
 
 fn Writer.commit(edit self, signals: SignalQueue) -> Committed {
   proved require @is_up_to_date()
-  claim @is_up_to_date()
+  claim @is_up_to_date() and @store.is_resumed() == old @store.is_resumed()
   claim if succeeds and result is :last { @is_done() }
 
   // Memory is released, and lines are acknowledged, only once their batch is durable.
