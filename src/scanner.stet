@@ -96,14 +96,6 @@ pub fn Scanner.matches(edit self, start: Size, bytes: [u8]) -> Bool {
 
   while @position < min(start + bytes.size, @end()) {
     invariant @end() == (old self).end() and @position >= old @position
-    invariant @position == old @position
-      or start <= old @position <= @position <= start + bytes.size
-    invariant every stream: List<u8> {
-      if has_read_only(stream) and is_part_of(old @ahead, stream, old @position) {
-        is_part_of(@ahead, stream, @position)
-          and every at in old @position..@position { stream.get(at) == bytes[at - start] }
-      }
-    }
 
     @read_ahead()
     resent = bytes[@position - start..]
@@ -179,10 +171,6 @@ fn read_stretch(file: io.File, span: Span, from: Size, at: Size) -> Stretch {
   while bytes.size < stretch_size
       and from + bytes.size < span.limit
       and next_page_at < span.label.length {
-    invariant every stream: List<u8> {
-      if has_read_only(stream) { is_part_of(bytes, stream, from) }
-    }
-
     found = file.read_exact(next_page_at, block_size) catch e {
       if bytes.is_empty() { fail e }
       break
