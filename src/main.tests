@@ -1377,7 +1377,7 @@ fn Turn.play(self, options: Str, input: Str) -> Text {
 test "however each of its writers ends, a run keeps its lines, once each" (turns: [Turn; 4]) {
   with_tool(() => {
     // Each writer has its own lines for where the run doesn't reach yet.
-    var acked = ""
+    var acked = "", earlier = List<Text>()
     for writer, turn in turns {
       before = all_files()
       held = run_command("read a b").stdout.lines().map(line => "{line}\n")
@@ -1388,7 +1388,14 @@ test "however each of its writers ends, a run keeps its lines, once each" (turns
       output = turn.play(if is_new { "" } else { "--resume last --after {after}" }, input)
 
       stored = run_command("read a b")
-      expect stored.exit_code != 3 and lines.join("").starts_with(stored.stdout)
+      expect stored.exit_code != 3
+
+      // Until it stores something, a power cut may take away a piece that an earlier writer failed
+      // to make, and so bring back the unacknowledged lines that it overruled.
+      may_go_back = turn.mishap is :power_cut and acknowledged(output) == 0
+      expect lines.join("").starts_with(stored.stdout)
+        or (may_go_back and earlier.any(sent => sent.starts_with(stored.stdout)))
+      earlier.push(lines.join(""))
       if acknowledged(output) > acked.count("\n") { acked = lines[..acknowledged(output)].join("") }
       expect stored.stdout.starts_with(acked)
       if turn.mishap is :nothing {
