@@ -26,6 +26,10 @@ pub fn RunLock.take_over(run: RunId, folders: [Path], time_limit: Duration) -> R
     lock.run == run and last RunLock.has_rival returned false
   }
 
+  claim before RunLock.has_rival(_) {
+    every folder in folders { RunLock.extend_to(_, folder) returned _ }
+  }
+
   for attempt in 0..tries {
     if attempt > 0 { _ = tasks.sleep(1ms * (1 + Random.below(longest_pause_ms))) }
     var lock = RunLock.new(run)

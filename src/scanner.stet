@@ -63,6 +63,12 @@ pub fn Scanner.end(self) -> Size { @spans.last()?.limit else 0 }
 
 // Returns how many lines it passed, which is fewer if the run ends first.
 pub fn Scanner.skip_lines(edit self, count: Int) -> Int {
+  claim every stream: List<u8> {
+    if has_read_only(stream) and is_part_of(old @ahead, stream, old @position) {
+      is_part_of(@ahead, stream, @position)
+    }
+  }
+
   var passed = 0
   while passed < count and @position < @end() {
     @read_ahead()

@@ -2,7 +2,7 @@
 // writes the whole unconfirmed batch again into a fresh one.
 import io
 import tasks
-import ./backlog { Batch, end_of }
+import ./backlog { Batch }
 import ./blocks { Label, PieceId, RunId }
 import ./disk
 import ./faults { Fault, Faults }
