@@ -6,7 +6,8 @@
   that the lines go to a new run if that's refused.
 - **What if the stored lines stop being readable while resent ones are compared with them?** Here
   the writer tries again for `--patience`. It then goes on as for a line that differs, but with exit
-  code 3 and the options to resume with.
+  code 3 and the options to resume with. It doesn't try the other folders first, as rule 5 has it do
+  for storing, since none could say whether a line is a repeat.
 
 ## Rules that must always hold
 1. A later successful flush never vouches for bytes that a failed one covered. This is about what's
@@ -43,13 +44,14 @@
   its backups, that gives 3.
 - Resent lines are compared when their batch is due. One that differs ends intake, and the writer
   marks the run's end after what the run already held. If the hand-back then fails, the held lines
-  become a new run.
+  become a new run, which sorts by when that writer started.
 - A resumed run keeps any end that it had until its new writer first tries to store a batch.
-- A writer that gives up prints the `--resume RUN --after N` that fits what it holds.
+- A resumed writer prints no `ack` until it has taken a whole line that matches or extends the run.
 - `lines stored`, in a report, counts the run's lines that read back.
-- A writer keeps each folder that it has used open until it exits, to hold a lock on its run there.
-  Where it may not read the folder, or the system has no locks, a new run goes on without, and a
-  resume is refused.
+- A writer keeps each folder that it has used open until it exits, to hold a lock on its run there,
+  so that disk can't be unmounted meanwhile. A resumed writer does so with all of its folders. Where
+  it may not read the folder, or the system has no locks, a new run goes on without, and a resume is
+  refused.
 - Making a folder and the path to it durable is the operator's job, and the limits in package.stet
   aren't to be widened for it. The writer flushes only the last name in the path that it's given. If
   that fails, it flushes it again before it uses the folder, and believes the second answer. Where
