@@ -1,13 +1,12 @@
 # Notes
 
 ## Open questions about the spec
-- **What should a writer that gives up before it has made a piece tell the operator to type?** A run
-  with no piece can't be resumed. Here it prints `--resume RUN --after 0` all the same, and adds
-  that the lines go to a new run if that's refused.
-- **What if the stored lines stop being readable while resent ones are compared with them?** Here
-  the writer tries again for `--patience`. It then goes on as for a line that differs, but with exit
-  code 3 and the options to resume with. It doesn't try the other folders first, as rule 5 has it do
-  for storing, since none could say whether a line is a repeat.
+- **May `trim` take it that it has been given all of a run's folders?** If a label's flush was lost
+  and the run was resumed in another folder, only that folder shows that the pages were
+  acknowledged. In their own, they look just like a failed try. Here `trim` cuts them unless there's
+  a sign that a folder is missing, so rules 3 and 10 depend on its being given every folder, mounted.
+  The other choice is never to cut a run's last piece, which leaves a batch for each writer that
+  gave up.
 
 ## Rules that must always hold
 1. A later successful flush never vouches for bytes that a failed one covered. This is about what's
@@ -27,6 +26,8 @@
     one label. That includes lines that read back only through a label whose flush failed or never
     came.
 11. A run never has two writers at once.
+12. The number that `trim` prints is exactly how much shorter the files became.
+13. `trim` only ever shortens a file. `write`, `read` and `report` never do.
 
 ## Other rules
 - The input is lines: `begin NAME`, a line for each measurement, and `end`. A sweep is incomplete if
@@ -42,6 +43,12 @@
 - A resume is refused before it reads or stores anything. A folder that isn't there gives exit code
   2, as in a new run. If the labels of the run's last piece can't be read, and it may be newer than
   its backups, that gives 3.
+- A writer that gives up before it has made a piece prints `--resume RUN --after 0` all the same,
+  and adds that the lines go to a new run if that's refused.
+- If the stored lines stop being readable while resent ones are compared with them, the writer tries
+  again for `--patience`. It then goes on as for a line that differs, but with exit code 3 and the
+  options to resume with. It doesn't try the other folders first, since none could say whether a
+  line is a repeat.
 - Resent lines are compared when their batch is due. One that differs ends intake, and the writer
   marks the run's end after what the run already held. If the hand-back then fails, the held lines
   become a new run, which sorts by when that writer started.
@@ -68,8 +75,8 @@
 - If the piece in use, or its folder, is moved or replaced, the folder counts as gone, and the next
   batch goes into a fresh piece. To read the earlier lines, name the place that they went to as well.
 - After changing folders, the writer stays in the new one until that fails.
-- Doubtful bytes and abandoned pieces are left on the disk, so each failed try may use up a batch's
-  worth of space.
+- Doubtful bytes and abandoned pieces are left on the disk until `trim` is run, so each failed try
+  may use up a batch's worth of space.
 - SIGINT, SIGTERM or SIGHUP ends intake, and the writer stores what it holds. A second signal, a
   second or more later, makes it give up and hand that back. They can't cut a hand-back short: only
   SIGKILL or a failure of standard output can. If it then fails, those that came during it end
@@ -90,3 +97,10 @@
 - The reader can't notice a run that lies wholly in a folder that it wasn't given. It ignores files
   that aren't named as pieces are.
 - The line numbers that the reader gives for a sweep are those of a plain `read`'s output.
+- `trim` cuts each piece to the trusted length that `report` gives, and a trimmed run can still be
+  resumed. It makes, renames and removes no file, and never cuts a copy of labels.
+- Rules 3 and 10 outrank that. Where a cut might lose an acknowledged line, or keep the run from
+  being resumed, `trim` leaves the piece as it is and says why. That gives exit code 0 if a writer is
+  using the piece, and otherwise counts as a cut that failed.
+- `trim` doesn't hold up a writer or a resume, and several can run at once.
+- `trim` doesn't flush, so a power cut may bring back what it cut.
