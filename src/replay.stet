@@ -142,6 +142,20 @@ pub fn replay<E>(run: Run, handle: fn(Event) fails E) -> ProofOnly<Told> {
   told
 }
 
+// What a replay gives as this piece's trusted length. It reads the pages only if the next piece
+// overrules the label, and returns none if it then can't open them.
+pub fn trusted_length_of(run: Run, index: Size) -> Size? {
+  found = run.pieces[index]
+  label = found.label else return 0
+  limit = run.limit_of(index, label)
+  if limit == label.end { return min(label.length, found.longest_size()) }
+
+  var joiner = Joiner.new()
+  var told: ProofOnly<Told> = proof_only(Told { lines: [], has_gap: false })
+  length = replay_piece(found, label, limit, edit joiner, edit told, _ => {})
+  if length > 0 { length } else { none }
+}
+
 // The claims can't name the handler's calls, so every call has to go through here.
 fn tell<E>(event: Event, edit told: ProofOnly<Told>, handle: fn(Event) fails E) {
   told = proof_only(

@@ -65,3 +65,24 @@ test "a copy of the labels shows that its piece is missing" {
   piece.copy_labels("b", stored_run().last_label() else panic("it has one"), 2)
   expect transcript(survey.of(["b"]).runs[0]) == "trusted 8192\ngap 0-4\n"
 }
+
+// The same run, with a second piece that starts there.
+fn run_carried_on_from(start: Size) -> Run {
+  _ = stored_run()
+  _ = piece.Piece.create("a", PieceId { ..id, number: 2 }, start)
+  survey.of(["a"]).runs[0]
+}
+
+test "a piece's trusted length is the one that a replay gives, wherever the next starts" {
+  (start, length) = each((0, 8192), (2, 12_288), (4, 16_384), (6, 16_384))
+  run = run_carried_on_from(Size(start))
+  expect trusted_length_of(run, 0) == length
+  expect transcript(run).lines().first_where(line => line.starts_with("trusted"))
+    == "trusted {length}"
+}
+
+test "an overruled piece that can't be opened has no known trusted length" {
+  run = run_carried_on_from(2)
+  Disk.open.answer_next(:failed(:denied))
+  expect trusted_length_of(run, 0) is none
+}
