@@ -1,6 +1,7 @@
 import cli
 import io
 import settings
+import ./cut
 import ./disk
 import ./faults { Fault }
 import ./piece
@@ -9,9 +10,11 @@ import ./resume { Resumed, Wanted }
 import ./scanner
 import ./survey
 import ./store { Store }
+import ./trim
 import ./writer
 
-// No file is opened again for writing, cut, renamed or removed, and only a piece flushes one.
+// No file is renamed or removed, and only a piece flushes one. Only `trim` opens one again for
+// writing, or cuts it.
 claim never uses files except [
   files.read,
   io.create_new,
@@ -19,8 +22,10 @@ claim never uses files except [
   io.File.sync,
   io.sync_parent,
   disk.lock_byte,
+  cut.shorten,
 ]
 
+claim never uses cut.shorten except [trim.run]
 claim never uses io.File.sync except [piece.Piece.create, piece.Piece.append, piece.copy_labels]
 claim never uses io.File.write_at except [piece.Piece.create, piece.Piece.append, piece.copy_labels]
 
@@ -32,6 +37,7 @@ type Command =
   // print the stored lines, in order, and name the incomplete sweeps
   | read(folders: Folders, Read)
   | report(folders: Folders)  // list the runs, sweeps and pieces, and how much of each is trusted
+  | trim(folders: Folders)    // cut each piece down to its trusted length
 
 type Folders = List<cli.File> where it.size > 0
 
@@ -119,11 +125,15 @@ fn write(folders: [Path], options: Write) -> u8 {
 
 fn main() -> u8 {
   claim not write called or write returned result
+  claim before trim.run(_) {
+    last cli.read<Sweeps> returned sweeps and sweeps.command is :trim(_)
+  }
 
   sweeps = cli.read<Sweeps>("sweeps") catch e { return cli.report(e) }
   match sweeps.command {
     :write(folders, options) => write(paths_of(folders), options)
     :report(folders) => reader.run(paths_of(folders), :report)
+    :trim(folders) => trim.run(paths_of(folders))
     :read(folders, options) => {
       reader.run(
         paths_of(folders),

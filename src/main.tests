@@ -1412,3 +1412,66 @@ test "however each of its writers ends, a run keeps its lines, once each" (turns
     expect run_command("read a b").stdout.starts_with(acked)
   })
 }
+
+fn freed(bytes: Int) -> CommandResult { CommandResult { stdout: "freed {bytes} bytes\n" } }
+
+test "trim gives back what failed tries took, and the run can still be resumed" {
+  with_tool(() => {
+    write_file("a/notes.txt", "probe B, 4.2 K\n")
+    first = "begin iv-1\n0.1 2.3\nend\n"
+    second = "begin iv-2\n0.1 2.2\nend\n"
+    expect run_command("write a b --inject flush:1:full", input: first).stdout == "ack 3\n"
+    expect run_command("trim b a") == freed(4096)
+    expect run_command("report a b").stdout.contains("{pieces_in("a")[0]}: 8192 of 8192 bytes")
+    expect run_command("trim a b") == freed(0)
+
+    command = "write a b --resume last --after 1 --inject flush:1-2"
+    resumed = run_command(command, input: "0.1 2.3\nend\n" + second)
+    expect resumed.exit_code == 0 and resumed.stdout == "ack 6\n"
+    expect run_command("trim a b a") == freed(8192)
+    expect run_command("read a b") == CommandResult { stdout: first + second }
+    expect read_file_bytes("a/notes.txt") == "probe B, 4.2 K\n".bytes
+  })
+}
+
+test "trim goes on past a folder that isn't there or can't be listed, and needs one" {
+  with_tool(() => {
+    missing = CommandResult {
+      exit_code: 3,
+      stdout: "freed 0 bytes\n",
+      stderr: "sweeps: \"nowhere\": no such file or folder\n",
+    }
+
+    expect run_command("trim a nowhere") == missing
+    mistaken = run_command(each("trim", "trim a --all"))
+    expect mistaken.exit_code == 2 and mistaken.stdout == ""
+
+    _ = run_command("write a b --inject flush:1:full", input: sweep_x)
+    write_file("c/notes", "")
+    main_host().edit_disk((edit disk) => disk.denied = ["c"])
+    folder = each("nowhere", "c", "a/notes")
+    result = run_command("trim {folder} a b")
+    expect result.exit_code == 3 and result.stdout == "freed 4096 bytes\n"
+    expect result.stderr.contains(folder)
+  })
+}
+
+test "trim works on a full disk, and cuts pages that the next piece has overruled" {
+  with_tool(() => {
+    _ = run_command(
+      "write a b --memory 20 --inject flush:{each(4, 5, 6)}",
+      input: sweep_x + sweep_y,
+    )
+    main_host().edit_disk((edit disk) => disk.free_bytes = 0)
+    expect run_command("trim a b") == freed(4096)
+    expect run_command("read a b") == CommandResult { stdout: sweep_x + sweep_y }
+  })
+}
+
+test "a trim whose output is lost says so" {
+  with_tool(() => {
+    process = start_command("trim a")
+    process.close_output()
+    expect process.wait_for_exit(1m) == 3
+  })
+}

@@ -22,8 +22,9 @@ pub data Found { id: PieceId, label: Label?, files: List<PieceFile> }
 // A run's pieces, in the order that they were written.
 pub data Run { id: RunId, pieces: List<Found> }
 
-// `faults` has a message for each folder or piece that couldn't be read.
-pub data Survey { runs: List<Run> = [], faults: List<LogLine> = [] }
+// `faults` has a message for each folder or piece that couldn't be read, and `folder_faults` has
+// just the folders'.
+pub data Survey { runs: List<Run>, faults: List<LogLine>, folder_faults: List<LogLine> }
 
 pub fn of(folders: [Path]) -> Survey {
   claim never uses list except [settled_list]
@@ -39,12 +40,13 @@ pub fn of(folders: [Path]) -> Survey {
   claim every i in 1..result.runs.size { is_earlier(result.runs[i - 1].id, result.runs[i].id) }
 
   var faults = List<LogLine>(), files = settled_list(folders, edit faults)
+  folder_faults = copy faults
   for edit file in files {
     file.inspect()
     if file.fault is some(fault) { faults.push(fault) }
   }
 
-  Survey { runs: into_runs(files), faults }
+  Survey { runs: into_runs(files), faults, folder_faults }
 }
 
 // For a writer, which holds the run's lock and has to be able to give up on a disk that hangs. It
