@@ -1,34 +1,66 @@
 // Decides whether what's past a piece's trusted length can go. A reader that trusts too little can
 // be run again, but a cut is for good.
 import ./blocks { Label, first_page_at }
-import ./survey { Found, Run }
+import ./survey { Found, PieceFile, Run }
 
-pub table Doubt  | message: LogLine {
-  not_superseded | "no later piece has taken over from it"
-  damaged_label  | "its labels can't all be read"
+// What's known of whoever might add to a piece, or copy its labels.
+pub type Writer = gone | alive | unknown
+
+pub table Doubt | message: LogLine {
+  in_use        | "a writer may still add to it"
+  damaged_label | "its labels can't all be read"
+  partly_unseen | "its run may go on in a folder that wasn't read"
+  may_be_in_use | "there's no telling whether it has a writer"
+  may_come_back | "the piece that overrules its label may not outlast a power cut"
 }
 
 // Why this piece shouldn't be cut to its trusted length, if there's a reason.
-pub fn about(run: Run, index: Size) -> Doubt? {
+pub fn about(run: Run, index: Size, writer: Writer, is_all_listed: Bool) -> Doubt? {
   found = run.pieces[index]
-  if found.label is none and found.files.any(file => file.fault is not none) {
-    return :damaged_label
-  }
+  if is_superseded(run, index) { return none }
+  if writer is :alive { return :in_use }
+  if found.files.any(file => may_hide_label(file)) { return :damaged_label }
 
-  if is_superseded(run, index) { none } else { :not_superseded }
+  // A resumed writer may have acknowledged these pages, by a copy of a label that's since been
+  // lost.
+  if not is_all_listed or has_gap(run) { return :partly_unseen }
+  if writer is :unknown { return :may_be_in_use }
+
+  // The label would then claim pages that aren't there, and the run couldn't be resumed.
+  if found.label is some(label) and run.limit_of(index, label) < label.end { return :may_come_back }
+  none
 }
 
 // Whether a later piece has settled for good that this one goes no further than it seems to.
 fn is_superseded(run: Run, index: Size) -> Bool {
-  own = run.pieces[index].label
+  found = run.pieces[index]
+  if found.label is none and found.files.any(file => file.fault is not none) { return false }
   run.pieces[index + 1..].any(later => {
     later.label is some(next)
       and is_durable(later, next)
-      and (own is not some(label) or next.start <= run.limit_of(index, label))
+      and (found.label is not some(label) or next.start <= run.limit_of(index, label))
   })
 }
 
 // A piece may read back though making it failed. It's only added to once that has succeeded.
 fn is_durable(found: Found, label: Label) -> Bool {
   found.longest_size() > first_page_at or label.length > first_page_at or label.is_last
+}
+
+// Whether the file may have a newer label than any that was read.
+fn may_hide_label(file: PieceFile) -> Bool {
+  file.fault is not none
+    or (file.made_before is none and file.size > first_page_at and file.intact_labels < 2)
+}
+
+// Whether a piece starts beyond where the one before it ends.
+fn has_gap(run: Run) -> Bool {
+  var end: Size = 0
+  for found in run.pieces {
+    label = found.label else continue
+    if label.start > end { return true }
+    end = label.end
+  }
+
+  false
 }

@@ -1,5 +1,7 @@
 // These tests run the real main on a simulated machine.
+import file_details
 import io
+import sim
 import tasks
 import ./blocks
 import server/scenarios {
@@ -1473,5 +1475,150 @@ test "a trim whose output is lost says so" {
     process = start_command("trim a")
     process.close_output()
     expect process.wait_for_exit(1m) == 3
+  })
+}
+
+// How many bytes `report` doesn't trust.
+fn untrusted_bytes() -> Int {
+  lines = run_command("report a b").stdout.lines().filter(line => line.ends_with("bytes trusted"))
+  lines.sum(line => {
+    words = line.words().list()
+    (words[3].to_int() else panic("it's a size")) - (words[1].to_int() else panic("it's a size"))
+  })
+}
+
+test "all that a writer left as it gave up is cut, and its run can be resumed" {
+  with_tool(() => {
+    // Each line is a batch.
+    command = "write a b --memory 2 --patience {each("0s", "1s")} --inject flush:{each(1..=6)}-"
+    result = run_command(command, input: "1\n2\n3\n")
+    stored = run_command("read a b")
+    untrusted = untrusted_bytes()
+    expect untrusted > 0 and run_command("trim a b") == freed(untrusted) and untrusted_bytes() == 0
+    power_loss()
+    expect run_command("read a b") == stored
+
+    rest = "1\n2\n3\n"[2 * acknowledged(result.stdout)..]
+    expect run_command("write a b {advice_in(result.stderr)}", input: rest).exit_code == 0
+    expect run_command("read a b").stdout == "1\n2\n3\n"
+  })
+}
+
+test "trim empties a piece with half a label, but not a copy of labels or what a link leads to" {
+  with_tool(() => {
+    name = "a/1800000000000-0000beef"
+    write_file("a/notes", "probe B")
+    write_file("{name}-000003.labels-of-000001", "half a label")
+    main_host().run_function(() => {
+      file_details.make_symlink("notes", "a/1800000000000-0000beef-000002.piece") catch e {
+        panic("{e}")
+      }
+    })
+
+    var expected = all_files()
+    expected["{name}-000001.piece"] = []
+    write_file("{name}-000001.piece", "half")
+    expect run_command("trim a") == freed(4) and all_files() == expected
+  })
+}
+
+// Expects trim to change nothing, and to say why.
+fn expect_no_cut(folders: Str, exit_code: Int, reason: Str) {
+  before = all_files()
+  result = run_command("trim {folders}")
+  expect result.exit_code == exit_code and result.stdout == "freed 0 bytes\n"
+  expect result.stderr.contains(reason) and all_files() == before
+}
+
+test "beside a live writer, trim cuts the pieces that it has left and not its latest" {
+  with_tool(() => {
+    process = start_command("write a --inject flush:1-3 --inject create:4-")
+    process.type_text(sweep_x)
+    wait(30s)
+    result = run_command("trim a")
+    expect result.exit_code == 0 and result.stdout == "freed 8192 bytes\n"
+    expect_no_cut("a", 0, "000003.piece\" is left as it is: a writer may still add to it")
+    process.signal(:kill)
+    expect run_command("trim a") == freed(4096)
+  })
+}
+
+test "wherever a writer and two trims are paused, no line is lost and no byte is counted twice" {
+  with_tool(() => {
+    // Each line is a batch, and one try at each of the first two fails.
+    command = "write a b --memory 2 --inject flush:1 --inject flush:6"
+    results = simulate(only: [], () => {
+      tasks.map_index(3, i => {
+        if i > 0 { wait(50ms * Sim.below(4)) }
+        run_command(if i == 0 { command } else { "trim b a" }, input: "1\n2\n3\n")
+      })
+    })
+
+    expect results[0].exit_code == 0 and run_command("read a b").stdout == "1\n2\n3\n"
+    expect results[1..].sum(result => freed_by(result)) + untrusted_bytes() == 8192
+  })
+}
+
+fn freed_by(result: CommandResult) -> Int {
+  result.stdout.strip_prefix("freed ")?.strip_suffix(" bytes\n")?.to_int()
+    else panic("it didn't print its line")
+}
+
+test "trim leaves a piece whose labels are damaged or can't be read, though it has an old backup" {
+  with_tool(() => {
+    process = start_command("write a")
+    process.type_text(sweep_x)
+    wait(2s)
+    if each(true, false) { back_up() }
+    process.type_text(sweep_y)
+    process.close_input()
+    expect process.wait_for_exit(1m) == 0
+    path = pieces_in("a")[0]
+    if each(true, false) {
+      edit_file(path, (edit bytes) => bytes[..8192].fill(0))
+    } else {
+      main_host().edit_disk((edit disk) => disk.denied = [path])
+    }
+
+    expect_no_cut("a b", 3, path)
+  })
+}
+
+type Sign = missing_folder | damaged_label | gap
+
+test "trim leaves a line whose only label is elsewhere, on any sign that it hasn't seen everything" {
+  with_tool(() => {
+    sign = each(Sign.all)
+    folders = if sign is :gap { "b a --inject write:2:full" } else { "a" }
+
+    // The second line's label reads back, so a writer in b copies it and acknowledges the line.
+    _ = run_command("write {folders} --memory 2 --patience 0s --inject flush:5", input: "1\n2\n")
+    expect run_command("write b a --resume last --after 1", input: "2\n").stdout == "ack 2\n"
+
+    // That label is then damaged, or turns out to have been lost by its flush.
+    edit_file(pieces_in("a")[0], (edit bytes) => {
+      for at in 0..4096 {
+        bytes[at] = if sign is :damaged_label { 0 } else { bytes[4096 + at] }
+      }
+    })
+
+    expect_no_cut(if sign is :missing_folder { "a nowhere" } else { "a" }, 3, "is left as it is")
+    expect run_command("trim a b") == freed(0) and run_command("read a b").stdout == "1\n2\n"
+  })
+}
+
+test "trim leaves overruled pages that a power cut could bring back, until the run is resumed" {
+  with_tool(() => {
+    // Both labels cover the line, but the last flush fails. So does making the next piece.
+    main_host().edit_disk((edit disk) => disk.syncs_before_failure = 6)
+    _ = run_command("write a b --patience 0s", input: "1\n")
+    main_host().edit_disk((edit disk) => disk.syncs_before_failure = none)
+    expect_no_cut("a b", 3, "may not outlast a power cut")
+
+    is_power_cut = each(true, false)
+    if is_power_cut { power_loss() }
+    expect run_command("write a b --resume last --after 0", input: "1\n").stdout == "ack 1\n"
+    expect run_command("trim a b").exit_code == 0 and untrusted_bytes() == 0
+    expect run_command("read a b").stdout == "1\n"
   })
 }

@@ -52,5 +52,10 @@ fn RunLock.has_rival(self) -> Bool {
   @locked.any(known => disk.is_byte_locked(known.folder, byte_of(@run)))
 }
 
+// Whether a writer has the run locked in one of these folders. Asking keeps no writer out.
+pub fn is_held(run: RunId, folders: [Path]) -> Bool {
+  folders.any(folder => disk.is_byte_locked(io.open(folder), byte_of(run)))
+}
+
 // Locks can't go past 2^62. Writers of different builds have to agree on this.
 fn byte_of(run: RunId) -> Int { (run.started % (1 << 30)) * (1 << 32) + Int(run.tag) }

@@ -47,3 +47,14 @@ test "a lock that can't be set or looked for isn't taken to be free" {
 
   expect RunLock.take_over(run, ["a"], 1m) fails io.Error { reason: :unsupported, .. }
 }
+
+test "a run is held just while its writer has it, in the folders that it has used" {
+  make_folders()
+  var lock = RunLock.new(run)
+  lock.extend_to("b")
+  expect is_held(run, ["a", "b"]) and not is_held(run, ["a"])
+  expect not is_held(RunId { ..run, tag: 0 }, ["a", "b"])
+
+  _ = take lock
+  expect not is_held(run, ["a", "b"])
+}

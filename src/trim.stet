@@ -1,16 +1,28 @@
 // The trim command.
 import io
+import ./blocks { Label, PieceId }
 import ./cut
-import ./doubt
+import ./doubt { Writer }
 import ./replay
-import ./survey { PieceFile, Run }
+import ./run_lock
+import ./survey { Found, PieceFile, Run }
 
-type Trimmer { freed: Int = 0, has_failed: Bool = false }
+// A piece's label, and what was known of its writer just after that was read.
+data Sighting { label: Label?, writer: Writer }
+
+type Trimmer {
+  sightings: Map<PieceId, Sighting>,
+  is_all_listed: Bool,
+  freed: Int = 0,
+  has_failed: Bool = false,
+}
 
 // Returns the exit code.
 pub fn run(folders: [Path]) -> u8 {
+  // A writer that's gone may have stored more just before it went, so the cuts go by a second look.
+  sightings = look_for_writers(folders)
   found = survey.of(folders)
-  var trimmer = Trimmer {}
+  var trimmer = Trimmer { sightings, is_all_listed: found.folder_faults.is_empty() }
   for fault in found.folder_faults { trimmer.complain(fault) }
   for stored in found.runs {
     for index in 0..stored.pieces.size { trimmer.trim_piece(stored, index) }
@@ -20,23 +32,51 @@ pub fn run(folders: [Path]) -> u8 {
   if trimmer.has_failed { 3 } else { 0 }
 }
 
+fn look_for_writers(folders: [Path]) -> Map<PieceId, Sighting> {
+  var sightings = Map<PieceId, Sighting>()
+  for stored in survey.of(folders).runs {
+    for found in stored.pieces {
+      writer: Writer = (if has_writer(found, folders) { :alive } else { :gone }) catch _ {
+        :unknown
+      }
+
+      sightings[found.id] = Sighting { label: found.label, writer }
+    }
+  }
+
+  sightings
+}
+
+// A writer may have no lock here, as when the file is a hard link to its piece.
+fn has_writer(found: Found, folders: [Path]) -> Bool {
+  run_lock.is_held(found.id.run, folders)
+    or found.files.any(file => io.is_open_for_writing(file.path) == true)
+}
+
+// A label that has changed between the two looks may have been seen by a writer that came since.
+fn Trimmer.writer_of(self, found: Found) -> Writer {
+  earlier = @sightings.get(found.id) else return :alive
+  if earlier.writer is :gone and earlier.label != found.label { :unknown } else { earlier.writer }
+}
+
 fn Trimmer.trim_piece(edit self, stored: Run, index: Size) {
+  found = stored.pieces[index]
   trusted_length = replay.trusted_length_of(stored, index)
-  for file in stored.pieces[index].files {
+  for file in found.files {
     if file.made_before is not none { continue }
 
     // A file that couldn't even be opened has no size.
     if file.size == 0 and file.fault is some(fault) { @complain(fault) }
     length = trusted_length else {
-      @leave(file, "it can't be read")
+      @complain(left(file, "it can't be read"))
       continue
     }
 
     if file.size <= length { continue }
-    if doubt.about(stored, index) is some(reason) {
-      @leave(file, reason.message)
-    } else {
-      @cut(file, length) catch e { @complain("can't cut {e}") }
+    match doubt.about(stored, index, @writer_of(found), @is_all_listed) {
+      none => @cut(file, length) catch e { @complain("can't cut {e}") }
+      some(reason) if reason is :in_use => Log.line("sweeps: {left(file, reason.message)}")
+      some(reason) => @complain(left(file, reason.message))
     }
   }
 }
@@ -47,8 +87,8 @@ fn Trimmer.cut(edit self, file: PieceFile, length: Size) {
   cut.shorten(file.path, file.size, length, edit @freed)
 }
 
-fn Trimmer.leave(edit self, file: PieceFile, reason: LogLine) {
-  @complain("{file.path.display()} is left as it is: {reason}")
+fn left(file: PieceFile, reason: LogLine) -> LogLine {
+  "{file.path.display()} is left as it is: {reason}"
 }
 
 fn Trimmer.complain(edit self, message: LogLine) {
