@@ -1,12 +1,13 @@
 // Decides whether what's past a piece's trusted length can go. A reader that trusts too little can
 // be run again, but a cut is for good.
-import ./blocks { Label, first_page_at }
+import ./blocks { Label, block_size, first_page_at, page_capacity }
 import ./survey { Found, PieceFile, Run }
 
 // What's known of whoever might add to a piece, or copy its labels.
 pub type Writer = gone | alive | unknown
 
 pub table Doubt | message: LogLine {
+  contradicted  | "its label and the run's others don't fit together"
   in_use        | "a writer may still add to it"
   damaged_label | "its labels can't all be read"
   partly_unseen | "its run may go on in a folder that wasn't read"
@@ -15,8 +16,9 @@ pub table Doubt | message: LogLine {
 }
 
 // Why this piece shouldn't be cut to its trusted length, if there's a reason.
-pub fn about(run: Run, index: Size, writer: Writer, is_all_listed: Bool) -> Doubt? {
+pub fn about(run: Run, index: Size, length: Size, writer: Writer, is_all_listed: Bool) -> Doubt? {
   found = run.pieces[index]
+  if found.files.any(file => is_contradicted(run, index, file, length)) { return :contradicted }
   if is_superseded(run, index) { return none }
   if writer is :alive { return :in_use }
   if found.files.any(file => may_hide_label(file)) { return :damaged_label }
@@ -29,6 +31,17 @@ pub fn about(run: Run, index: Size, writer: Writer, is_all_listed: Bool) -> Doub
   // The label would then claim pages that aren't there, and the run couldn't be resumed.
   if found.label is some(label) and run.limit_of(index, label) < label.end { return :may_come_back }
   none
+}
+
+// A writer overrules only its last batch, and leaves no gap. Anything else suggests that the run
+// was resumed without one of its folders, by a writer that may have acknowledged these pages.
+fn is_contradicted(run: Run, index: Size, file: PieceFile, length: Size) -> Bool {
+  label = file.label else return false
+  limit = run.limit_of(index, label)
+  batch_size = (label.end - limit).ceil_div(page_capacity) * block_size
+  limit < label.start
+    or length < min(label.length - batch_size, file.size)
+    or (limit < label.end and has_gap(run))
 }
 
 // Whether a later piece has settled for good that this one goes no further than it seems to.

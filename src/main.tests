@@ -1622,3 +1622,32 @@ test "trim leaves overruled pages that a power cut could bring back, until the r
     expect run_command("read a b").stdout == "1\n"
   })
 }
+
+test "trim leaves what a writer stored after it was resumed without one of the run's folders" {
+  with_tool(() => {
+    // The second line fails in a, and then several times in b.
+    faults = "--inject flush:{each(4, 5)}- --inject create:3 --inject create:5"
+    _ = run_command("write a b --memory 2 --patience 1s {faults}", input: "1\n2\n")
+    lines = "1\n2\n3\n4\n"
+    command = "write a --memory 2 --resume last --after 0"
+    expect run_command(command, input: lines).stdout.ends_with("ack 4\n")
+
+    // The pieces in b now seem to overrule the new one.
+    result = run_command("trim a b")
+    expect result.exit_code == 3 and result.stderr.contains("don't fit together")
+    expect run_command("read a").stdout == lines
+  })
+}
+
+test "trim leaves an overruled line that such a writer acknowledged" {
+  with_tool(() => {
+    // The line's label is written in a and overruled in b. A third piece, in a, gets no label.
+    _ = run_command("write a b --patience 50ms --inject flush:2-:full", input: "1\n")
+    expect pieces_in("a").size == 2 and pieces_in("b").size == 1
+    write_file(pieces_in("a")[1], "")
+    expect run_command("write a --resume last --after 1", input: "2\n").stdout == "ack 2\n"
+    result = run_command("trim a b")
+    expect result.exit_code == 3 and result.stderr.contains("don't fit together")
+    expect run_command("read a").stdout == "1\n2\n"
+  })
+}

@@ -73,7 +73,7 @@ fn Trimmer.trim_piece(edit self, stored: Run, index: Size) {
     }
 
     if file.size <= length { continue }
-    match doubt.about(stored, index, @writer_of(found), @is_all_listed) {
+    match doubt.about(stored, index, length, @writer_of(found), @is_all_listed) {
       none => @cut(file, length) catch e { @complain("can't cut {e}") }
       some(reason) if reason is :in_use => Log.line("sweeps: {left(file, reason.message)}")
       some(reason) => @complain(left(file, reason.message))
