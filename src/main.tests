@@ -1478,9 +1478,9 @@ test "a trim whose output is lost says so" {
   })
 }
 
-// How many bytes `report` doesn't trust.
+// How many bytes of pieces `report` doesn't trust.
 fn untrusted_bytes() -> Int {
-  lines = run_command("report a b").stdout.lines().filter(line => line.ends_with("bytes trusted"))
+  lines = run_command("report a b").stdout.lines().filter(line => line.contains(".piece: "))
   lines.sum(line => {
     words = line.words().list()
     (words[3].to_int() else panic("it's a size")) - (words[1].to_int() else panic("it's a size"))
@@ -1649,5 +1649,81 @@ test "trim leaves an overruled line that such a writer acknowledged" {
     result = run_command("trim a b")
     expect result.exit_code == 3 and result.stderr.contains("don't fit together")
     expect run_command("read a").stdout == "1\n2\n"
+  })
+}
+
+// Runs a trim, and expects it to have only shortened files, by just as much as it says.
+fn checked_trim(trim: fn() -> CommandResult) -> CommandResult {
+  before = all_files()
+  result = trim()
+  after = all_files()
+  expect after.size == before.size
+  expect before.all((path, bytes) => after.get(path) is some(kept) and bytes.starts_with(kept))
+  expect freed_by(result) == total_size(before) - total_size(after)
+  result
+}
+
+fn total_size(files: Map<Text, List<u8>>) -> Int { files.map((_, bytes) => bytes.size).sum() }
+
+test "whichever of trim's calls fails, its count is exact, it loses nothing, and it can be run again" {
+  with_tool(() => {
+    // The first piece has an overruled page, the second a stored and a failed one, the third one
+    // more.
+    _ = run_command(
+      "write a b --memory 2 --patience 0s --inject flush:5:full --inject flush:9-",
+      input: "1\n2\n3\n",
+    )
+    untrimmed = all_files()
+    expect untrusted_bytes() == 3 * 4096
+
+    // The last of these runs makes too few calls to meet its failure.
+    for good_calls in 0..150 {
+      for path, bytes in untrimmed { write_file(path, bytes) }
+      main_host().edit_disk((edit disk) => disk.failing_calls = [good_calls])
+      result = checked_trim(() => run_command("trim a b"))
+      is_unmet =
+        main_host().edit_disk((edit disk) => not replace(edit disk.failing_calls, []).is_empty())
+      expect is_unmet or good_calls < 149
+      expect freed_by(result) == 3 * 4096 or not result.stderr.is_empty()
+      expect run_command("read a b").stdout == "1\n2\n"
+    }
+  })
+}
+
+test "a trim after each of a run's writers changes nothing that reads back, and the run goes on" (
+  turns: [Turn; 3],
+  power_cuts: [u8; 3],
+) {
+  with_tool(() => {
+    lines = List.filled_by(12, i => "{i}\n")
+    var acked = 0
+    for index, turn in turns {
+      is_new = pieces_in("a").is_empty() and pieces_in("b").is_empty()
+      input = lines[acked..].first_items(Int(turn.lines % 5)).join("")
+      output = turn.play(if is_new { "" } else { "--resume last --after {acked}" }, input)
+      acked = max(acked, acknowledged(output))
+
+      stored = run_command("read a b")
+      untrusted = untrusted_bytes()
+      result = checked_trim(() => run_command("trim a b"))
+      expect run_command("read a b") == stored
+      expect freed_by(result) == untrusted - untrusted_bytes()
+      expect (result.exit_code == 3) == (untrusted_bytes() > 0)
+      expect result.stderr.lines()
+        .all(line => line.ends_with("power cut") or line.ends_with("all be read"))
+
+      if power_cuts[index] % 2 == 0 {
+        main_host().edit_disk((edit disk) => disk.restart(Int(power_cuts[index] / 2)))
+      }
+
+      after = run_command("read a b")
+      expect after.exit_code != 3 and after.stdout.starts_with(lines[..acked].join(""))
+    }
+
+    is_new = pieces_in("a").is_empty() and pieces_in("b").is_empty()
+    command = if is_new { "write a b" } else { "write a b --resume last --after 0" }
+    expect run_command(command, input: lines.join("")).stdout == "ack 12\n"
+    expect run_command("trim a b").exit_code == 0 and untrusted_bytes() == 0
+    expect run_command("read a b").stdout == lines.join("")
   })
 }
