@@ -2,6 +2,7 @@
 """Runs the built program against real system call errors, signals and kills."""
 import contextlib
 import errno
+import fcntl
 import os
 import resource
 import select
@@ -298,6 +299,61 @@ def test_one_writer_at_a_time():
     assert read(folders).stdout == stored
 
 
+def start_trim(folders):
+    return subprocess.Popen([PROGRAM, "trim", *folders], stdout=subprocess.PIPE)
+
+
+def freed_by(trim):
+    output, _ = trim.communicate(timeout=60)
+    return int(output.removeprefix(b"freed ").removesuffix(b" bytes\n"))
+
+
+def test_trims_at_once():
+    folders = new_folders()
+    command = write_command(folders, "--memory", "2", "--patience", "0s")
+    for _ in range(100):
+        subprocess.run([*command, "--inject", "flush:4-"], input=b"1\n2\n", capture_output=True)
+    trims = [start_trim(folders) for _ in range(4)]
+    assert sum(freed_by(trim) for trim in trims) + freed_by(start_trim(folders)) == 200 * 4096
+    assert zero_untrusted_bytes(folders) == 0 and read(folders).stdout == b"1\n" * 100
+
+
+def has_leases():
+    """Without them, nobody can ask whether a file is open for writing."""
+    open("leased", "w").close()
+    with open("leased") as file, contextlib.suppress(OSError):
+        return fcntl.fcntl(file, fcntl.F_SETLEASE, fcntl.F_RDLCK) == 0
+
+
+def test_trims_beside_a_writer():
+    if not has_leases():
+        return skip("this file system has no leases, so no live writer was trimmed")
+
+    folders = new_folders()
+    links, _ = new_folders()
+    pipe = subprocess.PIPE
+    command = write_command(folders, "--memory", "512", "--inject", "flush:1")
+    null = subprocess.DEVNULL
+    writer = subprocess.Popen(command, stdin=pipe, stdout=pipe, stderr=null, bufsize=0)
+    try:
+        writer.stdin.write(LINES[0])
+        assert writer.stdout.readline() == b"ack 1\n"
+        for name in os.listdir(folders[0]):
+            os.link(os.path.join(folders[0], name), os.path.join(links, name))
+
+        # The writer is busy with each stretch of lines while it's trimmed, under both names.
+        freed = 0
+        for start in range(1, len(LINES), 500):
+            writer.stdin.write(b"".join(LINES[start : start + 500]))
+            freed += sum(freed_by(trim) for trim in [start_trim(folders), start_trim([links])])
+        output, _ = writer.communicate(timeout=60)
+        assert writer.returncode == 0 and output.endswith(b"ack %d\n" % len(LINES))
+    finally:
+        writer.kill()
+    back = read(folders)
+    assert (freed, back.returncode, back.stdout) == (4096, 0, INPUT), back.stderr
+
+
 def handed_back(output):
     return b"".join(line.split(b" ", 1)[1] for line in output.splitlines(keepends=True))
 
@@ -313,6 +369,8 @@ test_kills()
 test_memory()
 test_memory_of_a_resume()
 test_one_writer_at_a_time()
+test_trims_at_once()
+test_trims_beside_a_writer()
 test_intake_stops_at_the_allowance()
 test_signal_during_the_hand_back()
 test_failed_hand_back()

@@ -18,6 +18,13 @@ grep -q 'storing again' log
 "$PROGRAM" read a b > out
 cmp in out
 
+# What the failed flush took is given back.
+before=$(cat a/* b/* | wc -c)
+freed=$("$PROGRAM" trim a b)
+after=$(cat a/* b/* | wc -c)
+test "$after" -lt "$before"
+test "$freed" = "freed $((before - after)) bytes"
+
 # All of that is resent, with a sweep more, and then only the last of it.
 printf 'begin more\nend\n' >> in
 "$PROGRAM" write b a --resume last --after 0 < in > acks
