@@ -41,3 +41,23 @@ test "cuts at the same time count each byte once, and don't lengthen the file" {
 
   expect io.read("f") == "1".bytes and counts.sum() == 4
 }
+
+test "a cut waits for one that's under way, and goes by what that has left" {
+  Fs.files["f"] = copy "12345".bytes
+  counts = tasks.map_index(2, i => {
+    var freed = 0
+    if i == 0 {
+      rival = io.open_to_write("f")
+      rival.lock()
+      _ = tasks.sleep(2s)
+      rival.resize(1)
+    } else {
+      _ = tasks.sleep(1s)
+      shorten("f", 5, 3, edit freed)
+    }
+
+    freed
+  })
+
+  expect io.read("f") == "1".bytes and counts == [0, 0]
+}
