@@ -15,8 +15,45 @@ pub table Doubt | message: LogLine {
   may_come_back | "the piece that overrules its label may not outlast a power cut"
 }
 
+// Whether the run went on in a later piece, which starts no further than `offset` and was added to.
+spec fn has_gone_on(run: Run, index: Size, offset: Int) -> Bool {
+  any later in run.pieces[index + 1..] {
+    later.label is some(next)
+      and next.start <= offset
+      and (next.is_last
+        or next.length > first_page_at
+        or later.files.any(file => file.size > first_page_at))
+  }
+}
+
 // Why this piece shouldn't be cut to its trusted length, if there's a reason.
 pub fn about(run: Run, index: Size, length: Size, writer: Writer, is_all_listed: Bool) -> Doubt? {
+  require index < run.pieces.size
+  spec piece = run.pieces[index]
+
+  // Pages aren't cut while a writer may be about to acknowledge them, or a label that wasn't read
+  // may cover them, unless the run has gone on without them.
+  claim if result is none
+      and piece.label is some(label)
+      and not has_gone_on(run, index, label.end) {
+    writer is :gone and is_all_listed and every file in piece.files {
+      file.fault is none
+        and (file.made_before is not none or file.size <= first_page_at or file.intact_labels >= 2)
+    }
+  }
+
+  // A piece isn't emptied because its labels are damaged or couldn't be read.
+  claim if result is none and piece.label is none {
+    every file in piece.files { file.fault is none }
+  }
+
+  // Pages that a label covers go only if a piece that a power cut can't take has overruled it.
+  claim if result is none
+      and piece.label is some(label)
+      and run.limit_of(index, label) < label.end {
+    has_gone_on(run, index, run.limit_of(index, label))
+  }
+
   found = run.pieces[index]
   if found.files.any(file => is_contradicted(run, index, file, length)) { return :contradicted }
   if is_superseded(run, index) { return none }

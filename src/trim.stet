@@ -19,6 +19,9 @@ type Trimmer {
 
 // Returns the exit code.
 pub fn run(folders: [Path]) -> u8 {
+  claim never uses files except [files.read, cut.shorten]
+  claim never uses cut.shorten except [Trimmer.trim_piece]
+
   // A writer that's gone may have stored more just before it went, so the cuts go by a second look.
   sightings = look_for_writers(folders)
   found = survey.of(folders)
@@ -60,6 +63,13 @@ fn Trimmer.writer_of(self, found: Found) -> Writer {
 }
 
 fn Trimmer.trim_piece(edit self, stored: Run, index: Size) {
+  // It cuts only this piece's own files, to its trusted length, and never in spite of a doubt.
+  claim before cut.shorten(path, _, length, _) {
+    replay.trusted_length_of(stored, index) returned some(length)
+      and last doubt.about(_, _, _, _, _) returned none
+      and stored.pieces[index].files.any(file => file.path == path and file.made_before is none)
+  }
+
   found = stored.pieces[index]
   trusted_length = replay.trusted_length_of(stored, index)
   for file in found.files {
