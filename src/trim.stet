@@ -66,7 +66,8 @@ fn Trimmer.trim_piece(edit self, stored: Run, index: Size) {
   // It cuts only this piece's own files, to its trusted length, and never in spite of a doubt.
   claim before cut.shorten(path, _, length, _) {
     replay.trusted_length_of(stored, index) returned some(length)
-      and last doubt.about(_, _, _, _, _) returned none
+      and last doubt.about(stored, index, length, writer, old @is_all_listed) returned none
+      and writer == (old self).writer_of(stored.pieces[index])
       and stored.pieces[index].files.any(file => file.path == path and file.made_before is none)
   }
 
