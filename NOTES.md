@@ -4,9 +4,10 @@
 - **May `trim` take it that it has been given all of a run's folders?** If a label's flush was lost
   and the run was resumed in another folder, only that folder shows that the pages were
   acknowledged. In their own, they look just like a failed try. Here `trim` cuts them unless there's
-  a sign that a folder is missing, so rules 3 and 10 depend on its being given every folder, mounted.
-  The other choice is never to cut a run's last piece, which leaves a batch for each writer that
-  gave up.
+  a sign that a folder is missing, so rules 3 and 10 depend on its being given every folder,
+  mounted. They also depend on every resume's having been given them all, which `trim` can often but
+  not always tell. The other choice is never to cut a run's last piece or pages that a label covers,
+  which leaves a batch or two for each writer that gave up.
 
 ## Rules that must always hold
 1. A later successful flush never vouches for bytes that a failed one covered. This is about what's
@@ -97,10 +98,11 @@
 - The reader can't notice a run that lies wholly in a folder that it wasn't given. It ignores files
   that aren't named as pieces are.
 - The line numbers that the reader gives for a sweep are those of a plain `read`'s output.
-- `trim` cuts each piece to the trusted length that `report` gives, and a trimmed run can still be
-  resumed. It makes, renames and removes no file, and never cuts a copy of labels.
-- Rules 3 and 10 outrank that. Where a cut might lose an acknowledged line, or keep the run from
-  being resumed, `trim` leaves the piece as it is and says why. That gives exit code 0 if a writer is
-  using the piece, and otherwise counts as a cut that failed.
+- Rules 3 and 10 outrank cutting to the length that `report` gives. The pieces that `trim` leaves
+  for that reason, or so that the run can still be resumed, are those in README.md.
+- `trim` never cuts a copy of labels, a file that has grown since it was looked at, or what a
+  symbolic link leads to unless that has the piece's label.
+- Once overruled pages are cut, reading or resuming their run without the overruling piece's folder
+  finds them missing. So may a `read` that began before that piece was made.
 - `trim` doesn't hold up a writer or a resume, and several can run at once.
 - `trim` doesn't flush, so a power cut may bring back what it cut.

@@ -1,5 +1,5 @@
 // Writes one piece. The first error ends a piece for good: `append` takes it, and gives it back
-// only on success. No piece is ever opened for writing again, so no flush can follow a failed one.
+// only on success. No writer reopens a piece for writing, so no flush can follow a failed one.
 import io
 import ./backlog { Batch, end_of, is_batch_of }
 import ./blocks { Label, LabelCopyId, Page, PieceId, block_size, first_page_at, page_capacity }
