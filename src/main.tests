@@ -1727,3 +1727,82 @@ test "a trim after each of a run's writers changes nothing that reads back, and 
     expect run_command("read a b").stdout == lines.join("")
   })
 }
+
+const sweep_a = "begin a\n1\nend\n"
+
+// Expects that of a `read`, with the folders in either order, both before and after a trim.
+fn expect_around_trim(expected: CommandResult) {
+  for _ in 0..2 {
+    for folders in ["a b", "b a"] { expect run_command("read {folders}") == expected }
+    expect run_command("trim a b").exit_code == 0
+  }
+}
+
+test "a spare that comes back with a failed try hides nothing that a resume acknowledged" {
+  with_tool(() => {
+    faults = each("--patience 50ms --inject create:2:denied", "--patience 0s")
+    stopped = run_command(
+      "write a b --memory 14 --inject flush:4- {faults}",
+      input: sweep_a + "begin b\n2\n",
+    )
+    expect stopped.exit_code == 3
+    expect stopped.stdout == "ack 3\nunconfirmed begin b\nunconfirmed 2\n"
+
+    move_clock(each(1s, -1h))
+    rest = "begin b\n2\n3\nend\n"
+    expect run_command("write a --resume last --after 3", input: rest)
+      == CommandResult { stdout: "ack 7\n" }
+    expect_around_trim(CommandResult { stdout: sweep_a + rest })
+    expect untrusted_bytes() == 0
+  })
+}
+
+// Stores "begin x" in a, and then "1" and "end" in b.
+fn store_in_both() {
+  expect run_command(
+    "write a b --memory 8 --inject write:2:full",
+    input: "begin x\n1\nend\n",
+  ).stdout.ends_with("ack 3\n")
+}
+
+test "a run is named, and left whole, if a resume stored other lines in the place of acknowledged ones" {
+  with_tool(() => {
+    store_in_both()
+    name = pieces_in("a")[0][2..24]
+    other = each("2\nend\n", "2\n", "1\n2\nend\n")
+    expect run_command("write a --resume last --after 1", input: other).exit_code == 0
+
+    folders = each("a b", "b a")
+    result = run_command("read {folders}")
+    expect result.exit_code == 3 and result.stderr.contains("run {name} has two versions")
+    report = run_command("report {folders}")
+    expect report.exit_code == 3 and report.stdout.contains("! run {name} has two versions")
+    expect_no_cut(folders, 3, "run {name} has two versions")
+    expect_refusal("{folders} --resume last --after 0", 3, "two versions")
+    expect run_command("read a").stdout == "begin x\n" + other
+  })
+}
+
+test "acknowledged lines read back once, however many of them a resume without their folder resends" {
+  with_tool(() => {
+    store_in_both()
+    (resent, more) = each(("", ""), ("1\n", ""), ("1\nend\n", ""), ("1\nend\n", sweep_y))
+    expect run_command("write a --resume last --after 1", input: resent + more).exit_code == 0
+    expect_around_trim(CommandResult { stdout: "begin x\n1\nend\n" + more })
+    expect untrusted_bytes() == 0
+
+    whole = "begin x\n1\nend\n" + sweep_y + sweep_x
+    expect run_command("write a b --resume last --after 0", input: whole).exit_code == 0
+    expect_around_trim(CommandResult { stdout: whole })
+  })
+}
+
+test "a resume may store other lines in the place of ones that had only their first label" {
+  with_tool(() => {
+    command = "write a b --memory 8 --patience 0s --inject write:2:full --inject flush:5"
+    expect acknowledged(run_command(command, input: "begin x\n1\n2\n3\n4\n").stdout) == 1
+    expect run_command("read a b").stdout == "begin x\n1\n2\n3\n4\n"
+    expect run_command("write a --resume last --after 1", input: "end\n").stdout == "ack 2\n"
+    expect_around_trim(CommandResult { stdout: "begin x\nend\n" })
+  })
+}
