@@ -1,6 +1,7 @@
 // These tests run the real main on a simulated machine.
 import file_details
 import io
+import random
 import sim
 import tasks
 import ./blocks
@@ -1357,6 +1358,10 @@ data Turn { after: u8, lines: u8, memory: u8, is_b_first: Bool, mishap: Mishap, 
 
 // Returns what it printed.
 fn Turn.play(self, options: Str, input: Str) -> Text {
+  @play_in(if @is_b_first { "b a" } else { "a b" }, options, input)
+}
+
+fn Turn.play_in(self, folders: Str, options: Str, input: Str) -> Text {
   when = Int(@when)
   main_host().edit_disk((edit disk) => {
     if @mishap is :failed_change { disk.failing_changes = [when % 32, Int(@seed % 8)] }
@@ -1364,7 +1369,6 @@ fn Turn.play(self, options: Str, input: Str) -> Text {
   })
 
   fault = if @mishap is :injected_error { "--inject flush:{1 + when % 8}-" } else { "" }
-  folders = if @is_b_first { "b a" } else { "a b" }
   command = "write {folders} --memory {4 + @memory % 12} --patience 0s {fault} {options}"
   output = run_command(command, input: input).stdout
   main_host().edit_disk((edit disk) => {
@@ -1804,5 +1808,70 @@ test "a resume may store other lines in the place of ones that had only their fi
     expect run_command("read a b").stdout == "begin x\n1\n2\n3\n4\n"
     expect run_command("write a --resume last --after 1", input: "end\n").stdout == "ack 2\n"
     expect_around_trim(CommandResult { stdout: "begin x\nend\n" })
+  })
+}
+
+// A writer that may go without some of the folders a, b and c, and may have lines of its own.
+data Visit { turn: Turn, folders: Text, has_own_lines: Bool, is_clock_set_back: Bool }
+
+const folder_choices: List<Text> = ["a b c", "c b a", "a", "b", "a b", "b a", "a c", "c a", "b c"]
+
+// Generated values lean toward 0, and would seldom have writers get in each other's way.
+fn drawn_visits(seed: Int) -> List<Visit> {
+  var rng = random.new(seed)
+  List.filled_by(5, _ => {
+    bytes = List.filled_by(5, _ => u8(rng.below(256)))
+    turn = Turn {
+      after: if rng.below(2) == 0 { 0 } else { bytes[0] },
+      lines: bytes[1],
+      memory: bytes[2],
+      is_b_first: false,
+      mishap: Mishap.all[rng.below(4)],
+      when: bytes[3],
+      seed: bytes[4],
+    }
+
+    Visit {
+      turn,
+      folders: folder_choices[rng.below(folder_choices.size)],
+      has_own_lines: seed % 2 == 1 and rng.below(2) == 0,
+      is_clock_set_back: rng.below(4) == 0,
+    }
+  })
+}
+
+// Starts the run, or resumes it. Returns the run's lines, as far as this writer acknowledged them.
+fn Visit.play(self, writer: Int) -> Text {
+  if writer == 0 { write_file("c/notes", "") }
+  move_clock(if @is_clock_set_back { -1h } else { 1s })
+  held = run_command("read {@folders}").stdout.lines().map(line => "{line}\n")
+  author = if @has_own_lines { writer + 1 } else { 0 }
+  lines = held + List.filled_by(6, i => "{author}.{held.size + i}\n")
+  after = held.size - Int(@turn.after) % (held.size + 1)
+  input = lines[after..].first_items(Int(@turn.lines % 7)).join("")
+  is_new = ["a", "b", "c"].all(folder => pieces_in(folder).is_empty())
+  options = if is_new { "" } else { "--resume last --after {after}" }
+  lines[..acknowledged(@turn.play_in(@folders, options, input))].join("")
+}
+
+test "whichever folders a run's writers go without, what they acknowledged reads back or is warned of" {
+  set_time_limit(120s)
+  visits = drawn_visits(each(0..300))
+  with_tool(() => {
+    var acked = List<Text>()
+    for writer, visit in visits {
+      acked.push(visit.play(writer))
+      stored = run_command("read a b c")
+      reversed = run_command("read c b a")
+      expect reversed.stdout == stored.stdout and reversed.exit_code == stored.exit_code
+      if stored.exit_code == 3 {
+        // Only a writer that didn't see everything, and sent other lines, can be the cause.
+        expect stored.stderr.contains("has two versions")
+        expect visits[..writer + 1].any(each => each.has_own_lines)
+        expect visits[1..writer + 1].any(each => each.folders.size < "a b c".size)
+      } else {
+        expect acked.all(lines => stored.stdout.starts_with(lines))
+      }
+    }
   })
 }
