@@ -27,6 +27,11 @@ pub data PieceId { run: RunId, number: Size }
 // tried its own piece number `made_before`.
 pub data LabelCopyId { piece: PieceId, made_before: Size }
 
+// One writer's time on a run. Its pieces are numbered from `first`, and it carried on from piece
+// number `follows`, or 0 if there was none. So it knew nothing of any lines in the pieces between.
+// Builds that didn't record this left both as 0.
+pub data Stint { first: Size = 0, follows: Size = 0 }
+
 // Says how much of a piece can be trusted. All the input of a run is its *stream*.
 pub data Label {
   id: PieceId,
@@ -34,6 +39,7 @@ pub data Label {
   end: Size,      // how far into the stream the trusted pages go
   length: Size,   // the trusted length of the file
   is_last: Bool,  // the run ended here
+  stint: Stint = Stint {},
 }
 
 // Some bytes of the stream. `starts_line` lets a reader find its place again after a damaged page.
@@ -51,6 +57,8 @@ pub fn Label.block(self) -> List<u8> {
   block.store_le64(36, u64(@end))
   block.store_le64(44, u64(@length))
   block[52] = if @is_last { 1 } else { 0 }
+  block.store_le64(53, u64(@stint.first))
+  block.store_le64(61, u64(@stint.follows))
   block.store_le32(0, checksum(block, @id.run))
   block
 }
@@ -66,6 +74,7 @@ pub fn read_label(block: [u8], id: PieceId) -> Label? {
     end: try size_at(block, 36),
     length: try size_at(block, 44),
     is_last: block[52] == 1,
+    stint: Stint { first: try size_at(block, 53), follows: try size_at(block, 61) },
   }
 }
 

@@ -2,6 +2,7 @@
 // be run again, but a cut is for good.
 import ./blocks { Label, block_size, first_page_at, page_capacity }
 import ./survey { Found, PieceFile, Run }
+import ./versions { Versions }
 
 // What's known of whoever might add to a piece, or copy its labels.
 pub type Writer = gone | alive | unknown
@@ -27,9 +28,17 @@ spec fn has_gone_on(run: Run, index: Size, offset: Int) -> Bool {
 }
 
 // Why this piece shouldn't be cut to its trusted length, if there's a reason.
-pub fn about(run: Run, index: Size, length: Size, writer: Writer, is_all_listed: Bool) -> Doubt? {
-  require index < run.pieces.size
+pub fn about(
+  run: Run,
+  branches: Versions,
+  index: Size,
+  length: Size,
+  writer: Writer,
+  is_all_listed: Bool,
+) -> Doubt? {
+  require index < run.pieces.size == branches.trusted_ends.size
   spec piece = run.pieces[index]
+  spec trusted_end = branches.trusted_ends[index]
 
   // Pages aren't cut while a writer may be about to acknowledge them, or a label that wasn't read
   // may cover them, unless the run has gone on without them.
@@ -48,33 +57,35 @@ pub fn about(run: Run, index: Size, length: Size, writer: Writer, is_all_listed:
   }
 
   // Pages that a label covers go only if a piece that a power cut can't take has overruled it.
-  claim if result is none
-      and piece.label is some(label)
-      and run.limit_of(index, label) < label.end {
-    has_gone_on(run, index, run.limit_of(index, label))
+  claim if result is none and piece.label is some(label) and trusted_end < label.end {
+    has_gone_on(run, index, trusted_end)
   }
 
   found = run.pieces[index]
-  if found.files.any(file => is_contradicted(run, index, file, length)) { return :contradicted }
-  if is_superseded(run, index) { return none }
+  limit = branches.trusted_ends[index]
+  if found.files.any(file => is_contradicted(branches.main, file, limit, length)) {
+    return :contradicted
+  }
+
+  if is_superseded(run, index, limit) { return none }
   if writer is :alive { return :in_use }
   if found.files.any(file => may_hide_label(file)) { return :damaged_label }
 
   // A resumed writer may have acknowledged these pages, by a copy of a label that's since been
   // lost.
-  if not is_all_listed or has_gap(run) { return :partly_unseen }
+  if not is_all_listed or has_gap(branches.main) { return :partly_unseen }
   if writer is :unknown { return :may_be_in_use }
 
   // The label would then claim pages that aren't there, and the run couldn't be resumed.
-  if found.label is some(label) and run.limit_of(index, label) < label.end { return :may_come_back }
+  if found.label is some(label) and limit < label.end { return :may_come_back }
   none
 }
 
 // A writer overrules only its last batch, and leaves no gap. Anything else suggests that the run
 // was resumed without one of its folders, by a writer that may have acknowledged these pages.
-fn is_contradicted(run: Run, index: Size, file: PieceFile, length: Size) -> Bool {
+fn is_contradicted(run: Run, file: PieceFile, trusted_end: Size, length: Size) -> Bool {
   label = file.label else return false
-  limit = run.limit_of(index, label)
+  limit = min(trusted_end, label.end)
   batch_size = (label.end - limit).ceil_div(page_capacity) * block_size
   limit < label.start
     or length < min(label.length - batch_size, file.size)
@@ -82,13 +93,13 @@ fn is_contradicted(run: Run, index: Size, file: PieceFile, length: Size) -> Bool
 }
 
 // Whether a later piece has settled for good that this one goes no further than it seems to.
-fn is_superseded(run: Run, index: Size) -> Bool {
+fn is_superseded(run: Run, index: Size, limit: Size) -> Bool {
   found = run.pieces[index]
   if found.label is none and found.files.any(file => file.fault is not none) { return false }
   run.pieces[index + 1..].any(later => {
     later.label is some(next)
       and is_durable(later, next)
-      and (found.label is not some(label) or next.start <= run.limit_of(index, label))
+      and (found.label is none or next.start <= limit)
   })
 }
 

@@ -4,7 +4,7 @@ import io
 import random
 import sim
 import tasks
-import ./blocks
+import ./blocks { Label, LabelCopyId, PieceId, Stint }
 import server/scenarios {
   CommandResult, HostProcess, count_files_containing, main_host, move_clock, power_loss,
   read_file_bytes, remove_file, run_command, set_disk_fault, start_command, wait, write_file,
@@ -1627,6 +1627,46 @@ test "trim leaves overruled pages that a power cut could bring back, until the r
   })
 }
 
+// Rewrites a run that was resumed once as an earlier build would have stored it, with no stints in
+// its labels, and the resumed writer's pieces numbered from `first`.
+fn store_as_earlier_build(first: Size) {
+  ids = all_files().filter_map((path, _) => blocks.parse_file_name(path[2..]))
+  jump = (ids.map(id => id.number).filter(number => number > 1000).min() else first) - first
+  for path, bytes in all_files() {
+    copied = blocks.parse_label_copy_name(path[2..])
+    id = (copied?.piece else blocks.parse_file_name(path[2..])) else continue
+    new_id = PieceId { ..id, number: if id.number > 1000 { id.number - jump } else { id.number } }
+    var rewritten = copy bytes
+    for at in [0, 4096] {
+      label = blocks.read_label(bytes.slice(at, at + 4096) else continue, id) else continue
+      rewritten[at..at + 4096].copy_from(Label { ..label, id: new_id, stint: Stint {} }.block())
+    }
+
+    name = match copied {
+      some(each) => LabelCopyId { piece: new_id, made_before: each.made_before - jump }.file_name()
+      none => new_id.file_name()
+    }
+
+    remove_file(path)
+    write_file("{path[..2]}{name}", rewritten)
+  }
+}
+
+// Expects trim to keep the lines that a resume in a alone stored, with its pieces numbered from
+// `first` if an earlier build made them.
+fn expect_trim_to_keep(lines: Str, first: Size) {
+  is_earlier_build = each(true, false)
+  if is_earlier_build { store_as_earlier_build(first) }
+  result = run_command("trim a b")
+  if is_earlier_build {
+    expect result.exit_code == 3 and result.stderr.contains("don't fit together")
+  } else {
+    expect result.exit_code == 0 and run_command("read a b").stdout == lines
+  }
+
+  expect run_command("read a").stdout == lines
+}
+
 test "trim leaves what a writer stored after it was resumed without one of the run's folders" {
   with_tool(() => {
     // The second line fails in a, and then several times in b.
@@ -1636,10 +1676,8 @@ test "trim leaves what a writer stored after it was resumed without one of the r
     command = "write a --memory 2 --resume last --after 0"
     expect run_command(command, input: lines).stdout.ends_with("ack 4\n")
 
-    // The pieces in b now seem to overrule the new one.
-    result = run_command("trim a b")
-    expect result.exit_code == 3 and result.stderr.contains("don't fit together")
-    expect run_command("read a").stdout == lines
+    // With an earlier build's numbers, the pieces in b seem to overrule the new one.
+    expect_trim_to_keep(lines, first: 3)
   })
 }
 
@@ -1650,9 +1688,7 @@ test "trim leaves an overruled line that such a writer acknowledged" {
     expect pieces_in("a").size == 2 and pieces_in("b").size == 1
     write_file(pieces_in("a")[1], "")
     expect run_command("write a --resume last --after 1", input: "2\n").stdout == "ack 2\n"
-    result = run_command("trim a b")
-    expect result.exit_code == 3 and result.stderr.contains("don't fit together")
-    expect run_command("read a").stdout == "1\n2\n"
+    expect_trim_to_keep("1\n2\n", first: 4)
   })
 }
 
@@ -1808,6 +1844,62 @@ test "a resume may store other lines in the place of ones that had only their fi
     expect run_command("read a b").stdout == "begin x\n1\n2\n3\n4\n"
     expect run_command("write a --resume last --after 1", input: "end\n").stdout == "ack 2\n"
     expect_around_trim(CommandResult { stdout: "begin x\nend\n" })
+  })
+}
+
+test "a run that an earlier build stored and resumed still reads, and can be trimmed and resumed" {
+  with_tool(() => {
+    _ = run_command(
+      "write a b --memory 14 --patience 0s --inject flush:{each(4, 5, 6)}-",
+      input: sweep_a + "2\n",
+    )
+    _ = run_command("write b a --resume last --after 3 --inject flush:3", input: "2\n3\n")
+    store_as_earlier_build(first: 3)
+    expect run_command("read b a").stdout == sweep_a + "2\n3\n"
+    expect run_command("trim a b").exit_code == 0 and untrusted_bytes() == 0
+    expect run_command("write a b --resume last --after 4", input: "3\n4\n").stdout == "ack 6\n"
+    expect run_command("read a b").stdout == sweep_a + "2\n3\n4\n"
+  })
+}
+
+test "two pieces that an earlier build gave one name aren't taken for copies of each other" {
+  with_tool(() => {
+    // The piece in b has a failed try, or acknowledged lines.
+    is_stored = each(true, false)
+    fault = if is_stored { "" } else { "--inject flush:4" }
+    command = "write a b --memory 8 --patience 0s --inject write:2:full {fault}"
+    _ = run_command(command, input: "begin x\n1\nend\n")
+    _ = run_command("write a --resume last --after 1", input: "2\nend\n")
+    store_as_earlier_build(first: 2)
+    if is_stored {
+      result = run_command(each("read a b", "read b a"))
+      expect result.exit_code == 3 and result.stderr.contains("has two versions")
+      expect_no_cut("a b", 3, "has two versions")
+    } else {
+      expect_around_trim(CommandResult { stdout: "begin x\n2\nend\n" })
+    }
+  })
+}
+
+test "a resume from an old backup doesn't hide the lines that came after it" {
+  with_tool(() => {
+    process = start_command("write a")
+    process.type_text("begin x\n")
+    wait(2s)
+    back_up()
+    process.type_text("1\nend\n")
+    process.close_input()
+    expect process.wait_for_exit(1m) == 0
+    if each(true, false) {
+      _ = run_command("write b --resume last --after 1", input: "1\nend\n" + sweep_y)
+      expect_around_trim(CommandResult { stdout: "begin x\n1\nend\n" + sweep_y })
+    } else {
+      _ = run_command("write b --resume last --after 1", input: "2\nend\n")
+      expect run_command("read a b").exit_code == 3
+      expect_no_cut("a b", 3, "has two versions")
+    }
+
+    expect untrusted_bytes() == 0 and run_command("read a").stdout == "begin x\n1\nend\n"
   })
 }
 

@@ -2,7 +2,9 @@
 // only on success. No writer reopens a piece for writing, so no flush can follow a failed one.
 import io
 import ./backlog { Batch, end_of, is_batch_of }
-import ./blocks { Label, LabelCopyId, Page, PieceId, block_size, first_page_at, page_capacity }
+import ./blocks {
+  Label, LabelCopyId, Page, PieceId, Stint, block_size, first_page_at, page_capacity,
+}
 import ./carrying { carries, describes }
 import ./disk
 import ./faults { Faults }
@@ -17,15 +19,15 @@ pub fn path_of(folder: Path, id: PieceId) -> Path { "{folder}/{id.file_name()}" 
 
 // Makes an empty piece that carries on from offset `start` of the stream. Its label fixes the end
 // of the piece before it, without touching that file, whose disk may be dead.
-pub fn Piece.create(folder: Path, id: PieceId, start: Size) -> Piece {
-  spec empty = Label { id, start, end: start, length: first_page_at, is_last: false }
+pub fn Piece.create(folder: Path, id: PieceId, start: Size, stint: Stint) -> Piece {
+  spec empty = Label { id, start, end: start, length: first_page_at, is_last: false, stint }
   claim if succeeds { result.label == empty }
   claim before io.File.write_at(_, at, data) { at == 0 and data == empty.block() + empty.block() }
   claim before io.File.sync(_) { io.File.write_at returned _ }
   claim if succeeds { io.File.sync returned _ and io.sync_parent returned _ }
 
   path = path_of(folder, id)
-  label = Label { id, start, end: start, length: first_page_at, is_last: false }
+  label = Label { id, start, end: start, length: first_page_at, is_last: false, stint }
   Piece { file: create_with_labels(path, label), path, label }
 }
 

@@ -12,7 +12,7 @@ fn Piece.add(take self, start: Size, text: Str, is_last: Bool) -> Piece {
 
 fn piece_with(text: Str) -> Piece {
   io.make_folders("a")
-  Piece.create("a", id, 0).add(0, text, false)
+  Piece.create("a", id, 0, Stint {}).add(0, text, false)
 }
 
 fn block_at(index: Int) -> List<u8> {

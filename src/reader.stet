@@ -4,6 +4,7 @@ import system
 import ./replay { Event }
 import ./survey { Run }
 import ./sweeps { Sweep, Tracker }
+import ./versions
 
 pub type View = all_lines | complete_sweeps | report
 
@@ -46,9 +47,19 @@ fn Reader.read_run(edit self, stored: Run) {
   name = stored.id.name()
   lines_before = @tracker.line_number
   @report("run {name}")
-  _ = replay.replay(stored, event => @show(event, name))
+  branches = versions.of(stored)
+  _ = replay.replay(branches.main, event => {
+    if not (event is :piece(found, _) and branches.asides.has(found.id)) { @show(event, name) }
+  })
+
+  for _, aside in branches.asides {
+    length = replay.trusted_length_of(aside.span.found, aside.span.limit) else 0
+    @show(:piece(aside.span.found, length), name)
+  }
+
   @cut_sweep()
-  if stored.last_label()?.is_last != true {
+  branches.check(forever) catch e { @complain(:damaged, e.message) }
+  if branches.main.last_label()?.is_last != true {
     reasons: LogLine = "it's still going, it was cut short, or its last piece is in another folder"
     @complain(:incomplete, "run {name} has no end: {reasons}")
   }

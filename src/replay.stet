@@ -142,12 +142,10 @@ pub fn replay<E>(run: Run, handle: fn(Event) fails E) -> ProofOnly<Told> {
   told
 }
 
-// What a replay gives as this piece's trusted length. It reads the pages only if the next piece
-// overrules the label, and returns none if it then can't open them.
-pub fn trusted_length_of(run: Run, index: Size) -> Size? {
-  found = run.pieces[index]
+// What a replay gives as the length of a piece that's trusted up to `limit`. It reads the pages
+// only if that overrules the label, and returns none if it then can't open them.
+pub fn trusted_length_of(found: Found, limit: Size) -> Size? {
   label = found.label else return 0
-  limit = run.limit_of(index, label)
   if limit == label.end { return min(label.length, found.longest_size()) }
 
   var joiner = Joiner.new()

@@ -1,7 +1,8 @@
 import system { Disk, FakeDisk }
-import ./blocks { Page, PieceId, RunId }
+import ./blocks { Page, PieceId, RunId, Stint }
 import ./piece
 import ./survey
+import ./versions
 
 with Fs, Disk, FileInfo, FileControl = FakeDisk.new()
 
@@ -69,14 +70,14 @@ test "a copy of the labels shows that its piece is missing" {
 // The same run, with a second piece that starts there.
 fn run_carried_on_from(start: Size) -> Run {
   _ = stored_run()
-  _ = piece.Piece.create("a", PieceId { ..id, number: 2 }, start)
+  _ = piece.Piece.create("a", PieceId { ..id, number: 2 }, start, Stint {})
   survey.of(["a"]).runs[0]
 }
 
 test "a piece's trusted length is the one that a replay gives, wherever the next starts" {
   (start, length) = each((0, 8192), (2, 12_288), (4, 16_384), (6, 16_384))
   run = run_carried_on_from(Size(start))
-  expect trusted_length_of(run, 0) == length
+  expect trusted_length_of(run.pieces[0], versions.of(run).trusted_ends[0]) == length
   expect transcript(run).lines().first_where(line => line.starts_with("trusted"))
     == "trusted {length}"
 }
@@ -84,5 +85,5 @@ test "a piece's trusted length is the one that a replay gives, wherever the next
 test "an overruled piece that can't be opened has no known trusted length" {
   run = run_carried_on_from(2)
   Disk.open.answer_next(:failed(:denied))
-  expect trusted_length_of(run, 0) is none
+  expect trusted_length_of(run.pieces[0], 2) is none
 }

@@ -1,10 +1,15 @@
 // Takes over a run whose writer is gone, or says why it can't be.
 import io
-import ./blocks { Label, RunId }
+import ./blocks { Label, RunId, Stint }
 import ./disk
 import ./run_lock { RunLock }
-import ./scanner { Scanner, Span, Unreadable }
+import ./scanner { Scanner, Unreadable }
 import ./survey { Found, PieceFile, Run }
+import ./versions { Versions }
+
+// Pieces aren't numbered by a clock that has gone past this, in about the year 3000.
+const latest_micros = 1 << 55
+const longest_jump = 1 << 24
 
 pub type Wanted = last | named(RunId)
 
@@ -29,7 +34,7 @@ pub data Resumed {
   lock: RunLock,
   scanner: Scanner,  // it stands where the input begins
   lines_before: Size,
-  pieces_tried: Size,
+  stint: Stint,
   doubtful_labels: List<Label>,  // lines depend on these, and they aren't known to be durable
 }
 
@@ -52,14 +57,15 @@ pub fn take_over(folders: [Path], wanted: Wanted, after: Size, time_limit: Durat
 
     // Only now has the run stopped changing.
     run = survey.of_run(folders, id, time_limit) else fail no_piece()
-    scanner = scanner_after(run, after, time_limit)
-    doubtful = scanner.spans.filter(span => not has_durable_copy(run, span)).map(span => span.label)
+    branches = versions.of(run)
+    scanner = scanner_after(run, branches, after, time_limit)
+    follows = branches.main.last_label()?.id.number else 0
     Resumed {
       lock,
       scanner,
       lines_before: after,
-      pieces_tried: highest_number(run),
-      doubtful_labels: doubtful,
+      stint: Stint { first: first_number(highest_number(run), Clock.now()), follows },
+      doubtful_labels: doubtful_labels(run, branches.main, scanner),
     }
   } catch e {
     fail match e {
@@ -83,16 +89,17 @@ fn no_piece() -> Refusal {
 }
 
 // Reads the whole run, to be sure that none of it is missing.
-fn scanner_after(run: Run, after: Size, time_limit: Duration) -> Scanner {
+fn scanner_after(run: Run, branches: Versions, after: Size, time_limit: Duration) -> Scanner {
   for found in run.pieces {
     for file in found.files {
-      if file.fault is some(message) and may_hide_lines(run, found, file) {
+      if file.fault is some(message) and may_hide_lines(branches.main, found, file) {
         fail Unreadable { message }
       }
     }
   }
 
-  var scanner = Scanner.new(run, time_limit)
+  branches.check(time_limit)
+  var scanner = Scanner.new(branches.main, time_limit)
   skipped = scanner.skip_lines(after)
   var rest = copy scanner
   _ = rest.skip_lines(Int.max_value())
@@ -118,15 +125,33 @@ fn may_hide_lines(run: Run, found: Found, file: PieceFile) -> Bool {
     and found.files.all(other => other.label is none or other.size < file.size)
 }
 
+// The run's last piece counts even if it has no lines, since it may be all that overrules another.
+fn doubtful_labels(run: Run, main: Run, scanner: Scanner) -> List<Label> {
+  var needed = scanner.spans.map(span => span.found)
+  last = main.pieces.last_where(found => found.label is not none)
+  if last is some(found) and needed.last()?.id != found.id { needed.push(found) }
+  needed.filter(found => not has_durable_copy(run, found)).filter_map(found => found.label)
+}
+
 // A copy that reads back may itself have been lost by its flush. But the piece that it was made
 // before is only begun once that flush has succeeded.
-fn has_durable_copy(run: Run, span: Span) -> Bool {
-  span.found.files.any(file => {
+fn has_durable_copy(run: Run, piece: Found) -> Bool {
+  piece.files.any(file => {
     file.made_before is some(number)
-      and file.label == span.label
+      and file.label == piece.label
       and file.intact_labels == 2
       and run.pieces.any(found => found.id.number == number and found.label is not none)
   })
+}
+
+// A folder that wasn't given may have pieces that come after the highest here, and their numbers
+// mustn't be used again. The time puts this writer's after them. If the clock has been set back, a
+// random jump at least keeps clear of them.
+fn first_number(highest: Size, now: Moment) -> Size {
+  claim result > highest
+
+  if highest < now.micros() < latest_micros { return now.micros() }
+  highest + 1 + Random.below(longest_jump)
 }
 
 // No number is used twice, even one that only a copy of labels has in its name.

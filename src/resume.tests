@@ -16,7 +16,7 @@ fn path_of(folder: Str, number: Size) -> Text {
 fn add_piece(number: Size, start: Size, lines: [Text], run: RunId = run_id) -> Label {
   for folder in ["a", "b"] { io.make_folders("./{folder}") }
   var faults = Faults.new([])
-  var made = Piece.create("a", PieceId { run, number }, start)
+  var made = Piece.create("a", PieceId { run, number }, start, Stint { first: 1 })
   for line in lines {
     batch = Batch { start: made.label.end, bytes: Frozen.of(copy line.bytes) }
     made = made.append(batch, false, edit faults)
@@ -92,16 +92,23 @@ test "a label is doubtful until a whole copy of it is followed by its writer's p
   label = add_piece(1, 0, ["1\n"])
   piece.copy_labels("b", label, 2)
   expect resume().doubtful_labels == [label]
-  expect resume().pieces_tried == 2
+  expect highest_number(survey.of(["a", "b"]).runs[0]) == 2
 
-  _ = add_piece(3, 2, [])
-  expect resume().doubtful_labels == [label]
+  third = add_piece(3, 2, [])
+  expect resume().doubtful_labels == [label, third]
 
   piece.copy_labels("b", label, 4)
-  _ = add_piece(4, 2, [])
-  expect resume().doubtful_labels.is_empty()
+  fourth = add_piece(4, 2, [])
+  expect resume().doubtful_labels == [fourth]
 
   name = LabelCopyId { piece: label.id, made_before: 4 }.file_name()
   change("b/{name}", (edit bytes) => bytes[30] ^= 1)
-  expect resume().doubtful_labels == [label]
+  expect resume().doubtful_labels == [label, fourth]
+}
+
+test "a resume numbers its pieces by the time, unless that's behind the run's or absurd" {
+  now = Moment.from_ms(1_800_000_000_000)
+  expect first_number(3, now) == now.micros()
+  expect first_number(now.micros(), each(now, now - 1h, Moment.from_ms(-1))) > now.micros()
+  expect first_number(3, Moment.from_ms(100_000_000_000_000)) <= 3 + longest_jump
 }

@@ -1,4 +1,4 @@
-// Goes through a run's stored bytes for a writer that resumes it. Unlike a replay, it goes at its
+// Goes through a run's stored bytes, to check them or compare them. Unlike a replay, it goes at its
 // caller's pace, never holds a whole line, and stops at the first damage.
 import io
 import tasks
@@ -112,6 +112,35 @@ pub fn Scanner.matches(edit self, start: Size, bytes: [u8]) -> Bool {
   }
 
   true
+}
+
+// Whether the run has the same bytes as that span, from offset `from` up to the span's limit.
+pub fn Scanner.includes(edit self, span: Span, from: Size) -> Bool {
+  require span.label.start <= from < span.limit
+
+  if span.limit > @end() { return false }
+  var other = Scanner { spans: [span], time_limit: @time_limit }
+  other.go_to(from)
+  @go_to(from)
+  while other.position < span.limit {
+    other.read_ahead()
+    if not @matches(other.position, other.ahead) { return false }
+    other.advance(other.ahead.size)
+  }
+
+  true
+}
+
+fn Scanner.go_to(edit self, offset: Size) {
+  if offset == @position { return }
+  @index = @spans.partition_point(span => span.limit <= offset)
+  @position = @spans[@index].label.start
+  @next_page_at = first_page_at
+  @ahead.clear()
+  while @position < offset {
+    @read_ahead()
+    @advance(min(@ahead.size, offset - @position))
+  }
 }
 
 fn Scanner.advance(edit self, size: Size) {

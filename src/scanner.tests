@@ -1,7 +1,7 @@
 import io
 import system { Disk, FakeDisk }
 import ./backlog { Batch }
-import ./blocks { PieceId, RunId }
+import ./blocks { PieceId, RunId, Stint }
 import ./faults { Faults }
 import ./piece { Piece }
 
@@ -13,7 +13,7 @@ fn add_piece(number: Size, start: Size, text: Str) {
   io.make_folders("a")
   var faults = Faults.new([])
   batch = Batch { start, bytes: Frozen.of(copy text.bytes) }
-  _ = Piece.create("a", id_of(number), start).append(batch, false, edit faults)
+  _ = Piece.create("a", id_of(number), start, Stint {}).append(batch, false, edit faults)
 }
 
 fn scan() -> Scanner { Scanner.new(survey.of(["a"]).runs[0], 1m) }
@@ -87,4 +87,18 @@ test "each page comes from any copy that has it" {
 
   var scanner = Scanner.new(survey.of(["a", "b"]).runs[0], 1m)
   expect scanner.matches(0, line.repeat(3)) and scanner.position == 3 * line.size
+}
+
+test "it finds whether the run includes any stretch of another piece, in any order" {
+  add_five_lines()
+  var scanner = scan()
+  changed = each(0..=6)
+  var text = copy "2\n3\n4\n".bytes
+  if changed < 6 { text[changed] ^= 1 }
+  add_piece(6, 2, text.utf8_lossy())
+  found = survey.of(["a"]).runs[0].pieces[4]
+  span = Span { found, label: found.label else panic("it was just made"), limit: 8 }
+  for from in [7, 2, 6, 3, 5] {
+    expect scanner.includes(span, from) == not (from <= 2 + changed < 8)
+  }
 }

@@ -3,7 +3,7 @@
 import io
 import tasks
 import ./backlog { Batch }
-import ./blocks { Label, PieceId, RunId }
+import ./blocks { Label, PieceId, RunId, Stint }
 import ./disk
 import ./faults { Fault, Faults }
 import ./history { History }
@@ -11,6 +11,8 @@ import ./piece { Piece }
 import ./resume { Resumed }
 import ./run_lock { RunLock }
 import ./scanner { Scanner }
+
+const first_stint = Stint { first: 1, follows: 0 }
 
 pub data Options {
   patience: Duration,    // how long an outage may last
@@ -45,13 +47,14 @@ pub type Store {
   time_limit: Duration,
   history: History,
   faults: Faults,
-  pieces_tried: Size = 0,
+  stint: Stint = first_stint,
+  last_number: Size = 0,    // of the last piece that it tried
   has_piece: Bool = false,  // the run is known to have one
   current: Piece? = none,
 }
   claim @history.folders.size == @folders.size
   claim if @current is some(open) {
-    open.label.id == PieceId { run: @lock.run, number: @pieces_tried }
+    open.label.id == PieceId { run: @lock.run, number: @last_number }
   }
 
   // Nothing is stored in a resumed run until the labels that it depends on are durable.
@@ -105,11 +108,12 @@ pub fn Store.open(paths: [Path], options: Options) -> Store {
 pub fn Store.carry_on(edit self, take resumed: Resumed) {
   require @current is none
 
-  Resumed { lock, scanner, lines_before, pieces_tried, doubtful_labels } = take resumed
+  Resumed { lock, scanner, lines_before, stint, doubtful_labels } = take resumed
   @lock = lock
   @origin = Origin { bytes: scanner.position, lines: lines_before }
   @scanner = scanner
-  @pieces_tried = pieces_tried
+  @stint = stint
+  @last_number = stint.first - 1
   @has_piece = true
   @doubtful_labels = doubtful_labels
 }
@@ -122,7 +126,8 @@ pub fn Store.start_new_run(edit self, bytes: Size, lines: Size) {
   @lock = RunLock.new(@own_run)
   @origin = Origin { bytes: -bytes, lines: -lines }
   @scanner = none
-  @pieces_tried = 0
+  @stint = first_stint
+  @last_number = 0
   @has_piece = false
   Log.line("sweeps: storing what's held as a new run, {@own_run.name()}")
 }
@@ -181,7 +186,7 @@ pub fn Store.put(edit self, batch: Batch, is_last: Bool) fails GaveUp {
 
   // A fresh piece takes over just where the confirmed input ends, and never cuts off any of what a
   // resumed run held.
-  claim before Piece.create(_, _, from) { from == max(start, (old @scanner)?.end() else 0) }
+  claim before Piece.create(_, _, from, _) { from == max(start, (old @scanner)?.end() else 0) }
 
   // Unless it's canceled, it gives up only when every folder has failed since the last success.
   claim if fails :out_of_patience { last History.note_failure returned :stop }
@@ -251,19 +256,19 @@ fn Store.fresh_piece(edit self, start: Size) -> Piece {
   require @current is none
 
   // It's made in the folder that the history chose, and sorts after the run's other pieces.
-  claim before Piece.create(folder, id, _) {
+  claim before Piece.create(folder, id, _, _) {
     folder == (old @folders)[old @history.current].path
       and id.run == old @lock.run
-      and id.number > old @pieces_tried
+      and id.number > old @last_number
   }
 
   // A power cut can't take the folder away with the piece in it.
-  claim before Piece.create(folder, _, _) {
+  claim before Piece.create(folder, _, _, _) {
     any Folder.make_name_durable(durable) returned _ { durable.path == folder }
   }
 
   // Whoever finds the piece can tell that its writer is alive.
-  claim before Piece.create(folder, _, _) {
+  claim before Piece.create(folder, _, _, _) {
     RunLock.extend_to(_, folder) returned _
       or any RunLock.extend_to(_, _) failed e { e.reason is :denied | :unsupported }
   }
@@ -274,7 +279,7 @@ fn Store.fresh_piece(edit self, start: Size) -> Piece {
     @doubtful_labels.has(label) or piece.copy_labels(_, label, _) returned _
   }
 
-  claim before Piece.create(_, _, _) {
+  claim before Piece.create(_, _, _, _) {
     every label in old @doubtful_labels { piece.copy_labels(_, label, _) returned _ }
   }
 
@@ -283,8 +288,8 @@ fn Store.fresh_piece(edit self, start: Size) -> Piece {
 
   // Where there can be no lock, a resume is refused, so it's safe to go on without.
   @lock.extend_to(folder) catch io.Error { reason: :denied | :unsupported, .. } {}
-  @pieces_tried += 1
-  id = PieceId { run: @lock.run, number: @pieces_tried }
+  @last_number += 1
+  id = PieceId { run: @lock.run, number: @last_number }
   @faults.check(:create, piece.path_of(folder, id))
 
   // These come first, or a power cut could leave a gap between the earlier pieces and this one.
@@ -297,7 +302,7 @@ fn Store.fresh_piece(edit self, start: Size) -> Piece {
     _ = @doubtful_labels.pop()
   }
 
-  Piece.create(folder, id, start)
+  Piece.create(folder, id, start, @stint)
 }
 
 fn Store.recover_from(edit self, error: io.Error) fails GaveUp {

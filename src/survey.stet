@@ -11,6 +11,7 @@ pub data PieceFile {
   size: Size = 0,
   label: Label? = none,
   intact_labels: Int = 0,
+  older_end: Size = 0,     // how far into the stream the older of those goes
   fault: LogLine? = none,  // why it has no label, if it should have one
 }
 
@@ -80,8 +81,11 @@ pub fn list_all(folders: [Path], time_limit: Duration) -> List<PieceFile> {
 }
 
 fn into_runs(take files: List<PieceFile>) -> List<Run> {
+  // Of a piece's files, the one with the newest label comes first. An earlier build may have given
+  // the same name to a failed try in another folder.
   files.sort_by(file => {
-    (file.id.run.started, file.id.run.tag, file.id.number, file.made_before else 0)
+    end = file.label?.end else 0
+    (file.id.run.started, file.id.run.tag, file.id.number, file.made_before else 0, -end)
   })
 
   var runs = List<Run>()
@@ -183,6 +187,7 @@ fn PieceFile.read_labels(edit self) {
     }
 
     label = blocks.read_label(block else continue, @id) else continue
+    @older_end = min(@label?.end else label.end, label.end)
     @label = newer(@label, label)
     @intact_labels += 1
   }

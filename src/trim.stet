@@ -6,6 +6,7 @@ import ./doubt { Writer }
 import ./replay
 import ./run_lock
 import ./survey { Found, PieceFile, Run }
+import ./versions { Versions }
 
 // A piece's label, and what was known of its writer just after that was read.
 data Sighting { label: Label?, writer: Writer }
@@ -27,9 +28,7 @@ pub fn run(folders: [Path]) -> u8 {
   found = survey.of(folders)
   var trimmer = Trimmer { sightings, is_all_listed: found.folder_faults.is_empty() }
   for fault in found.folder_faults { trimmer.complain(fault) }
-  for stored in found.runs {
-    for index in 0..stored.pieces.size { trimmer.trim_piece(stored, index) }
-  }
+  for stored in found.runs { trimmer.trim_run(stored) }
 
   io.write_stdout("freed {trimmer.freed} bytes\n") catch e { return io.report(3, "sweeps: {e}") }
   if trimmer.has_failed { 3 } else { 0 }
@@ -62,17 +61,38 @@ fn Trimmer.writer_of(self, found: Found) -> Writer {
   if earlier.writer is :gone and earlier.label != found.label { :unknown } else { earlier.writer }
 }
 
-fn Trimmer.trim_piece(edit self, stored: Run, index: Size) {
+fn Trimmer.trim_run(edit self, stored: Run) {
+  claim before Trimmer.trim_piece(_, _, checked, _) { Versions.check(checked, _) returned _ }
+
+  branches = versions.of(stored)
+  branches.check(forever) catch e {
+    @complain("run {stored.id.name()} is left as it is: {e.message}")
+    return
+  }
+
+  for index in 0..stored.pieces.size { @trim_piece(stored, branches, index) }
+}
+
+fn Trimmer.trim_piece(edit self, stored: Run, branches: Versions, index: Size) {
   // It cuts only this piece's own files, to its trusted length, and never in spite of a doubt.
   claim before cut.shorten(path, _, length, _) {
-    replay.trusted_length_of(stored, index) returned some(length)
-      and last doubt.about(stored, index, length, writer, old @is_all_listed) returned none
+    replay.trusted_length_of(stored.pieces[index], branches.trusted_ends[index]) returned some(
+      length
+    )
+      and last doubt.about(
+        stored,
+        branches,
+        index,
+        length,
+        writer,
+        old @is_all_listed,
+      ) returned none
       and writer == (old self).writer_of(stored.pieces[index])
       and stored.pieces[index].files.any(file => file.path == path and file.made_before is none)
   }
 
   found = stored.pieces[index]
-  trusted_length = replay.trusted_length_of(stored, index)
+  trusted_length = replay.trusted_length_of(found, branches.trusted_ends[index])
   for file in found.files {
     if file.made_before is not none { continue }
 
@@ -84,7 +104,7 @@ fn Trimmer.trim_piece(edit self, stored: Run, index: Size) {
     }
 
     if file.size <= length { continue }
-    match doubt.about(stored, index, length, @writer_of(found), @is_all_listed) {
+    match doubt.about(stored, branches, index, length, @writer_of(found), @is_all_listed) {
       none => @cut(file, length) catch e { @complain("can't cut {e}") }
       some(reason) if reason is :in_use => Log.line("sweeps: {left(file, reason.message)}")
       some(reason) => @complain(left(file, reason.message))
