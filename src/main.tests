@@ -1967,3 +1967,76 @@ test "whichever folders a run's writers go without, what they acknowledged reads
     }
   })
 }
+
+// Undoes a piece's newest label, as a power cut does if its flush failed.
+fn lose_first_label(path: Str) {
+  edit_file(path, (edit bytes) => {
+    for at in 0..4096 { bytes[at] = bytes[4096 + at] }
+  })
+}
+
+test "trim leaves a piece that no later one has taken over from, in the folders that it's given" {
+  with_tool(() => {
+    _ = run_command("write a --patience 0s --inject flush:{each(1, 2)}", input: sweep_a)
+    path = pieces_in("a")[0]
+    is_stored = run_command("read a").stdout == sweep_a
+    if not is_stored { expect_no_cut("a b", 0, path) }
+
+    expect run_command("write b a --resume last --after 0", input: sweep_a).stdout == "ack 3\n"
+    lose_first_label(path)
+    expect_no_cut("a", 0, path)
+    expect run_command("trim a b") == freed(if is_stored { 0 } else { 4096 })
+    expect run_command("read a b") == CommandResult { stdout: sweep_a }
+  })
+}
+
+test "trim exits with 3 for a piece that it leaves, if part of its run is missing" {
+  with_tool(() => {
+    _ = run_command("write a", input: "begin a\n1\n")
+    faults = "--patience 0s --inject flush:2 --inject create:2"
+    _ = run_command("write b a --resume last --after 2 {faults}", input: "2\n3\n")
+    expect run_command("write a b --resume last --after 2", input: "2\n3\nend\n").exit_code == 0
+    lose_first_label(pieces_in("b")[0])
+    expect_no_cut("b", 3, pieces_in("b")[0])
+    expect run_command("read a b") == CommandResult { stdout: "begin a\n1\n2\n3\nend\n" }
+  })
+}
+
+test "a damaged page counts as a missing part of the run" {
+  with_tool(() => {
+    _ = run_command("write a --memory 2 --patience 0s --inject flush:4", input: "1\n2\n")
+    edit_file(pieces_in("a")[0], (edit bytes) => bytes[8192 + 30] ^= 1)
+    expect_no_cut("a", 3, pieces_in("a")[0])
+  })
+}
+
+test "trim leaves overruled lines to a live writer that can't see what overruled them" {
+  with_tool(() => {
+    // The line has its labels in a, and then fails in b.
+    _ = run_command("write a b --patience 0s --inject flush:3-", input: "1\n")
+    process = start_command("write a --resume last --after 1")
+    wait(1s)
+    expect_no_cut("a b", 0, "a writer may still add to it")
+    process.type_text("2\n")
+    process.close_input()
+    expect process.wait_for_exit(1m) == 0 and run_command("read a b").stdout == "1\n2\n"
+  })
+}
+
+test "wherever a writer is paused, trim leaves its lines, though a backup of its run was resumed" {
+  with_tool(() => {
+    process = start_command("write a --linger 0s")
+    process.type_text("1\n")
+    wait(1s)
+    back_up()
+    expect run_command("write b --resume last --after 1").exit_code == 0
+
+    set_disk_fault(:slow(1s))
+    process.type_text("2\n")
+    wait(250ms * each(1..16))
+    set_disk_fault(:ok)
+    expect run_command("trim a b").stdout == "freed 0 bytes\n"
+    process.close_input()
+    expect process.wait_for_exit(1m) == 0 and run_command("read a b").stdout == "1\n2\n"
+  })
+}
