@@ -2040,3 +2040,38 @@ test "wherever a writer is paused, trim leaves its lines, though a backup of its
     expect process.wait_for_exit(1m) == 0 and run_command("read a b").stdout == "1\n2\n"
   })
 }
+
+// Whether each of these lines is still in a page of some file.
+fn is_on_disk(lines: Str) -> Bool {
+  files = all_files().values()
+  lines.lines().all(line => files.any(bytes => bytes.contains("{line}\n")))
+}
+
+test "trim destroys no acknowledged line, unless both it and a resume went without a folder" {
+  set_time_limit(120s)
+  seed = each(0..300)
+  with_tool(() => {
+    // In half of the histories every writer has all the folders, and in the rest every trim has.
+    is_trim_blind = seed % 4 < 2
+    var acked = List<Text>()
+    for writer, drawn in drawn_visits(seed) {
+      every_folder = ["a b c", "b c a", "c a b"][drawn.turn.seed % 3]
+      visit = if is_trim_blind { Visit { ..drawn, folders: every_folder } } else { drawn }
+      acked.push(visit.play(writer))
+
+      // A label whose flush was only said to fail is on the disk, and could as well have been lost.
+      if drawn.turn.when % 2 == 0 {
+        for path in pieces_in("a") + pieces_in("b") + pieces_in("c") {
+          if has_both_labels(path) { lose_first_label(path) }
+        }
+      }
+
+      stored = run_command("read a b c")
+      for folders in if is_trim_blind { folder_choices[2..] } else { folder_choices[..1] } {
+        _ = checked_trim(() => run_command("trim {folders}"))
+      }
+
+      expect acked.all(lines => is_on_disk(lines)) and run_command("read a b c") == stored
+    }
+  })
+}
