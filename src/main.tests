@@ -964,6 +964,19 @@ test "the report lists each sweep, and each piece's trusted length" {
   })
 }
 
+test "the report quotes a path only if it has odd characters, however often its run was resumed" {
+  with_tool(() => {
+    write_file("c+d/notes", "")
+    _ = run_command("write c+d", input: "0\n")
+    for i in 1..=2 {
+      _ = run_command("write a c+d --resume last --after {i}", input: "{i}\n")
+    }
+
+    files = run_command("report a c+d").stdout.lines().filter(line => line.ends_with("trusted"))
+    expect files.map(line => line[..4]) == ["  \"c", "  a/", "  a/", "  a/", "  a/"]
+  })
+}
+
 test "each run's report ends with how many of its lines read back" {
   with_tool(() => {
     _ = run_command("write a", input: sweep_x + "\n")

@@ -89,12 +89,19 @@ fn Reader.show(edit self, event: Event, run_name: Str) {
         invariant @view is :report or @output == old @output
 
         trusted = min(trusted_length, file.size)
-        @report("  {file.path.display()}: {trusted} of {file.size} bytes trusted")
+        @report("  {shown(file.path)}: {trusted} of {file.size} bytes trusted")
       }
     }
   }
 
   @print()
+}
+
+// A plain path has no quotes, though a resumed writer's numbers make it longer than a log's word.
+fn shown(path: Path) -> LogLine {
+  text = path.display()
+  is_plain = text.bytes.all(byte => byte.is_letter() or byte.is_digit() or "-_.:/".has(byte))
+  if is_plain { system.unquoted_line(text) } else { "{text}" }
 }
 
 fn Reader.add_lines(edit self, lines: [u8]) {
