@@ -5,15 +5,21 @@ import ./survey { Found, PieceFile, Run }
 import ./versions { Versions }
 
 // What's known of whoever might add to a piece, or copy its labels.
-pub type Writer = gone | alive | unknown
+pub type Writer =
+  | gone
+  | alive           // it has the run locked, wherever the run has a file
+  | without_folder  // it has the run locked in only some of those, and may not know of the rest
+  | at_work         // it has this piece open, or has only just made it
+  | unknown
 
-pub table Doubt | message: LogLine {
-  contradicted  | "its label and the run's others don't fit together"
-  in_use        | "a writer may still add to it"
-  damaged_label | "its labels can't all be read"
-  partly_unseen | "its run may go on in a folder that wasn't read"
-  may_be_in_use | "there's no telling whether it has a writer"
-  may_come_back | "the piece that overrules its label may not outlast a power cut"
+pub table Doubt  | is_problem: Bool | message: LogLine {
+  contradicted   | true             | "its label and the run's others don't fit together"
+  in_use         | false            | "a writer may still add to it"
+  damaged_label  | true             | "its labels can't all be read"
+  partly_unseen  | true             | "its run may go on in a folder that wasn't read"
+  may_be_in_use  | true             | "there's no telling whether it has a writer"
+  may_come_back  | true             | "the piece that overrules its label may not outlast a power cut"
+  not_taken_over | false            | "no later piece in these folders has taken over from it"
 }
 
 // Whether the run went on in a later piece, which starts no further than `offset` and was added to.
@@ -40,15 +46,16 @@ pub fn about(
   spec piece = run.pieces[index]
   spec trusted_end = branches.trusted_ends[index]
 
-  // Pages aren't cut while a writer may be about to acknowledge them, or a label that wasn't read
-  // may cover them, unless the run has gone on without them.
-  claim if result is none
-      and piece.label is some(label)
-      and not has_gone_on(run, index, label.end) {
-    writer is :gone and is_all_listed and every file in piece.files {
-      file.fault is none
-        and (file.made_before is not none or file.size <= first_page_at or file.intact_labels >= 2)
-    }
+  // Nothing is cut until a piece that a power cut can't take has carried the run on without it.
+  // Until then, a label in a folder that wasn't given may cover those pages.
+  claim if result is none {
+    has_gone_on(run, index, if piece.label is none { Int.max_value() } else { trusted_end })
+  }
+
+  // Pages aren't cut from under a writer, even one that knows nothing of the later piece.
+  claim if result is none { writer is not :at_work }
+  claim if result is none and piece.label is some(label) and trusted_end < label.end {
+    writer is not :without_folder
   }
 
   // A piece isn't emptied because its labels are damaged or couldn't be read.
@@ -56,29 +63,23 @@ pub fn about(
     every file in piece.files { file.fault is none }
   }
 
-  // Pages that a label covers go only if a piece that a power cut can't take has overruled it.
-  claim if result is none and piece.label is some(label) and trusted_end < label.end {
-    has_gone_on(run, index, trusted_end)
-  }
-
   found = run.pieces[index]
   limit = branches.trusted_ends[index]
+  is_overruled = found.label is some(label) and limit < label.end
   if found.files.any(file => is_contradicted(branches.main, file, limit, length)) {
     return :contradicted
   }
 
+  if writer is :at_work or (writer is :without_folder and is_overruled) { return :in_use }
   if is_superseded(run, index, limit) { return none }
-  if writer is :alive { return :in_use }
+
+  // The rest only says why it's left.
+  if writer is :alive | :without_folder { return :in_use }
   if found.files.any(file => may_hide_label(file)) { return :damaged_label }
-
-  // A resumed writer may have acknowledged these pages, by a copy of a label that's since been
-  // lost.
-  if not is_all_listed or has_gap(branches.main) { return :partly_unseen }
+  if not is_all_listed { return :partly_unseen }
   if writer is :unknown { return :may_be_in_use }
-
-  // The label would then claim pages that aren't there, and the run couldn't be resumed.
-  if found.label is some(label) and limit < label.end { return :may_come_back }
-  none
+  is_followed = run.pieces[index + 1..].any(later => later.label?.start == limit)
+  if is_overruled and is_followed { :may_come_back } else { :not_taken_over }
 }
 
 // A writer overrules only its last batch, and leaves no gap. Anything else suggests that the run

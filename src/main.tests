@@ -1498,25 +1498,37 @@ test "a trim whose output is lost says so" {
 // How many bytes of pieces `report` doesn't trust.
 fn untrusted_bytes() -> Int {
   lines = run_command("report a b").stdout.lines().filter(line => line.contains(".piece: "))
-  lines.sum(line => {
-    words = line.words().list()
-    (words[3].to_int() else panic("it's a size")) - (words[1].to_int() else panic("it's a size"))
-  })
+  lines.sum(line => untrusted_in(line))
 }
 
-test "all that a writer left as it gave up is cut, and its run can be resumed" {
+fn untrusted_in(line: Str) -> Int {
+  words = line.words().list()
+  (words[3].to_int() else panic("it's a size")) - (words[1].to_int() else panic("it's a size"))
+}
+
+// How many of those are in the run's last piece.
+fn untrusted_bytes_at_end() -> Int {
+  lines = run_command("report a b").stdout.lines().filter(line => line.contains(".piece: "))
+  untrusted_in(lines.last() else return 0)
+}
+
+test "what a writer left as it gave up is cut, but for its last piece until the run is resumed" {
   with_tool(() => {
     // Each line is a batch.
     command = "write a b --memory 2 --patience {each("0s", "1s")} --inject flush:{each(1..=6)}-"
     result = run_command(command, input: "1\n2\n3\n")
     stored = run_command("read a b")
     untrusted = untrusted_bytes()
-    expect untrusted > 0 and run_command("trim a b") == freed(untrusted) and untrusted_bytes() == 0
+    kept = untrusted_bytes_at_end()
+    trimmed = run_command("trim a b")
+    expect untrusted > 0 and trimmed.exit_code == 0 and freed_by(trimmed) == untrusted - kept
+    expect untrusted_bytes() == kept and trimmed.stderr.count("is left") == min(kept, 1)
     power_loss()
     expect run_command("read a b") == stored
 
     rest = "1\n2\n3\n"[2 * acknowledged(result.stdout)..]
     expect run_command("write a b {advice_in(result.stderr)}", input: rest).exit_code == 0
+    expect run_command("trim a b").exit_code == 0 and untrusted_bytes() == 0
     expect run_command("read a b").stdout == "1\n2\n3\n"
   })
 }
@@ -1531,6 +1543,10 @@ test "trim empties a piece with half a label, but not a copy of labels or what a
         panic("{e}")
       }
     })
+
+    id = blocks.parse_file_name("{name[2..]}-000004.piece") else panic("it's a piece's name")
+    label = Label { id, start: 0, end: 0, length: 8192, is_last: true }
+    write_file("{name}-000004.piece", label.block() + label.block())
 
     var expected = all_files()
     expected["{name}-000001.piece"] = []
@@ -1556,6 +1572,8 @@ test "beside a live writer, trim cuts the pieces that it has left and not its la
     expect result.exit_code == 0 and result.stdout == "freed 8192 bytes\n"
     expect_no_cut("a", 0, "000003.piece\" is left as it is: a writer may still add to it")
     process.signal(:kill)
+    expect_no_cut("a", 0, "000003.piece\" is left as it is: no later piece")
+    expect run_command("write a --resume last --after 0").exit_code == 0
     expect run_command("trim a") == freed(4096)
   })
 }
@@ -1721,22 +1739,23 @@ fn total_size(files: Map<Text, List<u8>>) -> Int { files.map((_, bytes) => bytes
 test "whichever of trim's calls fails, its count is exact, it loses nothing, and it can be run again" {
   with_tool(() => {
     // The first piece has an overruled page, the second a stored and a failed one, the third one
-    // more.
+    // more. A fourth takes over from that.
     _ = run_command(
       "write a b --memory 2 --patience 0s --inject flush:5:full --inject flush:9-",
       input: "1\n2\n3\n",
     )
+    _ = run_command("write a b --resume last --after 2")
     untrimmed = all_files()
     expect untrusted_bytes() == 3 * 4096
 
     // The last of these runs makes too few calls to meet its failure.
-    for good_calls in 0..150 {
+    for good_calls in 0..300 {
       for path, bytes in untrimmed { write_file(path, bytes) }
       main_host().edit_disk((edit disk) => disk.failing_calls = [good_calls])
       result = checked_trim(() => run_command("trim a b"))
       is_unmet =
         main_host().edit_disk((edit disk) => not replace(edit disk.failing_calls, []).is_empty())
-      expect is_unmet or good_calls < 149
+      expect is_unmet or good_calls < 299
       expect freed_by(result) == 3 * 4096 or not result.stderr.is_empty()
       expect run_command("read a b").stdout == "1\n2\n"
     }
@@ -1761,9 +1780,10 @@ test "a trim after each of a run's writers changes nothing that reads back, and 
       result = checked_trim(() => run_command("trim a b"))
       expect run_command("read a b") == stored
       expect freed_by(result) == untrusted - untrusted_bytes()
-      expect (result.exit_code == 3) == (untrusted_bytes() > 0)
-      expect result.stderr.lines()
-        .all(line => line.ends_with("power cut") or line.ends_with("all be read"))
+      problems = result.stderr.lines().filter(line => not line.ends_with("taken over from it"))
+      expect result.stderr.is_empty() == (untrusted_bytes() == 0)
+      expect (result.exit_code == 3) == not problems.is_empty()
+      expect problems.all(line => line.ends_with("power cut") or line.ends_with("all be read"))
 
       if power_cuts[index] % 2 == 0 {
         main_host().edit_disk((edit disk) => disk.restart(Int(power_cuts[index] / 2)))

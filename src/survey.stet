@@ -6,6 +6,7 @@ import ./disk
 
 pub data PieceFile {
   id: PieceId,
+  folder: Path,
   path: Path,
   made_before: Size? = none,  // as in a LabelCopyId, if it has only the piece's labels
   size: Size = 0,
@@ -154,9 +155,9 @@ fn list(folders: [Path], edit faults: List<LogLine>) -> List<PieceFile> {
 fn files_in(folder: Path) -> List<PieceFile> {
   disk.list_names(folder).filter_map(name => {
     path: Path = "{folder}/{name}"
-    if blocks.parse_file_name(name) is some(id) { return PieceFile { id, path } }
+    if blocks.parse_file_name(name) is some(id) { return PieceFile { id, folder, path } }
     copied = try blocks.parse_label_copy_name(name)
-    PieceFile { id: copied.piece, path, made_before: copied.made_before }
+    PieceFile { id: copied.piece, folder, path, made_before: copied.made_before }
   })
 }
 

@@ -1,10 +1,11 @@
 // The trim command.
 import io
-import ./blocks { Label, PieceId }
+import ./blocks { Label, PieceId, RunId }
 import ./cut
 import ./doubt { Writer }
 import ./replay
 import ./run_lock
+import ./scanner { Scanner }
 import ./survey { Found, PieceFile, Run }
 import ./versions { Versions }
 
@@ -14,6 +15,7 @@ data Sighting { label: Label?, writer: Writer }
 type Trimmer {
   sightings: Map<PieceId, Sighting>,
   is_all_listed: Bool,
+  missing_parts: Map<RunId, LogLine?> = Map(),  // for the runs that it has read through
   freed: Int = 0,
   has_failed: Bool = false,
 }
@@ -37,9 +39,10 @@ pub fn run(folders: [Path]) -> u8 {
 fn look_for_writers(folders: [Path]) -> Map<PieceId, Sighting> {
   var sightings = Map<PieceId, Sighting>()
   for stored in survey.of(folders).runs {
+    by_locks = writer_by_locks(stored, folders) catch _ { Writer.unknown }
     for found in stored.pieces {
-      writer: Writer = (if has_writer(found, folders) { :alive } else { :gone }) catch _ {
-        :unknown
+      writer: Writer = (if is_open(found) { :at_work } else { by_locks }) catch _ {
+        if by_locks is :gone { :unknown } else { by_locks }
       }
 
       sightings[found.id] = Sighting { label: found.label, writer }
@@ -49,15 +52,24 @@ fn look_for_writers(folders: [Path]) -> Map<PieceId, Sighting> {
   sightings
 }
 
+fn writer_by_locks(stored: Run, folders: [Path]) -> Writer {
+  if not run_lock.is_held(stored.id, folders) { return :gone }
+  files = stored.pieces.flat_map(found => found.files)
+  if files.all(file => run_lock.is_held(stored.id, [file.folder])) {
+    :alive
+  } else {
+    :without_folder
+  }
+}
+
 // A writer may have no lock here, as when the file is a hard link to its piece.
-fn has_writer(found: Found, folders: [Path]) -> Bool {
-  run_lock.is_held(found.id.run, folders)
-    or found.files.any(file => io.is_open_for_writing(file.path) == true)
+fn is_open(found: Found) -> Bool {
+  found.files.any(file => io.is_open_for_writing(file.path) == true)
 }
 
 // A label that has changed between the two looks may have been seen by a writer that came since.
 fn Trimmer.writer_of(self, found: Found) -> Writer {
-  earlier = @sightings.get(found.id) else return :alive
+  earlier = @sightings.get(found.id) else return :at_work
   if earlier.writer is :gone and earlier.label != found.label { :unknown } else { earlier.writer }
 }
 
@@ -106,10 +118,25 @@ fn Trimmer.trim_piece(edit self, stored: Run, branches: Versions, index: Size) {
     if file.size <= length { continue }
     match doubt.about(stored, branches, index, length, @writer_of(found), @is_all_listed) {
       none => @cut(file, length) catch e { @complain("can't cut {e}") }
-      some(reason) if reason is :in_use => Log.line("sweeps: {left(file, reason.message)}")
-      some(reason) => @complain(left(file, reason.message))
+      some(:not_taken_over) if @missing_part(branches) is some(part) => @complain(left(file, part))
+      some(reason) if reason.is_problem => @complain(left(file, reason.message))
+      some(reason) => Log.line("sweeps: {left(file, reason.message)}")
     }
   }
+}
+
+// What's wrong with the run, unless all of it reads back. A run is read through only once.
+fn Trimmer.missing_part(edit self, branches: Versions) -> LogLine? {
+  @missing_parts.get_or_insert_by(branches.main.id, () => {
+    {
+      var scanner = Scanner.new(branches.main, forever)
+      _ = scanner.skip_lines(Int.max_value())
+    } catch e {
+      return e.message
+    }
+
+    none
+  })
 }
 
 fn Trimmer.cut(edit self, file: PieceFile, length: Size) {

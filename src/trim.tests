@@ -10,5 +10,5 @@ test "a writer counts as gone only if the first look saw the piece as it is now"
   expect trimmer.writer_of(found) == :gone
   expect trimmer.writer_of(Found { ..found, label: each(none, Label { ..label, end: 2 }) })
     == :unknown
-  expect trimmer.writer_of(Found { ..found, id: PieceId { ..id, number: 2 } }) == :alive
+  expect trimmer.writer_of(Found { ..found, id: PieceId { ..id, number: 2 } }) == :at_work
 }

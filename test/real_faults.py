@@ -313,6 +313,7 @@ def test_trims_at_once():
     command = write_command(folders, "--memory", "2", "--patience", "0s")
     for _ in range(100):
         subprocess.run([*command, "--inject", "flush:4-"], input=b"1\n2\n", capture_output=True)
+        subprocess.run([*command, "--resume", "last", "--after", "1"], input=b"", check=True)
     trims = [start_trim(folders) for _ in range(4)]
     assert sum(freed_by(trim) for trim in trims) + freed_by(start_trim(folders)) == 200 * 4096
     assert zero_untrusted_bytes(folders) == 0 and read(folders).stdout == b"1\n" * 100
