@@ -2108,3 +2108,26 @@ test "trim destroys no acknowledged line, unless both it and a resume went witho
     }
   })
 }
+
+test "trim leaves overruled pages while their rewritten copy is damaged" {
+  with_tool(() => {
+    _ = run_command("write a b --inject flush:{each(2, 3)}:full", input: sweep_a)
+    path = pieces_in("b")[0]
+    intact = read_file_bytes(path) else panic("it was just listed")
+    edit_file(path, (edit bytes) => bytes[8215] ^= 1)
+    expect_no_cut("a b", 3, pieces_in("a")[0])
+    expect run_command("read a") == CommandResult { stdout: sweep_a }
+
+    write_file(path, intact)
+    expect run_command("trim a b") == freed(4096)
+  })
+}
+
+test "trim leaves a batch that an earlier build's resume may have acknowledged" {
+  with_tool(() => {
+    faults = "--patience 50ms --inject flush:4- --inject create:2:denied"
+    _ = run_command("write a b --memory 14 {faults}", input: sweep_a + "begin b\n2\n")
+    expect run_command("write a --resume last --after 3", input: sweep_y).stdout == "ack 6\n"
+    expect_trim_to_keep(sweep_a + sweep_y, first: 2)
+  })
+}
