@@ -2131,3 +2131,32 @@ test "trim leaves a batch that an earlier build's resume may have acknowledged" 
     expect_trim_to_keep(sweep_a + sweep_y, first: 2)
   })
 }
+
+// Those of these lines that a read of some of the folders gives.
+fn recoverable(lines: Str) -> List<Text> {
+  outputs = (folder_choices + ["c"]).map(folders => run_command("read {folders}").stdout)
+  lines.lines().filter(line => outputs.any(output => output.contains(line))).map(line => "{line}")
+}
+
+test "whichever block is damaged, trim takes away no acknowledged line that could be recovered" {
+  set_time_limit(120s)
+  seed = each(0..100)
+  with_tool(() => {
+    // Each line is a batch, and two flushes fail.
+    var rng = random.new(seed)
+    write_file("c/notes", "")
+    input = "one\ntwo\nsix\n"
+    faults = List.filled_by(2, _ => "--inject flush:{1 + rng.below(9)}:full").join(" ")
+    expect run_command("write a b c --memory 4 {faults}", input: input).exit_code == 0
+
+    paths = pieces_in("a") + pieces_in("b") + pieces_in("c")
+    edit_file(paths[rng.below(paths.size)], (edit bytes) => {
+      block = 1 + rng.below(bytes.size / 4096 - 1)
+      for at in if block == 1 { [0, 1] } else { [block, block] } { bytes[at * 4096 + 4] = 0 }
+    })
+
+    before = recoverable(input)
+    _ = checked_trim(() => run_command("trim a b c"))
+    expect recoverable(input) == before
+  })
+}
