@@ -2,7 +2,6 @@
 // be run again, but a cut is for good.
 import ./blocks { Label, block_size, first_page_at, page_capacity }
 import ./survey { Found, PieceFile, Run }
-import ./versions { Versions }
 
 // What's known of whoever might add to a piece, or copy its labels.
 pub type Writer =
@@ -33,28 +32,28 @@ spec fn has_gone_on(run: Run, index: Size, offset: Int) -> Bool {
   }
 }
 
-// Why this piece shouldn't be cut to its trusted length, if there's a reason.
+// Why this piece shouldn't be cut to its trusted length, if its run's labels or its writer give a
+// reason. `limit` is how far into the stream it's trusted.
 pub fn about(
   run: Run,
-  branches: Versions,
   index: Size,
+  limit: Size,
   length: Size,
   writer: Writer,
   is_all_listed: Bool,
 ) -> Doubt? {
-  require index < run.pieces.size == branches.trusted_ends.size
+  require index < run.pieces.size
   spec piece = run.pieces[index]
-  spec trusted_end = branches.trusted_ends[index]
 
   // Nothing is cut until a piece that a power cut can't take has carried the run on without it.
   // Until then, a label in a folder that wasn't given may cover those pages.
   claim if result is none {
-    has_gone_on(run, index, if piece.label is none { Int.max_value() } else { trusted_end })
+    has_gone_on(run, index, if piece.label is none { Int.max_value() } else { limit })
   }
 
   // Pages aren't cut from under a writer, even one that knows nothing of the later piece.
   claim if result is none { writer is not :at_work }
-  claim if result is none and piece.label is some(label) and trusted_end < label.end {
+  claim if result is none and piece.label is some(label) and limit < label.end {
     writer is not :without_folder
   }
 
@@ -64,12 +63,8 @@ pub fn about(
   }
 
   found = run.pieces[index]
-  limit = branches.trusted_ends[index]
   is_overruled = found.label is some(label) and limit < label.end
-  if found.files.any(file => is_contradicted(branches.main, file, limit, length)) {
-    return :contradicted
-  }
-
+  if found.files.any(file => is_contradicted(file, limit, length)) { return :contradicted }
   if writer is :at_work or (writer is :without_folder and is_overruled) { return :in_use }
   if is_superseded(run, index, limit) { return none }
 
@@ -82,15 +77,13 @@ pub fn about(
   if is_overruled and is_followed { :may_come_back } else { :not_taken_over }
 }
 
-// A writer overrules only its last batch, and leaves no gap. Anything else suggests that the run
-// was resumed without one of its folders, by a writer that may have acknowledged these pages.
-fn is_contradicted(run: Run, file: PieceFile, trusted_end: Size, length: Size) -> Bool {
+// A writer overrules only its last batch. Anything else suggests that an earlier build resumed the
+// run without one of its folders, and may have acknowledged these pages.
+fn is_contradicted(file: PieceFile, trusted_end: Size, length: Size) -> Bool {
   label = file.label else return false
   limit = min(trusted_end, label.end)
   batch_size = (label.end - limit).ceil_div(page_capacity) * block_size
-  limit < label.start
-    or length < min(label.length - batch_size, file.size)
-    or (limit < label.end and has_gap(run))
+  limit < label.start or length < min(label.length - batch_size, file.size)
 }
 
 // Whether a later piece has settled for good that this one goes no further than it seems to.
@@ -113,16 +106,4 @@ fn is_durable(found: Found, label: Label) -> Bool {
 fn may_hide_label(file: PieceFile) -> Bool {
   file.fault is not none
     or (file.made_before is none and file.size > first_page_at and file.intact_labels < 2)
-}
-
-// Whether a piece starts beyond where the one before it ends.
-fn has_gap(run: Run) -> Bool {
-  var end: Size = 0
-  for found in run.pieces {
-    label = found.label else continue
-    if label.start > end { return true }
-    end = label.end
-  }
-
-  false
 }

@@ -1684,13 +1684,13 @@ fn store_as_earlier_build(first: Size) {
 }
 
 // Expects trim to keep the lines that a resume in a alone stored, with its pieces numbered from
-// `first` if an earlier build made them.
-fn expect_trim_to_keep(lines: Str, first: Size) {
+// `first` if an earlier build made them. Only then does it need a reason.
+fn expect_trim_to_keep(lines: Str, first: Size, reason: Str = "don't fit together") {
   is_earlier_build = each(true, false)
   if is_earlier_build { store_as_earlier_build(first) }
   result = run_command("trim a b")
   if is_earlier_build {
-    expect result.exit_code == 3 and result.stderr.contains("don't fit together")
+    expect result.exit_code == 3 and result.stderr.contains(reason)
   } else {
     expect result.exit_code == 0 and run_command("read a b").stdout == lines
   }
@@ -1719,7 +1719,7 @@ test "trim leaves an overruled line that such a writer acknowledged" {
     expect pieces_in("a").size == 2 and pieces_in("b").size == 1
     write_file(pieces_in("a")[1], "")
     expect run_command("write a --resume last --after 1", input: "2\n").stdout == "ack 2\n"
-    expect_trim_to_keep("1\n2\n", first: 4)
+    expect_trim_to_keep("1\n2\n", first: 4, reason: "missing or damaged from byte 0")
   })
 }
 

@@ -1,11 +1,11 @@
 // The trim command.
 import io
-import ./blocks { Label, PieceId, RunId }
+import ./blocks { Label, PieceId }
 import ./cut
-import ./doubt { Writer }
+import ./doubt { Doubt, Writer }
 import ./replay
 import ./run_lock
-import ./scanner { Scanner }
+import ./scanner { Scanner, Span, Unreadable }
 import ./survey { Found, PieceFile, Run }
 import ./versions { Versions }
 
@@ -15,7 +15,8 @@ data Sighting { label: Label?, writer: Writer }
 type Trimmer {
   sightings: Map<PieceId, Sighting>,
   is_all_listed: Bool,
-  missing_parts: Map<RunId, LogLine?> = Map(),  // for the runs that it has read through
+  scanner: Scanner? = none,  // if it has read the current run through
+  damage: LogLine? = none,   // what stopped it, if it has tried to
   freed: Int = 0,
   has_failed: Bool = false,
 }
@@ -76,6 +77,7 @@ fn Trimmer.writer_of(self, found: Found) -> Writer {
 fn Trimmer.trim_run(edit self, stored: Run) {
   claim before Trimmer.trim_piece(_, _, checked, _) { Versions.check(checked, _) returned _ }
 
+  (@scanner, @damage) = (none, none)
   branches = versions.of(stored)
   branches.check(forever) catch e {
     @complain("run {stored.id.name()} is left as it is: {e.message}")
@@ -86,25 +88,21 @@ fn Trimmer.trim_run(edit self, stored: Run) {
 }
 
 fn Trimmer.trim_piece(edit self, stored: Run, branches: Versions, index: Size) {
+  spec piece = stored.pieces[index]
+  spec end = branches.trusted_ends[index]
+
   // It cuts only this piece's own files, to its trusted length, and never in spite of a doubt.
   claim before cut.shorten(path, _, length, _) {
-    replay.trusted_length_of(stored.pieces[index], branches.trusted_ends[index]) returned some(
-      length
-    )
-      and last doubt.about(
-        stored,
-        branches,
-        index,
-        length,
-        writer,
-        old @is_all_listed,
-      ) returned none
-      and writer == (old self).writer_of(stored.pieces[index])
-      and stored.pieces[index].files.any(file => file.path == path and file.made_before is none)
+    replay.trusted_length_of(piece, end) returned some(length)
+      and last doubt.about(stored, index, end, length, writer, old @is_all_listed) returned none
+      and writer == (old self).writer_of(piece)
+      and last Trimmer.reason_to_keep(_, branches, piece, end) returned none
+      and piece.files.any(file => file.path == path and file.made_before is none)
   }
 
   found = stored.pieces[index]
-  trusted_length = replay.trusted_length_of(found, branches.trusted_ends[index])
+  limit = branches.trusted_ends[index]
+  trusted_length = replay.trusted_length_of(found, limit)
   for file in found.files {
     if file.made_before is not none { continue }
 
@@ -116,7 +114,8 @@ fn Trimmer.trim_piece(edit self, stored: Run, branches: Versions, index: Size) {
     }
 
     if file.size <= length { continue }
-    match doubt.about(stored, branches, index, length, @writer_of(found), @is_all_listed) {
+    match doubt.about(stored, index, limit, length, @writer_of(found), @is_all_listed) {
+      none if @reason_to_keep(branches, found, limit) is some(why) => @complain(left(file, why))
       none => @cut(file, length) catch e { @complain("can't cut {e}") }
       some(:not_taken_over) if @missing_part(branches) is some(part) => @complain(left(file, part))
       some(reason) if reason.is_problem => @complain(left(file, reason.message))
@@ -125,18 +124,46 @@ fn Trimmer.trim_piece(edit self, stored: Run, branches: Versions, index: Size) {
   }
 }
 
-// What's wrong with the run, unless all of it reads back. A run is read through only once.
-fn Trimmer.missing_part(edit self, branches: Versions) -> LogLine? {
-  @missing_parts.get_or_insert_by(branches.main.id, () => {
-    {
-      var scanner = Scanner.new(branches.main, forever)
-      _ = scanner.skip_lines(Int.max_value())
-    } catch e {
-      return e.message
-    }
+// Overruled pages were flushed, so they may be the only intact copy of some acknowledged lines.
+fn Trimmer.reason_to_keep(edit self, branches: Versions, found: Found, limit: Size) -> LogLine? {
+  claim if result is none and found.label is some(label) and limit < label.end {
+    Trimmer.missing_part(_, branches) returned none
+  }
 
-    none
-  })
+  label = try found.label
+  if limit == label.end { return none }
+  if @missing_part(branches) is some(part) { return part }
+
+  // After an earlier build's resume, what overrules them may be an older try and not a rewrite.
+  end = versions.acknowledged_end(found)
+  if end <= limit or not versions.may_be_old_resume(label) { return none }
+  edit scanner = @scanner else panic("the run was just read through")
+  is_kept = scanner.includes(Span { found, label, limit: end }, limit) catch e { return e.message }
+  if is_kept { none } else { Doubt.contradicted.message }
+}
+
+// What's wrong with the run, unless all of it reads back. It's read through only once.
+fn Trimmer.missing_part(edit self, branches: Versions) -> LogLine? {
+  if @scanner is none and @damage is none {
+    @scanner = read_through(branches.main) catch e {
+      @damage = e.message
+      return @damage
+    }
+  }
+
+  @damage
+}
+
+fn read_through(stored: Run) -> Scanner {
+  for found in stored.pieces {
+    for file in found.files {
+      if file.fault is some(message) { fail Unreadable { message } }
+    }
+  }
+
+  var scanner = Scanner.new(stored, forever)
+  _ = scanner.skip_lines(Int.max_value())
+  scanner
 }
 
 fn Trimmer.cut(edit self, file: PieceFile, length: Size) {
