@@ -2160,3 +2160,44 @@ test "whichever block is damaged, trim takes away no acknowledged line that coul
     expect recoverable(input) == before
   })
 }
+
+// Moves a folder to old-NAME, and puts a copy in its place.
+fn replace_folder(folder: Str) {
+  files = all_files().filter((path, _) => path.starts_with("{folder}/"))
+  rename("./{folder}", "./old-{folder}")
+  for path, bytes in files { write_file(path, bytes) }
+}
+
+// Starts a writer, and after its second line has a resume finish the sweep in a copy of its folder.
+fn start_and_take_over() -> HostProcess {
+  process = start_command("write a")
+  process.type_text("begin a\n1\n")
+  wait(2s)
+  replace_folder("a")
+  expect run_command("write a --resume last --after 2", input: "B\nend\n").stdout == "ack 4\n"
+  process
+}
+
+test "a writer whose run was resumed in a copy of its folder hands back its next lines" {
+  with_tool(() => {
+    process = start_and_take_over()
+    process.type_text("A\nend\n")
+    expect process.wait_for_exit(5s) == 3 and process.stderr().contains("another writer")
+    expect process.stdout() == "ack 2\nunconfirmed A\nunconfirmed end\n"
+    for _ in 0..2 {
+      expect run_command("read a old-a") == CommandResult { stdout: "begin a\n1\nB\nend\n" }
+      expect run_command("trim a old-a") == freed(0)
+    }
+  })
+}
+
+test "if it can't hand them back, it stores them as a new run" {
+  with_tool(() => {
+    process = start_and_take_over()
+    process.close_output()
+    process.type_text("A\nend\n")
+    process.close_input()
+    expect process.wait_for_exit(1m) == 1 and process.stderr().contains("as a new run")
+    expect run_command("read a old-a").stdout == "begin a\n1\nB\nend\nA\nend\n"
+  })
+}
