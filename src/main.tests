@@ -2201,3 +2201,51 @@ test "if it can't hand them back, it stores them as a new run" {
     expect run_command("read a old-a").stdout == "begin a\n1\nB\nend\nA\nend\n"
   })
 }
+
+type Order = resume_first | resume_waits | writer_first | together
+
+test "whichever folders are replaced, and whenever, just one writer acknowledges the next line" {
+  set_time_limit(120s)
+  with_tool(() => {
+    write_file("c/notes", "")
+    plight = each(Plight.idle, :in_outage, :in_spare, :resumed)
+    if plight is :resumed { _ = run_command("write a", input: "1\n") }
+    first = start_command(
+      "write a b c --linger 0s " + match plight {
+        :in_outage => "--inject flush:4 --inject create:2-9"
+        :in_spare => "--inject write:1:full"
+        :resumed => "--resume last --after 1"
+        else => ""
+      }
+    )
+
+    if plight is not :resumed { first.type_text("1\n") }
+    wait(1s)
+    if plight is :in_outage { first.type_text("A\n") }
+    wait(1s)
+    replaced = each("a", "a b", "a b c").words().list()
+    for folder in replaced { replace_folder(folder) }
+
+    order = each(Order.all)
+    if order is :writer_first and plight is not :in_outage { first.type_text("A\n") }
+    if order is :writer_first { wait(1m) }
+    second = start_command("write {each("a b c", "c b a")} --linger 0s --resume last --after 1")
+    if order is not :resume_waits { second.type_text("B\n") }
+    if order is :resume_first { second.close_input() }
+    wait(if order is :together { 2ms * each(0..15) } else { 300ms })
+    if order is not :writer_first and plight is not :in_outage { first.type_text("A\n") }
+    wait(1m)
+    if order is :resume_waits { second.type_text("B\n") }
+    first.close_input()
+    if order is not :resume_first { second.close_input() }
+
+    codes = [first, second].map(process => process.wait_for_exit(1m))
+    is_first = codes[0] == 0
+    expect codes == [0, 2] or codes == [3, 0]
+    expect (acknowledged(first.stdout()) == 2) == is_first
+    expect (acknowledged(second.stdout()) == 2) != is_first
+    expect handed_back(first.stdout()) == if is_first { "" } else { "A\n" }
+    stored = run_command("read a b c {replaced.map(folder => "old-{folder}").join(" ")}")
+    expect stored.exit_code != 3 and stored.stdout == if is_first { "1\nA\n" } else { "1\nB\n" }
+  })
+}
