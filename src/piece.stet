@@ -131,6 +131,9 @@ pub fn Piece.append(take self, batch: Batch, is_last: Bool, edit faults: Faults)
     }
   }
 
+  // A resume in a copy of this file's folder may have stored other lines in the batch's place.
+  @check_path()
+
   var length = @label.length
   end = max(@label.end, batch.start + batch.bytes.size)
   for from in @label.end - batch.start..batch.bytes.size by stretch_size {
@@ -174,9 +177,13 @@ pub fn Piece.append(take self, batch: Batch, is_last: Bool, edit faults: Faults)
   faults.check(:flush, @path)
   disk.sync(@file)
 
-  // A file that has been moved or replaced still takes writes, but no reader would find them.
-  if not disk.is_at(@file, @path) { fail io.error(@path, :missing) }
+  @check_path()
   Piece { file: take @file, path: take @path, label }
+}
+
+// A file that has been moved or replaced still takes writes, but no reader would find them.
+fn Piece.check_path(self) {
+  if not disk.is_at(@file, @path) { fail io.error(@path, :missing) }
 }
 
 fn pages_of(batch: Batch, from: Size, to: Size, run: blocks.RunId) -> List<u8> {

@@ -31,21 +31,46 @@ pub fn RunLock.take_over(run: RunId, folders: [Path], time_limit: Duration) -> R
   }
 
   for attempt in 0..tries {
-    if attempt > 0 { _ = tasks.sleep(1ms * (1 + Random.below(longest_pause_ms))) }
+    if attempt > 0 { pause() }
     var lock = RunLock.new(run)
-    for folder in folders { tasks.limit_waits(time_limit, () => lock.extend_to(folder)) }
+    for folder in folders {
+      _ = tasks.limit_waits(time_limit, () => lock.extend_to(folder))
+    }
+
     if not tasks.limit_waits(time_limit, () => lock.has_rival()) { return lock }
   }
 
   none
 }
 
-// A folder is locked only once, by whatever name, or the writer would be its own rival.
-pub fn RunLock.extend_to(edit self, path: Path) {
+fn pause() { _ = tasks.sleep(1ms * (1 + Random.below(longest_pause_ms))) }
+
+// Returns whether it hadn't locked that folder before.
+pub fn RunLock.extend_to(edit self, path: Path) -> Bool {
+  count = @locked.size
+  @lock(path) == count
+}
+
+// Locks a folder, and says whether another writer keeps the run locked there. One that comes later
+// sees this lock and lets go of its own.
+pub fn RunLock.meets_rival_in(edit self, path: Path) -> Bool {
+  index = @lock(path)
+  for attempt in 0..tries {
+    if attempt > 0 { pause() }
+    if not disk.is_byte_locked(@locked[index].folder, byte_of(@run)) { return false }
+  }
+
+  true
+}
+
+// Returns the folder's place in the list. It's locked only once, by whatever name, or the writer
+// would be its own rival.
+fn RunLock.lock(edit self, path: Path) -> Size {
   (folder, stat) = disk.open_folder(path)
-  if @locked.any(known => known.stat.is_same_file(stat)) { return }
+  if @locked.find_where(known => known.stat.is_same_file(stat)) is some(index) { return index }
   disk.lock_byte(folder, byte_of(@run))
   @locked.push(Locked { folder, stat })
+  @locked.size - 1
 }
 
 fn RunLock.has_rival(self) -> Bool {

@@ -11,7 +11,7 @@ fn make_folders() {
 test "a run can be taken over once its writer has let go, and other runs at any time" {
   make_folders()
   var lock = RunLock.new(run)
-  lock.extend_to("b")
+  _ = lock.extend_to("b")
   expect RunLock.take_over(run, ["a", "b"], 1m) is none
   other = each(RunId { ..run, tag: 0 }, RunId { ..run, started: run.started + 1 })
   expect RunLock.take_over(other, ["a", "b"], 1m) is not none
@@ -51,7 +51,7 @@ test "a lock that can't be set or looked for isn't taken to be free" {
 test "a run is held just while its writer has it, in the folders that it has used" {
   make_folders()
   var lock = RunLock.new(run)
-  lock.extend_to("b")
+  _ = lock.extend_to("b")
   expect is_held(run, ["a", "b"]) and not is_held(run, ["a"])
   expect not is_held(RunId { ..run, tag: 0 }, ["a", "b"])
 

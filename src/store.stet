@@ -20,7 +20,7 @@ pub data Options {
   injected: List<Fault>,
 }
 
-type Folder { path: Path, is_name_durable: Bool = false }
+type Folder { path: Path, is_name_durable: Bool = false, was_locked: Bool = false }
 
 // The operator may have only just made the folder. This is done early and only once, because a
 // spare disk may be mounted in a folder of the disk that fails.
@@ -40,6 +40,7 @@ pub type Store {
   folders: List<Folder>,
   own_run: RunId,  // the run that it makes, unless it carries on another
   lock: RunLock,
+  may_have_rival: Bool = false,  // a folder has gone or been replaced, and taken its lock with it
   pub readonly origin: Origin = Origin {},
   scanner: Scanner? = none,  // what a resumed run already held
   doubtful_labels: List<Label> = [],
@@ -68,6 +69,7 @@ pub spec fn Store.is_resumed(self) -> Bool { @scanner is not none }
 pub table GaveUp  | message: LogLine {
   out_of_patience | "every folder has failed"
   canceled        | "a second signal came"
+  taken_over      | "another writer has taken the run over"
 }
 
 // Fails if a folder isn't there, so that a mistyped spare is found now and not in an emergency. A
@@ -92,7 +94,7 @@ pub fn Store.open(paths: [Path], options: Options) -> Store {
     }
   }
 
-  own_run = RunId { started, tag: u32(Random.below(1 << 32)) }
+  own_run = new_run(started)
   Store {
     folders,
     own_run,
@@ -104,12 +106,15 @@ pub fn Store.open(paths: [Path], options: Options) -> Store {
   }
 }
 
+fn new_run(started: Size) -> RunId { RunId { started, tag: u32(Random.below(1 << 32)) } }
+
 // Has it add to that run, in place of a new one.
 pub fn Store.carry_on(edit self, take resumed: Resumed) {
   require @current is none
 
   Resumed { lock, scanner, lines_before, stint, doubtful_labels } = take resumed
   @lock = lock
+  for edit folder in @folders { folder.was_locked = true }
   @origin = Origin { bytes: scanner.position, lines: lines_before }
   @scanner = scanner
   @stint = stint
@@ -118,14 +123,14 @@ pub fn Store.carry_on(edit self, take resumed: Resumed) {
   @doubtful_labels = doubtful_labels
 }
 
-// Leaves the run that it carried on. A new one begins after this much of the input.
+// Leaves a run that its lines can't join. A new one begins after this much of the input.
 pub fn Store.start_new_run(edit self, bytes: Size, lines: Size) {
-  require @lock.run != @own_run
-
+  if @lock.run == @own_run { @own_run = new_run(@own_run.started + 1) }
   @current = none
   @lock = RunLock.new(@own_run)
   @origin = Origin { bytes: -bytes, lines: -lines }
   @scanner = none
+  @doubtful_labels.clear()
   @stint = first_stint
   @last_number = 0
   @has_piece = false
@@ -188,14 +193,16 @@ pub fn Store.put(edit self, batch: Batch, is_last: Bool) fails GaveUp {
   // resumed run held.
   claim before Piece.create(_, _, from, _) { from == max(start, (old @scanner)?.end() else 0) }
 
-  // Unless it's canceled, it gives up only when every folder has failed since the last success.
+  // Unless it's canceled or has found another writer, it gives up only when every folder has failed
+  // since the last success.
+  claim if fails :taken_over { Store.has_rival_in returned true }
   claim if fails :out_of_patience { last History.note_failure returned :stop }
   claim if fails :out_of_patience { @history.folders.all(folder => folder.has_failed_in_outage) }
   claim if succeeds {
     not @history.folders.any(folder => folder.has_failed_in_outage)
   }
 
-  // Once it has been told to keep trying, only a cancel makes it give up.
+  // Once it has been told to keep trying, its patience never runs out.
   claim if old @is_persistent() { @is_persistent() and not fails :out_of_patience }
 
   // A folder counts as failed only after a try of its own.
@@ -206,7 +213,8 @@ pub fn Store.put(edit self, batch: Batch, is_last: Bool) fails GaveUp {
 
   placed = Batch { ..batch, start: Size(@origin.bytes + batch.start) }
   while not tasks.is_canceled() {
-    tasks.limit_waits(@time_limit, () => @try_to_put(placed, is_last)) catch e {
+    @try_to_put(placed, is_last) catch io.Error(e) {
+      if e.reason is :missing { @may_have_rival = true }
       if not tasks.is_canceled() { @recover_from(e) }
       continue
     }
@@ -242,6 +250,55 @@ pub fn Store.say_how_to_resume(self, lines: Size) {
 
 // If this fails, there's no current piece.
 fn Store.try_to_put(edit self, batch: Batch, is_last: Bool) {
+  spec folder = (old @folders)[old @history.current].path
+
+  // Whoever finds a piece can tell that its writer is alive.
+  claim before Piece.create(made_in, _, _, _) {
+    made_in == folder
+      and (RunLock.extend_to(_, folder) returned _
+        or any RunLock.extend_to(_, _) failed e { e.reason is :denied | :unsupported })
+  }
+
+  // Nothing more is stored once another writer has been found.
+  claim before Piece.append(_, _, _, _) { not Store.has_rival_in returned true }
+
+  if @current is none { @secure_run() }
+  tasks.limit_waits(@time_limit, () => @append(batch, is_last))
+}
+
+// Locks the run in the current folder. A resume can't have seen the lock on a folder that has been
+// replaced, so after that it looks for one in every folder that answers.
+fn Store.secure_run(edit self) {
+  edit chosen = @folders[@history.current]
+  is_new = tasks.limit_waits(@time_limit, () => @lock.extend_to(chosen.path)) catch e {
+    // Where there can be no lock, a resume is refused, so it's safe to go on without.
+    if e.reason is not (:denied | :unsupported) { fail e }
+    false
+  }
+
+  if is_new and chosen.was_locked { @may_have_rival = true }
+  chosen.was_locked = true
+  if not @may_have_rival { return }
+  for index in 0..@folders.size {
+    path = copy @folders[index].path
+    has_rival = tasks.limit_waits(@time_limit, () => @has_rival_in(path)) catch e {
+      if index == @history.current and e.reason is not (:denied | :unsupported) { fail e }
+      continue
+    }
+
+    if has_rival { fail GaveUp.taken_over }
+  }
+
+  @may_have_rival = false
+}
+
+// One that has come and gone has left a piece with a later number.
+fn Store.has_rival_in(edit self, folder: Path) -> Bool {
+  @lock.meets_rival_in(folder)
+    or piece.ids_in(folder).any(id => id.run == @lock.run and id.number > @last_number)
+}
+
+fn Store.append(edit self, batch: Batch, is_last: Bool) {
   target = @current.take() else @fresh_piece(max(batch.start, @scanner?.end() else 0))
   @has_piece = true
   id = target.label.id
@@ -267,12 +324,6 @@ fn Store.fresh_piece(edit self, start: Size) -> Piece {
     any Folder.make_name_durable(durable) returned _ { durable.path == folder }
   }
 
-  // Whoever finds the piece can tell that its writer is alive.
-  claim before Piece.create(folder, _, _, _) {
-    RunLock.extend_to(_, folder) returned _
-      or any RunLock.extend_to(_, _) failed e { e.reason is :denied | :unsupported }
-  }
-
   // A doubtful label stays on the list until a copy of it has been flushed, and no piece is begun
   // before then.
   claim every label in old @doubtful_labels {
@@ -285,9 +336,6 @@ fn Store.fresh_piece(edit self, start: Size) -> Piece {
 
   @folders[@history.current].make_name_durable()
   folder = @folders[@history.current].path
-
-  // Where there can be no lock, a resume is refused, so it's safe to go on without.
-  @lock.extend_to(folder) catch io.Error { reason: :denied | :unsupported, .. } {}
   @last_number += 1
   id = PieceId { run: @lock.run, number: @last_number }
   @faults.check(:create, piece.path_of(folder, id))

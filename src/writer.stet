@@ -104,8 +104,15 @@ fn Writer.has_only_copy(self) -> Bool {
 fn Writer.keep_trying(edit self, linger: Duration, signals: SignalQueue) {
   @has_lost_acks = true
   @intake.catch_up(signals)
-  @intake.during(signals, () => @store.keep_trying())
-  @record(linger, signals)
+  loop {
+    @intake.during(signals, () => @store.keep_trying())
+    @record(linger, signals) catch :taken_over {
+      @start_new_run()
+      continue
+    }
+
+    return
+  }
 }
 
 // For lines that can neither join the resumed run nor be handed back.
@@ -113,9 +120,13 @@ fn Writer.store_as_new_run(edit self, linger: Duration, signals: SignalQueue) {
   proved require @is_up_to_date()
   claim if succeeds { @is_up_to_date() and @is_done() and @mismatch is none }
 
+  @start_new_run()
+  @keep_trying(linger, signals)
+}
+
+fn Writer.start_new_run(edit self) {
   @mismatch = none
   @store.start_new_run(@intake.backlog.confirmed_bytes, @intake.backlog.confirmed_lines)
-  @keep_trying(linger, signals)
 }
 
 fn Writer.give_up(self, reason: LogLine) -> u8 {
