@@ -46,13 +46,13 @@ test "the newer label counts, whichever copy it is" {
   expect of(["a"]).runs[0].last_label()?.end == 4
 }
 
-test "one label that can't be read loses nothing, and two are reported" {
+test "a label that can't be read is reported, and the other still counts" {
   add_piece("a", 1)
-  Disk.read_at.answer_next(:failed(:other))
-  expect of(["a"]).runs[0].last_label()?.end == 2
-
-  for _ in 0..2 { Disk.read_at.answer_next(:failed(:other)) }
-  expect of(["a"]).faults.map(fault => "{fault}".contains("reported an error")) == [true]
+  failures = each(1, 2)
+  for _ in 0..failures { Disk.read_at.answer_next(:failed(:other)) }
+  found = of(["a"])
+  expect found.runs[0].last_label()?.end == if failures == 1 { 2 } else { none }
+  expect found.faults.map(fault => "{fault}".contains("reported an error")) == [true]
 }
 
 test "a label that only ends the run is newer than its stale copy" {

@@ -9,8 +9,8 @@ import struct
 from concurrent.futures import ThreadPoolExecutor
 
 NUMBERS = {
-    "x86_64": {"seccomp": 317, "fsync": 74, "pwrite64": 18},
-    "aarch64": {"seccomp": 277, "fsync": 82, "pwrite64": 68},
+    "x86_64": {"seccomp": 317, "fsync": 74, "pwrite64": 18, "preadv2": 327},
+    "aarch64": {"seccomp": 277, "fsync": 82, "pwrite64": 68, "preadv2": 286},
 }.get(platform.machine())
 
 # These are from linux/prctl.h, linux/filter.h and linux/seccomp.h.

@@ -83,6 +83,28 @@ def test_failing_system_calls():
     assert destroyed > 0
 
 
+def test_read_error_on_one_label():
+    if not failing_calls.is_supported():
+        return skip("seccomp can't be used here, so no read was made to fail")
+
+    # Only the first label covers the sweep, and it's the first thing that each command reads.
+    folder, _ = new_folders()
+    sweep = b"begin a\n1\nend\n"
+    command = write_command([folder], "--patience", "0s", "--inject", "flush:2")
+    subprocess.run(command, input=sweep, capture_output=True)
+
+    def check_names_the_error(*arguments):
+        command = [PROGRAM, *arguments, folder]
+        result = subprocess.run(command, input=b"", capture_output=True, timeout=60)
+        assert result.returncode == 3, (arguments, result)
+        assert b"reported an error" in result.stdout + result.stderr, (arguments, result)
+
+    for arguments in ["read", "report", "trim", "write --resume last --after 0"]:
+        work = lambda: check_names_the_error(*arguments.split())
+        failing_calls.run("preadv2", 1, errno.EIO, work)
+        assert read([folder]).stdout == sweep, arguments
+
+
 def check_outlasts_a_hang(folders, *hang):
     """Has strace hang some calls for far longer than the writer takes to give up on them."""
     command = [*STRACE, *hang, *write_command(folders, "--time-limit", "1s")]
@@ -364,6 +386,7 @@ def is_readable(stream, seconds):
 
 
 test_failing_system_calls()
+test_read_error_on_one_label()
 test_hung_flush_of_a_folder()
 test_file_size_limit()
 test_kills()
