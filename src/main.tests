@@ -2249,3 +2249,54 @@ test "whichever folders are replaced, and whenever, just one writer acknowledges
     expect stored.exit_code != 3 and stored.stdout == if is_first { "1\nA\n" } else { "1\nB\n" }
   })
 }
+
+test "whichever call fails, a reader says so or gives every line, and a resume drops none" {
+  set_time_limit(120s)
+  with_tool(() => {
+    // The run's last lines have only a first label, in a piece or in a resume's copy of it.
+    _ = run_command(
+      "write a b --memory 2 --patience 0s --inject write:2:full --inject flush:5",
+      input: "1\n2\n",
+    )
+    match each(0..4) {
+      0 => {}
+      1 => write_file(
+        "a/{pieces_in("b")[0][2..]}",
+        read_file_bytes(pieces_in("b")[0]) else panic("it's there"),
+      )
+      2 => _ = run_command(
+        "write a b --resume last --after 2 --patience 0s --inject flush:2",
+        input: "3\n",
+      )
+      else => {
+        _ = run_command("write a b --resume last --after 2")
+        remove_file(pieces_in("a")[1])
+        lose_first_label(pieces_in("b")[0])
+      }
+    }
+
+    files = all_files()
+    stored = run_command("read a b").stdout
+    expect stored.starts_with("1\n2\n")
+    command = each("read a b", "write a b --resume last --after 0 --patience 0s")
+
+    // One call fails, or two in a row, as when neither label of a file can be read.
+    more: List<Int> = each([], [0])
+    for good_calls in 0..1000 {
+      main_host().edit_disk((edit disk) => disk.failing_calls = [good_calls] + more)
+      result = run_command(command)
+      unmet = main_host().edit_disk((edit disk) => replace(edit disk.failing_calls, []))
+      if command.starts_with("read") and result.stdout != stored {
+        expect result.exit_code == 3 and result.stderr.contains("reported an error")
+      }
+
+      expect run_command("read a b").stdout == stored
+      if unmet.size > more.size { return }
+      for path, _ in all_files() {
+        if not files.has(path) { remove_file(path) }
+      }
+    }
+
+    panic("the command never got past its failure")
+  })
+}
