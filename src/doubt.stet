@@ -57,7 +57,11 @@ pub fn about(
     writer is not :without_folder
   }
 
-  // A piece isn't emptied because its labels are damaged or couldn't be read.
+  // A piece isn't cut because a label couldn't be read, or emptied because both are damaged.
+  claim if result is none {
+    every file in piece.files { not file.has_read_error }
+  }
+
   claim if result is none and piece.label is none {
     every file in piece.files { file.fault is none }
   }
@@ -89,6 +93,7 @@ fn is_contradicted(file: PieceFile, trusted_end: Size, length: Size) -> Bool {
 // Whether a later piece has settled for good that this one goes no further than it seems to.
 fn is_superseded(run: Run, index: Size, limit: Size) -> Bool {
   found = run.pieces[index]
+  if found.files.any(file => file.has_read_error) { return false }
   if found.label is none and found.files.any(file => file.fault is not none) { return false }
   run.pieces[index + 1..].any(later => {
     later.label is some(next)

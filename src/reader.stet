@@ -2,6 +2,7 @@
 import io
 import system
 import ./replay { Event }
+import ./scanner { Span }
 import ./survey { Run }
 import ./sweeps { Sweep, Tracker }
 import ./versions
@@ -52,9 +53,8 @@ fn Reader.read_run(edit self, stored: Run) {
     if not (event is :piece(found, _) and branches.asides.has(found.id)) { @show(event, name) }
   })
 
-  for _, aside in branches.asides {
-    length = replay.trusted_length_of(aside.span.found, aside.span.limit) else 0
-    @show(:piece(aside.span.found, length), name)
+  if @view is :report {
+    for _, aside in branches.asides { @report_aside(aside.span, name) }
   }
 
   @cut_sweep()
@@ -66,6 +66,13 @@ fn Reader.read_run(edit self, stored: Run) {
 
   @report("  lines stored: {@tracker.line_number - lines_before}")
   @print()
+}
+
+fn Reader.report_aside(edit self, span: Span, run_name: Str) {
+  match replay.trusted_length_of(span.found, span.limit) {
+    some(length) => @show(:piece(span.found, length), run_name)
+    none => @complain(:damaged, "{span.found.id.file_name()} can't be read")
+  }
 }
 
 fn Reader.show(edit self, event: Event, run_name: Str) {

@@ -78,7 +78,7 @@ proof fn limits_are_right(run: Run, stored: [Stored], index: Size, label: Label)
 // The result is only for proofs.
 pub fn replay<E>(run: Run, handle: fn(Event) fails E) -> ProofOnly<Told> {
   claim never uses files except [files.read]
-  claim before replay_piece(found, label, limit, _, _, _) {
+  claim before replay_piece(found, label, limit, _, _, _, _) {
     any i, each in run.pieces {
       identical(each, found) and each.label == label and limit == run.limit_of(i, label)
     }
@@ -102,7 +102,8 @@ pub fn replay<E>(run: Run, handle: fn(Event) fails E) -> ProofOnly<Told> {
     }
   }
 
-  var joiner = Joiner.new()
+  // A read error that no other copy makes up for shows as a gap.
+  var joiner = Joiner.new(), has_failed = false
   var told: ProofOnly<Told> = proof_only(Told { lines: [], has_gap: false })
   for index, found in run.pieces {
     invariant every stream: List<u8> {
@@ -127,7 +128,15 @@ pub fn replay<E>(run: Run, handle: fn(Event) fails E) -> ProofOnly<Told> {
     }
 
     trusted_length = if found.label is some(label) {
-      replay_piece(found, label, run.limit_of(index, label), edit joiner, edit told, handle)
+      replay_piece(
+        found,
+        label,
+        run.limit_of(index, label),
+        edit joiner,
+        edit has_failed,
+        edit told,
+        handle,
+      )
     } else {
       0
     }
@@ -143,15 +152,17 @@ pub fn replay<E>(run: Run, handle: fn(Event) fails E) -> ProofOnly<Told> {
 }
 
 // What a replay gives as the length of a piece that's trusted up to `limit`. It reads the pages
-// only if that overrules the label, and returns none if it then can't open them.
+// only if that overrules the label, and returns none if it then meets an error.
 pub fn trusted_length_of(found: Found, limit: Size) -> Size? {
+  claim if result is not none { io.open never failed and io.File.read_exact never failed }
+
   label = found.label else return 0
   if limit == label.end { return min(label.length, found.longest_size()) }
 
-  var joiner = Joiner.new()
+  var joiner = Joiner.new(), has_failed = false
   var told: ProofOnly<Told> = proof_only(Told { lines: [], has_gap: false })
-  length = replay_piece(found, label, limit, edit joiner, edit told, _ => {})
-  if length > 0 { length } else { none }
+  length = replay_piece(found, label, limit, edit joiner, edit has_failed, edit told, _ => {})
+  if has_failed { none } else { length }
 }
 
 // The claims can't name the handler's calls, so every call has to go through here.
@@ -174,12 +185,14 @@ fn replay_piece<E>(
   label: Label,
   limit: Size,
   edit joiner: Joiner,
+  edit has_failed: Bool,
   edit told: ProofOnly<Told>,
   handle: fn(Event) fails E,
 ) -> Size {
   // Bytes that a flush has lost may still read back, so it never looks past the label's length.
   claim before io.File.read_exact(_, at, _) { first_page_at <= at < label.length }
   claim joiner.position <= max(old joiner.position, limit)
+  claim has_failed or has_read_cleanly()
 
   // An intact piece takes the joiner from its start to its limit, with no gap.
   claim every stream: List<u8> {
@@ -205,7 +218,7 @@ fn replay_piece<E>(
     }
   }
 
-  files = open_files(found)
+  files = open_files(found, edit has_failed)
   if files.is_empty() { return 0 }
   var lines = List<u8>(), trusted_length = min(label.length, found.longest_size())
   for at in first_page_at..trusted_length by block_size {
@@ -237,7 +250,7 @@ fn replay_piece<E>(
       }
     }
 
-    intact = intact_block(files, at, found.id.run)
+    intact = intact_block(files, at, found.id.run, edit has_failed)
     prove every stored: Stored {
       if has_read_cleanly()
           and io.holds(files[0].name, stored.file)
@@ -286,7 +299,7 @@ fn replay_piece<E>(
 }
 
 // Leaves out those that can't be opened.
-fn open_files(found: Found) -> List<io.File> {
+fn open_files(found: Found, edit has_failed: Bool) -> List<io.File> {
   claim if io.open never failed and found.files.first() is some(first) {
     result.first()?.name == first.path.display()
   }
@@ -299,6 +312,7 @@ fn open_files(found: Found) -> List<io.File> {
 
     opened = io.open(file.path) catch e {
       Log.line("sweeps: {e}")
+      has_failed = true
       continue
     }
 
@@ -309,7 +323,7 @@ fn open_files(found: Found) -> List<io.File> {
 }
 
 // The block at this offset, from the first of the files in which it's an intact page.
-fn intact_block(files: [io.File], at: Size, run: RunId) -> List<u8>? {
+fn intact_block(files: [io.File], at: Size, run: RunId, edit has_failed: Bool) -> List<u8>? {
   claim before io.File.read_exact(_, offset, _) { offset == at }
   claim every contents: List<u8> {
     if io.File.read_exact never failed
@@ -324,6 +338,7 @@ fn intact_block(files: [io.File], at: Size, run: RunId) -> List<u8>? {
   for file in files {
     block = file.read_exact(at, block_size) catch e {
       Log.line("sweeps: {e}, at byte {at}")
+      has_failed = true
       continue
     }
 

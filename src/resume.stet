@@ -92,7 +92,7 @@ fn no_piece() -> Refusal {
 fn scanner_after(run: Run, branches: Versions, after: Size, time_limit: Duration) -> Scanner {
   for found in run.pieces {
     for file in found.files {
-      if file.fault is some(message) and may_hide_lines(branches.main, found, file) {
+      if file.fault is some(message) and may_hide_lines(branches, found, file) {
         fail Unreadable { message }
       }
     }
@@ -113,14 +113,18 @@ fn scanner_after(run: Run, branches: Versions, after: Size, time_limit: Duration
   scanner
 }
 
-// Whether a file whose labels can't be read may have more of the run than the piece's other files
-// do, as when they're old backups. A fresh piece would overrule those lines.
-fn may_hide_lines(run: Run, found: Found, file: PieceFile) -> Bool {
+// Whether a file whose labels can't all be read may have more of the run than those that were read
+// say, as when they're older or an old backup's. A fresh piece would overrule those lines.
+fn may_hide_lines(branches: Versions, found: Found, file: PieceFile) -> Bool {
   label = found.label else return true
-  if label.is_last or run.last_label()?.id != found.id { return false }
+
+  // Where the run branches, any label may decide which branch reads back.
+  if file.has_read_error and not branches.asides.is_empty() { return true }
+  if label.is_last or branches.main.last_label()?.id != found.id { return false }
 
   // A file that couldn't even be opened has no size.
   if file.size == 0 { return true }
+  if file.has_read_error { return found.longest_size() > label.length }
   file.size > label.length
     and found.files.all(other => other.label is none or other.size < file.size)
 }

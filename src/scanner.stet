@@ -10,7 +10,7 @@ import ./survey { Found, Run }
 // How much is read at once, within one time limit.
 const stretch_size = 1 << 20
 
-pub data Unreadable { message: LogLine }
+pub data Unreadable { message: LogLine, is_read_error: Bool = false }
 
 // A piece that has the stream from its label's start up to `limit`.
 pub data Span { found: Found, label: Label, limit: Size }
@@ -18,9 +18,10 @@ pub data Span { found: Found, label: Label, limit: Size }
 pub type Scanner {
   pub readonly spans: List<Span>,
   time_limit: Duration,
+  is_strict: Bool,  // it fails at any read error, and doesn't try again or try another copy
   pub readonly position: Size = 0,  // how far into the stream it has got
-  ahead: List<u8> = [],             // what has been read beyond that
-  index: Size = 0,                  // the span that it last read from
+  ahead: List<u8> = [],  // what has been read beyond that
+  index: Size = 0,  // the span that it last read from
   next_page_at: Size = first_page_at,
 }
 
@@ -36,7 +37,7 @@ spec fn is_part_of(bytes: [u8], stream: [u8], at: Int) -> Bool {
 }
 
 // Fails unless the run's pieces follow on from each other.
-pub fn Scanner.new(run: Run, time_limit: Duration) -> Scanner {
+pub fn Scanner.new(run: Run, time_limit: Duration, is_strict: Bool = false) -> Scanner {
   // It goes just as far as a reader does.
   claim if succeeds { result.end() == (run.last_label()?.end else 0) }
 
@@ -55,7 +56,7 @@ pub fn Scanner.new(run: Run, time_limit: Duration) -> Scanner {
     if limit > end { spans.push(Span { found, label, limit }) }
   }
 
-  Scanner { spans, time_limit }
+  Scanner { spans, time_limit, is_strict }
 }
 
 // How many bytes the run holds.
@@ -119,7 +120,7 @@ pub fn Scanner.includes(edit self, span: Span, from: Size) -> Bool {
   require span.label.start <= from < span.limit
 
   if span.limit > @end() { return false }
-  var other = Scanner { spans: [span], time_limit: @time_limit }
+  var other = Scanner { spans: [span], time_limit: @time_limit, is_strict: @is_strict }
   other.go_to(from)
   @go_to(from)
   while other.position < span.limit {
@@ -170,9 +171,10 @@ fn Scanner.read_ahead(edit self) {
     if file.made_before is not none { continue }
     stretch = tasks.limit_waits(
       @time_limit,
-      () => read_file(file.path, span, @position, @next_page_at),
+      () => read_file(file.path, span, @position, @next_page_at, @is_strict),
     ) catch e {
-      problem = Unreadable { message: "{e}" }
+      problem = Unreadable { message: "{e}", is_read_error: true }
+      if @is_strict { break }
       continue
     }
 
@@ -188,16 +190,16 @@ fn Scanner.read_ahead(edit self) {
 
 data Stretch { bytes: List<u8>, next_page_at: Size }
 
-fn read_file(path: Path, span: Span, from: Size, at: Size) -> Stretch {
+fn read_file(path: Path, span: Span, from: Size, at: Size, is_strict: Bool) -> Stretch {
   claim every stream: List<u8> {
     if succeeds and has_read_only(stream) { is_part_of(result.bytes, stream, from) }
   }
 
-  disk.on_path(path, () => read_stretch(io.open(path), span, from, at))
+  disk.on_path(path, () => read_stretch(io.open(path), span, from, at, is_strict))
 }
 
 // Reads on from offset `from` of the stream, whose page is at `at`. It stops short at damage.
-fn read_stretch(file: io.File, span: Span, from: Size, at: Size) -> Stretch {
+fn read_stretch(file: io.File, span: Span, from: Size, at: Size, is_strict: Bool) -> Stretch {
   claim every stream: List<u8> {
     if succeeds and has_read_only(stream) { is_part_of(result.bytes, stream, from) }
   }
@@ -207,7 +209,7 @@ fn read_stretch(file: io.File, span: Span, from: Size, at: Size) -> Stretch {
       and from + bytes.size < span.limit
       and next_page_at < span.label.length {
     found = file.read_exact(next_page_at, block_size) catch e {
-      if bytes.is_empty() { fail e }
+      if bytes.is_empty() or is_strict { fail e }
       break
     }
 

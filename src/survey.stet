@@ -13,7 +13,8 @@ pub data PieceFile {
   label: Label? = none,
   intact_labels: Int = 0,
   older_end: Size = 0,     // how far into the stream the older of those goes
-  fault: LogLine? = none,  // why it has no label, if it should have one
+  fault: LogLine? = none,  // the error in reading it, or why it has no label if it should have one
+  has_read_error: Bool = false,
 }
 
 // A piece may be in several files, if it has been backed up or rescued from a failing disk, or its
@@ -162,8 +163,11 @@ fn files_in(folder: Path) -> List<PieceFile> {
 }
 
 fn PieceFile.inspect(edit self) {
+  claim if io.File.read_exact failed _ { @has_read_error and @fault is not none }
+
   @read_labels() catch e {
     @fault = "{e}"
+    @has_read_error = true
     return
   }
 
@@ -173,8 +177,11 @@ fn PieceFile.inspect(edit self) {
   }
 }
 
-// Takes the newer of the intact labels.
+// Takes the newer of the intact labels. It fails if either can't be read, since that may be the
+// newer, but still takes the other.
 fn PieceFile.read_labels(edit self) {
+  claim if succeeds { io.File.read_exact never failed }
+
   file = io.open(@path)
 
   // A live writer adds labels, then pages, then a label for those. So whether there should be a
@@ -193,8 +200,8 @@ fn PieceFile.read_labels(edit self) {
     @intact_labels += 1
   }
 
-  if @label is none and failure is some(e) { fail e }
   if @label is not none { @size = file.size() }
+  if failure is some(e) { fail e }
 }
 
 // How far into the stream a piece is trusted. A label whose own flush failed may claim more than

@@ -6,7 +6,7 @@ import ./doubt { Doubt, Writer }
 import ./replay
 import ./run_lock
 import ./scanner { Scanner, Span, Unreadable }
-import ./survey { Found, PieceFile, Run }
+import ./survey { Found, PieceFile, Run, Survey }
 import ./versions { Versions }
 
 // A piece's label, and what was known of its writer just after that was read.
@@ -27,19 +27,36 @@ pub fn run(folders: [Path]) -> u8 {
   claim never uses cut.shorten except [Trimmer.trim_piece]
 
   // A writer that's gone may have stored more just before it went, so the cuts go by a second look.
-  sightings = look_for_writers(folders)
+  (sightings, earlier_errors) = look_for_writers(folders)
   found = survey.of(folders)
   var trimmer = Trimmer { sightings, is_all_listed: found.folder_faults.is_empty() }
-  for fault in found.folder_faults { trimmer.complain(fault) }
+  var named = Set<Text>()
+  for error in earlier_errors + errors_in(found) {
+    if named.add("{error}") { trimmer.complain(error) }
+  }
+
   for stored in found.runs { trimmer.trim_run(stored) }
 
   io.write_stdout("freed {trimmer.freed} bytes\n") catch e { return io.report(3, "sweeps: {e}") }
   if trimmer.has_failed { 3 } else { 0 }
 }
 
-fn look_for_writers(folders: [Path]) -> Map<PieceId, Sighting> {
+fn errors_in(found: Survey) -> List<LogLine> {
+  var errors = copy found.folder_faults
+  for stored in found.runs {
+    for file in stored.pieces.flat_map(each => each.files) {
+      if file.has_read_error and file.fault is some(fault) { errors.push(fault) }
+    }
+  }
+
+  errors
+}
+
+// Also returns the errors that it met.
+fn look_for_writers(folders: [Path]) -> (Map<PieceId, Sighting>, List<LogLine>) {
   var sightings = Map<PieceId, Sighting>()
-  for stored in survey.of(folders).runs {
+  seen = survey.of(folders)
+  for stored in seen.runs {
     by_locks = writer_by_locks(stored, folders) catch _ { Writer.unknown }
     for found in stored.pieces {
       writer: Writer = (if is_open(found) { :at_work } else { by_locks }) catch _ {
@@ -50,7 +67,7 @@ fn look_for_writers(folders: [Path]) -> Map<PieceId, Sighting> {
     }
   }
 
-  sightings
+  (sightings, errors_in(seen))
 }
 
 fn writer_by_locks(stored: Run, folders: [Path]) -> Writer {
@@ -105,9 +122,6 @@ fn Trimmer.trim_piece(edit self, stored: Run, branches: Versions, index: Size) {
   trusted_length = replay.trusted_length_of(found, limit)
   for file in found.files {
     if file.made_before is not none { continue }
-
-    // A file that couldn't even be opened has no size.
-    if file.size == 0 and file.fault is some(fault) { @complain(fault) }
     length = trusted_length else {
       @complain(left(file, "it can't be read"))
       continue
@@ -161,7 +175,7 @@ fn read_through(stored: Run) -> Scanner {
     }
   }
 
-  var scanner = Scanner.new(stored, forever)
+  var scanner = Scanner.new(stored, forever, is_strict: true)
   _ = scanner.skip_lines(Int.max_value())
   scanner
 }

@@ -81,14 +81,19 @@ pub fn Versions.check(self, time_limit: Duration) fails Unreadable {
   namesakes = @namesakes()
   if rivals.is_empty() and namesakes.is_empty() { return }
 
-  var stored = Scanner.new(@main, time_limit)
+  var stored = Scanner.new(@main, time_limit, is_strict: true)
   for rival in rivals {
     if not stored.includes(rival.span, rival.from) { fail two_versions(rival.span.found) }
   }
 
   // One that's damaged is taken for a backup.
   for span in namesakes {
-    is_same = stored.includes(span, span.label.start) catch _ { continue }
+    is_same = stored.includes(
+      span, span.label.start,
+    ) catch Unreadable { is_read_error: false, .. } {
+      continue
+    }
+
     if not is_same { fail two_versions(span.found) }
   }
 }
