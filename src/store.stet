@@ -230,7 +230,7 @@ pub fn Store.put(edit self, batch: Batch, is_last: Bool) fails GaveUp {
 // Goes on after patience has run out, which it then never does again. Returns when the next try is
 // due.
 pub fn Store.keep_trying(edit self) fails GaveUp {
-  claim @is_persistent() and not fails :out_of_patience
+  claim @is_persistent() and (succeeds or fails :canceled)
   claim @is_resumed() == old @is_resumed()
 
   pause = @history.keep_trying()

@@ -14,35 +14,37 @@ pub data Versions {
   trusted_ends: List<Size>,     // how far into the stream each of the run's pieces is trusted
 }
 
-pub fn of(run: Run) -> Versions {
-  parents = List.filled_by(run.pieces.size, index => parent_of(run, index))
+// Whether the later piece carries on from this one, and isn't from a resume that began with it.
+// Only such a piece can say that this one's last batch wasn't acknowledged.
+spec fn overrules(run: Run, later: Size, earlier: Size) -> Bool {
+  earlier < later < run.pieces.size
+    and run.pieces[later].label is some(next)
+    and not (next.stint.follows <= run.pieces[earlier].id.number < next.stint.first)
+}
 
-  // A writer that left a piece says where it ends, by where it began the next. A resume says only
-  // how much of it that one saw.
-  var own_ends: List<Size?> = run.pieces.map(found => found.label.map(_ => acknowledged_end(found)))
-  var trusted_ends: List<Size> = List.filled(run.pieces.size, 0)
+pub fn of(run: Run) -> Versions {
+  claim result.trusted_ends.size == run.pieces.size
+
+  // Lines that may have been acknowledged stay trusted, even if a resume never saw them.
+  claim every index, found in run.pieces {
+    found.label is none
+      or result.trusted_ends[index] >= acknowledged_end(found)
+      or any later in 0..run.pieces.size { overrules(run, later, index) }
+  }
+
+  own_ends = own_ends_of(run)
+  limits = main_limits(run, own_ends)
+  var trusted_ends: List<Size> =
+    List.filled_by(run.pieces.size, index => max(own_ends[index] else 0, limits[index] else 0))
+
+  // A piece is also trusted as far as any other carries on from it.
   for index, found in run.pieces {
-    (some(label), some(parent)) = (found.label, parents[index]) else continue
+    invariant trusted_ends.size == run.pieces.size
+    invariant every at, end in own_ends { trusted_ends[at] >= (end else 0) }
+
+    (some(label), some(parent)) = (found.label, parent_of(run, index)) else continue
     earlier = run.pieces[parent].label else panic("a parent has a label")
     trusted_ends[parent] = max(trusted_ends[parent], min(earlier.end, label.start))
-    if earlier.id.number != label.stint.follows { own_ends[parent] = none }
-  }
-
-  // The main version ends in the piece that may have been acknowledged furthest, or the latest.
-  var last: Size? = none, furthest: Size = 0
-  for index, own_end in own_ends {
-    end = own_end else continue
-    trusted_ends[index] = max(trusted_ends[index], end)
-    if end >= furthest { (last, furthest) = (index, end) }
-  }
-
-  var limits: List<Size?> = List.filled(run.pieces.size, none)
-  var next = last, next_start: Size? = none
-  while next is some(index) and run.pieces[index].label is some(label) {
-    limit = min(label.end, next_start else label.end)
-    limits[index] = limit
-    trusted_ends[index] = max(trusted_ends[index], limit)
-    (next, next_start) = (parents[index], label.start)
   }
 
   var main = Run { id: run.id, pieces: [] }, asides = Map<PieceId, Aside>()
@@ -55,6 +57,49 @@ pub fn of(run: Run) -> Versions {
   }
 
   Versions { main, asides, trusted_ends }
+}
+
+// For each writer's last piece, how far it may have been acknowledged. The others end where that
+// writer began its next, but a resume says only how much of a piece it saw.
+fn own_ends_of(run: Run) -> List<Size?> {
+  claim result.size == run.pieces.size
+  claim every index, found in run.pieces {
+    found.label is none
+      or result[index] == acknowledged_end(found)
+      or any later in 0..run.pieces.size { overrules(run, later, index) }
+  }
+
+  var ends: List<Size?> = run.pieces.map(found => found.label.map(_ => acknowledged_end(found)))
+  for index, found in run.pieces {
+    invariant ends.size == run.pieces.size
+    invariant every at, each in run.pieces {
+      each.label is none
+        or ends[at] == acknowledged_end(each)
+        or any later in 0..run.pieces.size { overrules(run, later, at) }
+    }
+
+    (some(label), some(parent)) = (found.label, parent_of(run, index)) else continue
+    if run.pieces[parent].id.number != label.stint.follows {
+      prove overrules(run, index, parent)
+      ends[parent] = none
+    }
+  }
+
+  ends
+}
+
+// How far each piece of the main version reads back. That version ends in the piece that may have
+// been acknowledged furthest, or in the latest of those.
+fn main_limits(run: Run, own_ends: [Size?]) -> List<Size?> {
+  var limits: List<Size?> = List.filled(run.pieces.size, none)
+  furthest = own_ends.filter_map(end => end).max() else return limits
+  var next = own_ends.find_last_where(end => end == furthest), next_start: Size? = none
+  while next is some(index) and run.pieces[index].label is some(label) {
+    limits[index] = min(label.end, next_start else label.end)
+    (next, next_start) = (parent_of(run, index), label.start)
+  }
+
+  limits
 }
 
 // The piece that this one carries on from: its writer's last, or the last that its writer found.

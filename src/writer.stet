@@ -100,11 +100,25 @@ fn Writer.has_only_copy(self) -> Bool {
   @has_failed_to_hand_back and @intake.backlog.held_lines() > 0
 }
 
-// Goes on with the run, in silence and with no end to its patience.
+// Goes on with the run, in silence and with no end to its patience. If another writer has taken the
+// run over, it goes on with a new one.
 fn Writer.keep_trying(edit self, linger: Duration, signals: SignalQueue) {
+  spec cant_mismatch = (old @mismatch) is none and not old @store.is_resumed()
+  claim @has_lost_acks and @has_failed_to_hand_back == old @has_failed_to_hand_back
+  claim if succeeds { @is_done() }
+  claim if cant_mismatch { @mismatch is none }
+  claim if fails {
+    Store.put failed :canceled
+      or Store.compare failed :canceled
+      or Store.keep_trying failed :canceled
+  }
+
   @has_lost_acks = true
   @intake.catch_up(signals)
   loop {
+    invariant @has_lost_acks and @has_failed_to_hand_back == old @has_failed_to_hand_back
+    invariant if cant_mismatch { @mismatch is none and not @store.is_resumed() }
+
     @intake.during(signals, () => @store.keep_trying())
     @record(linger, signals) catch :taken_over {
       @start_new_run()
@@ -144,10 +158,15 @@ fn Writer.record(edit self, linger: Duration, signals: SignalQueue) {
   proved require @is_up_to_date()
   claim if succeeds { @is_up_to_date() and @is_done() }
   claim if fails :canceled { Store.put failed :canceled or Store.compare failed :canceled }
-  claim if (old @mismatch) is none and not old @store.is_resumed() { @mismatch is none }
+  claim if old @has_lost_acks { @has_lost_acks }
+  claim if (old @mismatch) is none and not old @store.is_resumed() {
+    @mismatch is none and not @store.is_resumed()
+  }
+
   claim if old @store.is_persistent() { never fails :out_of_patience }
 
   loop {
+    invariant if old @has_lost_acks { @has_lost_acks }
     invariant if (old @mismatch) is none and not old @store.is_resumed() {
       @mismatch is none and not @store.is_resumed()
     }
@@ -183,6 +202,7 @@ type Committed = last | more_to_come
 fn Writer.commit(edit self, signals: SignalQueue) -> Committed {
   proved require @is_up_to_date()
   claim @is_up_to_date() and @store.is_resumed() == old @store.is_resumed()
+  claim if old @has_lost_acks { @has_lost_acks }
   claim if succeeds and result is :last { @is_done() }
 
   // Memory is released, and lines are acknowledged, only once their batch is durable.
