@@ -27,10 +27,14 @@ pub data PieceId { run: RunId, number: Size }
 // tried its own piece number `made_before`.
 pub data LabelCopyId { piece: PieceId, made_before: Size }
 
-// One writer's time on a run. Its pieces are numbered from `first`, and it carried on from piece
-// number `follows`, or 0 if there was none. So it knew nothing of any lines in the pieces between.
-// Builds that didn't record this left both as 0.
-pub data Stint { first: Size = 0, follows: Size = 0 }
+// One writer's time on a run, and what it found there. It knew nothing of any lines in the pieces
+// between `follows` and `first`. Builds that didn't record this left it all as 0.
+pub data Stint {
+  first: Size = 0,    // the number of its first piece, which also stands for the writer
+  follows: Size = 0,  // the number of the piece that it carried on from
+  start: Size = 0,    // how much of the stream the run held
+  author: Size = 0,   // the writer that had stored the last of that
+}
 
 // Says how much of a piece can be trusted. All the input of a run is its *stream*.
 pub data Label {
@@ -59,6 +63,8 @@ pub fn Label.block(self) -> List<u8> {
   block[52] = if @is_last { 1 } else { 0 }
   block.store_le64(53, u64(@stint.first))
   block.store_le64(61, u64(@stint.follows))
+  block.store_le64(69, u64(@stint.start))
+  block.store_le64(77, u64(@stint.author))
   block.store_le32(0, checksum(block, @id.run))
   block
 }
@@ -74,7 +80,12 @@ pub fn read_label(block: [u8], id: PieceId) -> Label? {
     end: try size_at(block, 36),
     length: try size_at(block, 44),
     is_last: block[52] == 1,
-    stint: Stint { first: try size_at(block, 53), follows: try size_at(block, 61) },
+    stint: Stint {
+      first: try size_at(block, 53),
+      follows: try size_at(block, 61),
+      start: try size_at(block, 69),
+      author: try size_at(block, 77),
+    },
   }
 }
 

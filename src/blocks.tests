@@ -23,8 +23,9 @@ test "the layout is fixed" {
   expect codec.hex(label.block()[..53])
     == "244da73453574c3100505c18a3010000efbe00000200000000000000"
       + "10000000000000002000000000000000003000000000000001"
-  expect codec.hex(Label { ..label, stint: Stint { first: 2, follows: 1 } }.block()[53..69])
-    == "02000000000000000100000000000000"
+  stint = Stint { first: 3, follows: 2, start: 16, author: 1 }
+  expect codec.hex(Label { ..label, stint }.block()[53..85])
+    == "0300000000000000020000000000000010000000000000000100000000000000"
   expect codec.hex(sample_page()[..23]) == "76eb9371535750311000000000000000040001312e350a"
 }
 

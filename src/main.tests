@@ -2300,3 +2300,36 @@ test "whichever call fails, a reader says so or gives every line, and a resume d
     panic("the command never got past its failure")
   })
 }
+
+test "overruled lines don't stand in for another writer's, when that one's folder is left out" {
+  with_tool(() => {
+    // Line 1 is overruled in b, where a resume stores another of the same length.
+    _ = run_command("write a b --patience 0s --inject flush:3-", input: "1\n")
+    if each(true, false) {
+      _ = run_command(
+        "write b a --memory 2 --resume last --after 0 --inject write:2:full",
+        input: "2\n3\n",
+      )
+    } else {
+      _ = run_command("write b a --resume last --after 0", input: "2\n")
+      _ = run_command("write b a --resume last --after 1 --inject write:1:full", input: "3\n")
+    }
+
+    expect run_command("read a b").stdout == "2\n3\n"
+    result = run_command("read a")
+    expect result.exit_code == 3 and result.stderr.contains("missing")
+    expect_refusal("a --resume last --after 0", 3, "missing")
+  })
+}
+
+test "the same writer's do, and a resume that carries on from them reads back from all the folders" {
+  with_tool(() => {
+    // Line 1 is rewritten in b, and line 2 then fails in both.
+    faults = "--inject flush:3:full --inject write:3:full --inject flush:7- --inject create:4-"
+    _ = run_command("write a b --memory 2 --patience 1s {faults}", input: "1\n2\n")
+    expect pieces_in("a").size == 2
+    expect run_command("write a --resume last --after 0", input: "1\n3\n").stdout == "ack 2\n"
+    result = run_command("read a b")
+    expect result.exit_code != 3 and result.stdout == "1\n3\n"
+  })
+}

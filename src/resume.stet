@@ -59,12 +59,18 @@ pub fn take_over(folders: [Path], wanted: Wanted, after: Size, time_limit: Durat
     run = survey.of_run(folders, id, time_limit) else fail no_piece()
     branches = versions.of(run)
     scanner = scanner_after(run, branches, after, time_limit)
-    follows = branches.main.last_label()?.id.number else 0
+    stint = Stint {
+      first: first_number(highest_number(run), Clock.now()),
+      follows: branches.main.last_label()?.id.number else 0,
+      start: scanner.end(),
+      author: scanner.spans.last()?.label.stint.first else 0,
+    }
+
     Resumed {
       lock,
       scanner,
       lines_before: after,
-      stint: Stint { first: first_number(highest_number(run), Clock.now()), follows },
+      stint,
       doubtful_labels: doubtful_labels(run, branches.main, scanner),
     }
   } catch e {

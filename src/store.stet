@@ -12,7 +12,7 @@ import ./resume { Resumed }
 import ./run_lock { RunLock }
 import ./scanner { Scanner }
 
-const first_stint = Stint { first: 1, follows: 0 }
+const first_stint = Stint { first: 1 }
 
 pub data Options {
   patience: Duration,    // how long an outage may last

@@ -119,9 +119,11 @@ pub fn acknowledged_end(found: Found) -> Size {
 // pieces it had seen, and may have used a number that's also used in a folder that it went without.
 pub fn may_be_old_resume(label: Label) -> Bool { label.stint.first == 0 and label.id.number > 1 }
 
-// Fails unless the main version has every line that may have been acknowledged. It reads no page of
-// a run that has only the one version, unless an earlier build's piece is in several files.
+// Fails unless the main version fits together, and has every line that may have been
+// acknowledged. It reads no page of a run that has only the one version, unless an earlier build's
+// piece is in several files.
 pub fn Versions.check(self, time_limit: Duration) fails Unreadable {
+  check_joins(@main)
   rivals = @asides.values().filter(aside => aside.from < aside.span.limit)
   namesakes = @namesakes()
   if rivals.is_empty() and namesakes.is_empty() { return }
@@ -140,6 +142,22 @@ pub fn Versions.check(self, time_limit: Duration) fails Unreadable {
     }
 
     if not is_same { fail two_versions(span.found) }
+  }
+}
+
+// If the piece before a resumed writer's is in a folder that wasn't given, other lines that it
+// overruled may happen to fill its place, and leave no gap.
+fn check_joins(main: Run) {
+  var writer: Size = 0, author: Size = 0, end: Size = 0
+  for index, found in main.pieces {
+    label = found.label else continue
+    is_join = label.stint.first > writer and label.start == end
+    if is_join and (label.stint.start, label.stint.author) != (end, author) {
+      fail Unreadable { message: "run {main.id.name()} is missing a piece before byte {end}" }
+    }
+
+    (writer, end) = (label.stint.first, main.limit_of(index, label))
+    if end > label.start { author = writer }
   }
 }
 
