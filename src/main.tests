@@ -1974,7 +1974,7 @@ fn Visit.play(self, writer: Int) -> Text {
   lines = held + List.filled_by(6, i => "{author}.{held.size + i}\n")
   after = held.size - Int(@turn.after) % (held.size + 1)
   input = lines[after..].first_items(Int(@turn.lines % 7)).join("")
-  is_new = ["a", "b", "c"].all(folder => pieces_in(folder).is_empty())
+  is_new = all_files().all((path, _) => path.ends_with("/notes"))
   options = if is_new { "" } else { "--resume last --after {after}" }
   lines[..acknowledged(@turn.play_in(@folders, options, input))].join("")
 }
