@@ -1,34 +1,36 @@
 # Notes
 
 ## Open questions about the spec
-- **May `trim` take it that it has been given all of a run's folders?** If a label's flush was lost
-  and the run was resumed in another folder, only that folder shows that the pages were
-  acknowledged. In their own, they look just like a failed try. Here `trim` cuts them unless there's
-  a sign that a folder is missing, so rules 3 and 10 depend on its being given every folder,
-  mounted. They also depend on every resume's having been given them all, which `trim` can often but
-  not always tell. The other choice is never to cut a run's last piece or pages that a label covers,
-  which leaves a batch or two for each writer that gave up.
+- **May `trim` hold up a resume?** Rule 15 has one exception: a resume that goes without a folder,
+  and starts while a `trim` is running, can come to rely on overruled pages that the `trim` has
+  already decided to cut. Ruling that out needs a lock that the resume waits for. Here a resume
+  never waits, and README.md says not to do both at once.
 
 ## Rules that must always hold
 1. A later successful flush never vouches for bytes that a failed one covered. This is about what's
    in the files, and not the names of folders.
 2. A measurement is acknowledged only once it's durably stored.
-3. Every acknowledged measurement reads back exactly once, in order.
+3. Every acknowledged measurement reads back exactly once, in order, unless its run has two versions
+   (rule 14).
 4. When the memory allowance fills, intake pauses. No unconfirmed measurement is discarded.
-5. The writer doesn't give up while there's a folder that it hasn't tried.
+5. The writer doesn't give up on storage while there's a folder that it hasn't tried.
 6. An incomplete sweep is never passed off as complete, nor part of a line as a measurement.
 7. Short of a kill or a second signal, the writer never exits holding a whole line that it has
    neither stored nor handed back.
 8. If a power cut leaves both of a piece's labels intact, damage to either one loses no acknowledged
    line.
-9. Resuming never removes, changes or repeats a line that the run held durably, however the new
-   writer ends. It changes no existing piece.
+9. Resuming never removes, changes or repeats a line that the run held durably in the folders given,
+   however the new writer ends. It changes no existing piece.
 10. Once a resumed writer prints `ack N`, the run's first N lines survive a power cut and damage to
     one label. That includes lines that read back only through a label whose flush failed or never
     came.
-11. A run never has two writers at once.
+11. A run never has two writers at once, within the limits in README.md. A writer whose folder was
+    replaced stores nothing more in a run that has been resumed there.
 12. The number that `trim` prints is exactly how much shorter the files became.
 13. `trim` only ever shortens a file. `write`, `read` and `report` never do.
+14. No resume hides an acknowledged line from a `read` of all the folders without a warning.
+15. `trim` never destroys an acknowledged line, unless both it and a resume went without a folder.
+16. A read error never makes a resume drop a stored line.
 
 ## Other rules
 - The input is lines: `begin NAME`, a line for each measurement, and `end`. A sweep is incomplete if
@@ -42,8 +44,17 @@
 - Any run whose writer is gone can be resumed. Resent lines are compared with the stored ones, byte
   for byte, and later ones extend the run. Line numbers count from the run's first line.
 - A resume is refused before it reads or stores anything. A folder that isn't there gives exit code
-  2, as in a new run. If the labels of the run's last piece can't be read, and it may be newer than
-  its backups, that gives 3.
+  2, as in a new run. If a label of the run's last piece can't be read, and the piece has pages that
+  the labels which were read don't cover, that gives 3. Where a resume has gone without a folder, so
+  does any label that can't be read.
+- A resumed writer numbers its pieces from the time, in microseconds, or from a random number beyond
+  the run's highest if the clock is behind that.
+- Lines count as possibly acknowledged if every intact label of some file covers them, and their
+  writer didn't begin another piece before them. So do the lines that any resume carried on from.
+- Lines that only a first label covers stop reading back once a resume without their folder has made
+  a piece, even an empty one.
+- A writer that finds its run taken over gives up at once, whatever its patience. If it can't hand
+  its lines back, they become a new run.
 - A writer that gives up before it has made a piece prints `--resume RUN --after 0` all the same,
   and adds that the lines go to a new run if that's refused.
 - If the stored lines stop being readable while resent ones are compared with them, the writer tries
@@ -57,9 +68,9 @@
 - A resumed writer prints no `ack` until it has taken a whole line that matches or extends the run.
 - `lines stored`, in a report, counts the run's lines that read back.
 - A writer keeps each folder that it has used open until it exits, to hold a lock on its run there,
-  so that disk can't be unmounted meanwhile. A resumed writer does so with all of its folders. Where
-  it may not read the folder, or the system has no locks, a new run goes on without, and a resume is
-  refused.
+  so that disk can't be unmounted meanwhile. A resumed writer does so with all of its folders, and
+  so does any writer once a folder has gone or been replaced. Where it may not read the folder, or
+  the system has no locks, a new run goes on without, and a resume is refused.
 - Making a folder and the path to it durable is the operator's job, and the limits in package.stet
   aren't to be widened for it. The writer flushes only the last name in the path that it's given. If
   that fails, it flushes it again before it uses the folder, and believes the second answer. Where
@@ -74,7 +85,8 @@
   only if the later writer could list a folder with a piece of the earlier run.
 - The writer doesn't make folders. It starts even if one is there but can't be read.
 - If the piece in use, or its folder, is moved or replaced, the folder counts as gone, and the next
-  batch goes into a fresh piece. To read the earlier lines, name the place that they went to as well.
+  batch goes into a fresh piece. To read the earlier lines, name the place that they went to as
+  well.
 - After changing folders, the writer stays in the new one until that fails.
 - Doubtful bytes and abandoned pieces are left on the disk until `trim` is run, so each failed try
   may use up a batch's worth of space.
@@ -95,8 +107,12 @@
   follows as another sweep.
 - If the reader is given several copies of a piece, it goes by the newest label that they have, and
   takes each page from any copy in which it's intact.
+- A read error on a label gives exit code 3, even if the other label is intact. One on a page that
+  another copy makes up for is only named, unless two versions were being compared.
 - The reader can't notice a run that lies wholly in a folder that it wasn't given. It ignores files
   that aren't named as pieces are.
+- `report` lists a run's pieces that don't read back, or are trusted further than they do, after the
+  others. It quotes a path only if that has more than letters, digits and `-_.:/`.
 - The line numbers that the reader gives for a sweep are those of a plain `read`'s output.
 - Rules 3 and 10 outrank cutting to the length that `report` gives. The pieces that `trim` leaves
   for that reason, or so that the run can still be resumed, are those in README.md.

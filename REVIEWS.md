@@ -1,5 +1,7 @@
 # Reviews
 
+Bugs 1, 2, 4, 5 and 7 below have since been mended. Bugs 3, 6, 8 and 9 are still open.
+
 ## 2027-01-09, after `trim` was added
 I read all of the program, and tried the built one on real files with:
 - odd names and text, the edge of each option, closed or full output, a file size limit, `nohup`,
