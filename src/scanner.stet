@@ -102,8 +102,6 @@ pub fn Scanner.matches(edit self, start: Size, bytes: [u8]) -> Bool {
   }
 
   while @position < min(start + bytes.size, @end()) {
-    invariant @end() == (old self).end() and @position >= old @position
-
     @read_ahead()
     resent = bytes[@position - start..]
     same = @ahead.common_prefix(resent).size

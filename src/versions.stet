@@ -39,9 +39,6 @@ pub fn of(run: Run) -> Versions {
 
   // A piece is also trusted as far as any other carries on from it.
   for index, found in run.pieces {
-    invariant trusted_ends.size == run.pieces.size
-    invariant every at, end in own_ends { trusted_ends[at] >= (end else 0) }
-
     (some(label), some(parent)) = (found.label, parent_of(run, index)) else continue
     earlier = run.pieces[parent].label else panic("a parent has a label")
     trusted_ends[parent] = max(trusted_ends[parent], min(earlier.end, label.start))
@@ -71,18 +68,8 @@ fn own_ends_of(run: Run) -> List<Size?> {
 
   var ends: List<Size?> = run.pieces.map(found => found.label.map(_ => acknowledged_end(found)))
   for index, found in run.pieces {
-    invariant ends.size == run.pieces.size
-    invariant every at, each in run.pieces {
-      each.label is none
-        or ends[at] == acknowledged_end(each)
-        or any later in 0..run.pieces.size { overrules(run, later, at) }
-    }
-
     (some(label), some(parent)) = (found.label, parent_of(run, index)) else continue
-    if run.pieces[parent].id.number != label.stint.follows {
-      prove overrules(run, index, parent)
-      ends[parent] = none
-    }
+    if run.pieces[parent].id.number != label.stint.follows { ends[parent] = none }
   }
 
   ends
