@@ -14,9 +14,9 @@ pub data Versions {
   trusted_ends: List<Size>,     // how far into the stream each of the run's pieces is trusted
 }
 
-// Whether the later piece carries on from this one, and isn't from a resume that began with it.
-// Only such a piece can say that this one's last batch wasn't acknowledged.
-spec fn overrules(run: Run, later: Size, earlier: Size) -> Bool {
+// Only a later piece can say that this one's last batch wasn't acknowledged, and not if it's from a
+// resume that began with this one or skipped it.
+spec fn may_overrule(run: Run, later: Size, earlier: Size) -> Bool {
   earlier < later < run.pieces.size
     and run.pieces[later].label is some(next)
     and not (next.stint.follows <= run.pieces[earlier].id.number < next.stint.first)
@@ -29,7 +29,7 @@ pub fn of(run: Run) -> Versions {
   claim every index, found in run.pieces {
     found.label is none
       or result.trusted_ends[index] >= acknowledged_end(found)
-      or any later in 0..run.pieces.size { overrules(run, later, index) }
+      or any later in 0..run.pieces.size { may_overrule(run, later, index) }
   }
 
   own_ends = own_ends_of(run)
@@ -63,7 +63,7 @@ fn own_ends_of(run: Run) -> List<Size?> {
   claim every index, found in run.pieces {
     found.label is none
       or result[index] == acknowledged_end(found)
-      or any later in 0..run.pieces.size { overrules(run, later, index) }
+      or any later in 0..run.pieces.size { may_overrule(run, later, index) }
   }
 
   var ends: List<Size?> = run.pieces.map(found => found.label.map(_ => acknowledged_end(found)))
