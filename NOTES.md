@@ -1,11 +1,5 @@
 # Notes
 
-## Open questions about the spec
-- **May `trim` hold up a resume?** Rule 15 has one exception: a resume that goes without a folder,
-  and starts while a `trim` is running, can come to rely on overruled pages that the `trim` has
-  already decided to cut. Ruling that out needs a lock that the resume waits for. Here a resume
-  never waits, and README.md says not to do both at once.
-
 ## Rules that must always hold
 1. A later successful flush never vouches for bytes that a failed one covered. This is about what's
    in the files, and not the names of folders.
@@ -29,7 +23,9 @@
 12. The number that `trim` prints is exactly how much shorter the files became.
 13. `trim` only ever shortens a file. `write`, `read` and `report` never do.
 14. No resume hides an acknowledged line from a `read` of all the folders without a warning.
-15. `trim` never destroys an acknowledged line, unless both it and a resume went without a folder.
+15. `trim` never destroys an acknowledged line, with two exceptions. One is that both it and a
+    resume went without a folder. The other is that a resume without a folder started while `trim`
+    was running, since a resume never waits for `trim`.
 16. A read error never makes a resume drop a stored line.
 
 ## Other rules
