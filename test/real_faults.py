@@ -245,7 +245,10 @@ def make_large_input(line_size):
 
 
 def check_peak(folders, *options, exit_code, megabytes=64):
-    """README.md says that a writer takes about 20 MB more than its allowance."""
+    """On this input, 70 MiB from a file, a writer stays within 24 MiB of its allowance.
+
+    A longer one takes more: with the default allowance, 2 GB from a pipe took 89 to 138 MiB.
+    """
     with open("input", "rb") as source:
         null = subprocess.DEVNULL
         command = write_command(folders, "--memory", f"{megabytes}M", *options)
