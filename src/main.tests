@@ -1366,31 +1366,59 @@ test "whatever fails in a resume, the run keeps what it held, and can be resumed
 
 type Mishap = nothing | injected_error | failed_change | power_cut
 
-// One writer's turn at a run.
-data Turn { after: u8, lines: u8, memory: u8, is_b_first: Bool, mishap: Mishap, when: u8, seed: u8 }
-
-// Returns what it printed.
-fn Turn.play(self, options: Str, input: Str) -> Text {
-  @play_in(if @is_b_first { "b a" } else { "a b" }, options, input)
+// One writer's turn at a run. A test that generates these may leave some fields unused.
+data Turn {
+  folder_choice: u8,
+  after: u8,  // picks the line to resume after
+  lines: u8,  // picks how many to send
+  has_own_lines: Bool,
+  memory: u8,
+  is_clock_set_back: Bool,
+  mishap: Mishap,
+  when: u8,  // picks the step that the mishap comes at
+  seed: u8,
 }
 
-fn Turn.play_in(self, folders: Str, options: Str, input: Str) -> Text {
+const both_folders: List<Text> = ["a b", "b a"]
+
+fn Turn.folders(self, choices: [Text]) -> Text { choices[Int(@folder_choice) % choices.size] }
+
+// What it sends of these lines of the run.
+fn Turn.input(self, lines: [Text], after: Int) -> Text {
+  lines[after..].first_items(Int(@lines % 7)).join("")
+}
+
+// Starts the run, or resumes it after that line. Returns the last line that was acknowledged.
+fn Turn.play(self, folders: Str, lines: [Text], after: Int) -> Int {
+  move_clock(if @is_clock_set_back { -1h } else { 1s })
   when = Int(@when)
+  fault = if @mishap is :injected_error { "--inject flush:{1 + when % 8}-" } else { "" }
+  command =
+    "write {folders} --memory {4 + @memory % 12} --patience 0s {fault} {resume_after(after)}"
   main_host().edit_disk((edit disk) => {
     if @mishap is :failed_change { disk.failing_changes = [when % 32, Int(@seed % 8)] }
     if @mishap is :power_cut { disk.power_loss_after = when % 32 }
   })
 
-  fault = if @mishap is :injected_error { "--inject flush:{1 + when % 8}-" } else { "" }
-  command = "write {folders} --memory {4 + @memory % 12} --patience 0s {fault} {options}"
-  output = run_command(command, input: input).stdout
+  output = run_command(command, input: @input(lines, after)).stdout
   main_host().edit_disk((edit disk) => {
     disk.failing_changes = []
     if @mishap is :power_cut { disk.restart(Int(@seed)) }
     disk.power_loss_after = -1
   })
 
-  output
+  acknowledged(output)
+}
+
+// The options that carry the run on, or none if no writer has made a file yet.
+fn resume_after(line: Int) -> Text {
+  is_new = all_files().all((path, _) => path.ends_with("/notes"))
+  if is_new { "" } else { "--resume last --after {line}" }
+}
+
+// The lines that read back from these folders, each with its newline.
+fn lines_in(folders: Str) -> List<Text> {
+  run_command("read {folders}").stdout.lines().map(line => "{line}\n")
 }
 
 test "however each of its writers ends, a run keeps its lines, once each" (turns: [Turn; 4]) {
@@ -1399,26 +1427,24 @@ test "however each of its writers ends, a run keeps its lines, once each" (turns
     var acked = "", earlier = List<Text>()
     for writer, turn in turns {
       before = all_files()
-      held = run_command("read a b").stdout.lines().map(line => "{line}\n")
+      held = lines_in("a b")
       lines = held + List.filled_by(6, i => "{writer}.{i}\n")
       after = Int(turn.after) % (held.size + 1)
-      input = lines[after..].first_items(Int(turn.lines % 7)).join("")
-      is_new = pieces_in("a").is_empty() and pieces_in("b").is_empty()
-      output = turn.play(if is_new { "" } else { "--resume last --after {after}" }, input)
+      last_ack = turn.play(turn.folders(both_folders), lines, after)
 
       stored = run_command("read a b")
       expect stored.exit_code != 3
 
       // Until it stores something, a power cut may take away a piece that an earlier writer failed
       // to make, and so bring back the unacknowledged lines that it overruled.
-      may_go_back = turn.mishap is :power_cut and acknowledged(output) == 0
+      may_go_back = turn.mishap is :power_cut and last_ack == 0
       expect lines.join("").starts_with(stored.stdout)
         or (may_go_back and earlier.any(sent => sent.starts_with(stored.stdout)))
       earlier.push(lines.join(""))
-      if acknowledged(output) > acked.count("\n") { acked = lines[..acknowledged(output)].join("") }
+      if last_ack > acked.count("\n") { acked = lines[..last_ack].join("") }
       expect stored.stdout.starts_with(acked)
       if turn.mishap is :nothing {
-        expect stored.stdout.starts_with(lines[..after].join("") + input)
+        expect stored.stdout.starts_with(lines[..after].join("") + turn.input(lines, after))
       }
 
       if turn.mishap is not :power_cut {
@@ -1770,10 +1796,7 @@ test "a trim after each of a run's writers changes nothing that reads back, and 
     lines = List.filled_by(12, i => "{i}\n")
     var acked = 0
     for index, turn in turns {
-      is_new = pieces_in("a").is_empty() and pieces_in("b").is_empty()
-      input = lines[acked..].first_items(Int(turn.lines % 5)).join("")
-      output = turn.play(if is_new { "" } else { "--resume last --after {acked}" }, input)
-      acked = max(acked, acknowledged(output))
+      acked = max(acked, turn.play(turn.folders(both_folders), lines, acked))
 
       stored = run_command("read a b")
       untrusted = untrusted_bytes()
@@ -1793,9 +1816,7 @@ test "a trim after each of a run's writers changes nothing that reads back, and 
       expect after.exit_code != 3 and after.stdout.starts_with(lines[..acked].join(""))
     }
 
-    is_new = pieces_in("a").is_empty() and pieces_in("b").is_empty()
-    command = if is_new { "write a b" } else { "write a b --resume last --after 0" }
-    expect run_command(command, input: lines.join("")).stdout == "ack 12\n"
+    expect run_command("write a b {resume_after(0)}", input: lines.join("")).stdout == "ack 12\n"
     expect run_command("trim a b").exit_code == 0 and untrusted_bytes() == 0
     expect run_command("read a b").stdout == lines.join("")
   })
@@ -1936,66 +1957,56 @@ test "a resume from an old backup doesn't hide the lines that came after it" {
   })
 }
 
-// A writer that may go without some of the folders a, b and c, and may have lines of its own.
-data Visit { turn: Turn, folders: Text, has_own_lines: Bool, is_clock_set_back: Bool }
-
 const folder_choices: List<Text> = ["a b c", "c b a", "a", "b", "a b", "b a", "a c", "c a", "b c"]
 
 // Generated values lean toward 0, and would seldom have writers get in each other's way.
-fn drawn_visits(seed: Int) -> List<Visit> {
+fn drawn_turns(seed: Int) -> List<Turn> {
   var rng = random.new(seed)
   List.filled_by(5, _ => {
     bytes = List.filled_by(5, _ => u8(rng.below(256)))
-    turn = Turn {
+    Turn {
       after: if rng.below(2) == 0 { 0 } else { bytes[0] },
       lines: bytes[1],
       memory: bytes[2],
-      is_b_first: false,
       mishap: Mishap.all[rng.below(4)],
       when: bytes[3],
       seed: bytes[4],
-    }
-
-    Visit {
-      turn,
-      folders: folder_choices[rng.below(folder_choices.size)],
+      folder_choice: u8(rng.below(folder_choices.size)),
       has_own_lines: seed % 2 == 1 and rng.below(2) == 0,
       is_clock_set_back: rng.below(4) == 0,
     }
   })
 }
 
-// Starts the run, or resumes it. Returns the run's lines, as far as this writer acknowledged them.
-fn Visit.play(self, writer: Int) -> Text {
-  if writer == 0 { write_file("c/notes", "") }
-  move_clock(if @is_clock_set_back { -1h } else { 1s })
-  held = run_command("read {@folders}").stdout.lines().map(line => "{line}\n")
+// The run as a writer that has only these folders would have it, and the line to resume after.
+// Writers that have no lines of their own all send the same ones.
+fn Turn.plan(self, writer: Int, folders: Str) -> (List<Text>, Int) {
+  held = lines_in(folders)
   author = if @has_own_lines { writer + 1 } else { 0 }
   lines = held + List.filled_by(6, i => "{author}.{held.size + i}\n")
-  after = held.size - Int(@turn.after) % (held.size + 1)
-  input = lines[after..].first_items(Int(@turn.lines % 7)).join("")
-  is_new = all_files().all((path, _) => path.ends_with("/notes"))
-  options = if is_new { "" } else { "--resume last --after {after}" }
-  lines[..acknowledged(@turn.play_in(@folders, options, input))].join("")
+  (lines, held.size - Int(@after) % (held.size + 1))
 }
 
 test "whichever folders a run's writers go without, what they acknowledged reads back or is warned of" {
   set_time_limit(120s)
-  visits = drawn_visits(each(0..300))
+  turns = drawn_turns(each(0..300))
   with_tool(() => {
+    write_file("c/notes", "")
     var acked = List<Text>()
-    for writer, visit in visits {
-      acked.push(visit.play(writer))
+    for writer, turn in turns {
+      folders = turn.folders(folder_choices)
+      (lines, after) = turn.plan(writer, folders)
+      acked.push(lines[..turn.play(folders, lines, after)].join(""))
       stored = run_command("read a b c")
       reversed = run_command("read c b a")
       expect reversed.stdout == stored.stdout and reversed.exit_code == stored.exit_code
       if stored.exit_code == 3 {
         // Only a writer that didn't see everything, and sent other lines, can be the cause.
         expect stored.stderr.contains("has two versions")
-        expect visits[..writer + 1].any(each => each.has_own_lines)
-        expect visits[1..writer + 1].any(each => each.folders.size < "a b c".size)
+        expect turns[..writer + 1].any(each => each.has_own_lines)
+        expect turns[1..writer + 1].any(each => each.folders(folder_choices).size < "a b c".size)
       } else {
-        expect acked.all(lines => stored.stdout.starts_with(lines))
+        expect acked.all(text => stored.stdout.starts_with(text))
       }
     }
   })
@@ -2086,14 +2097,16 @@ test "trim destroys no acknowledged line, unless both it and a resume went witho
   with_tool(() => {
     // In half of the histories every writer has all the folders, and in the rest every trim has.
     is_trim_blind = seed % 4 < 2
+    write_file("c/notes", "")
     var acked = List<Text>()
-    for writer, drawn in drawn_visits(seed) {
-      every_folder = ["a b c", "b c a", "c a b"][drawn.turn.seed % 3]
-      visit = if is_trim_blind { Visit { ..drawn, folders: every_folder } } else { drawn }
-      acked.push(visit.play(writer))
+    for writer, turn in drawn_turns(seed) {
+      every_folder = ["a b c", "b c a", "c a b"][turn.seed % 3]
+      given: Text = if is_trim_blind { every_folder } else { turn.folders(folder_choices) }
+      (lines, after) = turn.plan(writer, given)
+      acked.push(lines[..turn.play(given, lines, after)].join(""))
 
       // A label whose flush was only said to fail is on the disk, and could as well have been lost.
-      if drawn.turn.when % 2 == 0 {
+      if turn.when % 2 == 0 {
         for path in pieces_in("a") + pieces_in("b") + pieces_in("c") {
           if has_both_labels(path) { lose_first_label(path) }
         }
@@ -2104,7 +2117,7 @@ test "trim destroys no acknowledged line, unless both it and a resume went witho
         _ = checked_trim(() => run_command("trim {folders}"))
       }
 
-      expect acked.all(lines => is_on_disk(lines)) and run_command("read a b c") == stored
+      expect acked.all(text => is_on_disk(text)) and run_command("read a b c") == stored
     }
   })
 }
