@@ -99,8 +99,16 @@ fn pieces_in(folder: Str) -> List<Text> {
   paths.filter(path => path.starts_with("{folder}/") and path.ends_with(".piece")).sorted()
 }
 
+fn file_name(path: Str) -> Str { path.cut_last('/').1 else path }
+
+fn id_of(path: Str) -> PieceId {
+  blocks.parse_file_name(file_name(path)) else panic("it's a piece's name")
+}
+
+fn contents(path: Str) -> List<u8> { read_file_bytes(path) else panic("there's no such file") }
+
 fn edit_file(path: Str, change: fn(edit List<u8>)) {
-  var bytes = read_file_bytes(path) else panic("there's no such file")
+  var bytes = contents(path)
   change(edit bytes)
   write_file(path, bytes)
 }
@@ -188,8 +196,8 @@ test "an acknowledged sweep outlasts a power cut and then damage to the first la
 }
 
 fn has_both_labels(path: Str) -> Bool {
-  id = blocks.parse_file_name(path[2..]) else panic("it's a piece")
-  bytes = read_file_bytes(path) else panic("it was just listed")
+  id = id_of(path)
+  bytes = contents(path)
   bytes.size >= 8192
     and [0, 4096].all(at => blocks.read_label(bytes[at..at + 4096], id) is not none)
 }
@@ -265,7 +273,7 @@ test "a piece that was cut short, and a folder that isn't there, are reported" {
 // Copies a's only piece to b, as a backup does.
 fn back_up() {
   path = pieces_in("a")[0]
-  write_file("b/{path.trim_prefix("a/")}", read_file_bytes(path) else panic("it was just listed"))
+  write_file("b/{file_name(path)}", contents(path))
 }
 
 test "a backup that was cut short doesn't hide the piece that it's a copy of" {
@@ -416,8 +424,8 @@ fn rename(from: Path, to: Path) {
 
 // Puts a copy in the place of a's only piece, as an editor or `rsync --backup` does.
 fn replace_with_copy() {
-  name = pieces_in("a")[0].trim_prefix("a/")
-  bytes = read_file_bytes("a/{name}") else panic("it was just listed")
+  name = file_name(pieces_in("a")[0])
+  bytes = contents("a/{name}")
   rename("a/{name}", "a/{name}~")
   write_file("a/{name}", bytes)
 }
@@ -442,7 +450,7 @@ test "whatever is done to a piece in use, what's acknowledged afterward reads ba
     process = start_command("write a b")
     process.type_text(sweep_x)
     wait(2s)
-    name = pieces_in("a")[0].trim_prefix("a/")
+    name = file_name(pieces_in("a")[0])
     meddling = each(Meddling.all)
     match meddling {
       :remove => remove_file("a/{name}")
@@ -952,7 +960,7 @@ test "the report lists each sweep, and each piece's trusted length" {
     expect run_command("report a b") == CommandResult {
       exit_code: 1,
       stdout: """
-        run {first[2..24]}
+        run {id_of(first).run.name()}
           sweep x (lines 1 to 4, 2 measurements) is complete
           {first}: 12288 of 16384 bytes trusted
           {second}: 12288 of 12288 bytes trusted
@@ -1070,7 +1078,7 @@ test "lines that differ and can't be handed back become a new run, through any o
   })
 }
 
-test "a second signal gives up on that new run, and counts from the resumed run's first line" {
+test "giving up on storing lines that differ as a new run counts from the resumed run's first line" {
   with_tool(() => {
     process = resend_with_no_output("--inject flush:4-")
     for _ in 0..2 {
@@ -1116,7 +1124,7 @@ test "what a writer that gives up says to type fits the lines that it hands back
   })
 }
 
-test "a writer that gives up with no piece says what to do about that" {
+test "a writer that gives up before it has a piece says what to do if the resume is refused" {
   with_tool(() => {
     result = run_command("write a --patience 0s --inject create:1", input: "1\n")
     expect result.stderr.contains("leave those options out")
@@ -1570,7 +1578,7 @@ test "trim empties a piece with half a label, but not a copy of labels or what a
       }
     })
 
-    id = blocks.parse_file_name("{name[2..]}-000004.piece") else panic("it's a piece's name")
+    id = id_of("{name}-000004.piece")
     label = Label { id, start: 0, end: 0, length: 8192, is_last: true }
     write_file("{name}-000004.piece", label.block() + label.block())
 
@@ -1657,11 +1665,11 @@ test "trim leaves a line whose only label is elsewhere, on any sign that it hasn
     expect run_command("write b a --resume last --after 1", input: "2\n").stdout == "ack 2\n"
 
     // That label is then damaged, or turns out to have been lost by its flush.
-    edit_file(pieces_in("a")[0], (edit bytes) => {
-      for at in 0..4096 {
-        bytes[at] = if sign is :damaged_label { 0 } else { bytes[4096 + at] }
-      }
-    })
+    if sign is :damaged_label {
+      edit_file(pieces_in("a")[0], (edit bytes) => bytes[..4096].fill(0))
+    } else {
+      lose_first_label(pieces_in("a")[0])
+    }
 
     expect_no_cut(if sign is :missing_folder { "a nowhere" } else { "a" }, 3, "is left as it is")
     expect run_command("trim a b") == freed(0) and run_command("read a b").stdout == "1\n2\n"
@@ -1687,11 +1695,11 @@ test "trim leaves overruled pages that a power cut could bring back, until the r
 // Rewrites a run that was resumed once as an earlier build would have stored it, with no stints in
 // its labels, and the resumed writer's pieces numbered from `first`.
 fn store_as_earlier_build(first: Size) {
-  ids = all_files().filter_map((path, _) => blocks.parse_file_name(path[2..]))
+  ids = all_files().filter_map((path, _) => blocks.parse_file_name(file_name(path)))
   jump = (ids.map(id => id.number).filter(number => number > 1000).min() else first) - first
   for path, bytes in all_files() {
-    copied = blocks.parse_label_copy_name(path[2..])
-    id = (copied?.piece else blocks.parse_file_name(path[2..])) else continue
+    copied = blocks.parse_label_copy_name(file_name(path))
+    id = (copied?.piece else blocks.parse_file_name(file_name(path))) else continue
     new_id = PieceId { ..id, number: if id.number > 1000 { id.number - jump } else { id.number } }
     var rewritten = copy bytes
     for at in [0, 4096] {
@@ -1705,7 +1713,7 @@ fn store_as_earlier_build(first: Size) {
     }
 
     remove_file(path)
-    write_file("{path[..2]}{name}", rewritten)
+    write_file(path.replace(file_name(path), name), rewritten)
   }
 }
 
@@ -1738,7 +1746,7 @@ test "trim leaves what a writer stored after it was resumed without one of the r
   })
 }
 
-test "trim leaves an overruled line that such a writer acknowledged" {
+test "trim leaves an overruled line that a resume without the overruling piece acknowledged" {
   with_tool(() => {
     // The line's label is written in a and overruled in b. A third piece, in a, gets no label.
     _ = run_command("write a b --patience 50ms --inject flush:2-:full", input: "1\n")
@@ -1862,7 +1870,7 @@ fn store_in_both() {
 test "a run is named, and left whole, if a resume stored other lines in the place of acknowledged ones" {
   with_tool(() => {
     store_in_both()
-    name = pieces_in("a")[0][2..24]
+    name = id_of(pieces_in("a")[0]).run.name()
     other = each("2\nend\n", "2\n", "1\n2\nend\n")
     expect run_command("write a --resume last --after 1", input: other).exit_code == 0
 
@@ -2046,7 +2054,7 @@ test "trim exits with 3 for a piece that it leaves, if part of its run is missin
   })
 }
 
-test "a damaged page counts as a missing part of the run" {
+test "trim counts a damaged page as a missing part of the run" {
   with_tool(() => {
     _ = run_command("write a --memory 2 --patience 0s --inject flush:4", input: "1\n2\n")
     edit_file(pieces_in("a")[0], (edit bytes) => bytes[8192 + 30] ^= 1)
@@ -2126,7 +2134,7 @@ test "trim leaves overruled pages while their rewritten copy is damaged" {
   with_tool(() => {
     _ = run_command("write a b --inject flush:{each(2, 3)}:full", input: sweep_a)
     path = pieces_in("b")[0]
-    intact = read_file_bytes(path) else panic("it was just listed")
+    intact = contents(path)
     edit_file(path, (edit bytes) => bytes[8215] ^= 1)
     expect_no_cut("a b", 3, pieces_in("a")[0])
     expect run_command("read a") == CommandResult { stdout: sweep_a }
@@ -2204,7 +2212,7 @@ test "a writer whose run was resumed in a copy of its folder hands back its next
   })
 }
 
-test "if it can't hand them back, it stores them as a new run" {
+test "a writer whose run was taken over stores the lines that it can't hand back as a new run" {
   with_tool(() => {
     process = start_and_take_over()
     process.close_output()
@@ -2273,10 +2281,7 @@ test "whichever call fails, a reader says so or gives every line, and a resume d
     )
     match each(0..4) {
       0 => {}
-      1 => write_file(
-        "a/{pieces_in("b")[0][2..]}",
-        read_file_bytes(pieces_in("b")[0]) else panic("it's there"),
-      )
+      1 => write_file("a/{file_name(pieces_in("b")[0])}", contents(pieces_in("b")[0]))
       2 => _ = run_command(
         "write a b --resume last --after 2 --patience 0s --inject flush:2",
         input: "3\n",
@@ -2335,7 +2340,7 @@ test "overruled lines don't stand in for another writer's, when that one's folde
   })
 }
 
-test "the same writer's do, and a resume that carries on from them reads back from all the folders" {
+test "overruled lines stand in for their own writer's rewrite, when that one's folder is left out" {
   with_tool(() => {
     // Line 1 is rewritten in b, and line 2 then fails in both.
     faults = "--inject flush:3:full --inject write:3:full --inject flush:7- --inject create:4-"
