@@ -1,38 +1,14 @@
 import system { Disk, FakeDisk }
-import ./backlog { Batch }
-import ./blocks { LabelCopyId, PieceId, first_page_at }
-import ./faults { Faults }
-import ./piece { Piece }
+import ./blocks { LabelCopyId, first_page_at }
+import ./piece
+import ./samples { add_piece, back_up, id_of, path_of, run_id }
 
 with Fs, Disk, FileInfo, FileControl = FakeDisk.new()
-
-const run_id = RunId { started: 1, tag: 2 }
-
-fn path_of(folder: Str, number: Size) -> Text {
-  "{folder}/{PieceId { run: run_id, number }.file_name()}"
-}
-
-// Makes a piece in a, with a batch for each line. Returns its label.
-fn add_piece(number: Size, start: Size, lines: [Text], run: RunId = run_id) -> Label {
-  for folder in ["a", "b"] { io.make_folders("./{folder}") }
-  var faults = Faults.new([])
-  var made = Piece.create("a", PieceId { run, number }, start, Stint { first: 1 })
-  for line in lines {
-    batch = Batch { start: made.label.end, bytes: Frozen.of(copy line.bytes) }
-    made = made.append(batch, false, edit faults)
-  }
-
-  made.label
-}
 
 fn change(path: Str, harm: fn(edit List<u8>)) {
   var bytes = copy Fs.files.get(path) else panic("there's no such file")
   harm(edit bytes)
   Fs.files[path] = bytes
-}
-
-fn back_up(number: Size) {
-  Fs.files[path_of("b", number)] = copy Fs.files.get(path_of("a", number)) else panic("it was made")
 }
 
 fn resume(after: Size = 0, wanted: Wanted = :named(run_id)) -> Resumed {
@@ -47,7 +23,7 @@ test "the input may begin after any line that the run holds, and no later" {
 
 test "the last run is the one that a report lists last, and another's damage doesn't matter" {
   later = RunId { started: 1, tag: 3 }
-  _ = add_piece(1, 0, ["1\n"], later)
+  _ = add_piece(1, 0, ["1\n"], run: later)
   _ = add_piece(1, 0, ["1\n"])
   change(path_of("a", 1), (edit bytes) => bytes[..first_page_at].fill(0))
   expect resume(wanted: :last).lock.run == later
@@ -73,7 +49,7 @@ test "damage is refused wherever it is, unless a backup makes up for it" {
 test "an old backup doesn't stand in for a last piece whose labels can't be read" {
   _ = add_piece(1, 0, ["1\n"])
   back_up(1)
-  io.remove("a/{PieceId { run: run_id, number: 1 }.file_name()}")
+  io.remove("a/{id_of(1).file_name()}")
   _ = add_piece(1, 0, ["1\n", "2\n"])
   if each(true, false) {
     change(path_of("a", 1), (edit bytes) => bytes[..first_page_at].fill(0))

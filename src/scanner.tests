@@ -1,39 +1,26 @@
-import io
 import system { Disk, FakeDisk }
-import ./backlog { Batch }
-import ./blocks { PieceId, RunId, Stint }
-import ./faults { Faults }
-import ./piece { Piece }
+import ./samples { add_piece, path_of }
 
 with Fs, Disk, FileInfo, FileControl = FakeDisk.new()
-
-fn id_of(number: Size) -> PieceId { PieceId { run: RunId { started: 1, tag: 2 }, number } }
-
-fn add_piece(number: Size, start: Size, text: Str) {
-  io.make_folders("a")
-  var faults = Faults.new([])
-  batch = Batch { start, bytes: Frozen.of(copy text.bytes) }
-  _ = Piece.create("a", id_of(number), start, Stint {}).append(batch, false, edit faults)
-}
 
 fn scan() -> Scanner { Scanner.new(survey.of(["a"]).runs[0], 1m) }
 
 // The first piece is overruled, and the second is empty.
 fn add_five_lines() {
-  add_piece(1, 0, "lost\n")
-  add_piece(2, 0, "")
-  add_piece(3, 0, "1\n2\n3\n")
-  add_piece(5, 6, "4\n5\n")
+  _ = add_piece(1, 0, ["lost\n"])
+  _ = add_piece(2, 0, [""])
+  _ = add_piece(3, 0, ["1\n2\n3\n"])
+  _ = add_piece(5, 6, ["4\n5\n"])
 }
 
-test "it skips as many lines as it's asked to, or as there are" {
+test "a scanner skips as many lines as it's asked to, or as there are" {
   add_five_lines()
   var scanner = scan()
   count = each(0..7)
   expect scanner.skip_lines(count) == min(count, 5) and scanner.position == 2 * min(count, 5)
 }
 
-test "it stops at the first byte that differs, however the input is cut" {
+test "a scanner stops at the first byte that differs, however the input is cut" {
   add_five_lines()
   var scanner = scan(), input = copy "1\n2\n3\n4\n5\n6\n".bytes
   (cut, changed) = (each(0..=12), each(0..12))
@@ -44,7 +31,7 @@ test "it stops at the first byte that differs, however the input is cut" {
 
 test "a line can be longer than a stretch" {
   line = "x".repeat(2 * stretch_size + 10_000) + "\n"
-  add_piece(1, 0, line + line)
+  _ = add_piece(1, 0, [line + line])
   var scanner = scan()
   expect scanner.skip_lines(1) == 1 and scanner.position == line.size
   expect scanner.ahead.size < stretch_size + block_size
@@ -54,7 +41,7 @@ test "a line can be longer than a stretch" {
 test "a missing piece or a damaged page is never passed over" {
   add_five_lines()
   harm = each(0..3)
-  edit bytes = Fs.files.get("a/{id_of(3).file_name()}") else panic("it was just made")
+  edit bytes = Fs.files.get(path_of("a", 3)) else panic("it was just made")
   match harm {
     0 => bytes.truncate(0)
     1 => bytes.truncate(first_page_at)
@@ -76,26 +63,25 @@ test "a read that failed can be tried again" {
 
 test "each page comes from any copy that has it" {
   line = "x".repeat(blocks.page_capacity - 1) + "\n"
-  add_piece(1, 0, line.repeat(3))
-  name = id_of(1).file_name()
-  original = copy Fs.files.get("a/{name}") else panic("it was just made")
+  _ = add_piece(1, 0, [line.repeat(3)])
+  original = copy Fs.files.get(path_of("a", 1)) else panic("it was just made")
   for (folder, pages) in [("a", [0, 2]), ("b", [1, 1])] {
     var bytes = copy original
     for page in pages { bytes[first_page_at + page * block_size + 20] = 0 }
-    Fs.files["{folder}/{name}"] = bytes
+    Fs.files[path_of(folder, 1)] = bytes
   }
 
   var scanner = Scanner.new(survey.of(["a", "b"]).runs[0], 1m)
   expect scanner.matches(0, line.repeat(3)) and scanner.position == 3 * line.size
 }
 
-test "it finds whether the run includes any stretch of another piece, in any order" {
+test "a scanner finds whether the run includes any stretch of another piece, in any order" {
   add_five_lines()
   var scanner = scan()
   changed = each(0..=6)
   var text = copy "2\n3\n4\n".bytes
   if changed < 6 { text[changed] ^= 1 }
-  add_piece(6, 2, text.utf8_lossy())
+  _ = add_piece(6, 2, [text.utf8_lossy()])
   found = survey.of(["a"]).runs[0].pieces[4]
   span = Span { found, label: found.label else panic("it was just made"), limit: 8 }
   for from in [7, 2, 6, 3, 5] {

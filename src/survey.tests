@@ -1,11 +1,10 @@
 import system { Disk, FakeDisk, Fs, OpenFile }
+import ./samples { id_of }
 
 with Fs, Disk, FileInfo, FileControl = FakeDisk.new()
 
-fn id_of(number: Size) -> PieceId { PieceId { run: RunId { started: 1, tag: 2 }, number } }
-
 // Writes a piece that has room for one page, and whose labels have these ends.
-fn add_piece(folder: Str, number: Size, ends: [Size; 2] = [2, 2]) {
+fn add_labels(folder: Str, number: Size, ends: [Size; 2] = [2, 2]) {
   id = id_of(number)
   var bytes = List<u8>()
   for end in ends {
@@ -17,8 +16,8 @@ fn add_piece(folder: Str, number: Size, ends: [Size; 2] = [2, 2]) {
 }
 
 test "a piece that's made between two folders' listings isn't missed" {
-  add_piece("a", 1)
-  add_piece("b", 2)
+  add_labels("a", 1)
+  add_labels("b", 2)
 
   // Both are made during the second round, after a is listed and before b is.
   for _ in 0..3 { Fs.list.answer_next(:ok([])) }
@@ -26,7 +25,7 @@ test "a piece that's made between two folders' listings isn't missed" {
 }
 
 test "a piece that's written while it's being inspected isn't called damaged" {
-  add_piece("a", 1)
+  add_labels("a", 1)
 
   // It's still empty until both of its labels have been looked for.
   Disk.size.answer_next(:ok(0))
@@ -36,18 +35,18 @@ test "a piece that's written while it's being inspected isn't called damaged" {
 }
 
 test "a piece that grows while it's being inspected is read as far as its label says" {
-  add_piece("a", 1)
+  add_labels("a", 1)
   Disk.size.answer_next(:ok(first_page_at))
   expect of(["a"]).runs[0].pieces[0].files[0].size == 3 * block_size
 }
 
 test "the newer label counts, whichever copy it is" {
-  add_piece("a", 1, each([2, 4], [4, 2]))
+  add_labels("a", 1, each([2, 4], [4, 2]))
   expect of(["a"]).runs[0].last_label()?.end == 4
 }
 
 test "a label that can't be read is reported, and the other still counts" {
-  add_piece("a", 1)
+  add_labels("a", 1)
   failures = each(1, 2)
   for _ in 0..failures { Disk.read_at.answer_next(:failed(:other)) }
   found = of(["a"])
@@ -64,8 +63,8 @@ test "a label that only ends the run is newer than its stale copy" {
 }
 
 test "two copies of a piece are one piece, which goes as far as the longer" {
-  add_piece("a", 1, [4, 4])
-  add_piece("b", 1, [2, 2])
+  add_labels("a", 1, [4, 4])
+  add_labels("b", 1, [2, 2])
   run = of(if each(true, false) { ["a", "b"] } else { ["b", "a"] }).runs[0]
   expect run.pieces.map(found => found.files.size) == [2]
   expect run.limit_of(0, run.pieces[0].label else panic("it has one")) == 4

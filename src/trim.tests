@@ -1,13 +1,11 @@
 import system { Disk, FakeDisk, FakeLog, FakeStdout }
-import ./backlog { Batch }
-import ./blocks { RunId, Stint, first_page_at }
-import ./faults { Faults }
-import ./piece { Piece }
+import ./blocks { Stint, first_page_at }
+import ./samples { add_piece, back_up, id_of }
 
 with Fs, Disk, FileInfo, FileControl = FakeDisk.new()
 with Log = FakeLog.new(), Stdout = FakeStdout.new()
 
-const id = PieceId { run: RunId { started: 1, tag: 2 }, number: 1 }
+const id = id_of(1)
 const label = Label { id, start: 0, end: 0, length: first_page_at, is_last: false }
 
 test "a writer counts as gone only if the first look saw the piece as it is now" {
@@ -17,26 +15,16 @@ test "a writer counts as gone only if the first look saw the piece as it is now"
   expect trimmer.writer_of(found) == :gone
   expect trimmer.writer_of(Found { ..found, label: each(none, Label { ..label, end: 2 }) })
     == :unknown
-  expect trimmer.writer_of(Found { ..found, id: PieceId { ..id, number: 2 } }) == :at_work
-}
-
-// Makes a piece in a that holds these lines, with a backup in b.
-fn add_piece(number: Size, start: Size, lines: Str, stint: Stint) {
-  var faults = Faults.new([])
-  name = PieceId { ..id, number }.file_name()
-  batch = Batch { start, bytes: Frozen.of(copy lines.bytes) }
-  _ = Piece.create("a", PieceId { ..id, number }, start, stint).append(batch, false, edit faults)
-  io.copy_file("a/{name}", "b/{name}")
+  expect trimmer.writer_of(Found { ..found, id: id_of(2) }) == :at_work
 }
 
 test "whichever read fails, trim names the error and exits with 3" {
-  for folder in ["a", "b"] { io.make_folders("./{folder}") }
-
   // The second piece overrules the first, and a resume that saw neither stored the same lines.
   lines = "1\n".repeat(3000)
-  add_piece(1, 0, lines, Stint { first: 1 })
-  add_piece(2, 0, lines, Stint { first: 1 })
-  add_piece(3, 0, lines, Stint { first: 3 })
+  for (number, first) in [(1, 1), (2, 1), (3, 3)] {
+    _ = add_piece(Size(number), 0, [lines], Stint { first: Size(first) })
+    back_up(Size(number))
+  }
 
   good_calls = each(0..250)
   Disk.failing_calls = [good_calls]
