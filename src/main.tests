@@ -4,16 +4,26 @@ import io
 import random
 import sim
 import tasks
-import ./blocks { Label, LabelCopyId, PieceId, Stint }
 import server/scenarios {
   CommandResult, HostProcess, count_files_containing, main_host, move_clock, power_loss,
   read_file_bytes, remove_file, run_command, set_disk_fault, start_command, wait, write_file,
 }
+import ./blocks { Label, LabelCopyId, PieceId, Stint }
+import ./scenes/helpers/checks { checked_trim, expect_around_trim, expect_no_cut, expect_refusal }
+import ./scenes/helpers/machine {
+  all_files, back_up, contents, edit_file, file_name, has_both_labels, huge_line, id_of,
+  lose_first_label, pieces_in, rename, replace_with_copy, sweep_a, sweep_x, sweep_y,
+}
+import ./scenes/helpers/outputs {
+  acknowledged, advice_in, freed, freed_by, handed_back, lines_in, untrusted_bytes,
+  untrusted_bytes_at_end,
+}
+import ./scenes/helpers/turns { Turn, both_folders, drawn_turns, folder_choices, resume_after }
 
 with scenarios
 
 // Runs a test's commands on a machine that has the folders a and b.
-fn with_tool(scene: fn()) {
+pub fn with_tool(scene: fn()) {
   scenarios.run(main, autostart: false, files: [("a/notes", ""), ("b/notes", "")], scene)
 }
 
@@ -88,29 +98,6 @@ test "a mistaken command line is refused" {
     arguments = each("write", "write a c", "write a/notes", "write a --memory 0")
     expect run_command(arguments).exit_code == 2
   })
-}
-
-const sweep_x = "begin x\n1.5\n2.5\nend\n"
-const sweep_y = "begin y\n3.5\nend\n"
-
-// The paths of a folder's pieces, oldest first.
-fn pieces_in(folder: Str) -> List<Text> {
-  paths = main_host().edit_disk((edit disk) => disk.files.keys())
-  paths.filter(path => path.starts_with("{folder}/") and path.ends_with(".piece")).sorted()
-}
-
-fn file_name(path: Str) -> Str { path.cut_last('/').1 else path }
-
-fn id_of(path: Str) -> PieceId {
-  blocks.parse_file_name(file_name(path)) else panic("it's a piece's name")
-}
-
-fn contents(path: Str) -> List<u8> { read_file_bytes(path) else panic("there's no such file") }
-
-fn edit_file(path: Str, change: fn(edit List<u8>)) {
-  var bytes = contents(path)
-  change(edit bytes)
-  write_file(path, bytes)
 }
 
 test "runs read back in order, though the clock goes back and the folders change places" {
@@ -195,13 +182,6 @@ test "an acknowledged sweep outlasts a power cut and then damage to the first la
   })
 }
 
-fn has_both_labels(path: Str) -> Bool {
-  id = id_of(path)
-  bytes = contents(path)
-  bytes.size >= 8192
-    and [0, 4096].all(at => blocks.read_label(bytes[at..at + 4096], id) is not none)
-}
-
 test "whenever the power is cut, damage to either label loses no acknowledged line" (
   changes: u8,
   seed: u8,
@@ -268,12 +248,6 @@ test "a piece that was cut short, and a folder that isn't there, are reported" {
     result = run_command("read a")
     expect result.exit_code == 3 and result.stderr.contains("bytes 0 to 20 are missing")
   })
-}
-
-// Copies a's only piece to b, as a backup does.
-fn back_up() {
-  path = pieces_in("a")[0]
-  write_file("b/{file_name(path)}", contents(path))
 }
 
 test "a backup that was cut short doesn't hide the piece that it's a copy of" {
@@ -418,18 +392,6 @@ test "a folder that can't be written is left for the next" {
   })
 }
 
-fn rename(from: Path, to: Path) {
-  main_host().run_function(() => io.rename(from, to) catch e { panic("{e}") })
-}
-
-// Puts a copy in the place of a's only piece, as an editor or `rsync --backup` does.
-fn replace_with_copy() {
-  name = file_name(pieces_in("a")[0])
-  bytes = contents("a/{name}")
-  rename("a/{name}", "a/{name}~")
-  write_file("a/{name}", bytes)
-}
-
 test "lines aren't acknowledged into a piece that a copy has replaced" {
   with_tool(() => {
     process = start_command("write a b")
@@ -502,9 +464,6 @@ test "in an outage intake goes on until the allowance is full, pauses, and loses
     }
   })
 }
-
-// A line that fills a batch by itself.
-fn huge_line(letter: Str) -> Text { letter.repeat(4 << 20) + "\n" }
 
 test "batches that queue up in an outage are all stored, though the input has ended" {
   with_tool(() => {
@@ -606,12 +565,6 @@ test "whenever every folder hangs, each line is acknowledged or handed back" {
         })
         .join("")
   })
-}
-
-// The number of the last line that was acknowledged.
-fn acknowledged(output: Str) -> Int {
-  acks = output.lines().filter_map(line => line.strip_prefix("ack ")?.to_int())
-  acks.last() else 0
 }
 
 test "whatever fails, every acknowledged line reads back once, in order" {
@@ -1091,19 +1044,6 @@ test "giving up on storing lines that differ as a new run counts from the resume
   })
 }
 
-// The options that a writer which gave up says to carry on with.
-fn advice_in(log: Str) -> Text {
-  (_, some(rest)) = log.cut_text("--resume ") else panic("it gave no advice")
-  "--resume {rest.cut('\n').0}"
-}
-
-fn handed_back(output: Str) -> Text {
-  output.lines()
-    .filter_map(line => line.strip_prefix("unconfirmed "))
-    .map(line => "{line}\n")
-    .join("")
-}
-
 test "what a writer that gives up says to type fits the lines that it hands back, each time" {
   with_tool(() => {
     // Each line is a batch. A later run keeps this one from being the last.
@@ -1131,16 +1071,6 @@ test "a writer that gives up before it has a piece says what to do if the resume
     refused = run_command("write a {advice_in(result.stderr)}", input: "1\n")
     expect refused.exit_code == 2 and refused.stderr.contains("no piece")
   })
-}
-
-fn all_files() -> Map<Text, List<u8>> { main_host().edit_disk((edit disk) => copy disk.files) }
-
-// The resume's input stays open and empty, so it can't be waiting for any.
-fn expect_refusal(arguments: Str, exit_code: Int, reason: Str) {
-  before = all_files()
-  process = start_command("write {arguments} --time-limit 5s")
-  expect process.wait_for_exit(1m) == exit_code
-  expect process.stdout() == "" and process.stderr().contains(reason) and all_files() == before
 }
 
 test "a resume is refused before it reads or stores anything" {
@@ -1372,63 +1302,6 @@ test "whatever fails in a resume, the run keeps what it held, and can be resumed
   })
 }
 
-type Mishap = nothing | injected_error | failed_change | power_cut
-
-// One writer's turn at a run. A test that generates these may leave some fields unused.
-data Turn {
-  folder_choice: u8,
-  after: u8,  // picks the line to resume after
-  lines: u8,  // picks how many to send
-  has_own_lines: Bool,
-  memory: u8,
-  is_clock_set_back: Bool,
-  mishap: Mishap,
-  when: u8,  // picks the step that the mishap comes at
-  seed: u8,
-}
-
-const both_folders: List<Text> = ["a b", "b a"]
-
-fn Turn.folders(self, choices: [Text]) -> Text { choices[Int(@folder_choice) % choices.size] }
-
-// What it sends of these lines of the run.
-fn Turn.input(self, lines: [Text], after: Int) -> Text {
-  lines[after..].first_items(Int(@lines % 7)).join("")
-}
-
-// Starts the run, or resumes it after that line. Returns the last line that was acknowledged.
-fn Turn.play(self, folders: Str, lines: [Text], after: Int) -> Int {
-  move_clock(if @is_clock_set_back { -1h } else { 1s })
-  when = Int(@when)
-  fault = if @mishap is :injected_error { "--inject flush:{1 + when % 8}-" } else { "" }
-  command =
-    "write {folders} --memory {4 + @memory % 12} --patience 0s {fault} {resume_after(after)}"
-  main_host().edit_disk((edit disk) => {
-    if @mishap is :failed_change { disk.failing_changes = [when % 32, Int(@seed % 8)] }
-    if @mishap is :power_cut { disk.power_loss_after = when % 32 }
-  })
-
-  output = run_command(command, input: @input(lines, after)).stdout
-  main_host().edit_disk((edit disk) => {
-    disk.failing_changes = []
-    if @mishap is :power_cut { disk.restart(Int(@seed)) }
-    disk.power_loss_after = -1
-  })
-
-  acknowledged(output)
-}
-
-// The options that carry the run on, or none if no writer has made a file yet.
-fn resume_after(line: Int) -> Text {
-  is_new = all_files().all((path, _) => path.ends_with("/notes"))
-  if is_new { "" } else { "--resume last --after {line}" }
-}
-
-// The lines that read back from these folders, each with its newline.
-fn lines_in(folders: Str) -> List<Text> {
-  run_command("read {folders}").stdout.lines().map(line => "{line}\n")
-}
-
 test "however each of its writers ends, a run keeps its lines, once each" (turns: [Turn; 4]) {
   with_tool(() => {
     // Each writer has its own lines for where the run doesn't reach yet.
@@ -1465,8 +1338,6 @@ test "however each of its writers ends, a run keeps its lines, once each" (turns
     expect run_command("read a b").stdout.starts_with(acked)
   })
 }
-
-fn freed(bytes: Int) -> CommandResult { CommandResult { stdout: "freed {bytes} bytes\n" } }
 
 test "trim gives back what failed tries took, and the run can still be resumed" {
   with_tool(() => {
@@ -1529,23 +1400,6 @@ test "a trim whose output is lost says so" {
   })
 }
 
-// How many bytes of pieces `report` doesn't trust.
-fn untrusted_bytes() -> Int {
-  lines = run_command("report a b").stdout.lines().filter(line => line.contains(".piece: "))
-  lines.sum(line => untrusted_in(line))
-}
-
-fn untrusted_in(line: Str) -> Int {
-  words = line.words().list()
-  (words[3].to_int() else panic("it's a size")) - (words[1].to_int() else panic("it's a size"))
-}
-
-// How many of those are in the run's last piece.
-fn untrusted_bytes_at_end() -> Int {
-  lines = run_command("report a b").stdout.lines().filter(line => line.contains(".piece: "))
-  untrusted_in(lines.last() else return 0)
-}
-
 test "what a writer left as it gave up is cut, but for its last piece until the run is resumed" {
   with_tool(() => {
     // Each line is a batch.
@@ -1589,14 +1443,6 @@ test "trim empties a piece with half a label, but not a copy of labels or what a
   })
 }
 
-// Expects trim to change nothing, and to say why.
-fn expect_no_cut(folders: Str, exit_code: Int, reason: Str) {
-  before = all_files()
-  result = run_command("trim {folders}")
-  expect result.exit_code == exit_code and result.stdout == "freed 0 bytes\n"
-  expect result.stderr.contains(reason) and all_files() == before
-}
-
 test "beside a live writer, trim cuts the pieces that it has left and not its latest" {
   with_tool(() => {
     process = start_command("write a --inject flush:1-3 --inject create:4-")
@@ -1626,11 +1472,6 @@ test "wherever a writer and two trims are paused, no line is lost and no byte is
     expect results[0].exit_code == 0 and run_command("read a b").stdout == "1\n2\n3\n"
     expect results[1..].sum(result => freed_by(result)) + untrusted_bytes() == 8192
   })
-}
-
-fn freed_by(result: CommandResult) -> Int {
-  result.stdout.strip_prefix("freed ")?.strip_suffix(" bytes\n")?.to_int()
-    else panic("it didn't print its line")
 }
 
 test "trim leaves a piece whose labels are damaged or can't be read, though it has an old backup" {
@@ -1757,19 +1598,6 @@ test "trim leaves an overruled line that a resume without the overruling piece a
   })
 }
 
-// Runs a trim, and expects it to have only shortened files, by just as much as it says.
-fn checked_trim(trim: fn() -> CommandResult) -> CommandResult {
-  before = all_files()
-  result = trim()
-  after = all_files()
-  expect after.size == before.size
-  expect before.all((path, bytes) => after.get(path) is some(kept) and bytes.starts_with(kept))
-  expect freed_by(result) == total_size(before) - total_size(after)
-  result
-}
-
-fn total_size(files: Map<Text, List<u8>>) -> Int { files.map((_, bytes) => bytes.size).sum() }
-
 test "whichever of trim's calls fails, its count is exact, it loses nothing, and it can be run again" {
   with_tool(() => {
     // The first piece has an overruled page, the second a stored and a failed one, the third one
@@ -1828,16 +1656,6 @@ test "a trim after each of a run's writers changes nothing that reads back, and 
     expect run_command("trim a b").exit_code == 0 and untrusted_bytes() == 0
     expect run_command("read a b").stdout == lines.join("")
   })
-}
-
-const sweep_a = "begin a\n1\nend\n"
-
-// Expects that of a `read`, with the folders in either order, both before and after a trim.
-fn expect_around_trim(expected: CommandResult) {
-  for _ in 0..2 {
-    for folders in ["a b", "b a"] { expect run_command("read {folders}") == expected }
-    expect run_command("trim a b").exit_code == 0
-  }
 }
 
 test "a spare that comes back with a failed try hides nothing that a resume acknowledged" {
@@ -1965,36 +1783,6 @@ test "a resume from an old backup doesn't hide the lines that came after it" {
   })
 }
 
-const folder_choices: List<Text> = ["a b c", "c b a", "a", "b", "a b", "b a", "a c", "c a", "b c"]
-
-// Generated values lean toward 0, and would seldom have writers get in each other's way.
-fn drawn_turns(seed: Int) -> List<Turn> {
-  var rng = random.new(seed)
-  List.filled_by(5, _ => {
-    bytes = List.filled_by(5, _ => u8(rng.below(256)))
-    Turn {
-      after: if rng.below(2) == 0 { 0 } else { bytes[0] },
-      lines: bytes[1],
-      memory: bytes[2],
-      mishap: Mishap.all[rng.below(4)],
-      when: bytes[3],
-      seed: bytes[4],
-      folder_choice: u8(rng.below(folder_choices.size)),
-      has_own_lines: seed % 2 == 1 and rng.below(2) == 0,
-      is_clock_set_back: rng.below(4) == 0,
-    }
-  })
-}
-
-// The run as a writer that has only these folders would have it, and the line to resume after.
-// Writers that have no lines of their own all send the same ones.
-fn Turn.plan(self, writer: Int, folders: Str) -> (List<Text>, Int) {
-  held = lines_in(folders)
-  author = if @has_own_lines { writer + 1 } else { 0 }
-  lines = held + List.filled_by(6, i => "{author}.{held.size + i}\n")
-  (lines, held.size - Int(@after) % (held.size + 1))
-}
-
 test "whichever folders a run's writers go without, what they acknowledged reads back or is warned of" {
   set_time_limit(120s)
   turns = drawn_turns(each(0..300))
@@ -2017,13 +1805,6 @@ test "whichever folders a run's writers go without, what they acknowledged reads
         expect acked.all(text => stored.stdout.starts_with(text))
       }
     }
-  })
-}
-
-// Undoes a piece's newest label, as a power cut does if its flush failed.
-fn lose_first_label(path: Str) {
-  edit_file(path, (edit bytes) => {
-    for at in 0..4096 { bytes[at] = bytes[4096 + at] }
   })
 }
 
