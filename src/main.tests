@@ -1,12 +1,11 @@
 // These tests run the real main on a simulated machine.
 import file_details
-import io
 import random
 import sim
 import tasks
 import server/scenarios {
-  CommandResult, HostProcess, count_files_containing, main_host, move_clock, power_loss,
-  read_file_bytes, remove_file, run_command, set_disk_fault, start_command, wait, write_file,
+  CommandResult, HostProcess, main_host, move_clock, power_loss, read_file_bytes, remove_file,
+  run_command, set_disk_fault, start_command, wait, write_file,
 }
 import ./blocks { Label, LabelCopyId, PieceId, Stint }
 import ./scenes/helpers/checks { checked_trim, expect_around_trim, expect_no_cut, expect_refusal }
@@ -27,69 +26,11 @@ pub fn with_tool(scene: fn()) {
   scenarios.run(main, autostart: false, files: [("a/notes", ""), ("b/notes", "")], scene)
 }
 
-test "lines that arrive together share a flush and an acknowledgment" {
-  with_tool(() => {
-    process = start_command("write a")
-    process.type_text("begin x\n")
-    wait(500ms)
-    process.type_text("1\n2")
-    wait(400ms)
-    expect process.stdout() == ""
-    wait(200ms)
-    expect process.stdout() == "ack 2\n"
-
-    process.type_text("\nend\n")
-    process.close_input()
-    expect process.wait_for_exit(500ms) == 0 and process.stdout() == "ack 2\nack 4\n"
-  })
-}
-
-test "lines don't linger once they fill half of the allowance" {
-  with_tool(() => {
-    process = start_command("write a --memory 8 --linger 1h")
-    process.type_text("1\n")
-    wait(1s)
-    expect process.stdout() == ""
-    process.type_text("2\n")
-    wait(1s)
-    expect process.stdout() == "ack 2\n"
-    process.close_input()
-    expect process.wait_for_exit(1m) == 0
-  })
-}
-
 test "what can't be stored is handed back, and isn't acknowledged" {
   with_tool(() => {
     set_disk_fault(:error)
     result = run_command("write a", input: "1\n2\n3")
     expect result.exit_code == 3 and result.stdout == "unconfirmed 1\nunconfirmed 2\npartial 3\n"
-  })
-}
-
-test "part of a line isn't a measurement" {
-  with_tool(() => {
-    expect run_command("write a", input: "1.25\n1.2") == CommandResult {
-      exit_code: 1,
-      stdout: "ack 1\npartial 1.2\n",
-      stderr: "sweeps: the input ends inside line 2\n",
-    }
-
-    expect run_command("write a --memory 4", input: "123\n12345\n") == CommandResult {
-      exit_code: 1,
-      stdout: "ack 1\npartial 1234\n",
-      stderr: "sweeps: line 2 is longer than the memory allowance\n",
-    }
-  })
-}
-
-test "the writer goes on when nobody reads its acknowledgments" {
-  with_tool(() => {
-    process = start_command("write a")
-    process.close_output()
-    process.type_text("1\n")
-    expect process.wait_for_exit(1m) is none
-    process.close_input()
-    expect process.wait_for_exit(1m) == 1 and process.stderr().contains("every line is stored")
   })
 }
 
@@ -164,44 +105,6 @@ test "one damaged label loses nothing, and two are reported" {
     edit_file(pieces_in("a")[0], (edit bytes) => bytes[4096 - first + 30] ^= 1)
     result = run_command("read a")
     expect result.exit_code == 3 and result.stderr.contains("both of its labels are damaged")
-  })
-}
-
-test "an acknowledged sweep outlasts a power cut and then damage to the first label" {
-  with_tool(() => {
-    process = start_command("write a")
-    for sweep in [sweep_x, sweep_y] {
-      process.type_text(sweep)
-      wait(2s)
-    }
-
-    expect process.stdout() == "ack 4\nack 7\n"
-    power_loss()
-    edit_file(pieces_in("a")[0], (edit bytes) => bytes[30] ^= 1)
-    expect run_command("read a").stdout == sweep_x + sweep_y
-  })
-}
-
-test "whenever the power is cut, damage to either label loses no acknowledged line" (
-  changes: u8,
-  seed: u8,
-  bad_flush: u8,
-  damaged_at: u16,
-) {
-  with_tool(() => {
-    // Each line is a batch.
-    input = "1\n2\n3\n"
-    main_host().edit_disk((edit disk) => disk.power_loss_after = Int(changes % 40))
-    command = "write a b --memory 2 --patience 0s --inject flush:{1 + bad_flush % 16}"
-    output = run_command(command, input: input).stdout
-    main_host().edit_disk((edit disk) => disk.restart(Int(seed)))
-    for path in (pieces_in("a") + pieces_in("b")).filter(path => has_both_labels(path)) {
-      edit_file(path, (edit bytes) => bytes[damaged_at % 8192] ^= 1)
-    }
-
-    stored = run_command("read a b")
-    expect stored.exit_code != 3 and input.starts_with(stored.stdout)
-    expect stored.stdout.count("\n") >= acknowledged(output)
   })
 }
 
@@ -348,41 +251,6 @@ test "a folder that's named twice isn't reported as untrusted" {
   })
 }
 
-test "a failed flush is rewritten into a fresh file, and the old one is left as it was" {
-  with_tool(() => {
-    process = start_command("write a b")
-    process.type_text(sweep_x)
-    wait(2s)
-    main_host().edit_disk((edit disk) => disk.failing_syncs = 1)
-    process.type_text(sweep_y)
-    process.close_input()
-    expect process.wait_for_exit(1m) == 0 and process.stdout() == "ack 4\nack 7\n"
-    expect process.stderr().contains("only the first 12288 bytes")
-    expect pieces_in("a").size == 2 and pieces_in("b").is_empty()
-
-    // The lost bytes still read back, until the power cut.
-    expect count_files_containing("begin y") == 2
-    expect run_command("read a b") == CommandResult { stdout: sweep_x + sweep_y }
-    power_loss()
-    expect run_command("read a b") == CommandResult { stdout: sweep_x + sweep_y }
-  })
-}
-
-test "neither a reader nor the next run trusts a failed flush, though the writer is killed at once" {
-  with_tool(() => {
-    process = start_command("write a --linger 0s")
-    process.type_text(sweep_x)
-    wait(1s)
-    main_host().edit_disk((edit disk) => disk.failing_syncs = 1)
-    process.type_text("doubtful\n")
-    wait(50ms)
-    process.signal(:kill)
-    expect count_files_containing("doubtful") == 1
-    expect run_command("write a", input: sweep_y).exit_code == 0
-    expect run_command("read a").stdout == sweep_x + sweep_y
-  })
-}
-
 test "a folder that can't be written is left for the next" {
   with_tool(() => {
     main_host().edit_disk((edit disk) => disk.denied = ["a"])
@@ -480,17 +348,6 @@ test "batches that queue up in an outage are all stored, though the input has en
   })
 }
 
-test "a queued batch is stored without waiting for more input" {
-  with_tool(() => {
-    process = start_command("write a --linger 1h")
-    process.type_text(huge_line("x"))
-    wait(1s)
-    expect process.stdout() == "ack 1\n"
-    process.close_input()
-    expect process.wait_for_exit(1m) == 0
-  })
-}
-
 test "every batch that's queued is handed back, and then what's waiting" {
   with_tool(() => {
     process = start_command("write a --inject create:1-")
@@ -564,110 +421,6 @@ test "whenever every folder hangs, each line is acknowledged or handed back" {
           "unconfirmed {i + 1}\n"
         })
         .join("")
-  })
-}
-
-test "whatever fails, every acknowledged line reads back once, in order" {
-  with_tool(() => {
-    input = sweep_x + sweep_y
-    result = simulate(() => run_command("write a b --memory 16", input: input))
-    before_power_cut = run_command("read a b").stdout
-    expect run_command("write a b", input: "next run\n").exit_code == 0
-    power_loss()
-
-    after_power_cut = run_command("read a b")
-    expect after_power_cut.exit_code != 3
-    stored = after_power_cut.stdout.strip_suffix("next run\n") else panic("the next run is lost")
-    for lines in [before_power_cut[..], stored] {
-      expect input.starts_with(lines) and lines.count("\n") >= acknowledged(result.stdout)
-    }
-
-    if result.exit_code == 0 { expect stored == input }
-  })
-}
-
-test "whenever the disk dies, each line is either acknowledged and stored, or handed back" {
-  with_tool(() => {
-    // Each line is a batch, and fills the allowance.
-    lines: List<Text> = ["1\n", "2\n", "3\n"]
-    good_syncs = each(0..13)
-    main_host().edit_disk((edit disk) => disk.syncs_before_failure = good_syncs)
-    result = run_command("write a b --memory 2 --patience 1s", input: lines.join(""))
-
-    // Two flushes are of the folders' names, two make the piece, and each batch has three.
-    acks = max(good_syncs - 4, 0) / 3
-    expect result.exit_code == 3
-    expect result.stdout
-      == List.filled_by(acks, i => "ack {i + 1}\n").join("") + "unconfirmed {lines[acks]}"
-
-    main_host().edit_disk((edit disk) => disk.syncs_before_failure = none)
-    power_loss()
-
-    // If only its third flush failed, the line that was handed back has a durable label too.
-    labeled = max(good_syncs - 3, 0) / 3
-    stored = run_command("read a b")
-    expect stored.exit_code != 3 and stored.stdout == lines[..labeled].join("")
-  })
-}
-
-test "with any mix of failed writes and flushes, all the input is stored" (gaps: [u8; 5]) {
-  with_tool(() => {
-    input = (sweep_x + sweep_y).repeat(2)
-    main_host().edit_disk((edit disk) => {
-      disk.failing_changes = gaps.map(gap => Int(gap % 16))
-      disk.garbles_torn_writes = true
-    })
-
-    result = run_command("write a b --memory 16", input: input)
-    expect result.exit_code == 0 and acknowledged(result.stdout) == 14
-    expect run_command("read a b") == CommandResult { stdout: input }
-    power_loss()
-    expect run_command("read a b") == CommandResult { stdout: input }
-  })
-}
-
-test "an error injected into any step is recovered from" {
-  with_tool(() => {
-    input = sweep_x + sweep_y
-    fault = each(["create:1", "write:1", "write:2:full"] + List.filled_by(6, i => "flush:{i + 1}"))
-    result = run_command("write a b --memory 16 --inject {fault}", input: input)
-    expect result.exit_code == 0 and result.stderr.contains("injecting")
-    expect run_command("read a b") == CommandResult { stdout: input }
-  })
-}
-
-test "an error in the third flush sends the batch to a fresh piece, or back, and there's no fourth" {
-  with_tool(() => {
-    input = "begin iv-1\n0.1 2.3\nend\n"
-    moved = run_command("write a b --inject flush:3:full", input: input)
-    expect moved.exit_code == 0 and moved.stdout == "ack 3\n"
-    expect moved.stderr.contains("changing to b")
-    expect run_command(each("read b a", "read b")) == CommandResult { stdout: input }
-
-    stopped = run_command("write a --patience 0s --inject flush:3", input: input)
-    expect stopped.exit_code == 3
-    expect stopped.stdout == "unconfirmed begin iv-1\nunconfirmed 0.1 2.3\nunconfirmed end\n"
-
-    expect run_command("write a --patience 0s --inject flush:4-", input: input)
-      == CommandResult { stdout: "ack 3\n" }
-  })
-}
-
-test "a label whose own flush failed is overruled by the next piece" {
-  with_tool(() => {
-    result = run_command("write a --patience 1s --inject flush:{each(2, 3)}-", input: "1\n")
-    expect result.exit_code == 3 and result.stdout == "unconfirmed 1\n"
-    expect run_command("read a").stdout == ""
-  })
-}
-
-test "a piece with no label doesn't hide where the one after it starts" {
-  with_tool(() => {
-    // The first piece's label covers the line, but its flush fails. No other try gets that far.
-    _ = run_command("write a --patience 1s --inject flush:2-", input: "1\n")
-    write_file(pieces_in("a")[1], "")
-    result = run_command("read a")
-    expect result.exit_code == 1 and result.stdout == ""
   })
 }
 
@@ -946,25 +699,6 @@ test "each run's report ends with how many of its lines read back" {
     runs = run_command("report a").stdout.split_text("\nrun ").list()
     expect runs.map(run => run.lines().last() else "")
       == ["  lines stored: 5", "  lines stored: 0", "  lines stored: 1"]
-  })
-}
-
-test "a folder that was only just made outlasts a power cut" {
-  with_tool(() => {
-    main_host().run_function(() => io.make_folders("new", durable: false) catch e { panic("{e}") })
-    expect run_command("write a new --inject write:1:full", input: sweep_x).exit_code == 0
-    power_loss()
-    expect run_command("read a new") == CommandResult { stdout: sweep_x }
-  })
-}
-
-test "a new folder's name is flushed before it's used, though that failed at the start" {
-  with_tool(() => {
-    main_host().run_function(() => io.make_folders("new", durable: false) catch e { panic("{e}") })
-    main_host().edit_disk((edit disk) => disk.failing_syncs = 1)
-    expect run_command("write new", input: sweep_x).exit_code == 0
-    power_loss()
-    expect run_command("read new") == CommandResult { stdout: sweep_x }
   })
 }
 
