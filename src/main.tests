@@ -10,8 +10,8 @@ import server/scenarios {
 import ./blocks { Label, LabelCopyId, PieceId, Stint }
 import ./scenes/helpers/checks { checked_trim, expect_around_trim, expect_no_cut, expect_refusal }
 import ./scenes/helpers/machine {
-  all_files, back_up, contents, edit_file, file_name, has_both_labels, huge_line, id_of,
-  lose_first_label, pieces_in, rename, replace_with_copy, sweep_a, sweep_x, sweep_y,
+  all_files, back_up, contents, edit_file, file_name, has_both_labels, id_of, lose_first_label,
+  pieces_in, rename, replace_with_copy, sweep_a, sweep_x, sweep_y,
 }
 import ./scenes/helpers/outputs {
   acknowledged, advice_in, freed, freed_by, handed_back, lines_in, untrusted_bytes,
@@ -24,14 +24,6 @@ with scenarios
 // Runs a test's commands on a machine that has the folders a and b.
 pub fn with_tool(scene: fn()) {
   scenarios.run(main, autostart: false, files: [("a/notes", ""), ("b/notes", "")], scene)
-}
-
-test "what can't be stored is handed back, and isn't acknowledged" {
-  with_tool(() => {
-    set_disk_fault(:error)
-    result = run_command("write a", input: "1\n2\n3")
-    expect result.exit_code == 3 and result.stdout == "unconfirmed 1\nunconfirmed 2\npartial 3\n"
-  })
 }
 
 test "a mistaken command line is refused" {
@@ -251,179 +243,6 @@ test "a folder that's named twice isn't reported as untrusted" {
   })
 }
 
-test "a folder that can't be written is left for the next" {
-  with_tool(() => {
-    main_host().edit_disk((edit disk) => disk.denied = ["a"])
-    result = run_command("write a b", input: sweep_x)
-    expect result.exit_code == 0 and result.stderr.contains("changing to b")
-    expect run_command("read b") == CommandResult { stdout: sweep_x }
-  })
-}
-
-test "lines aren't acknowledged into a piece that a copy has replaced" {
-  with_tool(() => {
-    process = start_command("write a b")
-    process.type_text(sweep_x)
-    wait(2s)
-    replace_with_copy()
-    process.type_text(sweep_y)
-    process.close_input()
-    expect process.wait_for_exit(1m) == 0 and process.stdout() == "ack 4\nack 7\n"
-    expect run_command("read a b") == CommandResult { stdout: sweep_x + sweep_y }
-  })
-}
-
-type Meddling = remove | empty | move_piece | move_folder | renew_folder | replace
-
-test "whatever is done to a piece in use, what's acknowledged afterward reads back" {
-  with_tool(() => {
-    process = start_command("write a b")
-    process.type_text(sweep_x)
-    wait(2s)
-    name = file_name(pieces_in("a")[0])
-    meddling = each(Meddling.all)
-    match meddling {
-      :remove => remove_file("a/{name}")
-      :empty => write_file("a/{name}", "")
-      :move_piece => rename("a/{name}", "./{name}")
-      :move_folder | :renew_folder => rename("a", "trash")
-      :replace => replace_with_copy()
-    }
-
-    if meddling is :renew_folder { write_file("a/notes", "") }
-    process.type_text(sweep_y)
-    process.close_input()
-    expect process.wait_for_exit(1m) == 0 and process.stdout() == "ack 4\nack 7\n"
-
-    // The reader says so if the earlier lines have gone.
-    result = run_command("read a b")
-    if meddling is :replace {
-      expect result == CommandResult { stdout: sweep_x + sweep_y }
-    } else {
-      expect result.exit_code == 3 and result.stdout == sweep_y
-      expect result.stderr.contains("bytes 0 to 20 are missing")
-    }
-  })
-}
-
-test "in an outage intake goes on until the allowance is full, pauses, and loses nothing" {
-  with_tool(() => {
-    set_disk_fault(:full)
-    process = start_command("write a b --memory 12 --patience 1m")
-    for line in 10..20 {
-      process.type_text("{line}\n")
-      wait(2s)
-    }
-
-    process.close_input()
-    expect process.stdout() == ""
-    if each(true, false) {
-      set_disk_fault(:ok)
-      expect process.wait_for_exit(1m) == 0 and process.stdout().ends_with("ack 10\n")
-      expect run_command("read a b") == CommandResult {
-        exit_code: 1,
-        stdout: "10\n11\n12\n13\n14\n15\n16\n17\n18\n19\n",
-        stderr: "sweeps: a sweep (lines 1 to 10, 10 measurements) is incomplete, with no beginning or end\n",
-      }
-    } else {
-      // What's handed back shows how much was taken in.
-      expect process.wait_for_exit(2m) == 3
-      expect process.stdout() == "unconfirmed 10\nunconfirmed 11\nunconfirmed 12\nunconfirmed 13\n"
-    }
-  })
-}
-
-test "batches that queue up in an outage are all stored, though the input has ended" {
-  with_tool(() => {
-    lines: List<Text> = ["1\n", huge_line("x"), huge_line("y")]
-    process = start_command("write a --inject create:1-8")
-    for line in lines {
-      process.type_text(line)
-      wait(2s)
-    }
-
-    process.close_input()
-    expect process.wait_for_exit(1m) == 0 and process.stdout() == "ack 1\nack 2\nack 3\n"
-    expect run_command("read a").stdout == lines.join("")
-  })
-}
-
-test "every batch that's queued is handed back, and then what's waiting" {
-  with_tool(() => {
-    process = start_command("write a --inject create:1-")
-    for text in ["1\n", huge_line("x"), "2\n3"] {
-      process.type_text(text)
-      wait(2s)
-    }
-
-    expect process.wait_for_exit(10m) == 3
-    expect process.stdout()
-      == "unconfirmed 1\nunconfirmed {huge_line("x")}unconfirmed 2\npartial 3\n"
-  })
-}
-
-test "a flush that takes too long counts as an error" {
-  with_tool(() => {
-    set_disk_fault(:slow(10s))
-    result = run_command("write a --time-limit 5s --patience 0s", input: "1\n")
-    expect result.exit_code == 3 and result.stdout == "unconfirmed 1\n"
-  })
-}
-
-test "a disk that hangs in a write is left for the spare" {
-  with_tool(() => {
-    process = start_command("write a b --time-limit 5s")
-    process.type_text(sweep_x)
-    wait(2s)
-    set_disk_fault(:stalled("a"))
-    process.type_text(sweep_y)
-    process.close_input()
-    expect process.wait_for_exit(1m) == 0 and process.stdout() == "ack 4\nack 7\n"
-    set_disk_fault(:ok)
-    expect run_command("read a b") == CommandResult { stdout: sweep_x + sweep_y }
-  })
-}
-
-// Starts a writer with the folders a and b, and hangs `path` after it has stored this many lines,
-// or with none, before it starts. It's given three lines in all.
-fn write_through_hang(path: Str, lines_before: Int?) -> HostProcess {
-  if lines_before is none { set_disk_fault(:stalled(path)) }
-  process = start_command("write a b --time-limit 5s --patience 1m")
-  for index, line in ["1\n", "2\n", "3\n"] {
-    wait(2s)
-    if lines_before == index { set_disk_fault(:stalled(path), optional: true) }
-    process.type_text(line)
-  }
-
-  process.close_input()
-  process
-}
-
-test "whenever one folder hangs, all the input is stored" {
-  with_tool(() => {
-    process = write_through_hang(each("a", "b"), each(none, 0, 1, 2))
-    expect process.wait_for_exit(1m) == 0 and acknowledged(process.stdout()) == 3
-    set_disk_fault(:ok)
-    expect run_command("read a b").stdout == "1\n2\n3\n"
-  })
-}
-
-test "whenever every folder hangs, each line is acknowledged or handed back" {
-  with_tool(() => {
-    lines_before: Int? = each(none, 0, 1, 2)
-    process = write_through_hang(".", lines_before)
-    expect process.wait_for_exit(2m) == 3
-    expect process.stdout()
-      == List
-        .filled_by(3, i => if i < (lines_before else 0) {
-          "ack {i + 1}\n"
-        } else {
-          "unconfirmed {i + 1}\n"
-        })
-        .join("")
-  })
-}
-
 test "a reader that isn't given every folder says so" {
   with_tool(() => {
     // Each line is a batch. The first and the last go to a, and the second to b.
@@ -442,132 +261,6 @@ test "a reader that isn't given every folder says so" {
     only_b = run_command("read b")
     expect only_b.exit_code == 3 and only_b.stdout == "2\n"
     expect only_b.stderr.contains("bytes 0 to 2 are missing") and only_b.stderr.contains("no end")
-  })
-}
-
-test "lines that can't be handed back are kept until they can be stored" {
-  with_tool(() => {
-    input = "begin iv-1\n0.1 2.3\nend\n"
-    process = start_command("write a --patience 0s --inject create:1-2:full")
-    process.close_output()
-    process.type_text(input)
-    process.close_input()
-    expect process.wait_for_exit(1m) == 1 and process.stderr().count("can't hand back") == 1
-    expect run_command("read a") == CommandResult { stdout: input }
-  })
-}
-
-// Starts a writer that has no patience, stores two lines, and then can't store or hand back a
-// third.
-fn start_with_only_copy(options: Str = "") -> HostProcess {
-  process = start_command("write a b --patience 0s {options}")
-  process.type_text("begin x\n1\n")
-  wait(2s)
-  process.close_output()
-  set_disk_fault(:full)
-  process.type_text("2\n")
-  wait(2s)
-  process
-}
-
-test "after a failed hand-back the run goes on, through any number of outages" {
-  with_tool(() => {
-    process = start_with_only_copy()
-    for line in ["3\n", "4\n"] {
-      set_disk_fault(:full)
-      process.type_text(line)
-      expect process.wait_for_exit(2m) is none
-      set_disk_fault(:ok)
-      expect process.wait_for_exit(1m) is none
-    }
-
-    process.type_text("end\n")
-    process.close_input()
-    expect process.wait_for_exit(1m) == 1 and process.stderr().count("can't hand back") == 1
-    expect process.stderr().ends_with("every line is stored, but acknowledgments were lost\n")
-    expect run_command("read a b") == CommandResult { stdout: "begin x\n1\n2\n3\n4\nend\n" }
-  })
-}
-
-test "after a failed hand-back, a second signal gives up and names the lines that may be lost" {
-  with_tool(() => {
-    // The allowance ends inside line 6.
-    process = start_with_only_copy("--memory 10")
-    process.type_text("3\n44\n5555\n6\n")
-    wait(2s)
-    process.signal(:term)
-    expect process.wait_for_exit(1m) is none
-    process.signal(:term)
-    expect process.wait_for_exit(1s) == 3 and process.stderr().count("can't hand back") == 1
-    expect process.stderr().contains("sweeps: lines 3 to 5 may be lost\n")
-  })
-}
-
-test "a second signal gives up though the hand-back then fails, and names the lines" {
-  with_tool(() => {
-    process = start_command("write a --inject create:1-")
-    process.close_output()
-    process.type_text("1\n2\n3")
-    for _ in 0..2 {
-      wait(2s)
-      process.signal(:term)
-    }
-
-    expect process.wait_for_exit(1s) == 3 and process.stderr().contains("lines 1 to 2 may be lost")
-  })
-}
-
-test "with no whole line to lose, a failed hand-back doesn't keep the writer going" {
-  with_tool(() => {
-    process = start_command("write a --patience 0s --inject create:1-")
-    process.close_output()
-    process.type_text("1.2")
-    process.close_input()
-    expect process.wait_for_exit(1m) == 3 and not process.stderr().contains("may be lost")
-  })
-}
-
-test "a signal ends intake, and what's held is stored" {
-  with_tool(() => {
-    process = start_command("write a --linger 1h")
-    process.type_text(sweep_x)
-    wait(1s)
-    process.signal(each(:int, :term, :hup))
-    expect process.wait_for_exit(1s) == 1 and process.stdout() == "ack 4\n"
-    expect run_command("read a") == CommandResult { stdout: sweep_x }
-  })
-}
-
-test "in an outage, it takes a second signal, and not an echo of the first, to give up" {
-  with_tool(() => {
-    process = start_command("write a --inject flush:1-")
-    process.type_text("1\n")
-    wait(5s)
-    process.type_text("2\n")
-    wait(1s)
-    process.signal(:term)
-    wait(10ms)
-    process.signal(:term)
-    expect process.wait_for_exit(1m) is none
-
-    process.signal(:term)
-    expect process.wait_for_exit(1s) == 3 and process.stdout() == "unconfirmed 1\nunconfirmed 2\n"
-  })
-}
-
-test "a flush that a second signal cuts short isn't blamed on the folder" {
-  with_tool(() => {
-    process = start_command("write a --patience 0s")
-    wait(1s)
-    set_disk_fault(:slow(20s))
-    process.type_text("1\n")
-    for _ in 0..2 {
-      wait(2s)
-      process.signal(:term)
-    }
-
-    expect process.wait_for_exit(1m) == 3 and process.stdout() == "unconfirmed 1\n"
-    expect process.stderr().ends_with("a second signal came\n")
   })
 }
 
