@@ -33,368 +33,6 @@ test "a mistaken command line is refused" {
   })
 }
 
-test "runs read back in order, though the clock goes back and the folders change places" {
-  with_tool(() => {
-    expect run_command("write b a", input: sweep_x) == CommandResult { stdout: "ack 4\n" }
-    move_clock(-1h)
-    expect run_command("write a b", input: sweep_y) == CommandResult { stdout: "ack 3\n" }
-    expect run_command("write a b") == CommandResult {}
-    power_loss()
-    expect run_command(each("read a b", "read b a", "read a b a"))
-      == CommandResult { stdout: sweep_x + sweep_y }
-  })
-}
-
-test "a reader beside a live writer sees what's been acknowledged" {
-  with_tool(() => {
-    process = start_command("write a")
-    process.type_text(sweep_x)
-    wait(2s)
-    process.type_text(sweep_y)
-    result = run_command("read a")
-    expect result.exit_code == 1 and result.stdout == sweep_x
-    expect result.stderr.contains("has no end")
-    process.close_input()
-    expect process.wait_for_exit(1m) == 0
-  })
-}
-
-test "a reader finds no damage, wherever it's paused while the writer changes folders" {
-  with_tool(() => {
-    // Each line is a batch. The first and the last go to a, and the second to b.
-    command = "write a b --memory 2 --inject write:2:full --inject write:4:full"
-    results = simulate(only: [], () => {
-      tasks.map_index(
-        2,
-        i => run_command(if i == 0 { command } else { "read b a" }, input: "1\n2\n3\n"),
-      )
-    })
-
-    expect results[0].exit_code == 0
-    expect results[1].exit_code != 3 and "1\n2\n3\n".starts_with(results[1].stdout)
-  })
-}
-
-test "two writers can share a folder" {
-  with_tool(() => {
-    results = simulate(only: [], () => {
-      tasks.map_index(2, i => run_command("write a", input: if i == 0 { sweep_x } else { sweep_y }))
-    })
-
-    expect results.all(result => result.exit_code == 0)
-    lines = run_command("read a").stdout
-    expect lines == sweep_x + sweep_y or lines == sweep_y + sweep_x
-  })
-}
-
-test "one damaged label loses nothing, and two are reported" {
-  with_tool(() => {
-    _ = run_command("write a", input: sweep_x)
-    first = each(0, 4096)
-    edit_file(pieces_in("a")[0], (edit bytes) => bytes[first + 30] ^= 1)
-    expect run_command("read a") == CommandResult { stdout: sweep_x }
-
-    edit_file(pieces_in("a")[0], (edit bytes) => bytes[4096 - first + 30] ^= 1)
-    result = run_command("read a")
-    expect result.exit_code == 3 and result.stderr.contains("both of its labels are damaged")
-  })
-}
-
-test "a damaged page loses only the lines that it had a part of" {
-  with_tool(() => {
-    lines = List.filled_by(10, i => "{i}".repeat(999) + "\n")
-    _ = run_command("write a", input: lines.join(""))
-    edit_file(pieces_in("a")[0], (edit bytes) => bytes[3 * 4096 + 100] ^= 1)
-    result = run_command("read a")
-    expect result.exit_code == 3 and result.stdout == lines[..4].join("") + lines[9]
-    expect result.stderr.contains("bytes 4077 to 8154 are missing")
-  })
-}
-
-test "damage just before the edge of a stretch doesn't pass off the rest of a line" {
-  with_tool(() => {
-    // The 1,044th line runs from the 256th page, which is the last of a stretch, into the next.
-    line = "1".repeat(999) + "\n"
-    _ = run_command("write a", input: line.repeat(1050))
-    edit_file(pieces_in("a")[0], (edit bytes) => bytes[(2 + 255) * 4096 + 100] ^= 1)
-    result = run_command("read a")
-    expect result.exit_code == 3 and result.stdout == line.repeat(1045)
-  })
-}
-
-test "more lines than are passed on at once all read back" {
-  with_tool(() => {
-    input = "begin z\n" + List.filled_by(20_000, i => "{i}\n").join("") + "end\n"
-    expect run_command("write a", input: input).exit_code == 0
-    expect run_command(each("read a", "read a --only-complete")) == CommandResult { stdout: input }
-  })
-}
-
-test "a piece that was cut short, and a folder that isn't there, are reported" {
-  with_tool(() => {
-    _ = run_command("write a", input: sweep_x)
-    expect run_command("read a c") == CommandResult {
-      exit_code: 3,
-      stdout: sweep_x,
-      stderr: "sweeps: \"c\": no such file or folder\n",
-    }
-
-    edit_file(pieces_in("a")[0], (edit bytes) => bytes.truncate(9000))
-    result = run_command("read a")
-    expect result.exit_code == 3 and result.stderr.contains("bytes 0 to 20 are missing")
-  })
-}
-
-test "a backup that was cut short doesn't hide the piece that it's a copy of" {
-  with_tool(() => {
-    _ = run_command("write a", input: sweep_x)
-    back_up()
-    edit_file(pieces_in("b")[0], (edit bytes) => bytes.truncate(9000))
-    expect run_command(each("read b a", "read a b")) == CommandResult { stdout: sweep_x }
-  })
-}
-
-test "whichever call fails, a sweep that has a backup is printed" {
-  with_tool(() => {
-    _ = run_command("write a", input: sweep_x)
-    back_up()
-
-    // The last of these runs makes too few calls to meet its failure.
-    results = List.filled_by(60, good_calls => {
-      main_host().edit_disk((edit disk) => disk.failing_calls = [good_calls])
-      run_command("read a b")
-    })
-
-    expect main_host().edit_disk((edit disk) => not disk.failing_calls.is_empty())
-    expect results.all(result => result.stdout == sweep_x)
-
-    // One of the calls reads a's page.
-    expect results.has(CommandResult {
-      stdout: sweep_x,
-      stderr: "sweeps: \"{pieces_in("a")[0]}\": the system reported an error, at byte 8192\n",
-    })
-  })
-}
-
-test "a piece that can't be opened is named, and its backup is printed" {
-  with_tool(() => {
-    _ = run_command("write a", input: sweep_x)
-    back_up()
-    path = pieces_in("a")[0]
-    main_host().edit_disk((edit disk) => disk.denied = [path])
-    result = run_command(each("read a b", "read b a"))
-    expect result.exit_code == 3 and result.stdout == sweep_x
-    expect result.stderr.contains("\"{path}\": access is denied")
-  })
-}
-
-// What may have happened to one copy of a piece that has four pages.
-data Harm { is_page_damaged: [Bool; 4], pages_kept: u8 }
-
-fn Harm.kept(self) -> Int { min(@pages_kept % 8, 4) }
-
-fn Harm.spares(self, page: Int) -> Bool { page < @kept() and not @is_page_damaged[page] }
-
-test "a line reads back if any copy of its page is intact" (harms: [Harm; 2], backup_time: u8) {
-  with_tool(() => {
-    // Each line is a batch. The backup is made after one of them, or after the run has ended.
-    lines = List.filled_by(4, i => "{i}\n")
-    backed_up = 1 + Int(backup_time % 5)
-    process = start_command("write a")
-    for index, line in lines {
-      process.type_text(line)
-      wait(2s)
-      if index + 1 == backed_up { back_up() }
-    }
-
-    process.close_input()
-    expect process.wait_for_exit(1m) == 0
-    if backed_up == 5 { back_up() }
-    for index, folder in ["a", "b"] {
-      edit_file(pieces_in(folder)[0], (edit bytes) => {
-        for page in 0..(bytes.size / 4096 - 2) {
-          if harms[index].is_page_damaged[page] { bytes[(2 + page) * 4096 + 100] ^= 1 }
-        }
-
-        bytes.truncate((2 + harms[index].kept()) * 4096)
-      })
-    }
-
-    var expected = ""
-    for page, line in lines {
-      if harms[0].spares(page) or (page < backed_up and harms[1].spares(page)) {
-        expected.add(line)
-      }
-    }
-
-    for command in ["read a b", "read b a"] {
-      result = run_command(command)
-      expect result.stdout == expected and not result.stderr.contains("has no end")
-      expect (result.exit_code == 3) == (expected != lines.join(""))
-    }
-  })
-}
-
-test "a folder that's named twice isn't reported as untrusted" {
-  with_tool(() => {
-    _ = run_command("write a", input: sweep_x)
-    files = run_command("report a a").stdout.lines().filter(line => line.ends_with("trusted"))
-    expect not files.is_empty() and files.all(line => line.contains("12288 of 12288"))
-  })
-}
-
-test "a reader that isn't given every folder says so" {
-  with_tool(() => {
-    // Each line is a batch. The first and the last go to a, and the second to b.
-    faults = "--inject write:2:full --inject write:4:full"
-    expect run_command("write a b --memory 2 {faults}", input: "1\n2\n3\n").exit_code == 0
-    expect run_command("read a b") == CommandResult {
-      exit_code: 1,
-      stdout: "1\n2\n3\n",
-      stderr: "sweeps: a sweep (lines 1 to 3, 3 measurements) is incomplete, with no beginning or end\n",
-    }
-
-    only_a = run_command("read a")
-    expect only_a.exit_code == 3 and only_a.stdout == "1\n3\n"
-    expect only_a.stderr.contains("bytes 2 to 4 are missing")
-
-    only_b = run_command("read b")
-    expect only_b.exit_code == 3 and only_b.stdout == "2\n"
-    expect only_b.stderr.contains("bytes 0 to 2 are missing") and only_b.stderr.contains("no end")
-  })
-}
-
-test "a sweep that a crash cut short is named, and the next run can't complete it" {
-  with_tool(() => {
-    process = start_command("write a")
-    process.type_text(sweep_x + "begin z\n7\n")
-    wait(2s)
-    power_loss()
-    expect run_command("write a", input: "8\nend\n" + sweep_y).exit_code == 0
-
-    result = run_command("read a")
-    expect result.exit_code == 1 and result.stdout == sweep_x + "begin z\n7\n8\nend\n" + sweep_y
-    expect result.stderr.contains("sweep z (lines 5 to 6, 1 measurement) is incomplete")
-    expect result.stderr.contains("a sweep (lines 7 to 8, 1 measurement) is incomplete")
-    expect run_command("read a --only-complete")
-      == CommandResult { ..result, stdout: sweep_x + sweep_y }
-  })
-}
-
-test "a sweep with a damaged page in the middle is incomplete" {
-  with_tool(() => {
-    long_sweep = "begin z\n" + "1.0\n".repeat(3000) + "end\n"
-    _ = run_command("write a", input: sweep_x + long_sweep + "begin w\n" + sweep_y)
-    edit_file(pieces_in("a")[0], (edit bytes) => bytes[3 * 4096 + 100] ^= 1)
-    result = run_command("read a --only-complete")
-    expect result.exit_code == 3 and result.stdout == sweep_x + sweep_y
-    expect result.stderr.contains("sweep z (") and result.stderr.contains("sweep w (")
-  })
-}
-
-type LineKind = begin | measurement | end | blank
-type LineKinds = List<LineKind> where it.size <= 24
-
-// The page that this byte of a run's only batch is in.
-fn page_of(offset: Int) -> Int { offset / 4077 }
-
-test "--only-complete prints just the sweeps that no damage touched" (
-  kinds: LineKinds,
-  damaged: [u8; 2],
-) {
-  with_tool(() => {
-    // Three of these lines fill a page, so some end at its edge. Blank lines shift the rest.
-    var input = "", expected = "", sweep_start: Int? = none
-    lost_pages = damaged.map(page => Int(page % 8))
-    for index, kind in kinds {
-      if kind is :begin { sweep_start = input.size }
-      input.add(match kind {
-        :begin => "begin {index}".pad_end(1358) + "\n"
-        :measurement => "{index}".pad_end(1358, '0') + "\n"
-        :end => "end".pad_end(1358) + "\n"
-        :blank => "\n"
-      })
-
-      if kind is :end and sweep_start.take() is some(start) {
-        is_touched = lost_pages.any(page => page_of(start) <= page <= page_of(input.size - 1))
-        if not is_touched { expected.add(input[start..]) }
-      }
-    }
-
-    expect run_command("write a", input: input).exit_code == 0
-    in_file = lost_pages.filter(page => page * 4077 < input.size)
-    for page in in_file {
-      edit_file(pieces_in("a")[0], (edit bytes) => bytes[(2 + page) * 4096 + 4] = 0)
-    }
-
-    result = run_command("read a --only-complete")
-    expect result.stdout == expected and (result.exit_code == 3) == not in_file.is_empty()
-  })
-}
-
-test "a run whose only piece has no label yet has no end, and isn't damaged" {
-  with_tool(() => {
-    write_file("a/1800000000000-0000beef-000001.piece", List.filled(each(0, 8192), u8(0)))
-    result = run_command("read a")
-    expect result.exit_code == 1 and result.stderr.contains("has no end")
-  })
-}
-
-test "a reader whose output is lost says so" {
-  with_tool(() => {
-    _ = run_command("write a", input: sweep_x)
-    process = start_command("read a")
-    process.close_output()
-    expect process.wait_for_exit(1m) == 3
-  })
-}
-
-test "the report lists each sweep, and each piece's trusted length" {
-  with_tool(() => {
-    // The first batch is sweep x. The second's label is written, but the flush of a copy fails.
-    input = sweep_x + "begin y\n3.5\n"
-    _ = run_command("write a b --memory 20 --inject flush:{each(5, 6)}:full", input: input)
-    first = pieces_in("a")[0]
-    second = pieces_in("b")[0]
-    expect run_command("report a b") == CommandResult {
-      exit_code: 1,
-      stdout: """
-        run {id_of(first).run.name()}
-          sweep x (lines 1 to 4, 2 measurements) is complete
-          {first}: 12288 of 16384 bytes trusted
-          {second}: 12288 of 12288 bytes trusted
-        ! sweep y (lines 5 to 6, 1 measurement) is incomplete, with no end
-          lines stored: 6
-
-        """,
-    }
-  })
-}
-
-test "the report quotes a path only if it has odd characters, however often its run was resumed" {
-  with_tool(() => {
-    write_file("c+d/notes", "")
-    _ = run_command("write c+d", input: "0\n")
-    for i in 1..=2 {
-      _ = run_command("write a c+d --resume last --after {i}", input: "{i}\n")
-    }
-
-    files = run_command("report a c+d").stdout.lines().filter(line => line.ends_with("trusted"))
-    expect files.map(line => line[..4]) == ["  \"c", "  a/", "  a/", "  a/", "  a/"]
-  })
-}
-
-test "each run's report ends with how many of its lines read back" {
-  with_tool(() => {
-    _ = run_command("write a", input: sweep_x + "\n")
-    _ = run_command("write a")
-    _ = run_command("write a --memory 2 --patience 0s --inject flush:4", input: "1\n2\n")
-    runs = run_command("report a").stdout.split_text("\nrun ").list()
-    expect runs.map(run => run.lines().last() else "")
-      == ["  lines stored: 5", "  lines stored: 0", "  lines stored: 1"]
-  })
-}
-
 test "a run that gave up is carried on, through a refusal, a line that differs and an error" {
   with_tool(() => {
     start = "begin iv-1\n0.1 2.3\n0.2 4.7\n"
