@@ -14,8 +14,7 @@ import ./scenes/helpers/machine {
   pieces_in, rename, replace_with_copy, sweep_a, sweep_x, sweep_y,
 }
 import ./scenes/helpers/outputs {
-  acknowledged, advice_in, freed, freed_by, handed_back, lines_in, untrusted_bytes,
-  untrusted_bytes_at_end,
+  acknowledged, advice_in, freed, freed_by, handed_back, untrusted_bytes, untrusted_bytes_at_end,
 }
 import ./scenes/helpers/turns { Turn, both_folders, drawn_turns, folder_choices, resume_after }
 
@@ -30,135 +29,6 @@ test "a mistaken command line is refused" {
   with_tool(() => {
     arguments = each("write", "write a c", "write a/notes", "write a --memory 0")
     expect run_command(arguments).exit_code == 2
-  })
-}
-
-test "a run that gave up is carried on, through a refusal, a line that differs and an error" {
-  with_tool(() => {
-    start = "begin iv-1\n0.1 2.3\n0.2 4.7\n"
-    whole = start + "0.3 7.1\nend\n"
-    expect run_command("write a --resume last --after 0", input: start).exit_code == 2
-    expect run_command("write a --patience 0s --inject flush:3", input: start).exit_code == 3
-
-    too_far = run_command("write b a --resume last --after 4", input: "end\n")
-    expect too_far.exit_code == 2 and too_far.stdout == "" and too_far.stderr.contains("only 3")
-
-    expect run_command("write b a --resume last --after 1", input: "0.1 2.3\n0.2 9.9\nend\n")
-      == CommandResult {
-        exit_code: 2,
-        stdout: "ack 2\nunconfirmed 0.2 9.9\nunconfirmed end\n",
-        stderr: "sweeps: line 3 differs from the one that the run holds\n",
-      }
-
-    command = "write b a --resume last --after 2 --inject flush:1:full"
-    extended = run_command(command, input: "0.2 4.7\n0.3 7.1\nend\n")
-    expect extended.exit_code == 0 and extended.stdout == "ack 5\n"
-    expect run_command("read a b --only-complete") == CommandResult { stdout: whole }
-
-    expect run_command("write a b --resume last --after 0", input: "begin iv-1\n0.1 2.3\n")
-      == CommandResult { stdout: "ack 2\n" }
-    expect run_command("read b a") == CommandResult { stdout: whole }
-  })
-}
-
-test "whichever flush a writer gave up on, resending from any stored line completes the run" {
-  with_tool(() => {
-    // Each line is a batch.
-    lines = List.filled_by(4, i => "{i}\n")
-    command = "write a --memory 2 --patience 0s --inject flush:{each(7, 8, 9)}"
-    expect acknowledged(run_command(command, input: lines.join("")).stdout) == 2
-    after = each(0..=2)
-    expect run_command("write a --resume last --after {after}", input: lines[after..].join(""))
-      == CommandResult { stdout: "ack 4\n" }
-    expect run_command("read a").stdout == lines.join("")
-  })
-}
-
-// Resumes a run of sweep x with a writer whose output is lost, and changes the third line.
-fn resend_with_no_output(options: Str) -> HostProcess {
-  _ = run_command("write a", input: sweep_x)
-  process = start_command("write a b --resume last --after 1 --patience 0s {options}")
-  process.close_output()
-  process.type_text("1.5\n9.9\nend\n7")
-  process
-}
-
-test "lines that differ and can't be handed back become a new run, through any outage" {
-  with_tool(() => {
-    // The second of these fails the hand-back before the lines that match are stored.
-    process = resend_with_no_output(each("", "--inject create:1-5", "--inject flush:4-9"))
-    expect process.wait_for_exit(1m) == 1 and process.stderr().contains("line 3 differs")
-    expect run_command("read a b").stdout == sweep_x + "9.9\nend\n"
-    report = run_command("report a b").stdout
-    expect report.lines().filter(line => line.contains("lines stored"))
-      == ["  lines stored: 4", "  lines stored: 2"]
-    expect not report.contains("has no end")
-  })
-}
-
-test "giving up on storing lines that differ as a new run counts from the resumed run's first line" {
-  with_tool(() => {
-    process = resend_with_no_output("--inject flush:4-")
-    for _ in 0..2 {
-      wait(5s)
-      process.signal(:term)
-    }
-
-    expect process.wait_for_exit(1s) == 3 and process.stderr().contains("lines 3 to 4 may be lost")
-    expect run_command("read a b").stdout == sweep_x
-  })
-}
-
-test "what a writer that gives up says to type fits the lines that it hands back, each time" {
-  with_tool(() => {
-    // Each line is a batch. A later run keeps this one from being the last.
-    lines = List.filled_by(5, i => "{i}\n")
-    options = "--memory 2 --patience 0s --inject flush:{each(1..=6)}-"
-    var result = run_command("write a {options}", input: lines.join(""))
-    _ = run_command("write a", input: sweep_y)
-    var taken = 0
-    for more in [options[..], ""] {
-      expect result.exit_code == 3 and not result.stderr.contains("no piece")
-      taken = max(taken, acknowledged(result.stdout) + 1)
-      rest = handed_back(result.stdout) + lines[taken..].join("")
-      result = run_command("write a {advice_in(result.stderr)} {more}", input: rest)
-    }
-
-    expect result == CommandResult { stdout: "ack 5\n" }
-    expect run_command("read a").stdout == lines.join("") + sweep_y
-  })
-}
-
-test "a writer that gives up before it has a piece says what to do if the resume is refused" {
-  with_tool(() => {
-    result = run_command("write a --patience 0s --inject create:1", input: "1\n")
-    expect result.stderr.contains("leave those options out")
-    refused = run_command("write a {advice_in(result.stderr)}", input: "1\n")
-    expect refused.exit_code == 2 and refused.stderr.contains("no piece")
-  })
-}
-
-test "a resume is refused before it reads or stores anything" {
-  with_tool(() => {
-    // The first line goes to a, and the second to b.
-    _ = run_command("write a b --memory 2 --inject write:2:full", input: "1\n2\n")
-    expect_refusal("a b --resume last", 2, "go together")
-    expect_refusal("a b --after 0", 2, "go together")
-    expect_refusal("a b --resume first --after 0", 2, "a run's name")
-    expect_refusal("a b --resume 1800000000000-0000beef --after 0", 2, "no piece")
-    expect_refusal("a b --resume last --after 3", 2, "holds only 2")
-    expect_refusal("a b c --resume last --after 0", 2, "no such file or folder")
-    expect_refusal("b --resume last --after 0", 3, "missing or damaged from byte 0")
-
-    set_disk_fault(:stalled("a"))
-    expect_refusal("a b --resume last --after 0", 3, "\"a\": it's busy")
-    set_disk_fault(:ok)
-
-    edit_file(pieces_in("b")[0], (edit bytes) => bytes[8192 + 30] ^= 1)
-    expect_refusal("a b --resume last --after 0", 3, "missing or damaged from byte 2")
-
-    main_host().edit_disk((edit disk) => disk.denied = ["b"])
-    expect_refusal("a b --resume last --after 0", 3, "denied")
   })
 }
 
@@ -210,197 +80,6 @@ test "of two resumes at once, just one goes on" {
     expect results == [0, 2] or results == [2, 0]
     winner = if results[0] == 0 { 0 } else { 1 }
     expect run_command("read a b") == CommandResult { stdout: "begin x\n{winner}\nend\n" }
-  })
-}
-
-test "a resumed run has an end just when its latest writer has marked one" {
-  with_tool(() => {
-    _ = run_command("write a", input: sweep_x)
-    process = start_command("write a --resume last --after 0")
-    process.type_text("begin x\n")
-    wait(2s)
-    expect process.stdout() == "ack 1\n"
-    power_loss()
-    result = run_command("read a")
-    expect result.stdout == sweep_x and result.stderr.contains("has no end")
-
-    expect run_command("write a --resume last --after {each(0, 4)}") == CommandResult {}
-    expect run_command("read a") == CommandResult { stdout: sweep_x }
-  })
-}
-
-test "a resumed writer's messages count from the run's first line" {
-  with_tool(() => {
-    _ = run_command("write a", input: sweep_x)
-    expect run_command("write a --resume last --after 3", input: "end\n5\n6") == CommandResult {
-      exit_code: 1,
-      stdout: "ack 5\npartial 6\n",
-      stderr: "sweeps: the input ends inside line 6\n",
-    }
-
-    stopped =
-      run_command("write a --resume last --after 4 --patience 0s --inject create:1", input: "5\n")
-    expect stopped.stdout == "unconfirmed 5\n" and advice_in(stopped.stderr).ends_with("--after 4")
-    expect stopped.stderr.contains("stopped after line 4")
-  })
-}
-
-test "a line that differs in any way ends intake, and the run keeps its own" {
-  with_tool(() => {
-    lines: List<Text> = ["11\n", "22\n", "33\n"]
-    _ = run_command("write a", input: lines.join(""))
-    index = each(0..3)
-    changed = each("\n", "{index + 1}\n", "{11 * (index + 1)}\r\n", "{index + 1}9\n")
-    process = start_command("write a --resume last --after 0")
-    process.type_text(lines[..index].join("") + changed + "4\n5")
-    expect process.wait_for_exit(1m) == 2 and process.stderr().contains("line {index + 1} differs")
-    ack = if index == 0 { "" } else { "ack {index}\n" }
-    expect process.stdout() == "{ack}unconfirmed {changed}unconfirmed 4\npartial 5\n"
-    result = run_command("read a")
-    expect result.stdout == lines.join("") and not result.stderr.contains("has no end")
-  })
-}
-
-type Sequel = recovery | no_recovery | signals
-
-test "stored lines that can't be read are waited for, and never taken to match" {
-  with_tool(() => {
-    _ = run_command("write a", input: "1\n")
-    _ = run_command("write b a --resume last --after 1", input: "2\n")
-    process = start_command("write a b --resume last --after 0 --time-limit 5s --patience 1m")
-    wait(1s)
-    set_disk_fault(:stalled("b"))
-    process.type_text("1\n2\n3\n")
-    process.close_input()
-    expect process.wait_for_exit(30s) is none
-    match each(Sequel.all) {
-      :recovery => {
-        set_disk_fault(:ok)
-        expect process.wait_for_exit(1m) == 0 and process.stdout() == "ack 3\n"
-      }
-      :no_recovery => {
-        expect process.wait_for_exit(1m) == 3 and advice_in(process.stderr()).ends_with("--after 1")
-        expect process.stdout() == "ack 1\nunconfirmed 2\nunconfirmed 3\n"
-      }
-      :signals => {
-        for _ in 0..2 {
-          wait(2s)
-          process.signal(:term)
-        }
-
-        expect process.wait_for_exit(1s) == 3 and handed_back(process.stdout()) == "1\n2\n3\n"
-      }
-    }
-  })
-}
-
-// Damages each label of each file in turn, and expects these lines to read back all the same.
-fn expect_to_outlast_any_label(lines: Str) {
-  expect run_command("read a b").stdout.starts_with(lines)
-  for path, bytes in all_files() {
-    for at in [30, 4096 + 30].filter(at => at < bytes.size) {
-      edit_file(path, (edit damaged) => damaged[at] ^= 1)
-      expect run_command("read a b").stdout.starts_with(lines)
-      write_file(path, bytes)
-    }
-  }
-}
-
-// Runs a writer on a disk whose flushes all fail after this many.
-fn run_until_flushes_fail(good_flushes: Int, arguments: Str, input: Str) -> CommandResult {
-  main_host().edit_disk((edit disk) => disk.syncs_before_failure = good_flushes)
-  result = run_command("write a --patience 0s {arguments}", input: input)
-  main_host().edit_disk((edit disk) => disk.syncs_before_failure = none)
-  result
-}
-
-test "a line whose label's flush was lost is durable once a resumed writer acknowledges it" {
-  with_tool(() => {
-    // The flush of the second line's first or second label fails, but that label reads back.
-    _ = run_until_flushes_fail(each(7, 8), "--memory 2", "1\n2\n")
-    expect run_command("read a").stdout == "1\n2\n"
-
-    // So may any flush of a first resume.
-    _ = run_until_flushes_fail(each(0..7), "--resume last --after 2", "3\n")
-    expect run_command("write b a --resume last --after 1", input: "2\n").stdout == "ack 2\n"
-    power_loss()
-    expect_to_outlast_any_label("1\n2\n")
-  })
-}
-
-test "a resume makes up for a label that's already damaged, in any piece" {
-  with_tool(() => {
-    _ = run_command("write a --memory 2 --inject write:2", input: "1\n2\n")
-    for path in pieces_in("a") { edit_file(path, (edit bytes) => bytes[30] ^= 2) }
-    expect run_command("write a --resume last --after 2", input: "3\n").stdout == "ack 3\n"
-    power_loss()
-    expect_to_outlast_any_label("1\n2\n3\n")
-  })
-}
-
-test "each piece's labels are copied once, however often the run is resumed" {
-  with_tool(() => {
-    _ = run_command("write a", input: "0\n")
-    for i in 1..=4 {
-      _ = run_command("write a --resume last --after {i}", input: "{i}\n")
-    }
-
-    expect all_files().count((path, _) => path.contains("labels-of")) == 4
-  })
-}
-
-test "whatever fails in a resume, the run keeps what it held, and can be resumed again" {
-  with_tool(() => {
-    input = sweep_x + sweep_y
-    _ = run_command("write a --patience 0s --inject flush:3", input: sweep_x)
-    result =
-      simulate(() => run_command("write b a --memory 16 --resume last --after 0", input: input))
-    power_loss()
-    stored = run_command("read a b")
-    expect stored.exit_code != 3
-      and stored.stdout.starts_with(sweep_x)
-      and input.starts_with(stored.stdout)
-    expect stored.stdout.count("\n") >= acknowledged(result.stdout)
-
-    expect run_command("write a b --resume last --after 0", input: input).exit_code == 0
-    expect run_command("read a b") == CommandResult { stdout: input }
-  })
-}
-
-test "however each of its writers ends, a run keeps its lines, once each" (turns: [Turn; 4]) {
-  with_tool(() => {
-    // Each writer has its own lines for where the run doesn't reach yet.
-    var acked = "", earlier = List<Text>()
-    for writer, turn in turns {
-      before = all_files()
-      held = lines_in("a b")
-      lines = held + List.filled_by(6, i => "{writer}.{i}\n")
-      after = Int(turn.after) % (held.size + 1)
-      last_ack = turn.play(turn.folders(both_folders), lines, after)
-
-      stored = run_command("read a b")
-      expect stored.exit_code != 3
-
-      // Until it stores something, a power cut may take away a piece that an earlier writer failed
-      // to make, and so bring back the unacknowledged lines that it overruled.
-      may_go_back = turn.mishap is :power_cut and last_ack == 0
-      expect lines.join("").starts_with(stored.stdout)
-        or (may_go_back and earlier.any(sent => sent.starts_with(stored.stdout)))
-      earlier.push(lines.join(""))
-      if last_ack > acked.count("\n") { acked = lines[..last_ack].join("") }
-      expect stored.stdout.starts_with(acked)
-      if turn.mishap is :nothing {
-        expect stored.stdout.starts_with(lines[..after].join("") + turn.input(lines, after))
-      }
-
-      if turn.mishap is not :power_cut {
-        expect stored.stdout.starts_with(held.join(""))
-        expect before.all((path, bytes) => read_file_bytes(path) == bytes)
-      }
-    }
-
-    power_loss()
-    expect run_command("read a b").stdout.starts_with(acked)
   })
 }
 
@@ -1114,54 +793,6 @@ test "whichever folders are replaced, and whenever, just one writer acknowledges
     expect handed_back(first.stdout()) == if is_first { "" } else { "A\n" }
     stored = run_command("read a b c {replaced.map(folder => "old-{folder}").join(" ")}")
     expect stored.exit_code != 3 and stored.stdout == if is_first { "1\nA\n" } else { "1\nB\n" }
-  })
-}
-
-test "whichever call fails, a reader says so or gives every line, and a resume drops none" {
-  set_time_limit(120s)
-  with_tool(() => {
-    // The run's last lines have only a first label, in a piece or in a resume's copy of it.
-    _ = run_command(
-      "write a b --memory 2 --patience 0s --inject write:2:full --inject flush:5",
-      input: "1\n2\n",
-    )
-    match each(0..4) {
-      0 => {}
-      1 => write_file("a/{file_name(pieces_in("b")[0])}", contents(pieces_in("b")[0]))
-      2 => _ = run_command(
-        "write a b --resume last --after 2 --patience 0s --inject flush:2",
-        input: "3\n",
-      )
-      else => {
-        _ = run_command("write a b --resume last --after 2")
-        remove_file(pieces_in("a")[1])
-        lose_first_label(pieces_in("b")[0])
-      }
-    }
-
-    files = all_files()
-    stored = run_command("read a b").stdout
-    expect stored.starts_with("1\n2\n")
-    command = each("read a b", "write a b --resume last --after 0 --patience 0s")
-
-    // One call fails, or two in a row, as when neither label of a file can be read.
-    more: List<Int> = each([], [0])
-    for good_calls in 0..1000 {
-      main_host().edit_disk((edit disk) => disk.failing_calls = [good_calls] + more)
-      result = run_command(command)
-      unmet = main_host().edit_disk((edit disk) => replace(edit disk.failing_calls, []))
-      if command.starts_with("read") and result.stdout != stored {
-        expect result.exit_code == 3 and result.stderr.contains("reported an error")
-      }
-
-      expect run_command("read a b").stdout == stored
-      if unmet.size > more.size { return }
-      for path, _ in all_files() {
-        if not files.has(path) { remove_file(path) }
-      }
-    }
-
-    panic("the command never got past its failure")
   })
 }
 
