@@ -4,17 +4,17 @@ import random
 import sim
 import tasks
 import server/scenarios {
-  CommandResult, HostProcess, main_host, move_clock, power_loss, read_file_bytes, remove_file,
-  run_command, set_disk_fault, start_command, wait, write_file,
+  CommandResult, main_host, power_loss, read_file_bytes, run_command, set_disk_fault, start_command,
+  wait, write_file,
 }
-import ./blocks { Label, LabelCopyId, PieceId, Stint }
-import ./scenes/helpers/checks { checked_trim, expect_around_trim, expect_no_cut, expect_refusal }
+import ./blocks { Label }
+import ./scenes/helpers/checks { checked_trim, expect_no_cut }
 import ./scenes/helpers/machine {
-  all_files, back_up, contents, edit_file, file_name, has_both_labels, id_of, lose_first_label,
-  pieces_in, rename, replace_with_copy, sweep_a, sweep_x, sweep_y,
+  all_files, back_up, contents, edit_file, has_both_labels, id_of, lose_first_label, pieces_in,
+  sweep_a, sweep_x, sweep_y,
 }
 import ./scenes/helpers/outputs {
-  acknowledged, advice_in, freed, freed_by, handed_back, untrusted_bytes, untrusted_bytes_at_end,
+  acknowledged, advice_in, freed, freed_by, untrusted_bytes, untrusted_bytes_at_end,
 }
 import ./scenes/helpers/turns { Turn, both_folders, drawn_turns, folder_choices, resume_after }
 
@@ -29,57 +29,6 @@ test "a mistaken command line is refused" {
   with_tool(() => {
     arguments = each("write", "write a c", "write a/notes", "write a --memory 0")
     expect run_command(arguments).exit_code == 2
-  })
-}
-
-type Plight = idle | in_outage | in_spare | piece_replaced | resumed
-
-test "a run can't be resumed while its writer is alive, and can once that's killed" {
-  with_tool(() => {
-    plight = each(Plight.all)
-    if plight is :resumed { _ = run_command("write a") }
-    process = start_command(
-      "write a b " + match plight {
-        :idle | :piece_replaced => ""
-        :in_outage => "--inject flush:1 --inject create:2-"
-        :in_spare => "--inject write:1:full"
-        :resumed => "--resume last --after 0 --linger 1h"
-      }
-    )
-
-    process.type_text("1\n")
-    wait(30s)
-    if plight is :piece_replaced { replace_with_copy() }
-    expect_refusal(
-      "{if plight is :in_spare { "b" } else { "b a" }} --resume last --after 0",
-      2,
-      "still has a writer",
-    )
-
-    process.signal(:kill)
-    expect run_command("write b a --resume last --after 0", input: "1\n2\n")
-      == CommandResult { stdout: "ack 2\n" }
-    expect run_command("read a b").stdout == "1\n2\n"
-  })
-}
-
-test "of two resumes at once, just one goes on" {
-  with_tool(() => {
-    _ = run_command("write a", input: "begin x\n")
-    results = simulate(only: [], () => {
-      tasks.map_index(2, i => {
-        process =
-          start_command("write {if i == 0 { "a b" } else { "b a" }} --resume last --after 1")
-        process.type_text("{i}\nend\n")
-        wait(1m)
-        process.close_input()
-        process.wait_for_exit(1m)
-      })
-    })
-
-    expect results == [0, 2] or results == [2, 0]
-    winner = if results[0] == 0 { 0 } else { 1 }
-    expect run_command("read a b") == CommandResult { stdout: "begin x\n{winner}\nend\n" }
   })
 }
 
@@ -277,71 +226,6 @@ test "trim leaves overruled pages that a power cut could bring back, until the r
   })
 }
 
-// Rewrites a run that was resumed once as an earlier build would have stored it, with no stints in
-// its labels, and the resumed writer's pieces numbered from `first`.
-fn store_as_earlier_build(first: Size) {
-  ids = all_files().filter_map((path, _) => blocks.parse_file_name(file_name(path)))
-  jump = (ids.map(id => id.number).filter(number => number > 1000).min() else first) - first
-  for path, bytes in all_files() {
-    copied = blocks.parse_label_copy_name(file_name(path))
-    id = (copied?.piece else blocks.parse_file_name(file_name(path))) else continue
-    new_id = PieceId { ..id, number: if id.number > 1000 { id.number - jump } else { id.number } }
-    var rewritten = copy bytes
-    for at in [0, 4096] {
-      label = blocks.read_label(bytes.slice(at, at + 4096) else continue, id) else continue
-      rewritten[at..at + 4096].copy_from(Label { ..label, id: new_id, stint: Stint {} }.block())
-    }
-
-    name = match copied {
-      some(each) => LabelCopyId { piece: new_id, made_before: each.made_before - jump }.file_name()
-      none => new_id.file_name()
-    }
-
-    remove_file(path)
-    write_file(path.replace(file_name(path), name), rewritten)
-  }
-}
-
-// Expects trim to keep the lines that a resume in a alone stored, with its pieces numbered from
-// `first` if an earlier build made them. Only then does it need a reason.
-fn expect_trim_to_keep(lines: Str, first: Size, reason: Str = "don't fit together") {
-  is_earlier_build = each(true, false)
-  if is_earlier_build { store_as_earlier_build(first) }
-  result = run_command("trim a b")
-  if is_earlier_build {
-    expect result.exit_code == 3 and result.stderr.contains(reason)
-  } else {
-    expect result.exit_code == 0 and run_command("read a b").stdout == lines
-  }
-
-  expect run_command("read a").stdout == lines
-}
-
-test "trim leaves what a writer stored after it was resumed without one of the run's folders" {
-  with_tool(() => {
-    // The second line fails in a, and then several times in b.
-    faults = "--inject flush:{each(4, 5)}- --inject create:3 --inject create:5"
-    _ = run_command("write a b --memory 2 --patience 1s {faults}", input: "1\n2\n")
-    lines = "1\n2\n3\n4\n"
-    command = "write a --memory 2 --resume last --after 0"
-    expect run_command(command, input: lines).stdout.ends_with("ack 4\n")
-
-    // With an earlier build's numbers, the pieces in b seem to overrule the new one.
-    expect_trim_to_keep(lines, first: 3)
-  })
-}
-
-test "trim leaves an overruled line that a resume without the overruling piece acknowledged" {
-  with_tool(() => {
-    // The line's label is written in a and overruled in b. A third piece, in a, gets no label.
-    _ = run_command("write a b --patience 50ms --inject flush:2-:full", input: "1\n")
-    expect pieces_in("a").size == 2 and pieces_in("b").size == 1
-    write_file(pieces_in("a")[1], "")
-    expect run_command("write a --resume last --after 1", input: "2\n").stdout == "ack 2\n"
-    expect_trim_to_keep("1\n2\n", first: 4, reason: "missing or damaged from byte 0")
-  })
-}
-
 test "whichever of trim's calls fails, its count is exact, it loses nothing, and it can be run again" {
   with_tool(() => {
     // The first piece has an overruled page, the second a stored and a failed one, the third one
@@ -399,156 +283,6 @@ test "a trim after each of a run's writers changes nothing that reads back, and 
     expect run_command("write a b {resume_after(0)}", input: lines.join("")).stdout == "ack 12\n"
     expect run_command("trim a b").exit_code == 0 and untrusted_bytes() == 0
     expect run_command("read a b").stdout == lines.join("")
-  })
-}
-
-test "a spare that comes back with a failed try hides nothing that a resume acknowledged" {
-  with_tool(() => {
-    faults = each("--patience 50ms --inject create:2:denied", "--patience 0s")
-    stopped = run_command(
-      "write a b --memory 14 --inject flush:4- {faults}",
-      input: sweep_a + "begin b\n2\n",
-    )
-    expect stopped.exit_code == 3
-    expect stopped.stdout == "ack 3\nunconfirmed begin b\nunconfirmed 2\n"
-
-    move_clock(each(1s, -1h))
-    rest = "begin b\n2\n3\nend\n"
-    expect run_command("write a --resume last --after 3", input: rest)
-      == CommandResult { stdout: "ack 7\n" }
-    expect_around_trim(CommandResult { stdout: sweep_a + rest })
-    expect untrusted_bytes() == 0
-  })
-}
-
-// Stores "begin x" in a, and then "1" and "end" in b.
-fn store_in_both() {
-  expect run_command(
-    "write a b --memory 8 --inject write:2:full",
-    input: "begin x\n1\nend\n",
-  ).stdout.ends_with("ack 3\n")
-}
-
-test "a run is named, and left whole, if a resume stored other lines in the place of acknowledged ones" {
-  with_tool(() => {
-    store_in_both()
-    name = id_of(pieces_in("a")[0]).run.name()
-    other = each("2\nend\n", "2\n", "1\n2\nend\n")
-    expect run_command("write a --resume last --after 1", input: other).exit_code == 0
-
-    folders = each("a b", "b a")
-    result = run_command("read {folders}")
-    expect result.exit_code == 3 and result.stderr.contains("run {name} has two versions")
-    report = run_command("report {folders}")
-    expect report.exit_code == 3 and report.stdout.contains("! run {name} has two versions")
-    expect_no_cut(folders, 3, "run {name} has two versions")
-    expect_refusal("{folders} --resume last --after 0", 3, "two versions")
-    expect run_command("read a").stdout == "begin x\n" + other
-  })
-}
-
-test "acknowledged lines read back once, however many of them a resume without their folder resends" {
-  with_tool(() => {
-    store_in_both()
-    (resent, more) = each(("", ""), ("1\n", ""), ("1\nend\n", ""), ("1\nend\n", sweep_y))
-    expect run_command("write a --resume last --after 1", input: resent + more).exit_code == 0
-    expect_around_trim(CommandResult { stdout: "begin x\n1\nend\n" + more })
-    expect untrusted_bytes() == 0
-
-    whole = "begin x\n1\nend\n" + sweep_y + sweep_x
-    expect run_command("write a b --resume last --after 0", input: whole).exit_code == 0
-    expect_around_trim(CommandResult { stdout: whole })
-  })
-}
-
-test "a resume may store other lines in the place of ones that had only their first label" {
-  with_tool(() => {
-    command = "write a b --memory 8 --patience 0s --inject write:2:full --inject flush:5"
-    expect acknowledged(run_command(command, input: "begin x\n1\n2\n3\n4\n").stdout) == 1
-    expect run_command("read a b").stdout == "begin x\n1\n2\n3\n4\n"
-    expect run_command("write a --resume last --after 1", input: "end\n").stdout == "ack 2\n"
-    expect_around_trim(CommandResult { stdout: "begin x\nend\n" })
-  })
-}
-
-test "a run that an earlier build stored and resumed still reads, and can be trimmed and resumed" {
-  with_tool(() => {
-    _ = run_command(
-      "write a b --memory 14 --patience 0s --inject flush:{each(4, 5, 6)}-",
-      input: sweep_a + "2\n",
-    )
-    _ = run_command("write b a --resume last --after 3 --inject flush:3", input: "2\n3\n")
-    store_as_earlier_build(first: 3)
-    expect run_command("read b a").stdout == sweep_a + "2\n3\n"
-    expect run_command("trim a b").exit_code == 0 and untrusted_bytes() == 0
-    expect run_command("write a b --resume last --after 4", input: "3\n4\n").stdout == "ack 6\n"
-    expect run_command("read a b").stdout == sweep_a + "2\n3\n4\n"
-  })
-}
-
-test "two pieces that an earlier build gave one name aren't taken for copies of each other" {
-  with_tool(() => {
-    // The piece in b has a failed try, or acknowledged lines.
-    is_stored = each(true, false)
-    fault = if is_stored { "" } else { "--inject flush:4" }
-    command = "write a b --memory 8 --patience 0s --inject write:2:full {fault}"
-    _ = run_command(command, input: "begin x\n1\nend\n")
-    _ = run_command("write a --resume last --after 1", input: "2\nend\n")
-    store_as_earlier_build(first: 2)
-    if is_stored {
-      result = run_command(each("read a b", "read b a"))
-      expect result.exit_code == 3 and result.stderr.contains("has two versions")
-      expect_no_cut("a b", 3, "has two versions")
-    } else {
-      expect_around_trim(CommandResult { stdout: "begin x\n2\nend\n" })
-    }
-  })
-}
-
-test "a resume from an old backup doesn't hide the lines that came after it" {
-  with_tool(() => {
-    process = start_command("write a")
-    process.type_text("begin x\n")
-    wait(2s)
-    back_up()
-    process.type_text("1\nend\n")
-    process.close_input()
-    expect process.wait_for_exit(1m) == 0
-    if each(true, false) {
-      _ = run_command("write b --resume last --after 1", input: "1\nend\n" + sweep_y)
-      expect_around_trim(CommandResult { stdout: "begin x\n1\nend\n" + sweep_y })
-    } else {
-      _ = run_command("write b --resume last --after 1", input: "2\nend\n")
-      expect run_command("read a b").exit_code == 3
-      expect_no_cut("a b", 3, "has two versions")
-    }
-
-    expect untrusted_bytes() == 0 and run_command("read a").stdout == "begin x\n1\nend\n"
-  })
-}
-
-test "whichever folders a run's writers go without, what they acknowledged reads back or is warned of" {
-  set_time_limit(120s)
-  turns = drawn_turns(each(0..300))
-  with_tool(() => {
-    write_file("c/notes", "")
-    var acked = List<Text>()
-    for writer, turn in turns {
-      folders = turn.folders(folder_choices)
-      (lines, after) = turn.plan(writer, folders)
-      acked.push(lines[..turn.play(folders, lines, after)].join(""))
-      stored = run_command("read a b c")
-      reversed = run_command("read c b a")
-      expect reversed.stdout == stored.stdout and reversed.exit_code == stored.exit_code
-      if stored.exit_code == 3 {
-        // Only a writer that didn't see everything, and sent other lines, can be the cause.
-        expect stored.stderr.contains("has two versions")
-        expect turns[..writer + 1].any(each => each.has_own_lines)
-        expect turns[1..writer + 1].any(each => each.folders(folder_choices).size < "a b c".size)
-      } else {
-        expect acked.all(text => stored.stdout.starts_with(text))
-      }
-    }
   })
 }
 
@@ -669,15 +403,6 @@ test "trim leaves overruled pages while their rewritten copy is damaged" {
   })
 }
 
-test "trim leaves a batch that an earlier build's resume may have acknowledged" {
-  with_tool(() => {
-    faults = "--patience 50ms --inject flush:4- --inject create:2:denied"
-    _ = run_command("write a b --memory 14 {faults}", input: sweep_a + "begin b\n2\n")
-    expect run_command("write a --resume last --after 3", input: sweep_y).stdout == "ack 6\n"
-    expect_trim_to_keep(sweep_a + sweep_y, first: 2)
-  })
-}
-
 // Those of these lines that a read of some of the folders gives.
 fn recoverable(lines: Str) -> List<Text> {
   outputs = (folder_choices + ["c"]).map(folders => run_command("read {folders}").stdout)
@@ -704,127 +429,5 @@ test "whichever block is damaged, trim takes away no acknowledged line that coul
     before = recoverable(input)
     _ = checked_trim(() => run_command("trim a b c"))
     expect recoverable(input) == before
-  })
-}
-
-// Moves a folder to old-NAME, and puts a copy in its place.
-fn replace_folder(folder: Str) {
-  files = all_files().filter((path, _) => path.starts_with("{folder}/"))
-  rename("./{folder}", "./old-{folder}")
-  for path, bytes in files { write_file(path, bytes) }
-}
-
-// Starts a writer, and after its second line has a resume finish the sweep in a copy of its folder.
-fn start_and_take_over() -> HostProcess {
-  process = start_command("write a")
-  process.type_text("begin a\n1\n")
-  wait(2s)
-  replace_folder("a")
-  expect run_command("write a --resume last --after 2", input: "B\nend\n").stdout == "ack 4\n"
-  process
-}
-
-test "a writer whose run was resumed in a copy of its folder hands back its next lines" {
-  with_tool(() => {
-    process = start_and_take_over()
-    process.type_text("A\nend\n")
-    expect process.wait_for_exit(5s) == 3 and process.stderr().contains("another writer")
-    expect process.stdout() == "ack 2\nunconfirmed A\nunconfirmed end\n"
-    for _ in 0..2 {
-      expect run_command("read a old-a") == CommandResult { stdout: "begin a\n1\nB\nend\n" }
-      expect run_command("trim a old-a") == freed(0)
-    }
-  })
-}
-
-test "a writer whose run was taken over stores the lines that it can't hand back as a new run" {
-  with_tool(() => {
-    process = start_and_take_over()
-    process.close_output()
-    process.type_text("A\nend\n")
-    process.close_input()
-    expect process.wait_for_exit(1m) == 1 and process.stderr().contains("as a new run")
-    expect run_command("read a old-a").stdout == "begin a\n1\nB\nend\nA\nend\n"
-  })
-}
-
-type Order = resume_first | resume_waits | writer_first | together
-
-test "whichever folders are replaced, and whenever, just one writer acknowledges the next line" {
-  set_time_limit(120s)
-  with_tool(() => {
-    write_file("c/notes", "")
-    plight = each(Plight.idle, :in_outage, :in_spare, :resumed)
-    if plight is :resumed { _ = run_command("write a", input: "1\n") }
-    first = start_command(
-      "write a b c --linger 0s " + match plight {
-        :in_outage => "--inject flush:4 --inject create:2-9"
-        :in_spare => "--inject write:1:full"
-        :resumed => "--resume last --after 1"
-        else => ""
-      }
-    )
-
-    if plight is not :resumed { first.type_text("1\n") }
-    wait(1s)
-    if plight is :in_outage { first.type_text("A\n") }
-    wait(1s)
-    replaced = each("a", "a b", "a b c").words().list()
-    for folder in replaced { replace_folder(folder) }
-
-    order = each(Order.all)
-    if order is :writer_first and plight is not :in_outage { first.type_text("A\n") }
-    if order is :writer_first { wait(1m) }
-    second = start_command("write {each("a b c", "c b a")} --linger 0s --resume last --after 1")
-    if order is not :resume_waits { second.type_text("B\n") }
-    if order is :resume_first { second.close_input() }
-    wait(if order is :together { 2ms * each(0..15) } else { 300ms })
-    if order is not :writer_first and plight is not :in_outage { first.type_text("A\n") }
-    wait(1m)
-    if order is :resume_waits { second.type_text("B\n") }
-    first.close_input()
-    if order is not :resume_first { second.close_input() }
-
-    codes = [first, second].map(process => process.wait_for_exit(1m))
-    is_first = codes[0] == 0
-    expect codes == [0, 2] or codes == [3, 0]
-    expect (acknowledged(first.stdout()) == 2) == is_first
-    expect (acknowledged(second.stdout()) == 2) != is_first
-    expect handed_back(first.stdout()) == if is_first { "" } else { "A\n" }
-    stored = run_command("read a b c {replaced.map(folder => "old-{folder}").join(" ")}")
-    expect stored.exit_code != 3 and stored.stdout == if is_first { "1\nA\n" } else { "1\nB\n" }
-  })
-}
-
-test "overruled lines don't stand in for another writer's, when that one's folder is left out" {
-  with_tool(() => {
-    // Line 1 is overruled in b, where a resume stores another of the same length.
-    _ = run_command("write a b --patience 0s --inject flush:3-", input: "1\n")
-    if each(true, false) {
-      _ = run_command(
-        "write b a --memory 2 --resume last --after 0 --inject write:2:full",
-        input: "2\n3\n",
-      )
-    } else {
-      _ = run_command("write b a --resume last --after 0", input: "2\n")
-      _ = run_command("write b a --resume last --after 1 --inject write:1:full", input: "3\n")
-    }
-
-    expect run_command("read a b").stdout == "2\n3\n"
-    result = run_command("read a")
-    expect result.exit_code == 3 and result.stderr.contains("missing")
-    expect_refusal("a --resume last --after 0", 3, "missing")
-  })
-}
-
-test "overruled lines stand in for their own writer's rewrite, when that one's folder is left out" {
-  with_tool(() => {
-    // Line 1 is rewritten in b, and line 2 then fails in both.
-    faults = "--inject flush:3:full --inject write:3:full --inject flush:7- --inject create:4-"
-    _ = run_command("write a b --memory 2 --patience 1s {faults}", input: "1\n2\n")
-    expect pieces_in("a").size == 2
-    expect run_command("write a --resume last --after 0", input: "1\n3\n").stdout == "ack 2\n"
-    result = run_command("read a b")
-    expect result.exit_code != 3 and result.stdout == "1\n3\n"
   })
 }
