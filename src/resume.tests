@@ -64,6 +64,40 @@ test "an old backup doesn't stand in for a last piece whose labels can't be read
   expect resume(1).scanner.end() == 2
 }
 
+test "where a run branches, a read error on any label refuses a resume" {
+  _ = add_piece(1, 0, ["1\n"])
+  _ = add_piece(2, 2, ["2\n"])
+
+  // A resume that never saw the second piece stored the same line, and one more.
+  is_branched = each(true, false)
+  if is_branched {
+    _ = add_piece(3, 2, ["2\n3\n"], Stint { first: 3, follows: 1, start: 2, author: 1 })
+  }
+
+  expect resume().scanner.end() == if is_branched { 6 } else { 4 }
+
+  // The first read is of one of the first piece's labels.
+  Disk.read_at.answer_next(:failed(:other))
+  if is_branched {
+    expect resume() fails Refusal { exit_code: 3, .. }
+  } else {
+    expect resume().scanner.end() == 4
+  }
+}
+
+test "a read error in a copy of the last piece refuses a resume, if that copy seems to be empty" {
+  _ = add_piece(1, 0, ["1\n"])
+  back_up(1)
+  is_empty = each(true, false)
+  if is_empty { change(path_of("a", 1), (edit bytes) => bytes.clear()) }
+  Disk.read_at.answer_next(:failed(:other))
+  if is_empty {
+    expect resume() fails Refusal { exit_code: 3, .. }
+  } else {
+    expect resume().scanner.end() == 2
+  }
+}
+
 test "a label is doubtful until a whole copy of it is followed by its writer's piece" {
   label = add_piece(1, 0, ["1\n"])
   piece.copy_labels("b", label, 2)

@@ -105,6 +105,18 @@ test "a piece that can't be opened is named, and its backup is printed" {
   })
 }
 
+test "read names unreadable pieces folder by folder, and trim names them run by run" {
+  with_tool(() => {
+    for folder in ["a", "b"] { _ = run_command("write {folder}", input: sweep_x) }
+    paths = pieces_in("a") + pieces_in("b")
+    main_host().edit_disk((edit disk) => disk.denied = paths)
+    for (command, order) in [("read", paths.reversed()), ("trim", paths)] {
+      named = run_command("{command} b nowhere a").stderr.lines().first_items(3)
+      expect named.map(line => line.split('"').get(1) else "") == ["nowhere", order[0], order[1]]
+    }
+  })
+}
+
 test "a line reads back if any copy of its page is intact" (harms: [Harm; 2], backup_time: u8) {
   with_tool(() => {
     // Each line is a batch. The backup is made after one of them, or after the run has ended.

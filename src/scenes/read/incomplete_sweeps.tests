@@ -72,3 +72,13 @@ test "--only-complete prints just the sweeps that no damage touched" (
     expect result.stdout == expected and (result.exit_code == 3) == not in_file.is_empty()
   })
 }
+
+test "a complete sweep is printed as it came, without a stray line or an unfinished sweep" {
+  with_tool(() => {
+    sweep = " begin a \n\n1\nend \n"
+    expect run_command("write a", input: "0.0 stray\n{sweep}begin b\n2\n")
+      == CommandResult { stdout: "ack 7\n" }
+    result = run_command("read a --only-complete")
+    expect result.exit_code == 1 and result.stdout == sweep and result.stderr.contains("incomplete")
+  })
+}

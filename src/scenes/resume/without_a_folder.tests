@@ -156,3 +156,19 @@ test "whichever folders a run's writers go without, what they acknowledged reads
     }
   })
 }
+
+test "of two versions that are as long as each other, the later reads back" {
+  with_tool(() => {
+    first = run_command("write a b --memory 8 --inject write:2:full", input: sweep_a)
+    expect first.exit_code == 0 and first.stdout == "ack 1\nack 3\n"
+    expect first.stderr.contains("changing to b")
+    expect run_command("write a --resume last --after 1", input: "2\nend\n")
+      == CommandResult { stdout: "ack 3\n" }
+
+    result = run_command("read b a")
+    expect result.exit_code == 3 and result.stdout == "begin a\n2\nend\n"
+    expect result.stderr.contains("two versions")
+    expect_no_cut("a b", 3, "two versions")
+    expect_refusal("a b --resume last --after 0", 3, "two versions")
+  })
+}

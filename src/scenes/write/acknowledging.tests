@@ -63,6 +63,14 @@ test "part of a line isn't a measurement" {
   })
 }
 
+test "a line that's longer than the allowance ends the run, and no later line is taken in" {
+  with_tool(() => {
+    result = run_command("write a --memory 8", input: "begin a\n0.123456789\nend\n")
+    expect result.exit_code == 1 and result.stdout == "ack 1\npartial 0.123456\n"
+    expect result.stderr.contains("allowance")
+  })
+}
+
 test "the writer goes on when nobody reads its acknowledgments" {
   with_tool(() => {
     process = start_command("write a")
