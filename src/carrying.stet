@@ -11,6 +11,13 @@ pub spec fn is_page_of(page: Page, stream: [u8]) -> Bool {
     and page.starts_line == is_line_start(stream, page.offset)
 }
 
+// Whether every page that has passed its checksum so far is a page of this stream.
+pub spec fn has_read_pages_of(stream: [u8]) -> Bool {
+  every blocks.read_page(_, _) returned found {
+    if found is some(page) { is_page_of(page, stream) }
+  }
+}
+
 // Whether these blocks are intact pages that carry the stream from `from` up to `to`, in order.
 pub spec fn carries(pages: [u8], run: RunId, stream: [u8], from: Int, to: Int) -> Bool {
   decreases pages.size

@@ -4,7 +4,7 @@ import ./blocks { Label, block_size, first_page_at, page_capacity }
 import ./survey { Found, PieceFile, Run }
 
 // What's known of whoever might add to a piece, or copy its labels.
-pub type Writer =
+pub type WriterState =
   | gone
   | alive           // it has the run locked, wherever the run has a file
   | without_folder  // it has the run locked in only some of those, and may not know of the rest
@@ -39,7 +39,7 @@ pub fn about(
   index: Size,
   limit: Size,
   length: Size,
-  writer: Writer,
+  writer: WriterState,
   is_all_listed: Bool,
 ) -> Doubt? {
   require index < run.pieces.size

@@ -43,8 +43,8 @@ type Folders = List<cli.File> where it.size > 0
 
 data Write {
   memory: Allowance = Allowance { bytes: 64 << 20 },  // how much unconfirmed input to hold
-  linger: Span = 1s,  // how long a line waits for others to share its flush
-  patience: Span = 5m,  // how long to keep trying while nothing can be stored
+  linger: Delay = 1s,  // how long a line waits for others to share its flush
+  patience: Delay = 5m,  // how long to keep trying while nothing can be stored
   time_limit: TimeLimit = 1m,  // how long one batch may take before that counts as an error
   inject: List<Fault>,  // fail a step on purpose, as in flush:3, write:2-5:full or create:1-:denied
   resume: Wanted?,  // carry on this run, or the last one
@@ -67,7 +67,7 @@ Write is cli.Cli {
   after as "--after N"
 }
 
-type Span = Duration where it >= 0s
+type Delay = Duration where it >= 0s
 type TimeLimit = Duration where it > 0s
 
 data Allowance { bytes: Size }

@@ -5,7 +5,7 @@ import ./replay { Event }
 import ./scanner { Span }
 import ./survey { Run }
 import ./sweeps { Sweep, Tracker }
-import ./versions
+import ./versions { Versions }
 
 pub type View = all_lines | complete_sweeps | report
 
@@ -48,18 +48,18 @@ fn Reader.read_run(edit self, stored: Run) {
   name = stored.id.name()
   lines_before = @tracker.line_number
   @report("run {name}")
-  branches = versions.of(stored)
-  _ = replay.replay(branches.main, event => {
-    if not (event is :piece(found, _) and branches.asides.has(found.id)) { @show(event, name) }
+  versions = Versions.of(stored)
+  _ = replay.replay(versions.main, event => {
+    if not (event is :piece(found, _) and versions.asides.has(found.id)) { @show(event, name) }
   })
 
   if @view is :report {
-    for _, aside in branches.asides { @report_aside(aside.span, name) }
+    for _, aside in versions.asides { @report_aside(aside.span, name) }
   }
 
   @cut_sweep()
-  branches.check(forever) catch e { @complain(:damaged, e.message) }
-  if branches.main.last_label()?.is_last != true {
+  versions.check(forever) catch e { @complain(:damaged, e.message) }
+  if versions.main.last_label()?.is_last != true {
     reasons: LogLine = "it's still going, it was cut short, or its last piece is in another folder"
     @complain(:incomplete, "run {name} has no end: {reasons}")
   }

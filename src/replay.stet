@@ -1,7 +1,7 @@
 // Reads the trusted pages of one run, and passes on what they hold.
 import io
 import ./blocks { Label, RunId, block_size, first_page_at }
-import ./carrying { carries, describes, is_page_of }
+import ./carrying { carries, describes, has_read_pages_of }
 import ./joiner { Gap, Joiner }
 import ./survey { Found, Run }
 
@@ -15,13 +15,6 @@ const lines_per_event = 1 << 16
 
 // All that the handler has been told so far.
 pub spec data Told { lines: List<u8>, has_gap: Bool }
-
-// Whether every page that has passed its checksum so far is a page of this stream.
-spec fn has_read_only(stream: [u8]) -> Bool {
-  every blocks.read_page(_, _) returned found {
-    if found is some(page) { is_page_of(page, stream) }
-  }
-}
 
 // Whether these lines, and then what the joiner is holding, are all of the stream so far.
 spec fn is_caught_up(lines: [u8], joiner: Joiner, stream: [u8]) -> Bool {
@@ -94,7 +87,7 @@ pub fn replay<E>(run: Run, handle: fn(Event) fails E) -> ProofOnly<Told> {
   // Unless it reports a gap, it gives the stream from its start: once, in order, and with every
   // line that the last label covers.
   claim every stream: List<u8> {
-    if succeeds and has_read_only(stream) and not result.has_gap {
+    if succeeds and has_read_pages_of(stream) and not result.has_gap {
       result.lines.is_prefix_of(stream)
         and every at in result.lines.size..(run.last_label()?.end else 0) {
           at < stream.size and stream[at] != '\n'
@@ -107,7 +100,7 @@ pub fn replay<E>(run: Run, handle: fn(Event) fails E) -> ProofOnly<Told> {
   var told: ProofOnly<Told> = proof_only(Told { lines: [], has_gap: false })
   for index, found in run.pieces {
     invariant every stream: List<u8> {
-      if has_read_only(stream) and not told.has_gap { is_caught_up(told.lines, joiner, stream) }
+      if has_read_pages_of(stream) and not told.has_gap { is_caught_up(told.lines, joiner, stream) }
     }
 
     invariant every stream: List<u8> {
@@ -211,7 +204,7 @@ fn replay_piece<E>(
   claim if (old told).has_gap { told.has_gap }
   claim every stream: List<u8> {
     if succeeds
-        and has_read_only(stream)
+        and has_read_pages_of(stream)
         and not told.has_gap
         and is_caught_up((old told).lines, old joiner, stream) {
       is_caught_up(told.lines, joiner, stream)
@@ -243,7 +236,7 @@ fn replay_piece<E>(
 
     invariant if (old told).has_gap { told.has_gap }
     invariant every stream: List<u8> {
-      if has_read_only(stream)
+      if has_read_pages_of(stream)
           and not told.has_gap
           and is_caught_up((old told).lines, old joiner, stream) {
         is_caught_up(told.lines + lines, joiner, stream)

@@ -2,7 +2,7 @@ import system { Disk, FakeDisk }
 import ./blocks { Page, PieceId, RunId, Stint }
 import ./piece
 import ./survey
-import ./versions
+import ./versions { Versions }
 
 with Fs, Disk, FileInfo, FileControl = FakeDisk.new()
 
@@ -77,7 +77,7 @@ fn run_carried_on_from(start: Size) -> Run {
 test "a piece's trusted length is the one that a replay gives, wherever the next starts" {
   (start, length) = each((0, 8192), (2, 12_288), (4, 16_384), (6, 16_384))
   run = run_carried_on_from(Size(start))
-  expect trusted_length_of(run.pieces[0], versions.of(run).trusted_ends[0]) == length
+  expect trusted_length_of(run.pieces[0], Versions.of(run).trusted_ends[0]) == length
   expect transcript(run).lines().first_where(line => line.starts_with("trusted"))
     == "trusted {length}"
 }

@@ -57,11 +57,11 @@ pub fn take_over(folders: [Path], wanted: Wanted, after: Size, time_limit: Durat
 
     // Only now has the run stopped changing.
     run = survey.of_run(folders, id, time_limit) else fail no_piece()
-    branches = versions.of(run)
-    scanner = scanner_after(run, branches, after, time_limit)
+    versions = Versions.of(run)
+    scanner = scanner_after(run, versions, after, time_limit)
     stint = Stint {
       first: first_number(highest_number(run), Clock.now()),
-      follows: branches.main.last_label()?.id.number else 0,
+      follows: versions.main.last_label()?.id.number else 0,
       start: scanner.end(),
       author: scanner.spans.last()?.label.stint.first else 0,
     }
@@ -71,7 +71,7 @@ pub fn take_over(folders: [Path], wanted: Wanted, after: Size, time_limit: Durat
       scanner,
       lines_before: after,
       stint,
-      doubtful_labels: doubtful_labels(run, branches.main, scanner),
+      doubtful_labels: doubtful_labels(run, versions.main, scanner),
     }
   } catch e {
     fail match e {
@@ -95,17 +95,17 @@ fn no_piece() -> Refusal {
 }
 
 // Reads the whole run, to be sure that none of it is missing.
-fn scanner_after(run: Run, branches: Versions, after: Size, time_limit: Duration) -> Scanner {
+fn scanner_after(run: Run, versions: Versions, after: Size, time_limit: Duration) -> Scanner {
   for found in run.pieces {
     for file in found.files {
-      if file.fault is some(message) and may_hide_lines(branches, found, file) {
+      if file.fault is some(message) and may_hide_lines(versions, found, file) {
         fail Unreadable { message }
       }
     }
   }
 
-  branches.check(time_limit)
-  var scanner = Scanner.new(branches.main, time_limit)
+  versions.check(time_limit)
+  var scanner = Scanner.new(versions.main, time_limit)
   skipped = scanner.skip_lines(after)
   var rest = copy scanner
   _ = rest.skip_lines(Int.max_value())
@@ -121,12 +121,12 @@ fn scanner_after(run: Run, branches: Versions, after: Size, time_limit: Duration
 
 // Whether a file whose labels can't all be read may have more of the run than those that were read
 // say, as when they're older or an old backup's. A fresh piece would overrule those lines.
-fn may_hide_lines(branches: Versions, found: Found, file: PieceFile) -> Bool {
+fn may_hide_lines(versions: Versions, found: Found, file: PieceFile) -> Bool {
   label = found.label else return true
 
   // Where the run branches, any label may decide which branch reads back.
-  if file.has_read_error and not branches.asides.is_empty() { return true }
-  if label.is_last or branches.main.last_label()?.id != found.id { return false }
+  if file.has_read_error and not versions.asides.is_empty() { return true }
+  if label.is_last or versions.main.last_label()?.id != found.id { return false }
 
   // A file that couldn't even be opened has no size.
   if file.size == 0 { return true }

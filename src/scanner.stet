@@ -3,7 +3,7 @@
 import io
 import tasks
 import ./blocks { Label, block_size, first_page_at }
-import ./carrying { is_page_of }
+import ./carrying { has_read_pages_of }
 import ./disk
 import ./survey { Found, Run }
 
@@ -23,13 +23,6 @@ pub type Scanner {
   ahead: List<u8> = [],  // what has been read beyond that
   index: Size = 0,  // the span that it last read from
   next_page_at: Size = first_page_at,
-}
-
-// Whether every page that has passed its checksum so far is a page of this stream.
-spec fn has_read_only(stream: [u8]) -> Bool {
-  every blocks.read_page(_, _) returned found {
-    if found is some(page) { is_page_of(page, stream) }
-  }
 }
 
 spec fn is_part_of(bytes: [u8], stream: [u8], at: Int) -> Bool {
@@ -65,7 +58,7 @@ pub fn Scanner.end(self) -> Size { @spans.last()?.limit else 0 }
 // Returns how many lines it passed, which is fewer if the run ends first.
 pub fn Scanner.skip_lines(edit self, count: Int) -> Int {
   claim every stream: List<u8> {
-    if has_read_only(stream) and is_part_of(old @ahead, stream, old @position) {
+    if has_read_pages_of(stream) and is_part_of(old @ahead, stream, old @position) {
       is_part_of(@ahead, stream, @position)
     }
   }
@@ -94,7 +87,7 @@ pub fn Scanner.matches(edit self, start: Size, bytes: [u8]) -> Bool {
 
   // It passes only bytes that are the stream's, and objects only to one that isn't.
   claim every stream: List<u8> {
-    if has_read_only(stream) and is_part_of(old @ahead, stream, old @position) {
+    if has_read_pages_of(stream) and is_part_of(old @ahead, stream, old @position) {
       is_part_of(@ahead, stream, @position)
         and (every at in old @position..@position { stream.get(at) == bytes[at - start] })
         and (fails or result or stream.get(@position) != bytes[@position - start])
@@ -151,7 +144,7 @@ fn Scanner.read_ahead(edit self) {
   require @position < @end()
   claim @position == old @position and @end() == (old self).end()
   claim every stream: List<u8> {
-    if has_read_only(stream) and is_part_of(old @ahead, stream, @position) {
+    if has_read_pages_of(stream) and is_part_of(old @ahead, stream, @position) {
       is_part_of(@ahead, stream, @position)
     }
   }
@@ -190,7 +183,7 @@ data Stretch { bytes: List<u8>, next_page_at: Size }
 
 fn read_file(path: Path, span: Span, from: Size, at: Size, is_strict: Bool) -> Stretch {
   claim every stream: List<u8> {
-    if succeeds and has_read_only(stream) { is_part_of(result.bytes, stream, from) }
+    if succeeds and has_read_pages_of(stream) { is_part_of(result.bytes, stream, from) }
   }
 
   disk.on_path(path, () => read_stretch(io.open(path), span, from, at, is_strict))
@@ -199,7 +192,7 @@ fn read_file(path: Path, span: Span, from: Size, at: Size, is_strict: Bool) -> S
 // Reads on from offset `from` of the stream, whose page is at `at`. It stops short at damage.
 fn read_stretch(file: io.File, span: Span, from: Size, at: Size, is_strict: Bool) -> Stretch {
   claim every stream: List<u8> {
-    if succeeds and has_read_only(stream) { is_part_of(result.bytes, stream, from) }
+    if succeeds and has_read_pages_of(stream) { is_part_of(result.bytes, stream, from) }
   }
 
   var bytes = List<u8>(), next_page_at = at

@@ -2,15 +2,15 @@
 import io
 import ./blocks { Label, PieceId }
 import ./cut
-import ./doubt { Doubt, Writer }
+import ./doubt { Doubt, WriterState }
 import ./replay
 import ./run_lock
 import ./scanner { Scanner, Span, Unreadable }
 import ./survey { Found, PieceFile, Run, Survey }
-import ./versions { Versions }
+import ./versions { Versions, acknowledged_end, may_be_old_resume }
 
 // A piece's label, and what was known of its writer just after that was read.
-data Sighting { label: Label?, writer: Writer }
+data Sighting { label: Label?, writer: WriterState }
 
 type Trimmer {
   sightings: Map<PieceId, Sighting>,
@@ -57,9 +57,9 @@ fn look_for_writers(folders: [Path]) -> (Map<PieceId, Sighting>, List<LogLine>) 
   var sightings = Map<PieceId, Sighting>()
   seen = survey.of(folders)
   for stored in seen.runs {
-    by_locks = writer_by_locks(stored, folders) catch _ { Writer.unknown }
+    by_locks = writer_by_locks(stored, folders) catch _ { WriterState.unknown }
     for found in stored.pieces {
-      writer: Writer = (if is_open(found) { :at_work } else { by_locks }) catch _ {
+      writer: WriterState = (if is_open(found) { :at_work } else { by_locks }) catch _ {
         if by_locks is :gone { :unknown } else { by_locks }
       }
 
@@ -70,7 +70,7 @@ fn look_for_writers(folders: [Path]) -> (Map<PieceId, Sighting>, List<LogLine>) 
   (sightings, errors_in(seen))
 }
 
-fn writer_by_locks(stored: Run, folders: [Path]) -> Writer {
+fn writer_by_locks(stored: Run, folders: [Path]) -> WriterState {
   if not run_lock.is_held(stored.id, folders) { return :gone }
   files = stored.pieces.flat_map(found => found.files)
   if files.all(file => run_lock.is_held(stored.id, [file.folder])) {
@@ -86,7 +86,7 @@ fn is_open(found: Found) -> Bool {
 }
 
 // A label that has changed between the two looks may have been seen by a writer that came since.
-fn Trimmer.writer_of(self, found: Found) -> Writer {
+fn Trimmer.writer_of(self, found: Found) -> WriterState {
   earlier = @sightings.get(found.id) else return :at_work
   if earlier.writer is :gone and earlier.label != found.label { :unknown } else { earlier.writer }
 }
@@ -95,30 +95,30 @@ fn Trimmer.trim_run(edit self, stored: Run) {
   claim before Trimmer.trim_piece(_, _, checked, _) { Versions.check(checked, _) returned _ }
 
   (@scanner, @damage) = (none, none)
-  branches = versions.of(stored)
-  branches.check(forever) catch e {
+  versions = Versions.of(stored)
+  versions.check(forever) catch e {
     @complain("run {stored.id.name()} is left as it is: {e.message}")
     return
   }
 
-  for index in 0..stored.pieces.size { @trim_piece(stored, branches, index) }
+  for index in 0..stored.pieces.size { @trim_piece(stored, versions, index) }
 }
 
-fn Trimmer.trim_piece(edit self, stored: Run, branches: Versions, index: Size) {
+fn Trimmer.trim_piece(edit self, stored: Run, versions: Versions, index: Size) {
   spec piece = stored.pieces[index]
-  spec end = branches.trusted_ends[index]
+  spec end = versions.trusted_ends[index]
 
   // It cuts only this piece's own files, to its trusted length, and never in spite of a doubt.
   claim before cut.shorten(path, _, length, _) {
     replay.trusted_length_of(piece, end) returned some(length)
       and last doubt.about(stored, index, end, length, writer, old @is_all_listed) returned none
       and writer == (old self).writer_of(piece)
-      and last Trimmer.reason_to_keep(_, branches, piece, end) returned none
+      and last Trimmer.reason_to_keep(_, versions, piece, end) returned none
       and piece.files.any(file => file.path == path and file.made_before is none)
   }
 
   found = stored.pieces[index]
-  limit = branches.trusted_ends[index]
+  limit = versions.trusted_ends[index]
   trusted_length = replay.trusted_length_of(found, limit)
   for file in found.files {
     if file.made_before is not none { continue }
@@ -129,9 +129,9 @@ fn Trimmer.trim_piece(edit self, stored: Run, branches: Versions, index: Size) {
 
     if file.size <= length { continue }
     match doubt.about(stored, index, limit, length, @writer_of(found), @is_all_listed) {
-      none if @reason_to_keep(branches, found, limit) is some(why) => @complain(left(file, why))
+      none if @reason_to_keep(versions, found, limit) is some(why) => @complain(left(file, why))
       none => @cut(file, length) catch e { @complain("can't cut {e}") }
-      some(:not_taken_over) if @missing_part(branches) is some(part) => @complain(left(file, part))
+      some(:not_taken_over) if @missing_part(versions) is some(part) => @complain(left(file, part))
       some(reason) if reason.is_problem => @complain(left(file, reason.message))
       some(reason) => Log.line("sweeps: {left(file, reason.message)}")
     }
@@ -139,27 +139,27 @@ fn Trimmer.trim_piece(edit self, stored: Run, branches: Versions, index: Size) {
 }
 
 // Overruled pages were flushed, so they may be the only intact copy of some acknowledged lines.
-fn Trimmer.reason_to_keep(edit self, branches: Versions, found: Found, limit: Size) -> LogLine? {
+fn Trimmer.reason_to_keep(edit self, versions: Versions, found: Found, limit: Size) -> LogLine? {
   claim if result is none and found.label is some(label) and limit < label.end {
-    Trimmer.missing_part(_, branches) returned none
+    Trimmer.missing_part(_, versions) returned none
   }
 
   label = try found.label
   if limit == label.end { return none }
-  if @missing_part(branches) is some(part) { return part }
+  if @missing_part(versions) is some(part) { return part }
 
   // After an earlier build's resume, what overrules them may be an older try and not a rewrite.
-  end = versions.acknowledged_end(found)
-  if end <= limit or not versions.may_be_old_resume(label) { return none }
+  end = acknowledged_end(found)
+  if end <= limit or not may_be_old_resume(label) { return none }
   edit scanner = @scanner else panic("the run was just read through")
   is_kept = scanner.includes(Span { found, label, limit: end }, limit) catch e { return e.message }
   if is_kept { none } else { Doubt.contradicted.message }
 }
 
 // What's wrong with the run, unless all of it reads back. It's read through only once.
-fn Trimmer.missing_part(edit self, branches: Versions) -> LogLine? {
+fn Trimmer.missing_part(edit self, versions: Versions) -> LogLine? {
   if @scanner is none and @damage is none {
-    @scanner = read_through(branches.main) catch e {
+    @scanner = read_through(versions.main) catch e {
       @damage = e.message
       return @damage
     }

@@ -22,7 +22,7 @@ spec fn may_overrule(run: Run, later: Size, earlier: Size) -> Bool {
     and not (next.stint.follows <= run.pieces[earlier].id.number < next.stint.first)
 }
 
-pub fn of(run: Run) -> Versions {
+pub fn Versions.of(run: Run) -> Versions {
   claim result.trusted_ends.size == run.pieces.size
 
   // Lines that may have been acknowledged stay trusted, even if a resume never saw them.
