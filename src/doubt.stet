@@ -59,11 +59,11 @@ pub fn about(
 
   // A piece isn't cut because a label couldn't be read, or emptied because both are damaged.
   claim if result is none {
-    every file in piece.files { not file.has_read_error }
+    every file in piece.files { file.flaw is not some(:unread(_) | :partly_read(_)) }
   }
 
   claim if result is none and piece.label is none {
-    every file in piece.files { file.fault is none }
+    every file in piece.files { file.flaw is none }
   }
 
   found = run.pieces[index]
@@ -74,7 +74,7 @@ pub fn about(
 
   // The rest only says why it's left.
   if writer is :alive | :without_folder { return :in_use }
-  if found.files.any(file => may_hide_label(file)) { return :damaged_label }
+  if found.may_hide_label() { return :damaged_label }
   if not is_all_listed { return :partly_unseen }
   if writer is :unknown { return :may_be_in_use }
   is_followed = run.pieces[index + 1..].any(later => later.label?.start == limit)
@@ -93,8 +93,7 @@ fn is_contradicted(file: PieceFile, trusted_end: Size, length: Size) -> Bool {
 // Whether a later piece has settled for good that this one goes no further than it seems to.
 fn is_superseded(run: Run, index: Size, limit: Size) -> Bool {
   found = run.pieces[index]
-  if found.files.any(file => file.has_read_error) { return false }
-  if found.label is none and found.files.any(file => file.fault is not none) { return false }
+  if not found.is_label_known() { return false }
   run.pieces[index + 1..].any(later => {
     later.label is some(next)
       and is_durable(later, next)
@@ -105,10 +104,4 @@ fn is_superseded(run: Run, index: Size, limit: Size) -> Bool {
 // A piece may read back though making it failed. It's only added to once that has succeeded.
 fn is_durable(found: Found, label: Label) -> Bool {
   found.longest_size() > first_page_at or label.length > first_page_at or label.is_last
-}
-
-// Whether the file may have a newer label than any that was read.
-fn may_hide_label(file: PieceFile) -> Bool {
-  file.fault is not none
-    or (file.made_before is none and file.size > first_page_at and file.intact_labels < 2)
 }

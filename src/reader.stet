@@ -30,7 +30,7 @@ type Reader {
 pub fn run(folders: [Path], view: View) -> u8 {
   found = survey.of(folders)
   var reader = Reader { view }
-  for fault in found.faults { reader.complain(:damaged, fault) }
+  for problem in found.problems() { reader.complain(:damaged, problem) }
   {
     reader.print()
     for stored in found.runs { reader.read_run(stored) }

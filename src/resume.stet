@@ -98,8 +98,8 @@ fn no_piece() -> Refusal {
 fn scanner_after(run: Run, versions: Versions, after: Size, time_limit: Duration) -> Scanner {
   for found in run.pieces {
     for file in found.files {
-      if file.fault is some(message) and may_hide_lines(versions, found, file) {
-        fail Unreadable { message }
+      if file.flaw is some(flaw) and may_hide_lines(versions, found, file) {
+        fail Unreadable { message: "{flaw}" }
       }
     }
   }
@@ -119,20 +119,18 @@ fn scanner_after(run: Run, versions: Versions, after: Size, time_limit: Duration
   scanner
 }
 
-// Whether a file whose labels can't all be read may have more of the run than those that were read
-// say, as when they're older or an old backup's. A fresh piece would overrule those lines.
+// Whether a flawed file may have more of the run than the labels that were read say. A fresh piece
+// would overrule those lines.
 fn may_hide_lines(versions: Versions, found: Found, file: PieceFile) -> Bool {
   label = found.label else return true
 
-  // Where the run branches, any label may decide which branch reads back.
-  if file.has_read_error and not versions.asides.is_empty() { return true }
-  if label.is_last or versions.main.last_label()?.id != found.id { return false }
+  // Where the run branches, any label may decide which version reads back.
+  if file.flaw?.is_read_error() == true and not versions.asides.is_empty() { return true }
 
-  // A file that couldn't even be opened has no size.
-  if file.size == 0 { return true }
-  if file.has_read_error { return found.longest_size() > label.length }
-  file.size > label.length
-    and found.files.all(other => other.label is none or other.size < file.size)
+  // Otherwise only the last piece can have more, and not if it ended the run.
+  versions.main.last_label()?.id == found.id
+    and not label.is_last
+    and found.may_hide_pages(file, label)
 }
 
 // The run's last piece counts even if it has no lines, since it may be all that overrules another.
@@ -149,7 +147,7 @@ fn has_durable_copy(run: Run, piece: Found) -> Bool {
   piece.files.any(file => {
     file.made_before is some(number)
       and file.label == piece.label
-      and file.intact_labels == 2
+      and file.has_both_labels()
       and run.pieces.any(found => found.id.number == number and found.label is not none)
   })
 }

@@ -4,18 +4,38 @@ import tasks
 import ./blocks { Label, PieceId, RunId, block_size, first_page_at }
 import ./disk
 
+// What's wrong with a file. One damaged label isn't a flaw, since the other stands in for it.
+pub type Flaw =
+  | unread(io.Error)       // it can't be opened or shows no bytes, so even its size is in doubt
+  | partly_read(io.Error)  // its size is known, but a label that wasn't read may be the newer
+  | labels_damaged(Path)   // it has pages, and no intact label
+
+pub Flaw is Shown {
+  fn text(self) -> LogLine {
+    match self {
+      :unread(error) | :partly_read(error) => "{error}"
+      :labels_damaged(path) => "{path.display()}: both of its labels are damaged"
+    }
+  }
+}
+
+pub fn Flaw.is_read_error(self) -> Bool { self is :unread(_) | :partly_read(_) }
+
 pub data PieceFile {
   id: PieceId,
   folder: Path,
   path: Path,
   made_before: Size? = none,  // as in a LabelCopyId, if it has only the piece's labels
   size: Size = 0,
-  label: Label? = none,
-  intact_labels: Int = 0,
-  older_end: Size = 0,     // how far into the stream the older of those goes
-  fault: LogLine? = none,  // the error in reading it, or why it has no label if it should have one
-  has_read_error: Bool = false,
+  label: Label? = none,     // the newer of its intact labels
+  other_end: Size? = none,  // how far into the stream the other goes, if that's intact too
+  flaw: Flaw? = none,
 }
+
+pub fn PieceFile.has_both_labels(self) -> Bool { @other_end is not none }
+
+// How far into the stream all of its intact labels go.
+pub fn PieceFile.older_end(self) -> Size { @other_end else @label?.end else 0 }
 
 // A piece may be in several files, if it has been backed up or rescued from a failing disk, or its
 // run has been resumed. A page never changes, so any of them can supply one. The label is the
@@ -25,9 +45,29 @@ pub data Found { id: PieceId, label: Label?, files: List<PieceFile> }
 // A run's pieces, in the order that they were written.
 pub data Run { id: RunId, pieces: List<Found> }
 
-// `faults` has a message for each folder or piece that couldn't be read, and `folder_faults` has
-// just the folders'.
-pub data Survey { runs: List<Run>, faults: List<LogLine>, folder_faults: List<LogLine> }
+pub data Survey {
+  runs: List<Run>,
+  folder_errors: List<LogLine>,   // one for each folder that couldn't be listed
+  flawed_files: List<PieceFile>,  // in the order that they were listed
+}
+
+// Everything that's wrong, folder by folder.
+pub fn Survey.problems(self) -> List<LogLine> { @folder_errors + messages_of(@flawed_files) }
+
+// Just what couldn't be read, run by run.
+pub fn Survey.read_errors(self) -> List<LogLine> {
+  unread = @flawed_files.filter(file => file.flaw?.is_read_error() == true)
+  @folder_errors + messages_of(unread.sorted_by(file => file.place()))
+}
+
+fn messages_of(files: [PieceFile]) -> List<LogLine> {
+  var messages = List<LogLine>()
+  for file in files {
+    if file.flaw is some(flaw) { messages.push("{flaw}") }
+  }
+
+  messages
+}
 
 pub fn of(folders: [Path]) -> Survey {
   claim never uses list except [settled_list]
@@ -42,14 +82,10 @@ pub fn of(folders: [Path]) -> Survey {
   // Runs come in the order that they started, and none comes twice.
   claim every i in 1..result.runs.size { is_earlier(result.runs[i - 1].id, result.runs[i].id) }
 
-  var faults = List<LogLine>(), files = settled_list(folders, edit faults)
-  folder_faults = copy faults
-  for edit file in files {
-    file.inspect()
-    if file.fault is some(fault) { faults.push(fault) }
-  }
-
-  Survey { runs: into_runs(files), faults, folder_faults }
+  var folder_errors = List<LogLine>(), files = settled_list(folders, edit folder_errors)
+  for edit file in files { file.inspect() }
+  flawed_files = files.filter(file => file.flaw is not none)
+  Survey { runs: into_runs(files), folder_errors, flawed_files }
 }
 
 // For a writer, which holds the run's lock and has to be able to give up on a disk that hangs. It
@@ -82,14 +118,14 @@ pub fn list_all(folders: [Path], time_limit: Duration) -> List<PieceFile> {
   files
 }
 
-fn into_runs(take files: List<PieceFile>) -> List<Run> {
-  // Of a piece's files, the one with the newest label comes first. An earlier build may have given
-  // the same name to a failed try in another folder.
-  files.sort_by(file => {
-    end = file.label?.end else 0
-    (file.id.run.started, file.id.run.tag, file.id.number, file.made_before else 0, -end)
-  })
+// Of a piece's files, the one with the newest label comes first. An earlier build may have given
+// the same name to a failed try in another folder.
+fn PieceFile.place(self) -> (Size, u32, Size, Size, Int) {
+  (@id.run.started, @id.run.tag, @id.number, @made_before else 0, -(@label?.end else 0))
+}
 
+fn into_runs(take files: List<PieceFile>) -> List<Run> {
+  files.sort_by(file => file.place())
   var runs = List<Run>()
   spec sorted = files
   for at, file in take files {
@@ -112,6 +148,35 @@ pub fn Found.longest_size(self) -> Size {
   @files.max_by(file => file.size)?.size else 0
 }
 
+// Whether its label can be taken for the newest, or it's known to have none.
+pub fn Found.is_label_known(self) -> Bool {
+  @files.all(file => match file.flaw {
+    none => true
+    some(:labels_damaged(_)) => @label is not none
+    some(:unread(_) | :partly_read(_)) => false
+  })
+}
+
+// Whether any copy of its label is flawed or damaged, and so may have been newer than the rest.
+pub fn Found.may_hide_label(self) -> Bool {
+  @files.any(file => {
+    has_pages = file.made_before is none and file.size > first_page_at
+    file.flaw is not none or (has_pages and not file.has_both_labels())
+  })
+}
+
+// Whether a flaw in this file of the piece may hide pages that go beyond `label`, as when that's
+// the older label or an old backup's.
+pub fn Found.may_hide_pages(self, file: PieceFile, label: Label) -> Bool {
+  flaw = file.flaw else return false
+  match flaw {
+    :unread(_) => true
+    :partly_read(_) => @longest_size() > label.length
+    :labels_damaged(_) => file.size > label.length
+      and @files.all(other => other.label is none or other.size < file.size)
+  }
+}
+
 // Of two labels of one piece. Either was written only after its pages were flushed.
 fn newer(first: Label?, second: Label?) -> Label? {
   (some(a), some(b)) = (first, second) else return first else second
@@ -124,28 +189,28 @@ spec fn is_earlier(a: RunId, b: RunId) -> Bool {
 
 // A live writer may go from one folder to another between their listings, which would look like a
 // missing piece. Two listings that agree haven't missed one.
-fn settled_list(folders: [Path], edit faults: List<LogLine>) -> List<PieceFile> {
+fn settled_list(folders: [Path], edit errors: List<LogLine>) -> List<PieceFile> {
   claim list.calls.size >= 2
   claim every call in list.calls[list.calls.size - 2..] {
     call.result is some(listed) and listed.map(file => file.id) == result.map(file => file.id)
   }
 
-  var files = list(folders, edit faults)
+  var files = list(folders, edit errors)
   loop {
     invariant list.calls.last()?.result is some(listed) and identical(listed, files)
 
     earlier = files.map(file => file.id)
-    faults.clear()
-    files = list(folders, edit faults)
+    errors.clear()
+    files = list(folders, edit errors)
     if files.map(file => file.id) == earlier { return files }
   }
 }
 
-fn list(folders: [Path], edit faults: List<LogLine>) -> List<PieceFile> {
+fn list(folders: [Path], edit errors: List<LogLine>) -> List<PieceFile> {
   var files = List<PieceFile>()
   for folder in folders {
     files.append(files_in(folder) catch e {
-      faults.push("{e}")
+      errors.push("{e}")
       continue
     })
   }
@@ -163,18 +228,15 @@ fn files_in(folder: Path) -> List<PieceFile> {
 }
 
 fn PieceFile.inspect(edit self) {
-  claim if io.File.read_exact failed _ { @has_read_error and @fault is not none }
+  claim if io.File.read_exact failed _ { @flaw is some(:unread(_) | :partly_read(_)) }
 
   @read_labels() catch e {
-    @fault = "{e}"
-    @has_read_error = true
+    @flaw = if @size == 0 { :unread(e) } else { :partly_read(e) }
     return
   }
 
   // A piece that failed as it was being made has no pages, and may rightly have no label.
-  if @label is none and @size > first_page_at {
-    @fault = "{@path.display()}: both of its labels are damaged"
-  }
+  if @label is none and @size > first_page_at { @flaw = :labels_damaged(@path) }
 }
 
 // Takes the newer of the intact labels. It fails if either can't be read, since that may be the
@@ -195,9 +257,8 @@ fn PieceFile.read_labels(edit self) {
     }
 
     label = blocks.read_label(block else continue, @id) else continue
-    @older_end = min(@label?.end else label.end, label.end)
+    if @label is some(first) { @other_end = min(first.end, label.end) }
     @label = newer(@label, label)
-    @intact_labels += 1
   }
 
   if @label is not none { @size = file.size() }

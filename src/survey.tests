@@ -30,7 +30,7 @@ test "a piece that's written while it's being inspected isn't called damaged" {
   // It's still empty until both of its labels have been looked for.
   Disk.size.answer_next(:ok(0))
   for _ in 0..2 { Disk.read_at.answer_next(:ok(0)) }
-  expect of(["a"]).faults.is_empty()
+  expect of(["a"]).problems().is_empty()
   expect before Disk.size(_) { Disk.read_at never called }
 }
 
@@ -51,7 +51,7 @@ test "a label that can't be read is reported, and the other still counts" {
   for _ in 0..failures { Disk.read_at.answer_next(:failed(:other)) }
   found = of(["a"])
   expect found.runs[0].last_label()?.end == if failures == 1 { 2 } else { none }
-  expect found.faults.map(fault => "{fault}".contains("reported an error")) == [true]
+  expect found.problems().map(problem => "{problem}".contains("reported an error")) == [true]
 }
 
 test "a label that only ends the run is newer than its stale copy" {

@@ -6,7 +6,7 @@ import ./doubt { Doubt, WriterState }
 import ./replay
 import ./run_lock
 import ./scanner { Scanner, Span, Unreadable }
-import ./survey { Found, PieceFile, Run, Survey }
+import ./survey { Found, PieceFile, Run }
 import ./versions { Versions, acknowledged_end, may_be_old_resume }
 
 // A piece's label, and what was known of its writer just after that was read.
@@ -29,9 +29,9 @@ pub fn run(folders: [Path]) -> u8 {
   // A writer that's gone may have stored more just before it went, so the cuts go by a second look.
   (sightings, earlier_errors) = look_for_writers(folders)
   found = survey.of(folders)
-  var trimmer = Trimmer { sightings, is_all_listed: found.folder_faults.is_empty() }
+  var trimmer = Trimmer { sightings, is_all_listed: found.folder_errors.is_empty() }
   var named = Set<Text>()
-  for error in earlier_errors + errors_in(found) {
+  for error in earlier_errors + found.read_errors() {
     if named.add("{error}") { trimmer.complain(error) }
   }
 
@@ -39,17 +39,6 @@ pub fn run(folders: [Path]) -> u8 {
 
   io.write_stdout("freed {trimmer.freed} bytes\n") catch e { return io.report(3, "sweeps: {e}") }
   if trimmer.has_failed { 3 } else { 0 }
-}
-
-fn errors_in(found: Survey) -> List<LogLine> {
-  var errors = copy found.folder_faults
-  for stored in found.runs {
-    for file in stored.pieces.flat_map(each => each.files) {
-      if file.has_read_error and file.fault is some(fault) { errors.push(fault) }
-    }
-  }
-
-  errors
 }
 
 // Also returns the errors that it met.
@@ -67,7 +56,7 @@ fn look_for_writers(folders: [Path]) -> (Map<PieceId, Sighting>, List<LogLine>) 
     }
   }
 
-  (sightings, errors_in(seen))
+  (sightings, seen.read_errors())
 }
 
 fn writer_by_locks(stored: Run, folders: [Path]) -> WriterState {
@@ -171,7 +160,7 @@ fn Trimmer.missing_part(edit self, versions: Versions) -> LogLine? {
 fn read_through(stored: Run) -> Scanner {
   for found in stored.pieces {
     for file in found.files {
-      if file.fault is some(message) { fail Unreadable { message } }
+      if file.flaw is some(flaw) { fail Unreadable { message: "{flaw}" } }
     }
   }
 

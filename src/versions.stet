@@ -99,7 +99,7 @@ fn parent_of(run: Run, index: Size) -> Size? {
 
 // How far the piece's lines may have been acknowledged, which takes both labels of one file.
 pub fn acknowledged_end(found: Found) -> Size {
-  found.files.map(file => file.older_end).max() else 0
+  found.files.map(file => file.older_end()).max() else 0
 }
 
 // Whether an earlier build may have made this piece as it resumed the run. It didn't say which
@@ -156,7 +156,7 @@ fn Versions.namesakes(self) -> List<Span> {
     if not may_be_old_resume(label) { continue }
     for file in found.files[1..] {
       own = file.label else continue
-      limit = min(file.older_end, @main.limit_of(index, label))
+      limit = min(file.older_end(), @main.limit_of(index, label))
       if file.made_before is none and own.start < limit {
         spans.push(Span {
           found: Found { id: found.id, label: own, files: [file] },
