@@ -2,8 +2,7 @@
 import io
 import system
 import ./replay { Event }
-import ./scanner { Span }
-import ./survey { Run }
+import ./survey { Found, Run }
 import ./sweeps { Sweep, Tracker }
 import ./versions { Versions }
 
@@ -54,7 +53,9 @@ fn Reader.read_run(edit self, stored: Run) {
   })
 
   if @view is :report {
-    for _, aside in versions.asides { @report_aside(aside.span, name) }
+    for index, found in stored.pieces {
+      if versions.asides.has(found.id) { @report_aside(found, versions.trusted_ends[index], name) }
+    }
   }
 
   @cut_sweep()
@@ -68,10 +69,10 @@ fn Reader.read_run(edit self, stored: Run) {
   @print()
 }
 
-fn Reader.report_aside(edit self, span: Span, run_name: Str) {
-  match replay.trusted_length_of(span.found, span.limit) {
-    some(length) => @show(:piece(span.found, length), run_name)
-    none => @complain(:damaged, "{span.found.id.file_name()} can't be read")
+fn Reader.report_aside(edit self, found: Found, trusted_end: Size, run_name: Str) {
+  match replay.trusted_length_of(found, trusted_end) {
+    some(length) => @show(:piece(found, length), run_name)
+    none => @complain(:damaged, "{found.id.file_name()} can't be read")
   }
 }
 

@@ -1,9 +1,10 @@
-// Reads the trusted pages of one run, and passes on what they hold.
+// Reads the pages of one version of a run, and passes on what they hold.
 import io
 import ./blocks { Label, RunId, block_size, first_page_at }
 import ./carrying { carries, describes, has_read_pages_of }
 import ./joiner { Gap, Joiner }
-import ./survey { Found, Run }
+import ./survey { Found }
+import ./version { Version }
 
 pub type Event =
   | lines([u8])  // whole lines, each with its newline
@@ -38,10 +39,10 @@ spec fn has_pages(found: Found, label: Label, stored: Stored, stream: [u8]) -> B
 
 // Whether the run is as the writer left it. Each piece takes over where the last was confirmed to
 // end. Its label may go further, if its own flush failed, or be missing, if it confirmed nothing.
-spec fn is_chain(run: Run, stored: [Stored]) -> Bool {
-  stored.size == run.pieces.size
-    and (run.last_label()?.end else 0) == (stored.last()?.confirmed.end else 0)
-    and every i, found in run.pieces {
+spec fn is_chain(version: Version, stored: [Stored]) -> Bool {
+  stored.size == version.pieces.size
+    and (version.last_label()?.end else 0) == (stored.last()?.confirmed.end else 0)
+    and every i, found in version.pieces {
       confirmed = stored[i].confirmed
       confirmed.start == (if i == 0 { 0 } else { stored[i - 1].confirmed.end })
         and confirmed.start <= confirmed.end
@@ -52,35 +53,39 @@ spec fn is_chain(run: Run, stored: [Stored]) -> Bool {
     }
 }
 
-spec fn is_intact(run: Run, stored: [Stored], stream: [u8]) -> Bool {
-  is_chain(run, stored) and every i, found in run.pieces {
+spec fn is_intact(version: Version, stored: [Stored], stream: [u8]) -> Bool {
+  is_chain(version, stored) and every i, found in version.pieces {
     if found.label is some(label) { has_pages(found, label, stored[i], stream) }
   }
 }
 
 // The reader trusts each piece just as far as the writer did.
-proof fn limits_are_right(run: Run, stored: [Stored], index: Size, label: Label) {
-  require is_chain(run, stored), index < run.pieces.size, run.pieces[index].label == label
-  claim run.limit_of(index, label) == stored[index].confirmed.end
+proof fn limits_are_right(version: Version, stored: [Stored], index: Size, label: Label) {
+  require is_chain(version, stored),
+    index < version.pieces.size,
+    version.pieces[index].label == label
+  claim version.read_end(index, label) == stored[index].confirmed.end
 
-  spec later = run.pieces[index + 1..]
+  spec later = version.pieces[index + 1..]
   spec next = index + 1 + (later.find_where(found => found.label is not none) else later.size)
   prove every i in index..next { stored[i].confirmed.end == stored[index].confirmed.end }
 }
 
 // The result is only for proofs.
-pub fn replay<E>(run: Run, handle: fn(Event) fails E) -> ProofOnly<Told> {
+pub fn replay<E>(version: Version, handle: fn(Event) fails E) -> ProofOnly<Told> {
   claim never uses files except [files.read]
   claim before replay_piece(found, label, limit, _, _, _, _) {
-    any i, each in run.pieces {
-      identical(each, found) and each.label == label and limit == run.limit_of(i, label)
+    any i, each in version.pieces {
+      identical(each, found) and each.label == label and limit == version.read_end(i, label)
     }
   }
 
   // It reports no gap in a run that's as the writer left it.
   claim every stream: List<u8> {
     every stored: List<Stored> {
-      if succeeds and has_read_cleanly() and is_intact(run, stored, stream) { not result.has_gap }
+      if succeeds and has_read_cleanly() and is_intact(version, stored, stream) {
+        not result.has_gap
+      }
     }
   }
 
@@ -89,7 +94,7 @@ pub fn replay<E>(run: Run, handle: fn(Event) fails E) -> ProofOnly<Told> {
   claim every stream: List<u8> {
     if succeeds and has_read_pages_of(stream) and not result.has_gap {
       result.lines.is_prefix_of(stream)
-        and every at in result.lines.size..(run.last_label()?.end else 0) {
+        and every at in result.lines.size..(version.last_label()?.end else 0) {
           at < stream.size and stream[at] != '\n'
         }
     }
@@ -98,14 +103,14 @@ pub fn replay<E>(run: Run, handle: fn(Event) fails E) -> ProofOnly<Told> {
   // A read error that no other copy makes up for shows as a gap.
   var joiner = Joiner.new(), has_failed = false
   var told: ProofOnly<Told> = proof_only(Told { lines: [], has_gap: false })
-  for index, found in run.pieces {
+  for index, found in version.pieces {
     invariant every stream: List<u8> {
       if has_read_pages_of(stream) and not told.has_gap { is_caught_up(told.lines, joiner, stream) }
     }
 
     invariant every stream: List<u8> {
       every stored: List<Stored> {
-        if has_read_cleanly() and is_intact(run, stored, stream) {
+        if has_read_cleanly() and is_intact(version, stored, stream) {
           not told.has_gap
             and joiner.position == (if index == 0 { 0 } else { stored[index - 1].confirmed.end })
         }
@@ -113,18 +118,18 @@ pub fn replay<E>(run: Run, handle: fn(Event) fails E) -> ProofOnly<Told> {
     }
 
     prove every stored: List<Stored> {
-      if found.label is some(label) and is_chain(run, stored) {
-        run.limit_of(index, label) == stored[index].confirmed.end
+      if found.label is some(label) and is_chain(version, stored) {
+        version.read_end(index, label) == stored[index].confirmed.end
       }
     } by {
-      if found.label is some(label) { limits_are_right(run, stored, index, label) }
+      if found.label is some(label) { limits_are_right(version, stored, index, label) }
     }
 
     trusted_length = if found.label is some(label) {
       replay_piece(
         found,
         label,
-        run.limit_of(index, label),
+        version.read_end(index, label),
         edit joiner,
         edit has_failed,
         edit told,
@@ -137,7 +142,7 @@ pub fn replay<E>(run: Run, handle: fn(Event) fails E) -> ProofOnly<Told> {
     tell(:piece(found, trusted_length), edit told, handle)
   }
 
-  if run.last_label() is some(last) and joiner.skip_to(last.end) is some(gap) {
+  if version.last_label() is some(last) and joiner.skip_to(last.end) is some(gap) {
     tell(:gap(gap), edit told, handle)
   }
 

@@ -1,15 +1,16 @@
 import system { Disk, FakeDisk }
-import ./blocks { Page, PieceId, RunId, Stint }
+import ./blocks { Page, Stint }
 import ./piece
-import ./survey
+import ./samples { id_of, main_version }
+import ./survey { Run }
 import ./versions { Versions }
 
 with Fs, Disk, FileInfo, FileControl = FakeDisk.new()
 
-const id = PieceId { run: RunId { started: 1, tag: 2 }, number: 1 }
+const id = id_of(1)
 
 // A run of one piece, which has three pages of one line each. Its label covers the first two.
-fn stored_run() -> Run {
+fn stored_run() -> Version {
   label = Label { id, start: 0, end: 4, length: 4 * block_size, is_last: false }
   var bytes = label.block() + label.block()
   for index, line in ["1\n", "2\n", "3\n"] {
@@ -17,12 +18,12 @@ fn stored_run() -> Run {
   }
 
   Fs.files["a/{id.file_name()}"] = bytes
-  survey.of(["a"]).runs[0]
+  main_version(["a"])
 }
 
-fn transcript(run: Run) -> Text {
+fn transcript(version: Version) -> Text {
   var text = ""
-  _ = replay(run, event => {
+  _ = replay(version, event => {
     text.add(match event {
       :lines(lines) => lines.utf8_lossy()
       :gap(gap) => "gap {gap.from}-{gap.to}\n"
@@ -58,19 +59,19 @@ test "a copy of the labels outlasts a power cut, and stands in for the piece's o
     bytes[..first_page_at].fill(0)
   }
 
-  expect transcript(survey.of(["a"]).runs[0]) == "1\n2\n3\ntrusted 20480\n"
+  expect transcript(main_version(["a"])) == "1\n2\n3\ntrusted 20480\n"
 }
 
 test "a copy of the labels shows that its piece is missing" {
   io.make_folders("b")
   piece.copy_labels("b", stored_run().last_label() else panic("it has one"), 2)
-  expect transcript(survey.of(["b"]).runs[0]) == "trusted 8192\ngap 0-4\n"
+  expect transcript(main_version(["b"])) == "trusted 8192\ngap 0-4\n"
 }
 
 // The same run, with a second piece that starts there.
 fn run_carried_on_from(start: Size) -> Run {
   _ = stored_run()
-  _ = piece.Piece.create("a", PieceId { ..id, number: 2 }, start, Stint {})
+  _ = piece.Piece.create("a", id_of(2), start, Stint {})
   survey.of(["a"]).runs[0]
 }
 
@@ -78,7 +79,7 @@ test "a piece's trusted length is the one that a replay gives, wherever the next
   (start, length) = each((0, 8192), (2, 12_288), (4, 16_384), (6, 16_384))
   run = run_carried_on_from(Size(start))
   expect trusted_length_of(run.pieces[0], Versions.of(run).trusted_ends[0]) == length
-  expect transcript(run).lines().first_where(line => line.starts_with("trusted"))
+  expect transcript(Versions.of(run).main).lines().first_where(line => line.starts_with("trusted"))
     == "trusted {length}"
 }
 

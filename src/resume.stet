@@ -5,6 +5,7 @@ import ./disk
 import ./run_lock { RunLock }
 import ./scanner { Scanner, Unreadable }
 import ./survey { Found, PieceFile, Run }
+import ./version { Version }
 import ./versions { Versions }
 
 // Pieces aren't numbered by a clock that has gone past this, in about the year 3000.
@@ -134,7 +135,7 @@ fn may_hide_lines(versions: Versions, found: Found, file: PieceFile) -> Bool {
 }
 
 // The run's last piece counts even if it has no lines, since it may be all that overrules another.
-fn doubtful_labels(run: Run, main: Run, scanner: Scanner) -> List<Label> {
+fn doubtful_labels(run: Run, main: Version, scanner: Scanner) -> List<Label> {
   var needed = scanner.spans.map(span => span.found)
   last = main.pieces.last_where(found => found.label is not none)
   if last is some(found) and needed.last()?.id != found.id { needed.push(found) }

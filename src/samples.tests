@@ -4,6 +4,9 @@ import ./backlog { Batch }
 import ./blocks { Label, PieceId, RunId, Stint }
 import ./faults { Faults }
 import ./piece { Piece }
+import ./survey
+import ./version { Version }
+import ./versions { Versions }
 
 pub const run_id = RunId { started: 1, tag: 2 }
 
@@ -35,3 +38,6 @@ pub fn back_up(number: Size) {
   name = id_of(number).file_name()
   io.copy_file("a/{name}", "b/{name}")
 }
+
+// What reads back of the first run in these folders.
+pub fn main_version(folders: [Path]) -> Version { Versions.of(survey.of(folders).runs[0]).main }

@@ -5,7 +5,8 @@ import tasks
 import ./blocks { Label, block_size, first_page_at }
 import ./carrying { has_read_pages_of }
 import ./disk
-import ./survey { Found, Run }
+import ./survey { Found }
+import ./version { Version }
 
 // How much is read at once, within one time limit.
 const stretch_size = 1 << 20
@@ -29,22 +30,22 @@ spec fn is_part_of(bytes: [u8], stream: [u8], at: Int) -> Bool {
   every i, byte in bytes { stream.get(at + i) == byte }
 }
 
-// Fails unless the run's pieces follow on from each other.
-pub fn Scanner.new(run: Run, time_limit: Duration, is_strict: Bool = false) -> Scanner {
+// Fails unless the version's pieces follow on from each other.
+pub fn Scanner.new(version: Version, time_limit: Duration, is_strict: Bool = false) -> Scanner {
   // It goes just as far as a reader does.
-  claim if succeeds { result.end() == (run.last_label()?.end else 0) }
+  claim if succeeds { result.end() == (version.last_label()?.end else 0) }
 
   var spans = List<Span>()
-  for index, found in run.pieces {
-    invariant match run.pieces[..index].find_last_where(each => each.label is not none) {
-      some(at) => run.pieces[at].label is some(last)
-        and (spans.last()?.limit else 0) == run.limit_of(at, last)
+  for index, found in version.pieces {
+    invariant match version.pieces[..index].find_last_where(each => each.label is not none) {
+      some(at) => version.pieces[at].label is some(last)
+        and (spans.last()?.limit else 0) == version.read_end(at, last)
       none => spans.is_empty()
     }
 
     label = found.label else continue
     end = spans.last()?.limit else 0
-    limit = run.limit_of(index, label)
+    limit = version.read_end(index, label)
     if label.start != end or limit < end { fail damaged(found, end) }
     if limit > end { spans.push(Span { found, label, limit }) }
   }

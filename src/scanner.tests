@@ -1,9 +1,9 @@
 import system { Disk, FakeDisk }
-import ./samples { add_piece, path_of }
+import ./samples { add_piece, main_version, path_of }
 
 with Fs, Disk, FileInfo, FileControl = FakeDisk.new()
 
-fn scan() -> Scanner { Scanner.new(survey.of(["a"]).runs[0], 1m) }
+fn scan() -> Scanner { Scanner.new(main_version(["a"]), 1m) }
 
 // The first piece is overruled, and the second is empty.
 fn add_five_lines() {
@@ -71,7 +71,7 @@ test "each page comes from any copy that has it" {
     Fs.files[path_of(folder, 1)] = bytes
   }
 
-  var scanner = Scanner.new(survey.of(["a", "b"]).runs[0], 1m)
+  var scanner = Scanner.new(main_version(["a", "b"]), 1m)
   expect scanner.matches(0, line.repeat(3)) and scanner.position == 3 * line.size
 }
 

@@ -1,4 +1,4 @@
-// Finds the pieces in some folders, and works out how far each is trusted.
+// Finds the pieces in some folders, reads their labels, and notes what's wrong with any file.
 import io
 import tasks
 import ./blocks { Label, PieceId, RunId, block_size, first_page_at }
@@ -42,7 +42,8 @@ pub fn PieceFile.older_end(self) -> Size { @other_end else @label?.end else 0 }
 // newest that they have.
 pub data Found { id: PieceId, label: Label?, files: List<PieceFile> }
 
-// A run's pieces, in the order that they were written.
+// All of a run's pieces, in the order that they were written. They may branch, so its lines are
+// read from a Version.
 pub data Run { id: RunId, pieces: List<Found> }
 
 pub data Survey {
@@ -263,22 +264,4 @@ fn PieceFile.read_labels(edit self) {
 
   if @label is not none { @size = file.size() }
   if failure is some(e) { fail e }
-}
-
-// How far into the stream a piece is trusted. A label whose own flush failed may claim more than
-// the writer did, so the start of the next piece overrules it.
-pub fn Run.limit_of(self, index: Size, label: Label) -> Size {
-  require index < @pieces.size
-  spec successor = @pieces[index + 1..].first_where(found => found.label is not none)?.label
-  claim result == min(label.end, successor?.start else label.end)
-
-  for later in @pieces[index + 1..] {
-    if later.label is some(next) { return min(label.end, next.start) }
-  }
-
-  label.end
-}
-
-pub fn Run.last_label(self) -> Label? {
-  @pieces.last_where(found => found.label is not none)?.label
 }

@@ -1,5 +1,5 @@
 import system { Disk, FakeDisk, Fs, OpenFile }
-import ./samples { id_of }
+import ./samples { id_of, main_version }
 
 with Fs, Disk, FileInfo, FileControl = FakeDisk.new()
 
@@ -42,7 +42,7 @@ test "a piece that grows while it's being inspected is read as far as its label 
 
 test "the newer label counts, whichever copy it is" {
   add_labels("a", 1, each([2, 4], [4, 2]))
-  expect of(["a"]).runs[0].last_label()?.end == 4
+  expect of(["a"]).runs[0].pieces[0].label?.end == 4
 }
 
 test "a label that can't be read is reported, and the other still counts" {
@@ -50,7 +50,7 @@ test "a label that can't be read is reported, and the other still counts" {
   failures = each(1, 2)
   for _ in 0..failures { Disk.read_at.answer_next(:failed(:other)) }
   found = of(["a"])
-  expect found.runs[0].last_label()?.end == if failures == 1 { 2 } else { none }
+  expect found.runs[0].pieces[0].label?.end == if failures == 1 { 2 } else { none }
   expect found.problems().map(problem => "{problem}".contains("reported an error")) == [true]
 }
 
@@ -59,13 +59,13 @@ test "a label that only ends the run is newer than its stale copy" {
   closing = Label { ..label, is_last: true }
   (first, second) = each((label, closing), (closing, label))
   Fs.files["a/{id_of(1).file_name()}"] = first.block() + second.block()
-  expect of(["a"]).runs[0].last_label() == closing
+  expect of(["a"]).runs[0].pieces[0].label == closing
 }
 
 test "two copies of a piece are one piece, which goes as far as the longer" {
   add_labels("a", 1, [4, 4])
   add_labels("b", 1, [2, 2])
-  run = of(if each(true, false) { ["a", "b"] } else { ["b", "a"] }).runs[0]
-  expect run.pieces.map(found => found.files.size) == [2]
-  expect run.limit_of(0, run.pieces[0].label else panic("it has one")) == 4
+  main = main_version(if each(true, false) { ["a", "b"] } else { ["b", "a"] })
+  expect main.pieces.map(found => found.files.size) == [2]
+  expect main.read_end(0, main.pieces[0].label else panic("it has one")) == 4
 }

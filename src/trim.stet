@@ -7,6 +7,7 @@ import ./replay
 import ./run_lock
 import ./scanner { Scanner, Span, Unreadable }
 import ./survey { Found, PieceFile, Run }
+import ./version { Version }
 import ./versions { Versions, acknowledged_end, may_be_old_resume }
 
 // A piece's label, and what was known of its writer just after that was read.
@@ -157,14 +158,14 @@ fn Trimmer.missing_part(edit self, versions: Versions) -> LogLine? {
   @damage
 }
 
-fn read_through(stored: Run) -> Scanner {
-  for found in stored.pieces {
+fn read_through(main: Version) -> Scanner {
+  for found in main.pieces {
     for file in found.files {
       if file.flaw is some(flaw) { fail Unreadable { message: "{flaw}" } }
     }
   }
 
-  var scanner = Scanner.new(stored, forever, is_strict: true)
+  var scanner = Scanner.new(main, forever, is_strict: true)
   _ = scanner.skip_lines(Int.max_value())
   scanner
 }

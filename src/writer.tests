@@ -5,6 +5,7 @@ import system { Disk, FakeDisk, FakeLog, FakeStdin }
 import ./faults { Fault }
 import ./replay
 import ./survey
+import ./versions { Versions }
 
 // Takes `room` bytes and fails. It then works again, as a log does once its disk has been cleared.
 // The write that fails takes `delay`.
@@ -55,7 +56,8 @@ fn taken_in() -> Text {
 fn stored_lines() -> Text {
   var text = ""
   for stored in survey.of(["a"]).runs {
-    _ = replay.replay(stored, event => if event is :lines(lines) { text.add(lines.utf8_lossy()) })
+    main = Versions.of(stored).main
+    _ = replay.replay(main, event => if event is :lines(lines) { text.add(lines.utf8_lossy()) })
   }
 
   text
