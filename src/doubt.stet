@@ -1,7 +1,8 @@
 // Decides whether what's past a piece's trusted length can go. A reader that trusts too little can
 // be run again, but a cut is for good.
-import ./blocks { Label, block_size, first_page_at, page_capacity }
-import ./survey { Found, PieceFile, Run }
+import ./blocks { Label, first_page_at }
+import ./earlier_builds
+import ./survey { Found, Run }
 
 // What's known of whoever might add to a piece, or copy its labels.
 pub type WriterState =
@@ -68,7 +69,7 @@ pub fn about(
 
   found = run.pieces[index]
   is_overruled = found.label is some(label) and limit < label.end
-  if found.files.any(file => is_contradicted(file, limit, length)) { return :contradicted }
+  if earlier_builds.is_contradicted(found, limit, length) { return :contradicted }
   if writer is :at_work or (writer is :without_folder and is_overruled) { return :in_use }
   if is_superseded(run, index, limit) { return none }
 
@@ -79,15 +80,6 @@ pub fn about(
   if writer is :unknown { return :may_be_in_use }
   is_followed = run.pieces[index + 1..].any(later => later.label?.start == limit)
   if is_overruled and is_followed { :may_come_back } else { :not_taken_over }
-}
-
-// A writer overrules only its last batch. Anything else suggests that an earlier build resumed the
-// run without one of its folders, and may have acknowledged these pages.
-fn is_contradicted(file: PieceFile, trusted_end: Size, length: Size) -> Bool {
-  label = file.label else return false
-  limit = min(trusted_end, label.end)
-  batch_size = (label.end - limit).ceil_div(page_capacity) * block_size
-  limit < label.start or length < min(label.length - batch_size, file.size)
 }
 
 // Whether a later piece has settled for good that this one goes no further than it seems to.

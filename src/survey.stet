@@ -3,6 +3,7 @@ import io
 import tasks
 import ./blocks { Label, PieceId, RunId, block_size, first_page_at }
 import ./disk
+import ./earlier_builds
 
 // What's wrong with a file. One damaged label isn't a flaw, since the other stands in for it.
 pub type Flaw =
@@ -119,10 +120,9 @@ pub fn list_all(folders: [Path], time_limit: Duration) -> List<PieceFile> {
   files
 }
 
-// Of a piece's files, the one with the newest label comes first. An earlier build may have given
-// the same name to a failed try in another folder.
+// Files sort by run and then by piece, and a piece's own come before the copies of its labels.
 fn PieceFile.place(self) -> (Size, u32, Size, Size, Int) {
-  (@id.run.started, @id.run.tag, @id.number, @made_before else 0, -(@label?.end else 0))
+  (@id.run.started, @id.run.tag, @id.number, @made_before else 0, earlier_builds.rank(@label))
 }
 
 fn into_runs(take files: List<PieceFile>) -> List<Run> {
@@ -148,6 +148,9 @@ pub fn Found.longest_size(self) -> Size {
 
   @files.max_by(file => file.size)?.size else 0
 }
+
+// How far the piece's lines may have been acknowledged, which takes both labels of one file.
+pub fn Found.acknowledged_end(self) -> Size { @files.map(file => file.older_end()).max() else 0 }
 
 // Whether its label can be taken for the newest, or it's known to have none.
 pub fn Found.is_label_known(self) -> Bool {

@@ -3,12 +3,13 @@ import io
 import ./blocks { Label, PieceId }
 import ./cut
 import ./doubt { Doubt, WriterState }
+import ./earlier_builds
 import ./replay
 import ./run_lock
-import ./scanner { Scanner, Span, Unreadable }
+import ./scanner { Scanner, Unreadable }
 import ./survey { Found, PieceFile, Run }
 import ./version { Version }
-import ./versions { Versions, acknowledged_end, may_be_old_resume }
+import ./versions { Versions }
 
 // A piece's label, and what was known of its writer just after that was read.
 data Sighting { label: Label?, writer: WriterState }
@@ -138,12 +139,12 @@ fn Trimmer.reason_to_keep(edit self, versions: Versions, found: Found, limit: Si
   if limit == label.end { return none }
   if @missing_part(versions) is some(part) { return part }
 
-  // After an earlier build's resume, what overrules them may be an older try and not a rewrite.
-  end = acknowledged_end(found)
-  if end <= limit or not may_be_old_resume(label) { return none }
   edit scanner = @scanner else panic("the run was just read through")
-  is_kept = scanner.includes(Span { found, label, limit: end }, limit) catch e { return e.message }
-  if is_kept { none } else { Doubt.contradicted.message }
+  has_own_lines = earlier_builds.has_own_lines(found, limit, edit scanner) catch e {
+    return e.message
+  }
+
+  if has_own_lines { Doubt.contradicted.message } else { none }
 }
 
 // What's wrong with the run, unless all of it reads back. It's read through only once.

@@ -7,6 +7,7 @@
 // - To report on a file or cut it, use `trusted_ends`, which also covers lines that may have been
 //   acknowledged in another version.
 import ./blocks { Label, PieceId }
+import ./earlier_builds
 import ./scanner { Scanner, Span, Unreadable }
 import ./survey { Found, Run }
 import ./version { Version }
@@ -35,7 +36,7 @@ pub fn Versions.of(run: Run) -> Versions {
   // Lines that may have been acknowledged stay trusted, even if a resume never saw them.
   claim every index, found in run.pieces {
     found.label is none
-      or result.trusted_ends[index] >= acknowledged_end(found)
+      or result.trusted_ends[index] >= found.acknowledged_end()
       or any later in 0..run.pieces.size { may_overrule(run, later, index) }
   }
 
@@ -71,11 +72,11 @@ fn own_ends_of(run: Run) -> List<Size?> {
   claim result.size == run.pieces.size
   claim every index, found in run.pieces {
     found.label is none
-      or result[index] == acknowledged_end(found)
+      or result[index] == found.acknowledged_end()
       or any later in 0..run.pieces.size { may_overrule(run, later, index) }
   }
 
-  var ends: List<Size?> = run.pieces.map(found => found.label.map(_ => acknowledged_end(found)))
+  var ends: List<Size?> = run.pieces.map(found => found.label.map(_ => found.acknowledged_end()))
   for index, found in run.pieces {
     (some(label), some(parent)) = (found.label, parent_of(run, index)) else continue
     if run.pieces[parent].id.number != label.stint.follows { ends[parent] = none }
@@ -115,21 +116,12 @@ fn parent_of(run: Run, index: Size) -> Size? {
   })
 }
 
-// How far the piece's lines may have been acknowledged, which takes both labels of one file.
-pub fn acknowledged_end(found: Found) -> Size {
-  found.files.map(file => file.older_end()).max() else 0
-}
-
-// Whether an earlier build may have made this piece as it resumed the run. It didn't say which
-// pieces it had seen, and may have used a number that's also used in a folder that it went without.
-pub fn may_be_old_resume(label: Label) -> Bool { label.stint.first == 0 and label.id.number > 1 }
-
 // Fails unless the main version fits together, and has every line that may have been
 // acknowledged. It reads no page of a run that has only the one version, unless an earlier build's
 // piece is in several files.
 pub fn Versions.check(self, time_limit: Duration) fails Unreadable {
   check_joins(@main)
-  namesakes = @namesakes()
+  namesakes = earlier_builds.namesakes(@main)
   if @branches.is_empty() and namesakes.is_empty() { return }
 
   var stored = Scanner.new(@main, time_limit, is_strict: true)
@@ -137,15 +129,8 @@ pub fn Versions.check(self, time_limit: Duration) fails Unreadable {
     if not stored.includes(branch.span, branch.from) { fail two_versions(branch.span.found) }
   }
 
-  // One that's damaged is taken for a backup.
   for span in namesakes {
-    is_same = stored.includes(
-      span, span.label.start,
-    ) catch Unreadable { is_read_error: false, .. } {
-      continue
-    }
-
-    if not is_same { fail two_versions(span.found) }
+    if earlier_builds.is_another_piece(span, edit stored) { fail two_versions(span.found) }
   }
 }
 
@@ -173,28 +158,6 @@ fn check_joins(main: Version) {
     (writer, end) = (label.stint.first, main.read_end(index, label))
     if end > label.start { author = writer }
   }
-}
-
-// The files that may be either copies of a piece or other pieces with its name.
-fn Versions.namesakes(self) -> List<Span> {
-  var spans = List<Span>()
-  for index, found in @main.pieces {
-    label = found.label else continue
-    if not may_be_old_resume(label) { continue }
-    for file in found.files[1..] {
-      own = file.label else continue
-      limit = min(file.older_end(), @main.read_end(index, label))
-      if file.made_before is none and own.start < limit {
-        spans.push(Span {
-          found: Found { id: found.id, label: own, files: [file] },
-          label: own,
-          limit,
-        })
-      }
-    }
-  }
-
-  spans
 }
 
 fn two_versions(found: Found) -> Unreadable {
