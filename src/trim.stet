@@ -1,14 +1,11 @@
-// The trim command.
+// The trim command. It finds out about writers and makes the cuts, and doubt.stet decides on each.
 import io
 import ./blocks { Label, PieceId }
 import ./cut
-import ./doubt { Doubt, WriterState }
-import ./earlier_builds
+import ./doubt { Doubt, Inquiry, WriterState }
 import ./replay
 import ./run_lock
-import ./scanner { Scanner, Unreadable }
 import ./survey { Found, PieceFile, Run }
-import ./version { Version }
 import ./versions { Versions }
 
 // A piece's label, and what was known of its writer just after that was read.
@@ -17,8 +14,6 @@ data Sighting { label: Label?, writer: WriterState }
 type Trimmer {
   sightings: Map<PieceId, Sighting>,
   is_all_listed: Bool,
-  scanner: Scanner? = none,  // if it has read the current run through
-  damage: LogLine? = none,   // what stopped it, if it has tried to
   freed: Int = 0,
   has_failed: Bool = false,
 }
@@ -83,92 +78,37 @@ fn Trimmer.writer_of(self, found: Found) -> WriterState {
 }
 
 fn Trimmer.trim_run(edit self, stored: Run) {
-  claim before Trimmer.trim_piece(_, _, checked, _) { Versions.check(checked, _) returned _ }
+  claim before Trimmer.trim_piece(_, checked, _) { Versions.check(checked.versions, _) returned _ }
 
-  (@scanner, @damage) = (none, none)
-  versions = Versions.of(stored)
-  versions.check(forever) catch e {
-    @complain("run {stored.id.name()} is left as it is: {e.message}")
+  var inquiry = Inquiry.open(stored, @is_all_listed) catch reason {
+    @leave("run {stored.id.name()}", reason)
     return
   }
 
-  for index in 0..stored.pieces.size { @trim_piece(stored, versions, index) }
+  for index in 0..stored.pieces.size { @trim_piece(edit inquiry, index) }
 }
 
-fn Trimmer.trim_piece(edit self, stored: Run, versions: Versions, index: Size) {
-  spec piece = stored.pieces[index]
-  spec end = versions.trusted_ends[index]
+fn Trimmer.trim_piece(edit self, edit inquiry: Inquiry, index: Size) {
+  spec piece = old inquiry.run.pieces[index]
+  spec end = old inquiry.versions.trusted_ends[index]
 
   // It cuts only this piece's own files, to its trusted length, and never in spite of a doubt.
   claim before cut.shorten(path, _, length, _) {
     replay.trusted_length_of(piece, end) returned some(length)
-      and last doubt.about(stored, index, end, length, writer, old @is_all_listed) returned none
+      and last Inquiry.doubt_about(_, index, length, writer) returned none
       and writer == (old self).writer_of(piece)
-      and last Trimmer.reason_to_keep(_, versions, piece, end) returned none
       and piece.files.any(file => file.path == path and file.made_before is none)
   }
 
-  found = stored.pieces[index]
-  limit = versions.trusted_ends[index]
-  trusted_length = replay.trusted_length_of(found, limit)
+  found = inquiry.run.pieces[index]
+  trusted_length = replay.trusted_length_of(found, inquiry.versions.trusted_ends[index])
   for file in found.files {
-    if file.made_before is not none { continue }
-    length = trusted_length else {
-      @complain(left(file, "it can't be read"))
-      continue
-    }
-
-    if file.size <= length { continue }
-    match doubt.about(stored, index, limit, length, @writer_of(found), @is_all_listed) {
-      none if @reason_to_keep(versions, found, limit) is some(why) => @complain(left(file, why))
-      none => @cut(file, length) catch e { @complain("can't cut {e}") }
-      some(:not_taken_over) if @missing_part(versions) is some(part) => @complain(left(file, part))
-      some(reason) if reason.is_problem => @complain(left(file, reason.message))
-      some(reason) => Log.line("sweeps: {left(file, reason.message)}")
+    match inquiry.decide(index, file, trusted_length, @writer_of(found)) {
+      :nothing_to_cut => {}
+      :cut_to(length) => @cut(file, length) catch e { @complain("can't cut {e}") }
+      :leave(reason) => @leave("{file.path.display()}", reason)
     }
   }
-}
-
-// Overruled pages were flushed, so they may be the only intact copy of some acknowledged lines.
-fn Trimmer.reason_to_keep(edit self, versions: Versions, found: Found, limit: Size) -> LogLine? {
-  claim if result is none and found.label is some(label) and limit < label.end {
-    Trimmer.missing_part(_, versions) returned none
-  }
-
-  label = try found.label
-  if limit == label.end { return none }
-  if @missing_part(versions) is some(part) { return part }
-
-  edit scanner = @scanner else panic("the run was just read through")
-  has_own_lines = earlier_builds.has_own_lines(found, limit, edit scanner) catch e {
-    return e.message
-  }
-
-  if has_own_lines { Doubt.contradicted.message } else { none }
-}
-
-// What's wrong with the run, unless all of it reads back. It's read through only once.
-fn Trimmer.missing_part(edit self, versions: Versions) -> LogLine? {
-  if @scanner is none and @damage is none {
-    @scanner = read_through(versions.main) catch e {
-      @damage = e.message
-      return @damage
-    }
-  }
-
-  @damage
-}
-
-fn read_through(main: Version) -> Scanner {
-  for found in main.pieces {
-    for file in found.files {
-      if file.flaw is some(flaw) { fail Unreadable { message: "{flaw}" } }
-    }
-  }
-
-  var scanner = Scanner.new(main, forever, is_strict: true)
-  _ = scanner.skip_lines(Int.max_value())
-  scanner
 }
 
 fn Trimmer.cut(edit self, file: PieceFile, length: Size) {
@@ -177,8 +117,10 @@ fn Trimmer.cut(edit self, file: PieceFile, length: Size) {
   cut.shorten(file.path, file.size, length, edit @freed)
 }
 
-fn left(file: PieceFile, reason: LogLine) -> LogLine {
-  "{file.path.display()} is left as it is: {reason}"
+fn Trimmer.leave(edit self, subject: LogLine, reason: Doubt) {
+  (exit_code, message) = doubt.exit_code_and_message(reason)
+  Log.line("sweeps: {subject} is left as it is: {message}")
+  if exit_code != 0 { @has_failed = true }
 }
 
 fn Trimmer.complain(edit self, message: LogLine) {
