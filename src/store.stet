@@ -3,16 +3,14 @@
 import io
 import tasks
 import ./backlog { Batch }
-import ./blocks { Label, PieceId, RunId, Stint }
+import ./blocks { RunId }
 import ./disk
 import ./faults { Fault, Faults }
 import ./history { History }
+import ./open_run { OpenRun, Origin }
 import ./piece { Piece }
 import ./resume { Resumed }
 import ./run_lock { RunLock }
-import ./scanner { Scanner }
-
-const first_stint = Stint { first: 1 }
 
 pub data Options {
   patience: Duration,    // how long an outage may last
@@ -32,39 +30,21 @@ fn Folder.make_name_durable(edit self) {
   @is_name_durable = true
 }
 
-// How much of the run comes before the writer's input. It's negative if the run begins partway
-// through that.
-pub data Origin { bytes: Int = 0, lines: Int = 0 }
-
 pub type Store {
+  options: Options,
   folders: List<Folder>,
-  own_run: RunId,  // the run that it makes, unless it carries on another
-  lock: RunLock,
-  may_have_rival: Bool = false,  // a folder has gone or been replaced, and taken its lock with it
-  pub readonly origin: Origin = Origin {},
-  scanner: Scanner? = none,  // what a resumed run already held
-  doubtful_labels: List<Label> = [],
-  patience: Duration,
-  time_limit: Duration,
   history: History,
   faults: Faults,
-  stint: Stint = first_stint,
-  last_number: Size = 0,    // of the last piece that it tried
-  has_piece: Bool = false,  // the run is known to have one
-  current: Piece? = none,
+  may_have_rival: Bool = false,  // a folder has gone or been replaced, and taken its lock with it
+  own_run: RunId,                // the run that it makes, unless it carries on another
+  pub readonly run: OpenRun,
 }
   claim @history.folders.size == @folders.size
-  claim if @current is some(open) {
-    open.label.id == PieceId { run: @lock.run, number: @last_number }
-  }
-
-  // Nothing is stored in a resumed run until the labels that it depends on are durable.
-  claim @current is none or @doubtful_labels.is_empty()
 
 // Whether its patience can no longer run out.
 pub spec fn Store.is_persistent(self) -> Bool { @history.patience is none }
 
-pub spec fn Store.is_resumed(self) -> Bool { @scanner is not none }
+pub spec fn Store.is_resumed(self) -> Bool { @run.scanner is not none }
 
 pub table GaveUp  | message: LogLine {
   out_of_patience | "every folder has failed"
@@ -96,13 +76,12 @@ pub fn Store.open(paths: [Path], options: Options) -> Store {
 
   own_run = new_run(started)
   Store {
+    options,
     folders,
-    own_run,
-    lock: RunLock.new(own_run),
-    patience: options.patience,
-    time_limit: options.time_limit,
     history: History.new(paths.size, options.patience),
     faults: Faults.new(options.injected),
+    own_run,
+    run: OpenRun.new(own_run),
   }
 }
 
@@ -110,36 +89,17 @@ fn new_run(started: Size) -> RunId { RunId { started, tag: u32(Random.below(1 <<
 
 // Has it add to that run, in place of a new one.
 pub fn Store.carry_on(edit self, take resumed: Resumed) {
-  require @current is none
+  require @run.needs_piece()
 
-  Resumed { lock, scanner, lines_before, stint, doubtful_labels } = take resumed
-  @lock = lock
+  @run = OpenRun.resumed(resumed)
   for edit folder in @folders { folder.was_locked = true }
-  @origin = Origin { bytes: scanner.position, lines: lines_before }
-  @scanner = scanner
-  @stint = stint
-  @last_number = stint.first - 1
-  @has_piece = true
-  @doubtful_labels = doubtful_labels
 }
 
 // Leaves a run that its lines can't join. A new one begins after this much of the input.
 pub fn Store.start_new_run(edit self, bytes: Size, lines: Size) {
-  if @lock.run == @own_run { @own_run = new_run(@own_run.started + 1) }
-  @current = none
-  @lock = RunLock.new(@own_run)
-  @origin = Origin { bytes: -bytes, lines: -lines }
-  @scanner = none
-  @doubtful_labels.clear()
-  @stint = first_stint
-  @last_number = 0
-  @has_piece = false
+  if @run.lock.run == @own_run { @own_run = new_run(@own_run.started + 1) }
+  @run = OpenRun.new(@own_run, Origin { bytes: -bytes, lines: -lines })
   Log.line("sweeps: storing what's held as a new run, {@own_run.name()}")
-}
-
-// Whether the run holds lines that the input hasn't reached yet.
-pub fn Store.is_comparing(self) -> Bool {
-  @scanner is some(stored) and stored.position < stored.end()
 }
 
 // Why a resent line can't be taken for the stored one.
@@ -151,9 +111,9 @@ pub data Mismatch { at: Size, cause: Cause }
 // Finds the batch's first line that isn't the one that the run holds, if there is one. No other
 // folder can help with a read that fails, so that's only waited out.
 pub fn Store.compare(edit self, batch: Batch) -> Mismatch? fails GaveUp {
-  edit scanner = @scanner else return none
-  start = Size(@origin.bytes + batch.start)
-  var errors = History.new(1, @patience)
+  edit scanner = @run.scanner else return none
+  start = Size(@run.origin.bytes + batch.start)
+  var errors = History.new(1, @options.patience)
   loop {
     is_same = scanner.matches(start, batch.bytes.value) catch e {
       if tasks.is_canceled() { fail GaveUp.canceled }
@@ -178,9 +138,9 @@ fn line_start(batch: Batch, at: Int) -> Size {
 
 // Returns once the batch is durable. What the run already holds of it must have been compared.
 pub fn Store.put(edit self, batch: Batch, is_last: Bool) fails GaveUp {
-  require @scanner is not some(stored)
-    or stored.position >= min(@origin.bytes + batch.start + batch.bytes.size, stored.end())
-  spec start = old @origin.bytes + batch.start
+  require @run.scanner is not some(stored)
+    or stored.position >= min(@run.origin.bytes + batch.start + batch.bytes.size, stored.end())
+  spec start = old @run.origin.bytes + batch.start
   claim if succeeds {
     last Piece.append(_, stored, _, _) returned _
       and stored.start == start
@@ -191,11 +151,11 @@ pub fn Store.put(edit self, batch: Batch, is_last: Bool) fails GaveUp {
 
   // A fresh piece takes over just where the confirmed input ends, and never cuts off any of what a
   // resumed run held.
-  claim before Piece.create(_, _, from, _) { from == max(start, (old @scanner)?.end() else 0) }
+  claim before Piece.create(_, _, from, _) { from == max(start, (old @run.scanner)?.end() else 0) }
 
   // Unless it's canceled or has found another writer, it gives up only when every folder has failed
   // since the last success.
-  claim if fails :taken_over { Store.has_rival_in returned true }
+  claim if fails :taken_over { OpenRun.has_rival_in returned true }
   claim if fails :out_of_patience { last History.note_failure returned :stop }
   claim if fails :out_of_patience { @history.folders.all(folder => folder.has_failed_in_outage) }
   claim if succeeds {
@@ -211,7 +171,7 @@ pub fn Store.put(edit self, batch: Batch, is_last: Bool) fails GaveUp {
       and not last Store.try_to_put returned _
   }
 
-  placed = Batch { ..batch, start: Size(@origin.bytes + batch.start) }
+  placed = @run.place(batch)
   while not tasks.is_canceled() {
     @try_to_put(placed, is_last) catch io.Error(e) {
       if e.reason is :missing { @may_have_rival = true }
@@ -238,16 +198,6 @@ pub fn Store.keep_trying(edit self) fails GaveUp {
   if tasks.sleep(pause) is not :woke { fail GaveUp.canceled }
 }
 
-// Tells the operator how to carry on after this many lines of the input.
-pub fn Store.say_how_to_resume(self, lines: Size) {
-  Log.line(
-    "sweeps: to carry on, send the rest with --resume {@lock.run.name()} --after {@origin.lines + lines}"
-  )
-  if not @has_piece {
-    Log.line("sweeps: if that's refused because the run has no piece, leave those options out")
-  }
-}
-
 // If this fails, there's no current piece.
 fn Store.try_to_put(edit self, batch: Batch, is_last: Bool) {
   spec folder = (old @folders)[old @history.current].path
@@ -260,17 +210,17 @@ fn Store.try_to_put(edit self, batch: Batch, is_last: Bool) {
   }
 
   // Nothing more is stored once another writer has been found.
-  claim before Piece.append(_, _, _, _) { not Store.has_rival_in returned true }
+  claim before Piece.append(_, _, _, _) { not OpenRun.has_rival_in returned true }
 
-  if @current is none { @secure_run() }
-  tasks.limit_waits(@time_limit, () => @append(batch, is_last))
+  if @run.needs_piece() { @secure_run() }
+  tasks.limit_waits(@options.time_limit, () => @append(batch, is_last))
 }
 
 // Locks the run in the current folder. A resume can't have seen the lock on a folder that has been
 // replaced, so after that it looks for one in every folder that answers.
 fn Store.secure_run(edit self) {
   edit chosen = @folders[@history.current]
-  is_new = tasks.limit_waits(@time_limit, () => @lock.extend_to(chosen.path)) catch e {
+  is_new = tasks.limit_waits(@options.time_limit, () => @run.lock_in(chosen.path)) catch e {
     // Where there can be no lock, a resume is refused, so it's safe to go on without.
     if e.reason is not (:denied | :unsupported) { fail e }
     false
@@ -281,7 +231,7 @@ fn Store.secure_run(edit self) {
   if not @may_have_rival { return }
   for index in 0..@folders.size {
     path = copy @folders[index].path
-    has_rival = tasks.limit_waits(@time_limit, () => @has_rival_in(path)) catch e {
+    has_rival = tasks.limit_waits(@options.time_limit, () => @run.has_rival_in(path)) catch e {
       if index == @history.current and e.reason is not (:denied | :unsupported) { fail e }
       continue
     }
@@ -292,65 +242,18 @@ fn Store.secure_run(edit self) {
   @may_have_rival = false
 }
 
-// One that has come and gone has left a piece with a later number.
-fn Store.has_rival_in(edit self, folder: Path) -> Bool {
-  @lock.meets_rival_in(folder)
-    or piece.ids_in(folder).any(id => id.run == @lock.run and id.number > @last_number)
-}
-
 fn Store.append(edit self, batch: Batch, is_last: Bool) {
-  target = @current.take() else @fresh_piece(max(batch.start, @scanner?.end() else 0))
-  @has_piece = true
-  id = target.label.id
-  trusted_length = target.label.length
-  @current = target.append(batch, is_last, edit @faults) catch e {
-    Log.line("sweeps: only the first {trusted_length} bytes of {id.file_name()} are trusted")
-    fail e
-  }
-}
-
-fn Store.fresh_piece(edit self, start: Size) -> Piece {
-  require @current is none
-
-  // It's made in the folder that the history chose, and sorts after the run's other pieces.
-  claim before Piece.create(folder, id, _, _) {
-    folder == (old @folders)[old @history.current].path
-      and id.run == old @lock.run
-      and id.number > old @last_number
-  }
+  // A fresh piece is made in the folder that the history chose.
+  claim before Piece.create(folder, _, _, _) { folder == (old @folders)[old @history.current].path }
 
   // A power cut can't take the folder away with the piece in it.
   claim before Piece.create(folder, _, _, _) {
     any Folder.make_name_durable(durable) returned _ { durable.path == folder }
   }
 
-  // A doubtful label stays on the list until a copy of it has been flushed, and no piece is begun
-  // before then.
-  claim every label in old @doubtful_labels {
-    @doubtful_labels.has(label) or piece.copy_labels(_, label, _) returned _
-  }
-
-  claim before Piece.create(_, _, _, _) {
-    every label in old @doubtful_labels { piece.copy_labels(_, label, _) returned _ }
-  }
-
-  @folders[@history.current].make_name_durable()
-  folder = @folders[@history.current].path
-  @last_number += 1
-  id = PieceId { run: @lock.run, number: @last_number }
-  @faults.check(:create, piece.path_of(folder, id))
-
-  // These come first, or a power cut could leave a gap between the earlier pieces and this one.
-  while @doubtful_labels.last() is some(label) {
-    invariant every each in old @doubtful_labels {
-      @doubtful_labels.has(each) or piece.copy_labels(_, each, _) returned _
-    }
-
-    piece.copy_labels(folder, label, id.number)
-    _ = @doubtful_labels.pop()
-  }
-
-  Piece.create(folder, id, start, @stint)
+  edit chosen = @folders[@history.current]
+  if @run.needs_piece() { chosen.make_name_durable() }
+  @run.append(chosen.path, batch, is_last, edit @faults)
 }
 
 fn Store.recover_from(edit self, error: io.Error) fails GaveUp {

@@ -12,15 +12,18 @@ const print_size = 1 << 16
 type Writer {
   intake: Intake,
   store: Store,
-  lines_before: Int,        // how many of the run's lines come before the input
+  // The N of `--after`, or 0. Acks and messages count on from it to the end. The store's
+  // `origin.lines` is the same at first, but changes if the held lines become a new run.
+  resumed_after: Int,
   mismatch: Cause? = none,  // why the line after the oldest batch can't join the run
   has_lost_acks: Bool = false,
   has_failed_to_hand_back: Bool = false,
   last_ack: ProofOnly<Size> = proof_only(0),  // how many lines of input the latest `ack` covers
 }
 
-// The number of the last line that's confirmed, counting from the run's first.
-fn Writer.confirmed_line(self) -> Int { @lines_before + @intake.backlog.confirmed_lines }
+// The number of the last line that's confirmed, counting from the first of the run that it began
+// in.
+fn Writer.confirmed_line(self) -> Int { @resumed_after + @intake.backlog.confirmed_lines }
 
 // Whether the caller has been told of every confirmed line, unless that has become impossible.
 spec fn Writer.is_up_to_date(self) -> Bool {
@@ -47,7 +50,12 @@ pub fn run(take store: Store, allowance: Size, linger: Duration) -> u8 {
   claim never uses Stdin except [Intake.read_once]
   claim Writer.work returned result
 
-  var writer = Writer { intake: Intake.new(allowance), lines_before: store.origin.lines, store }
+  var writer = Writer {
+    intake: Intake.new(allowance),
+    resumed_after: store.run.origin.lines,
+    store,
+  }
+
   sockets.receive_signals([:int, :term, :hup], signals => writer.work(linger, signals))
 }
 
@@ -150,8 +158,18 @@ fn Writer.give_up(self, reason: LogLine) -> u8 {
     Log.line("sweeps: lines {confirmed + 1} to {last} may be lost")
   }
 
-  @store.say_how_to_resume(@intake.backlog.confirmed_lines)
+  @say_how_to_resume()
   io.report(3, "sweeps: stopped after line {confirmed}: {reason}")
+}
+
+// This counts within the run that it's storing to now, unlike the other messages.
+fn Writer.say_how_to_resume(self) {
+  name = @store.run.lock.run.name()
+  after = @store.run.origin.lines + @intake.backlog.confirmed_lines
+  Log.line("sweeps: to carry on, send the rest with --resume {name} --after {after}")
+  if not @store.run.has_piece {
+    Log.line("sweeps: if that's refused because the run has no piece, leave those options out")
+  }
 }
 
 fn Writer.record(edit self, linger: Duration, signals: SignalQueue) {
@@ -172,7 +190,7 @@ fn Writer.record(edit self, linger: Duration, signals: SignalQueue) {
     }
 
     @intake.gather(linger, signals)
-    if @mismatch is none and @store.is_comparing() { @compare(signals) }
+    if @mismatch is none and @store.run.is_comparing() { @compare(signals) }
     if @commit(signals) is :last { return }
   }
 }
@@ -235,11 +253,11 @@ fn Writer.commit(edit self, signals: SignalQueue) -> Committed {
 
 // Measurements are still worth storing when nobody hears of it, so lost output doesn't end the run.
 fn Writer.acknowledge(edit self, lines: Size, signals: SignalQueue) {
-  claim @has_lost_acks or io.write_stdout("ack {@lines_before + @last_ack}\n".bytes) returned _
+  claim @has_lost_acks or io.write_stdout("ack {@resumed_after + @last_ack}\n".bytes) returned _
 
   if @has_lost_acks { return }
   @last_ack = proof_only(lines)
-  line = @lines_before + lines
+  line = @resumed_after + lines
   @intake.during(signals, () => io.write_stdout("ack {line}\n")) catch e {
     Log.line("sweeps: can't acknowledge line {line}: {e}")
     @has_lost_acks = true
