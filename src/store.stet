@@ -7,8 +7,10 @@ import ./blocks { RunId }
 import ./disk
 import ./faults { Fault, Faults }
 import ./history { History }
+import ./lookout { Lookout }
 import ./open_run { OpenRun, Origin }
 import ./piece { Piece }
+import ./resent { Canceled, Mismatch }
 import ./resume { Resumed }
 import ./run_lock { RunLock }
 
@@ -18,7 +20,7 @@ pub data Options {
   injected: List<Fault>,
 }
 
-type Folder { path: Path, is_name_durable: Bool = false, was_locked: Bool = false }
+type Folder { path: Path, is_name_durable: Bool = false }
 
 // The operator may have only just made the folder. This is done early and only once, because a
 // spare disk may be mounted in a folder of the disk that fails.
@@ -35,8 +37,8 @@ pub type Store {
   folders: List<Folder>,
   history: History,
   faults: Faults,
-  may_have_rival: Bool = false,  // a folder has gone or been replaced, and taken its lock with it
-  own_run: RunId,                // the run that it makes, unless it carries on another
+  lookout: Lookout,
+  own_run: RunId,  // the run that it makes, unless it carries on another
   pub readonly run: OpenRun,
 }
   claim @history.folders.size == @folders.size
@@ -80,6 +82,7 @@ pub fn Store.open(paths: [Path], options: Options) -> Store {
     folders,
     history: History.new(paths.size, options.patience),
     faults: Faults.new(options.injected),
+    lookout: Lookout.new(paths.size),
     own_run,
     run: OpenRun.new(own_run),
   }
@@ -92,7 +95,7 @@ pub fn Store.carry_on(edit self, take resumed: Resumed) {
   require @run.needs_piece()
 
   @run = OpenRun.resumed(resumed)
-  for edit folder in @folders { folder.was_locked = true }
+  @lookout.note_resume()
 }
 
 // Leaves a run that its lines can't join. A new one begins after this much of the input.
@@ -102,38 +105,13 @@ pub fn Store.start_new_run(edit self, bytes: Size, lines: Size) {
   Log.line("sweeps: storing what's held as a new run, {@own_run.name()}")
 }
 
-// Why a resent line can't be taken for the stored one.
-pub type Cause = differs | unreadable
-
-// `at` is where that line begins in its batch.
-pub data Mismatch { at: Size, cause: Cause }
-
-// Finds the batch's first line that isn't the one that the run holds, if there is one. No other
-// folder can help with a read that fails, so that's only waited out.
+// Finds the batch's first line that isn't the one that the run holds, if there is one.
 pub fn Store.compare(edit self, batch: Batch) -> Mismatch? fails GaveUp {
-  edit scanner = @run.scanner else return none
-  start = Size(@run.origin.bytes + batch.start)
-  var errors = History.new(1, @options.patience)
-  loop {
-    is_same = scanner.matches(start, batch.bytes.value) catch e {
-      if tasks.is_canceled() { fail GaveUp.canceled }
-      :wait(pause) = errors.note_failure(:other, Clock.monotonic()) else {
-        Log.line("sweeps: {e.message}")
-        return Mismatch { at: line_start(batch, scanner.position - start), cause: :unreadable }
-      }
-
-      Log.line("sweeps: {e.message}; waiting {pause} to read it again")
-      if tasks.sleep(pause) is not :woke { fail GaveUp.canceled }
-      continue
-    }
-
-    if is_same { return none }
-    return Mismatch { at: line_start(batch, scanner.position - start), cause: :differs }
+  placed = @run.place(batch)
+  edit stored = @run.scanner else return none
+  resent.find_mismatch(placed, edit stored, @options.patience) catch Canceled(_) {
+    fail GaveUp.canceled
   }
-}
-
-fn line_start(batch: Batch, at: Int) -> Size {
-  if batch.bytes[..at].find_last('\n') is some(end) { end + 1 } else { 0 }
 }
 
 // Returns once the batch is durable. What the run already holds of it must have been compared.
@@ -174,7 +152,7 @@ pub fn Store.put(edit self, batch: Batch, is_last: Bool) fails GaveUp {
   placed = @run.place(batch)
   while not tasks.is_canceled() {
     @try_to_put(placed, is_last) catch io.Error(e) {
-      if e.reason is :missing { @may_have_rival = true }
+      if e.reason is :missing { @lookout.note_missing_folder() }
       if not tasks.is_canceled() { @recover_from(e) }
       continue
     }
@@ -216,30 +194,13 @@ fn Store.try_to_put(edit self, batch: Batch, is_last: Bool) {
   tasks.limit_waits(@options.time_limit, () => @append(batch, is_last))
 }
 
-// Locks the run in the current folder. A resume can't have seen the lock on a folder that has been
-// replaced, so after that it looks for one in every folder that answers.
+// Locks the run in the current folder, and fails if another writer has it.
 fn Store.secure_run(edit self) {
-  edit chosen = @folders[@history.current]
-  is_new = tasks.limit_waits(@options.time_limit, () => @run.lock_in(chosen.path)) catch e {
-    // Where there can be no lock, a resume is refused, so it's safe to go on without.
-    if e.reason is not (:denied | :unsupported) { fail e }
-    false
+  paths = @folders.map(folder => folder.path)
+  @lookout.lock(edit @run, paths, @history.current, @options.time_limit)
+  if @lookout.finds_rival(edit @run, paths, @history.current, @options.time_limit) {
+    fail GaveUp.taken_over
   }
-
-  if is_new and chosen.was_locked { @may_have_rival = true }
-  chosen.was_locked = true
-  if not @may_have_rival { return }
-  for index in 0..@folders.size {
-    path = copy @folders[index].path
-    has_rival = tasks.limit_waits(@options.time_limit, () => @run.has_rival_in(path)) catch e {
-      if index == @history.current and e.reason is not (:denied | :unsupported) { fail e }
-      continue
-    }
-
-    if has_rival { fail GaveUp.taken_over }
-  }
-
-  @may_have_rival = false
 }
 
 fn Store.append(edit self, batch: Batch, is_last: Bool) {

@@ -4,7 +4,8 @@ import sockets { SignalQueue }
 import ./backlog { Backlog, end_of, is_batch_of }
 import ./carrying { is_line_start }
 import ./intake { Intake }
-import ./store { Cause, Mismatch, Store }
+import ./resent { Cause, Mismatch }
+import ./store { Store }
 
 // How many bytes of short lines to gather before handing them back.
 const print_size = 1 << 16
