@@ -59,6 +59,8 @@ pub type Inquiry {
 
 // Fails if nothing in the run can be cut.
 pub fn Inquiry.open(run: Run, is_all_listed: Bool) -> Inquiry fails Doubt {
+  claim if succeeds { result.reading is none }
+
   versions = Versions.of(run)
   versions.check(forever) catch e { fail Doubt.versions_unsettled(e) }
   Inquiry { run, versions, is_all_listed }
@@ -127,6 +129,7 @@ fn Inquiry.doubt_about(edit self, index: Size, length: Size, writer: WriterState
   // Overruled pages are cut only if the whole run reads back without them.
   claim if result is none and piece.label is some(label) and end < label.end {
     @reading is some(:whole(_))
+      and ((old @reading) is some(:whole(_)) or read_all_of(old @versions.main) returned :whole(_))
   }
 
   found = @run.pieces[index]

@@ -78,7 +78,11 @@ fn Trimmer.writer_of(self, found: Found) -> WriterState {
 }
 
 fn Trimmer.trim_run(edit self, stored: Run) {
-  claim before Trimmer.trim_piece(_, checked, _) { Versions.check(checked.versions, _) returned _ }
+  claim before Trimmer.trim_piece(_, checked, _) {
+    Versions.check(checked.versions, _) returned _
+      and identical(checked.run, stored)
+      and checked.is_all_listed == old @is_all_listed
+  }
 
   var inquiry = Inquiry.open(stored, @is_all_listed) catch reason {
     @leave("run {stored.id.name()}", reason)
@@ -95,7 +99,10 @@ fn Trimmer.trim_piece(edit self, edit inquiry: Inquiry, index: Size) {
   // It cuts only this piece's own files, to its trusted length, and never in spite of a doubt.
   claim before cut.shorten(path, _, length, _) {
     replay.trusted_length_of(piece, end) returned some(length)
-      and last Inquiry.doubt_about(_, index, length, writer) returned none
+      and last Inquiry.doubt_about(asked, index, length, writer) returned none
+      and identical(asked.run, old inquiry.run)
+      and identical(asked.versions, old inquiry.versions)
+      and asked.is_all_listed == old inquiry.is_all_listed
       and writer == (old self).writer_of(piece)
       and piece.files.any(file => file.path == path and file.made_before is none)
   }

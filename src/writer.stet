@@ -22,8 +22,7 @@ type Writer {
   last_ack: ProofOnly<Size> = proof_only(0),  // how many lines of input the latest `ack` covers
 }
 
-// The number of the last line that's confirmed, counting from the first of the run that it began
-// in.
+// The number of the last line that's confirmed, as acks and messages count it.
 fn Writer.confirmed_line(self) -> Int { @resumed_after + @intake.backlog.confirmed_lines }
 
 // Whether the caller has been told of every confirmed line, unless that has become impossible.
